@@ -1,15 +1,24 @@
-// Managers add the accounts of tenants, meter readers and other managers.
+// Managers add the accounts of tenants, meter readers and other managers, and hand out their
+// tokens.
 import json { Json }
 import sql { Row }
-import server/db { Tx }
+import server/auth
+import server/db { Page, Tx }
 import server/http { Created }
 import server/row
 import server/row_ids { Id }
 import server/verbs { Verbs }
 import ./access { Accounts, Manager, Role }
-import ./inputs { Name }
+import ./inputs { Name, Paging }
 
-pub fn add_routes(edit router: http.Router<Text>) { router.change("POST /accounts", add_account) }
+pub fn add_routes(edit router: http.Router<Text>) {
+  router.change("POST /accounts", add_account)
+  router.read("GET /accounts", list_accounts)
+
+  // A token is never stored, so a retry can't be sent the same one. It gets a new one.
+  router.change("POST /accounts/:id/token", replace_token, key: :ignored)
+  router.change("DELETE /accounts/:id/token", revoke_token)
+}
 
 data NewAccount is Json { name: Name, role: Role }
 data Account is Json, Row { id: Id<Accounts>, name: Text, role: Role }
@@ -19,4 +28,19 @@ fn add_account(manager: Manager, edit tx: Tx, new: NewAccount) -> Created<Accoun
     insert into {access.accounts(manager)} (name, role) values ({new.name}, {new.role})
     returning *
     """)))
+}
+
+fn list_accounts(manager: Manager, paging: Paging) -> Page<Account> {
+  db.page<Account>(access.accounts(manager), "id", paging.page())
+}
+
+// The account's last token stops working.
+fn replace_token(manager: Manager, edit tx: Tx, id: Int) -> http.Response {
+  token = auth.new_token()
+  tx.must_change("update {access.accounts(manager)} set token_hash = {token.hash} where id = {id}")
+  http.json_with_token(201, "token", token)
+}
+
+fn revoke_token(manager: Manager, edit tx: Tx, id: Int) {
+  tx.must_change("update {access.accounts(manager)} set token_hash = null where id = {id}")
 }
