@@ -1,0 +1,127 @@
+// Works out who answers for each day of an apartment's billing period, and divides the apartment's
+// share of the bill among them.
+import time { Date }
+import ./money { Cents, is_share_of }
+
+// Here and in a tenancy, both the first day and the last are included.
+pub data Period { first_day: Date, last_day: Date }
+  where 0 <= last_day.day_number() - first_day.day_number() < 366
+
+pub type Days = Int where 1 <= it <= 366
+
+pub fn Period.days(self) -> Days { @last_day.day_number() - @first_day.day_number() + 1 }
+
+// A tenancy with no last day is still running.
+pub data Tenancy { tenant_id: Int, first_day: Date, last_day: Date? }
+
+spec fn Tenancy.covers(self, day: Int) -> Bool {
+  @first_day.day_number() <= day and (if @last_day is some(last) { day <= last.day_number() })
+}
+
+// Counts the days of the period that the tenancy covers, one by one.
+pub spec fn days_covered(tenancy: Tenancy, period: Period) -> Int {
+  range_list(period.first_day.day_number(), period.last_day.day_number() + 1)
+    .count(day => tenancy.covers(day))
+}
+
+proof fn count_covered(tenancy: Tenancy, from: Int, to: Int) {
+  require from <= to
+  decreases to - from
+
+  spec end = if tenancy.last_day is some(last) { min(last.day_number() + 1, to) } else { to }
+  claim range_list(from, to).count(day => tenancy.covers(day))
+    == max(end - max(tenancy.first_day.day_number(), from), 0)
+
+  if from < to {
+    count_covered(tenancy, from, to - 1)
+    prove range_list(from, to) == range_list(from, to - 1) + [to - 1]
+  }
+}
+
+fn Tenancy.days_in(self, period: Period) -> Int {
+  claim result == days_covered(self, period)
+  claim 0 <= result <= period.days()
+
+  proof count_covered(self, period.first_day.day_number(), period.last_day.day_number() + 1)
+  first = max(@first_day.day_number(), period.first_day.day_number())
+  last = min((@last_day else period.last_day).day_number(), period.last_day.day_number())
+  max(last - first + 1, 0)
+}
+
+pub type Payer = tenant(Int) | owner(Int)
+
+// An owner's stay is all the days when the apartment was vacant.
+pub data Stay { payer: Payer, days: Days }
+
+pub fn Stay.lived_days(self) -> Int {
+  if @payer is :tenant(_) { @days } else { 0 }
+}
+
+// Returns a stay for each tenancy that touches the period, in order, and then the owner's if any
+// days are left. The tenancies mustn't overlap.
+pub fn stays_in(period: Period, owner_id: Int, tenancies: [Tenancy]) -> List<Stay> {
+  claim result.sum(stay => stay.days) == period.days()
+
+  // Each tenant answers for exactly the days of their own tenancies, so the owner has the rest.
+  claim every id: Int {
+    result.sum(stay => if stay.payer == :tenant(id) { stay.days } else { 0 })
+      == tenancies.sum(each => if each.tenant_id == id { days_covered(each, period) } else { 0 })
+  }
+
+  claim every stay in result { stay.payer is :tenant(_) or stay.payer == :owner(owner_id) }
+
+  var stays = List<Stay>(), vacant_days: Int = period.days()
+  for tenancy in tenancies {
+    days = tenancy.days_in(period)
+    if days > vacant_days { panic("the database refuses tenancies that overlap") }
+    if days > 0 { stays.push(Stay { payer: :tenant(tenancy.tenant_id), days }) }
+    vacant_days -= days
+  }
+
+  if vacant_days > 0 {
+    stays.push(Stay { payer: :owner(owner_id), days: vacant_days })
+  }
+
+  stays
+}
+
+pub data Charge { stay: Stay, fixed: Cents, variable: Cents }
+
+// True if there's a charge for each stay, and they divide an apartment's two shares exactly. Every
+// day carries the fixed share. Tenants pay for the use, and the owner only if there were none.
+pub spec fn are_charges_for(charges: [Charge], stays: [Stay], fixed: Int, variable: Int) -> Bool {
+  days = stays.sum(stay => stay.days)
+  lived_days = stays.sum(stay => stay.lived_days())
+  charges.size == stays.size
+    and charges.sum(charge => charge.fixed) == fixed
+    and charges.sum(charge => charge.variable) == variable
+    and every at, charge in charges {
+      charge.stay == stays[at]
+        and is_share_of(charge.fixed, fixed, charge.stay.days, days)
+        and if lived_days > 0 {
+          is_share_of(charge.variable, variable, charge.stay.lived_days(), lived_days)
+        } else {
+          is_share_of(charge.variable, variable, charge.stay.days, days)
+        }
+    }
+}
+
+pub fn charges_for(stays: [Stay], fixed: Cents, variable: Cents) -> List<Charge> {
+  proved require not stays.is_empty()
+  claim are_charges_for(result, stays, fixed, variable)
+
+  // An owner never pays for a tenant's heat.
+  claim if stays.any(stay => stay.payer is :tenant(_)) {
+    every charge in result {
+      if charge.stay.payer is :owner(_) { charge.variable == 0 }
+    }
+  }
+
+  days: List<Int> = stays.map(stay => Int(stay.days))
+  lived_days = stays.map(stay => stay.lived_days())
+  fixed_shares = money.split(fixed, days)
+  variable_shares = money.split(variable, if lived_days.sum() > 0 { lived_days } else { days })
+  List.filled_by(stays.size, at => {
+    Charge { stay: stays[at], fixed: fixed_shares[at], variable: variable_shares[at] }
+  })
+}

@@ -1,0 +1,39 @@
+fn date(text: Str) -> Date { Date.parse(text) else panic("that's a date") }
+
+fn year(number: Int) -> Period {
+  Period { first_day: date("{number}-01-01"), last_day: date("{number}-12-31") }
+}
+
+fn tenancy(tenant_id: Int, first_day: Str, last_day: Str? = none) -> Tenancy {
+  Tenancy { tenant_id, first_day: date(first_day), last_day: last_day.map(day => date(day)) }
+}
+
+fn tenant(id: Int, days: Days) -> Stay { Stay { payer: :tenant(id), days } }
+fn vacant(days: Days) -> Stay { Stay { payer: :owner(9), days } }
+
+test "the days between tenancies are the owner's" {
+  tenancies = [tenancy(1, "2020-05-01", "2026-03-31"), tenancy(2, "2026-07-01")]
+  expect stays_in(year(2026), 9, tenancies) == [tenant(1, 90), tenant(2, 184), vacant(91)]
+  expect stays_in(year(2019), 9, tenancies) == [vacant(365)]
+  expect stays_in(year(2024), 9, tenancies) == [tenant(1, 366)]
+  expect stays_in(year(9999), 9, tenancies) == [tenant(2, 365)]
+  expect stays_in(year(2026), 9, []) == [vacant(365)]
+}
+
+test "the first and the last day both count" {
+  tenancies = [tenancy(2, "2026-12-31", "9999-12-31"), tenancy(1, "2025-01-01", "2026-01-01")]
+  expect stays_in(year(2026), 9, tenancies) == [tenant(2, 1), tenant(1, 1), vacant(363)]
+}
+
+fn amounts(stays: [Stay], fixed: Cents, variable: Cents) -> List<(Int, Int)> {
+  charges_for(stays, fixed, variable).map(charge => (Int(charge.fixed), Int(charge.variable)))
+}
+
+test "the owner pays the fixed charge for vacant days, and the tenants pay for the use" {
+  expect amounts([tenant(1, 90), tenant(2, 184), vacant(91)], 36_500, 27_400)
+    == [(9000, 9000), (18_400, 18_400), (9100, 0)]
+}
+
+test "the owner pays for the use of an apartment that nobody lived in" {
+  expect amounts([vacant(365)], 36_500, 700) == [(36_500, 700)]
+}
