@@ -1,0 +1,58 @@
+fn meter(apartment_id: Int, area: Area, reading: Reading?, lived_days: LivedDays = 365) -> Meter {
+  Meter { apartment_id, area, lived_days, reading }
+}
+
+fn estimated(units: Units, take compared_with: List<Int>) -> Usage {
+  :estimated(Estimate { units, compared_with })
+}
+
+test "an estimate comes from the three nearest in floor area, and a tie goes to the lower id" {
+  building = [
+    meter(5, 70, 9999),
+    meter(1, 200, 9999),
+    meter(2, 50, 400),
+    meter(3, 60, 700),
+    meter(4, 50, 500),
+    meter(6, 60, none),
+  ]
+
+  // 1,600 units on 160 square meters is 10 on each.
+  expect usage_of(building[5], building) == estimated(600, [3, 2, 4])
+  expect usage_of(building[2], building) == :metered(400)
+}
+
+test "an estimate covers only the days that the apartment was lived in" {
+  building = [meter(1, 50, 730)]
+  expect usage_of(meter(2, 50, none, 100), building) == estimated(200, [1])
+  expect usage_of(meter(2, 50, none, 0), building) == estimated(0, [])
+}
+
+test "an apartment that was lived in for as long is a better match than one of the same size" {
+  building = [meter(1, 50, 300, 2), meter(2, 80, 800), meter(3, 80, 800), meter(4, 80, 800)]
+  expect usage_of(meter(5, 50, none), building) == estimated(500, [2, 3, 4])
+}
+
+test "empty and unread apartments aren't comparable" {
+  building = [meter(1, 50, 20, 0), meter(2, 50, none), meter(3, 50, none)]
+  expect usage_of(building[1], building) == :unknown
+}
+
+test "the largest estimate fits" {
+  building = [meter(1, 1, 10_000_000, 1), meter(2, 1, 10_000_000, 1), meter(3, 1, 10_000_000, 1)]
+  expect usage_of(meter(4, 10_000, none, 366), building).units() == 36_600_000_000_000
+}
+
+// The units that it used for each square meter and lived day.
+fn rate(of: Meter, units: Units) -> F64 { F64(units) / F64(of.area) / F64(of.lived_days) }
+
+test "nobody is estimated to use more than every neighbor, or less" (own: Meter, others: [Meter]) {
+  :estimated(estimate) = usage_of(own, others) else return
+  if own.lived_days == 0 { return }
+
+  rates = others
+    .filter(other => other.lived_days > 0)
+    .filter_map(other => other.reading.map(units => rate(other, units)))
+  rounding = rate(own, 0.01)
+  expect rates.any(each => each <= rate(own, estimate.units) + rounding)
+  expect rates.any(each => each >= rate(own, estimate.units) - rounding)
+}
