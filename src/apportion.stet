@@ -1,0 +1,164 @@
+// Divides a building's bill among its apartments, and then among their tenants and owners.
+import json { Json }
+import sql { Row }
+import ./estimates { Area, LivedDays, Meter, Reading, Usage }
+import ./money { Cents, Percent, is_share_of }
+import ./occupancy { Charge, Period, Stay, Tenancy, are_charges_for, stays_in }
+
+// What the manager supplies. `estimate_cap` is a percentage of the building's floor area.
+pub data Terms { period: Period, total: Cents, fixed_percent: Percent, estimate_cap: Percent }
+
+pub data Apartment {
+  id: Int,
+  owner_id: Int,
+  area: Area,
+  reading: Reading?,
+  tenancies: List<Tenancy>,
+}
+
+// Why a whole bill is divided by floor area.
+pub type AreaOnlyReason = estimates_over_cap | nothing_to_compare | no_use
+pub AreaOnlyReason is Json
+pub AreaOnlyReason is Row
+
+// One apartment's share.
+pub data Line { usage: Usage, fixed: Cents, variable: Cents, charges: List<Charge> }
+
+spec fn Line.charged(self) -> Int { @charges.sum(charge => charge.fixed + charge.variable) }
+
+// There's a line for each apartment, in the same order.
+pub data Apportionment {
+  fixed: Cents,
+  variable: Cents,
+  area_only_reason: AreaOnlyReason?,
+  lines: List<Line>,
+}
+
+spec fn is_over_cap(apartments: [Apartment], cap: Percent) -> Bool {
+  unread = apartments.sum(each => if each.reading is none { each.area.units } else { 0 })
+  unread * 10_000 > cap.units * apartments.sum(each => each.area.units)
+}
+
+// The next two are in hundredths of a square meter.
+pub fn total_area(apartments: [Apartment]) -> Int { apartments.sum(each => each.area.units) }
+
+pub fn unread_area(apartments: [Apartment]) -> Int {
+  apartments.sum(each => if each.reading is none { each.area.units } else { 0 })
+}
+
+// An unknown usage has no weight, but then the bill isn't divided by use.
+fn weight(usage: Usage) -> Int {
+  if usage.units() is some(units) { units.units } else { 0 }
+}
+
+fn area_only_reason(apartments: [Apartment], usages: [Usage], cap: Percent) -> AreaOnlyReason? {
+  if unread_area(apartments) * 10_000 > cap.units * total_area(apartments) {
+    :estimates_over_cap
+  } else if usages.any(usage => usage is :unknown) {
+    :nothing_to_compare
+  } else if usages.all(usage => weight(usage) == 0) {
+    :no_use
+  } else {
+    none
+  }
+}
+
+fn meter_of(apartment: Apartment, period: Period) -> Meter {
+  stays = stays_in(period, apartment.owner_id, apartment.tenancies)
+  lived_days = LivedDays(stays.sum(stay => stay.lived_days()))
+  Meter { apartment_id: apartment.id, area: apartment.area, lived_days, reading: apartment.reading }
+}
+
+pub fn apportion(terms: Terms, apartments: [Apartment]) -> Apportionment {
+  proved require not apartments.is_empty()
+
+  // The two parts, the apartments' shares of each, and the charges all add up to the bill.
+  claim result.fixed + result.variable == terms.total
+  claim result.lines.sum(line => line.fixed) == result.fixed
+  claim result.lines.sum(line => line.variable) == result.variable
+  claim result.lines.sum(line => line.charged()) == terms.total
+
+  // The whole bill goes by area only with a reason, and always if estimates are over the cap.
+  claim result.fixed
+    == if result.area_only_reason is none {
+      money.percent_of(terms.total, terms.fixed_percent)
+    } else {
+      terms.total
+    }
+
+  claim (result.area_only_reason == :estimates_over_cap)
+    == is_over_cap(apartments, terms.estimate_cap)
+
+  claim (result.area_only_reason is none)
+    == (not is_over_cap(apartments, terms.estimate_cap)
+      and result.lines.all(line => line.usage is not :unknown)
+      and result.lines.any(line => weight(line.usage) > 0))
+
+  // The fixed part follows floor area, and the rest follows use.
+  claim result.lines.size == apartments.size
+  claim every at, line in result.lines {
+    area = apartments.sum(each => each.area.units)
+    is_share_of(line.fixed, result.fixed, apartments[at].area.units, area)
+  }
+
+  claim if result.area_only_reason is none {
+    used = result.lines.sum(line => weight(line.usage))
+    every line in result.lines {
+      is_share_of(line.variable, result.variable, weight(line.usage), used)
+    }
+  }
+
+  claim every at, line in result.lines {
+    if apartments[at].reading is some(reading) { weight(line.usage) == reading.units }
+  }
+
+  // Each share goes to that apartment's own tenants and owner.
+  claim every at, line in result.lines {
+    stays = stays_in(terms.period, apartments[at].owner_id, apartments[at].tenancies)
+    are_charges_for(line.charges, stays, line.fixed, line.variable)
+  }
+
+  meters = apartments.map(apartment => meter_of(apartment, terms.period))
+  usages = meters.map(meter => estimates.usage_of(meter, meters))
+  reason = area_only_reason(apartments, usages, terms.estimate_cap)
+
+  fixed = if reason is none {
+    money.percent_of(terms.total, terms.fixed_percent)
+  } else {
+    terms.total
+  }
+
+  variable = terms.total - fixed
+  fixed_shares = money.split(fixed, apartments.map(apartment => apartment.area.units))
+  weights = usages.map(usage => weight(usage))
+  variable_shares: List<Cents> = if reason is none {
+    money.split(variable, weights)
+  } else {
+    List.filled(apartments.size, 0)
+  }
+
+  lines = List.filled_by(apartments.size, at => {
+    line_for(apartments[at], terms.period, usages[at], fixed_shares[at], variable_shares[at])
+  })
+
+  prove lines.map(line => line.fixed) == fixed_shares
+  prove lines.map(line => line.variable) == variable_shares
+  prove lines.map(line => weight(line.usage)) == weights
+  prove lines.sum(line => weight(line.usage)) == weights.sum()
+  proof sum_same(lines, line => line.charged(), line => line.fixed + line.variable)
+  Apportionment { fixed, variable, area_only_reason: reason, lines }
+}
+
+fn line_for(
+  apartment: Apartment,
+  period: Period,
+  take usage: Usage,
+  fixed: Cents,
+  variable: Cents,
+) -> Line {
+  claim result.usage == usage and result.fixed == fixed and result.variable == variable
+  claim result.charged() == fixed + variable
+
+  stays = stays_in(period, apartment.owner_id, apartment.tenancies)
+  Line { usage, fixed, variable, charges: occupancy.charges_for(stays, fixed, variable) }
+}

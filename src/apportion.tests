@@ -1,0 +1,64 @@
+import time { Date }
+
+const year = Period {
+  first_day: Date { year: 2026, month: 1, day: 1 },
+  last_day: Date { year: 2026, month: 12, day: 31 },
+}
+
+fn terms(total: Cents, fixed_percent: Percent, estimate_cap: Percent) -> Terms {
+  Terms { period: year, total, fixed_percent, estimate_cap }
+}
+
+fn empty(id: Int, area: Area, reading: Reading?) -> Apartment {
+  Apartment { id, owner_id: id, area, reading, tenancies: [] }
+}
+
+fn let(id: Int, area: Area, reading: Reading?) -> Apartment {
+  tenancy = Tenancy { tenant_id: id, first_day: year.first_day, last_day: none }
+  Apartment { ..empty(id, area, reading), tenancies: [tenancy] }
+}
+
+fn Apportionment.shares(self) -> List<(Int, Int)> {
+  @lines.map(line => (Int(line.fixed), Int(line.variable)))
+}
+
+test "the fixed part follows area, and the rest follows use" {
+  divided = apportion(terms(100_000, 30, 25), [let(1, 50, 100), let(2, 100, 600)])
+  expect divided.area_only_reason is none
+  expect divided.shares() == [(10_000, 10_000), (20_000, 60_000)]
+}
+
+test "estimates may cover exactly as much area as the cap allows, and no more" {
+  building = [let(1, 75, 300), let(2, 25, none)]
+  at_cap = apportion(terms(100_000, 30, 25), building)
+  expect at_cap.area_only_reason is none
+  expect at_cap.shares() == [(22_500, 52_500), (7500, 17_500)]
+
+  over_cap = apportion(terms(100_000, 30, 24.99), building)
+  expect over_cap.area_only_reason == :estimates_over_cap
+  expect over_cap.shares() == [(75_000, 0), (25_000, 0)]
+}
+
+test "a cap of nothing still lets a building that's fully read go by use" {
+  divided = apportion(terms(101, 0, 0), [let(1, 50, 1), let(2, 50, 1)])
+  expect divided.area_only_reason is none and divided.shares() == [(0, 51), (0, 50)]
+}
+
+test "a bill goes by area if nothing is comparable" {
+  divided = apportion(terms(900, 30, 100), [empty(1, 50, 5), let(2, 100, none)])
+  expect divided.area_only_reason == :nothing_to_compare
+  expect divided.shares() == [(300, 0), (600, 0)]
+}
+
+test "a bill goes by area if no use was recorded" {
+  divided = apportion(terms(900, 30, 100), [let(1, 50, 0), let(2, 100, none)])
+  expect divided.area_only_reason == :no_use and divided.shares() == [(300, 0), (600, 0)]
+}
+
+test "an empty apartment's fixed charge goes to its owner" {
+  divided = apportion(terms(1000, 40, 50), [let(1, 50, 80), empty(2, 50, none)])
+  expect divided.lines.flat_map(line => line.charges) == [
+    Charge { stay: Stay { payer: :tenant(1), days: 365 }, fixed: 200, variable: 600 },
+    Charge { stay: Stay { payer: :owner(2), days: 365 }, fixed: 200, variable: 0 },
+  ]
+}
