@@ -8,6 +8,7 @@ import server/auth
 import server/http { Staff }
 import server/row_ids { Id }
 import server/tables
+import server/verbs
 
 // ## Callers
 
@@ -17,6 +18,10 @@ pub Role is Json
 pub Role is Row
 
 pub type Manager = Staff<Text>
+
+// A meter reader, or a manager, who may do all that a reader can.
+pub type Reader = verbs.HasRole<Text, 1>
+claim Int(Role.reader) == 1
 
 // The first migration adds this account, which is a manager.
 const admin_id: Str = "1"
@@ -56,6 +61,44 @@ pub Accounts is row_ids.Table {
   fn column() -> row_ids.Column { Accounts.whole().ids_in("id") }
 }
 
-pub fn accounts(manager: Manager) -> sql.Writable<Accounts, sql.Everyone> {
-  Accounts.whole().for_staff(manager)
+pub type Owners {}
+Owners is tables.Shared { name = "owner" }
+
+pub Owners is row_ids.Table {
+  Key = Int
+  fn column() -> row_ids.Column { Owners.whole().ids_in("id") }
 }
+
+pub type Buildings {}
+Buildings is tables.Shared { name = "building" }
+
+pub Buildings is row_ids.Table {
+  Key = Int
+  fn column() -> row_ids.Column { Buildings.whole().ids_in("id") }
+}
+
+pub type Apartments {}
+
+Apartments is tables.Shared {
+  name = "apartment"
+  fixed = ["building_id"]
+}
+
+pub Apartments is row_ids.Table {
+  Key = Int
+  fn column() -> row_ids.Column { Apartments.whole().ids_in("id") }
+}
+
+// ## What a manager reaches
+
+pub type All<T> = sql.Writable<T, sql.Everyone>
+
+pub fn accounts(manager: Manager) -> All<Accounts> { Accounts.whole().for_staff(manager) }
+
+pub fn owners(_: Manager) -> All<Owners> { Owners.rows() }
+pub fn buildings(_: Manager) -> All<Buildings> { Buildings.rows() }
+pub fn apartments(_: Manager) -> All<Apartments> { Apartments.rows() }
+
+// ## What a meter reader reaches
+
+pub fn buildings_to_read(_: Reader) -> sql.Rows<Buildings> { Buildings.rows().read_only() }

@@ -22,5 +22,20 @@ pub Migrations is db.Schema {
         insert into account (name, role) values ('admin', 'manager')
         """,
     ),
+    db.step(
+      "create_property",
+      """
+        create table owner (id bigserial primary key, name text not null);
+        create table building (id bigserial primary key, name text not null);
+        create table apartment (
+          id bigserial primary key,
+          building_id bigint not null references building,
+          owner_id bigint not null references owner,
+          label text not null,
+          area numeric(7, 2) not null check (area between 1 and 10000),
+          unique (building_id, label));
+        create index on apartment (owner_id)
+        """,
+    ),
   ]
 }

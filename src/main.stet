@@ -12,9 +12,11 @@ import server/http
 import ./access { Role }
 import ./accounts
 import ./database
+import ./property
 
 fn add_routes(edit router: http.Router<Text>) {
   accounts.add_routes(edit router)
+  property.add_routes(edit router)
   router.health("/healthz", () => true)
 }
 

@@ -41,3 +41,23 @@ pub fn add_account(name: Str, role: Str) -> Int { added(post_account(manager(), 
 pub fn sign_in(account: Int) -> TestClient {
   with_token("account {account}", manager().post("/accounts/{account}/token", "").text_at("token"))
 }
+
+// ## Property
+
+fn named(name: Str) -> Text { json.object().put("name", name).finish() }
+
+pub fn add_owner(name: Str) -> Int { added(manager().post("/owners", named(name))) }
+pub fn add_building(name: Str) -> Int { added(manager().post("/buildings", named(name))) }
+
+pub fn apartment_json(owner: Int, label: Str, area: Str) -> Text {
+  "\{\"owner_id\":{owner},\"label\":{json.quote(label)},\"area\":{area}\}"
+}
+
+pub fn post_apartment(building: Int, owner: Int, label: Str, area: Str) -> Reply {
+  manager().post("/buildings/{building}/apartments", apartment_json(owner, label, area))
+}
+
+// The first owner, building and apartment each have the id 1.
+pub fn add_first_apartment() {
+  _ = added(post_apartment(add_building("Elm"), add_owner("Olga"), "A", "50"))
+}

@@ -1,0 +1,35 @@
+import keys { KeyChecks }
+import server/scenarios
+import ./scenes { apartment_json, manager, post_apartment, with_server }
+
+with scenarios
+with Keys, KeyChecks = scenes.secrets()
+
+test "a manager keeps owners, buildings and apartments" {
+  with_server(() => {
+    scenes.add_first_apartment()
+    buyer = scenes.add_owner("Otto")
+    expect manager().put("/apartments/1", apartment_json(buyer, "A1", "50.25")).status() == 200
+
+    expect manager().get("/owners").json_at("items.1") == `{"id":2,"name":"Otto"}`
+    expect manager().get("/buildings").json_at("items") == `[{"id":1,"name":"Elm"}]`
+    expect manager().get("/buildings/1/apartments").json_at("items")
+      == `[{"id":1,"building_id":1,"owner_id":2,"label":"A1","area":50.25}]`
+
+    expect manager().delete("/apartments/1").status() == 204
+    expect manager().get("/buildings/1/apartments").int_at("items.size") == 0
+    expect manager().put("/apartments/1", apartment_json(buyer, "A1", "50")).status() == 404
+  })
+}
+
+test "an apartment needs a building, an owner, a label of its own and a possible area" {
+  with_server(() => {
+    scenes.add_first_apartment()
+    expect post_apartment(2, 1, "B", "50").status() == 404
+    expect post_apartment(1, 2, "B", "50").text_at("field") == "owner_id"
+    expect post_apartment(1, 1, "A", "50").status() == 409
+    for area in ["0", "-5", "10000.01", "50.001"] {
+      expect post_apartment(1, 1, "B", area).text_at("field") == "area"
+    }
+  })
+}
