@@ -89,6 +89,13 @@ pub Apartments is row_ids.Table {
   fn column() -> row_ids.Column { Apartments.whole().ids_in("id") }
 }
 
+pub type Tenancies {}
+
+Tenancies is tables.Shared {
+  name = "tenancy"
+  fixed = ["apartment_id"]
+}
+
 // ## What a manager reaches
 
 pub type All<T> = sql.Writable<T, sql.Everyone>
@@ -98,6 +105,7 @@ pub fn accounts(manager: Manager) -> All<Accounts> { Accounts.whole().for_staff(
 pub fn owners(_: Manager) -> All<Owners> { Owners.rows() }
 pub fn buildings(_: Manager) -> All<Buildings> { Buildings.rows() }
 pub fn apartments(_: Manager) -> All<Apartments> { Apartments.rows() }
+pub fn tenancies(_: Manager) -> All<Tenancies> { Tenancies.rows() }
 
 // ## What a meter reader reaches
 

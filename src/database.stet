@@ -37,5 +37,21 @@ pub Migrations is db.Schema {
         create index on apartment (owner_id)
         """,
     ),
+    // The exclusion compares ids as ranges, since a plain `=` there would need an extension.
+    db.step(
+      "create_tenancy",
+      """
+        create table tenancy (
+          id bigserial primary key,
+          apartment_id bigint not null references apartment,
+          tenant_id bigint not null references account,
+          first_day date not null,
+          last_day date check (last_day >= first_day),
+          constraint tenancies_never_overlap exclude using gist (
+            int8range(apartment_id, apartment_id, '[]') with &&,
+            daterange(first_day, last_day, '[]') with &&));
+        create index on tenancy (apartment_id, first_day)
+        """,
+    ),
   ]
 }

@@ -12,11 +12,14 @@ import server/http
 import ./access { Role }
 import ./accounts
 import ./database
+import ./tenancies
 import ./property
+import ./refusals
 
 fn add_routes(edit router: http.Router<Text>) {
   accounts.add_routes(edit router)
   property.add_routes(edit router)
+  tenancies.add_routes(edit router)
   router.health("/healthz", () => true)
 }
 
@@ -50,7 +53,7 @@ fn main() {
         port,
         http_config,
         request => access.sign_in(request, admin_token),
-        http.json_errors,
+        refusals.respond,
         add_routes,
       )
     }

@@ -27,7 +27,7 @@ test "an apartment needs a building, an owner, a label of its own and a possible
     scenes.add_first_apartment()
     expect post_apartment(2, 1, "B", "50").status() == 404
     expect post_apartment(1, 2, "B", "50").text_at("field") == "owner_id"
-    expect post_apartment(1, 1, "A", "50").status() == 409
+    expect post_apartment(1, 1, "A", "50").text_at("code") == "label_taken"
     for area in ["0", "-5", "10000.01", "50.001"] {
       expect post_apartment(1, 1, "B", area).text_at("field") == "area"
     }

@@ -61,3 +61,14 @@ pub fn post_apartment(building: Int, owner: Int, label: Str, area: Str) -> Reply
 pub fn add_first_apartment() {
   _ = added(post_apartment(add_building("Elm"), add_owner("Olga"), "A", "50"))
 }
+
+// ## Tenancies
+
+pub fn tenancy_json(tenant: Int, first_day: Str, last_day: Str? = none) -> Text {
+  body = json.object().put("tenant_id", tenant).put("first_day", first_day)
+  if last_day is some(day) { body.put("last_day", day).finish() } else { body.finish() }
+}
+
+pub fn post_tenancy(apartment: Int, tenant: Int, first_day: Str, last_day: Str? = none) -> Reply {
+  manager().post("/apartments/{apartment}/tenancies", tenancy_json(tenant, first_day, last_day))
+}

@@ -1,0 +1,21 @@
+// Words the database's refusals for the caller, who would otherwise only read "it already exists".
+import error
+import server/http
+
+fn explain(constraint: Str) -> error.Error? {
+  match constraint {
+    "apartment_building_id_label_key" =>
+      error.conflict("The building has an apartment with that label.", code: "label_taken")
+    "tenancies_never_overlap" =>
+      error.conflict("The apartment is let on some of those days.", code: "tenancy_overlaps")
+    else => none
+  }
+}
+
+pub fn respond(request: http.Request, failure: error.Error) -> http.Response {
+  if failure.cause is :duplicate(constraint) and explain(constraint) is some(explained) {
+    return http.json_errors(request, explained)
+  }
+
+  http.json_errors(request, failure)
+}
