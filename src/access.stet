@@ -5,7 +5,7 @@ import json { Json }
 import keys
 import sql { Row }
 import server/auth
-import server/http { Staff }
+import server/http { SignedIn, Staff }
 import server/row_ids { Id }
 import server/tables
 import server/verbs
@@ -42,6 +42,10 @@ pub fn sign_in(request: http.SignInRequest, admin_token: keys.Key) -> auth.SignI
     owner = Accounts.whole().find_by_token<TokenOwner>("token_hash", hash) else return :unknown
     :found("{owner.id}", Int(owner.role))
   })
+}
+
+pub fn account_id(caller: SignedIn<Text>) -> Int {
+  caller.id.to_int() else panic("sign_in names a caller by their account's id")
 }
 
 // ## Tables
@@ -96,6 +100,13 @@ Tenancies is tables.Shared {
   fixed = ["apartment_id"]
 }
 
+pub type Readings {}
+
+Readings is tables.Shared {
+  name = "reading"
+  fixed = ["apartment_id", "year"]
+}
+
 // ## What a manager reaches
 
 pub type All<T> = sql.Writable<T, sql.Everyone>
@@ -110,3 +121,11 @@ pub fn tenancies(_: Manager) -> All<Tenancies> { Tenancies.rows() }
 // ## What a meter reader reaches
 
 pub fn buildings_to_read(_: Reader) -> sql.Rows<Buildings> { Buildings.rows().read_only() }
+pub fn readings(_: Reader) -> All<Readings> { Readings.rows() }
+
+// All that a reader learns about an apartment.
+pub data Door is Row { id: Int, building_id: Int, label: Text }
+
+pub fn doors(_: Reader) -> sql.Rows<Door> {
+  "select id, building_id, label from {Apartments.rows()}"
+}

@@ -53,5 +53,17 @@ pub Migrations is db.Schema {
         create index on tenancy (apartment_id, first_day)
         """,
     ),
+    db.step(
+      "create_reading",
+      """
+        create table reading (
+          apartment_id bigint not null references apartment,
+          year integer not null,
+          units numeric(10, 2) not null check (units between 0 and 10000000),
+          read_by bigint not null references account,
+          submitted_at timestamptz not null default now(),
+          primary key (apartment_id, year))
+        """,
+    ),
   ]
 }

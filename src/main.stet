@@ -12,6 +12,7 @@ import server/http
 import ./access { Role }
 import ./accounts
 import ./database
+import ./readings
 import ./tenancies
 import ./property
 import ./refusals
@@ -20,6 +21,7 @@ fn add_routes(edit router: http.Router<Text>) {
   accounts.add_routes(edit router)
   property.add_routes(edit router)
   tenancies.add_routes(edit router)
+  readings.add_routes(edit router)
   router.health("/healthz", () => true)
 }
 

@@ -72,3 +72,9 @@ pub fn tenancy_json(tenant: Int, first_day: Str, last_day: Str? = none) -> Text 
 pub fn post_tenancy(apartment: Int, tenant: Int, first_day: Str, last_day: Str? = none) -> Reply {
   manager().post("/apartments/{apartment}/tenancies", tenancy_json(tenant, first_day, last_day))
 }
+
+// ## Readings
+
+pub fn put_reading(client: TestClient, apartment: Int, units: Str, year: Int = 2026) -> Reply {
+  client.put("/apartments/{apartment}/readings/{year}", "\{\"units\":{units}\}")
+}
