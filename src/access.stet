@@ -107,6 +107,13 @@ Readings is tables.Shared {
   fixed = ["apartment_id", "year"]
 }
 
+pub type Bills {}
+
+Bills is tables.Shared {
+  name = "bill"
+  fixed = ["building_id"]
+}
+
 // ## What a manager reaches
 
 pub type All<T> = sql.Writable<T, sql.Everyone>
@@ -117,6 +124,7 @@ pub fn owners(_: Manager) -> All<Owners> { Owners.rows() }
 pub fn buildings(_: Manager) -> All<Buildings> { Buildings.rows() }
 pub fn apartments(_: Manager) -> All<Apartments> { Apartments.rows() }
 pub fn tenancies(_: Manager) -> All<Tenancies> { Tenancies.rows() }
+pub fn bills(_: Manager) -> All<Bills> { Bills.rows() }
 
 // ## What a meter reader reaches
 

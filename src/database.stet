@@ -65,5 +65,23 @@ pub Migrations is db.Schema {
           primary key (apartment_id, year))
         """,
     ),
+    db.step(
+      "create_bill",
+      """
+        create table bill (
+          id bigserial primary key,
+          building_id bigint not null references building,
+          first_day date not null,
+          last_day date not null check (last_day - first_day between 0 and 365),
+          year integer not null generated always as (extract(year from last_day)::integer) stored,
+          total_cents bigint not null check (total_cents >= 0),
+          fixed_percent numeric(5, 2) not null check (fixed_percent between 0 and 100),
+          estimate_cap_percent numeric(5, 2) not null check (estimate_cap_percent between 0 and 100),
+          constraint one_bill_a_year unique (building_id, year),
+          constraint bills_never_overlap exclude using gist (
+            int8range(building_id, building_id, '[]') with &&,
+            daterange(first_day, last_day, '[]') with &&))
+        """,
+    ),
   ]
 }

@@ -12,6 +12,7 @@ import server/http
 import ./access { Role }
 import ./accounts
 import ./database
+import ./bills
 import ./readings
 import ./tenancies
 import ./property
@@ -22,6 +23,7 @@ fn add_routes(edit router: http.Router<Text>) {
   property.add_routes(edit router)
   tenancies.add_routes(edit router)
   readings.add_routes(edit router)
+  bills.add_routes(edit router)
   router.health("/healthz", () => true)
 }
 

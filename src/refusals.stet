@@ -8,6 +8,10 @@ fn explain(constraint: Str) -> error.Error? {
       error.conflict("The building has an apartment with that label.", code: "label_taken")
     "tenancies_never_overlap" =>
       error.conflict("The apartment is let on some of those days.", code: "tenancy_overlaps")
+    "one_bill_a_year" =>
+      error.conflict("The building has a bill that ends in that year.", code: "year_billed")
+    "bills_never_overlap" =>
+      error.conflict("The building has a bill for some of those days.", code: "bill_overlaps")
     else => none
   }
 }

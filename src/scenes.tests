@@ -1,6 +1,6 @@
 // Helpers for the tests that run the real server beside an empty database, on a simulated network
 // and clock.
-import json
+import json { Json }
 import keys { FakeKeys }
 import server/db { Schema }
 import server/scenarios { Reply, TestClient, as_user }
@@ -77,4 +77,18 @@ pub fn post_tenancy(apartment: Int, tenant: Int, first_day: Str, last_day: Str? 
 
 pub fn put_reading(client: TestClient, apartment: Int, units: Str, year: Int = 2026) -> Reply {
   client.put("/apartments/{apartment}/readings/{year}", "\{\"units\":{units}\}")
+}
+
+// ## Bills
+
+pub data TestBill is Json {
+  first_day: Text = "2026-01-01",
+  last_day: Text = "2026-12-31",
+  total_cents: Int = 100_000,
+  fixed_percent: Int = 30,
+  estimate_cap_percent: Int = 25,
+}
+
+pub fn post_bill(building: Int, bill: TestBill = TestBill {}) -> Reply {
+  manager().post("/buildings/{building}/bills", json.encode(bill))
 }

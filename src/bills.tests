@@ -1,0 +1,54 @@
+import keys { KeyChecks }
+import server/scenarios
+import ./scenes { TestBill, added, manager, post_bill, with_server }
+
+with scenarios
+with Keys, KeyChecks = scenes.secrets()
+
+fn bill_for(first_day: Str, last_day: Str) -> TestBill { TestBill { first_day, last_day } }
+
+test "a manager enters, corrects and deletes a bill" {
+  with_server(() => {
+    building = scenes.add_building("Elm")
+    id = added(post_bill(building))
+    corrected = TestBill { ..bill_for("2026-07-01", "2027-06-30"), total_cents: 5 }
+    expect manager().put("/bills/{id}", json.encode(corrected)).status() == 200
+
+    listed = manager().get("/buildings/{building}/bills")
+    expect listed.int_at("items.0.year") == 2027 and listed.int_at("items.0.total_cents") == 5
+    expect listed.json_at("items.0.fixed_percent") == "30.00"
+
+    expect manager().delete("/bills/{id}").status() == 204
+    expect manager().put("/bills/{id}", json.encode(corrected)).status() == 404
+  })
+}
+
+test "a building has one bill a year, and no day is on two of them" {
+  with_server(() => {
+    (elm, oak) = (scenes.add_building("Elm"), scenes.add_building("Oak"))
+    _ = added(post_bill(elm, bill_for("2025-07-01", "2026-06-30")))
+    expect post_bill(elm, bill_for("2026-07-01", "2026-12-31")).text_at("code") == "year_billed"
+    expect post_bill(elm, bill_for("2026-06-30", "2027-06-29")).text_at("code") == "bill_overlaps"
+    expect post_bill(elm, bill_for("2026-07-01", "2027-06-30")).status() == 201
+    expect post_bill(oak).status() == 201
+  })
+}
+
+test "a bill needs a building, and a possible period, total and percentages" {
+  with_server(() => {
+    expect post_bill(1).status() == 404
+    building = scenes.add_building("Elm")
+    for (field, bill) in [
+      ("last_day", bill_for("2026-01-02", "2026-01-01")),
+      ("last_day", bill_for("2024-01-01", "2025-01-01")),
+      ("total_cents", TestBill { total_cents: -1 }),
+      ("total_cents", TestBill { total_cents: 100_000_000_001 }),
+      ("fixed_percent", TestBill { fixed_percent: 101 }),
+      ("estimate_cap_percent", TestBill { estimate_cap_percent: -1 }),
+    ] {
+      expect post_bill(building, bill).text_at("field") == field
+    }
+
+    expect post_bill(building, bill_for("2024-01-01", "2024-12-31")).status() == 201
+  })
+}
