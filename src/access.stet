@@ -125,6 +125,7 @@ pub fn buildings(_: Manager) -> All<Buildings> { Buildings.rows() }
 pub fn apartments(_: Manager) -> All<Apartments> { Apartments.rows() }
 pub fn tenancies(_: Manager) -> All<Tenancies> { Tenancies.rows() }
 pub fn bills(_: Manager) -> All<Bills> { Bills.rows() }
+pub fn readings_for_billing(_: Manager) -> sql.Rows<Readings> { Readings.rows().read_only() }
 
 // ## What a meter reader reaches
 

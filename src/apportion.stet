@@ -11,6 +11,7 @@ pub data Terms { period: Period, total: Cents, fixed_percent: Percent, estimate_
 pub data Apartment {
   id: Int,
   owner_id: Int,
+  label: Text,
   area: Area,
   reading: Reading?,
   tenancies: List<Tenancy>,
@@ -24,7 +25,7 @@ pub AreaOnlyReason is Row
 // One apartment's share.
 pub data Line { usage: Usage, fixed: Cents, variable: Cents, charges: List<Charge> }
 
-spec fn Line.charged(self) -> Int { @charges.sum(charge => charge.fixed + charge.variable) }
+pub spec fn Line.charged(self) -> Int { @charges.sum(charge => charge.fixed + charge.variable) }
 
 // There's a line for each apartment, in the same order.
 pub data Apportionment {
@@ -34,7 +35,7 @@ pub data Apportionment {
   lines: List<Line>,
 }
 
-spec fn is_over_cap(apartments: [Apartment], cap: Percent) -> Bool {
+pub spec fn is_over_cap(apartments: [Apartment], cap: Percent) -> Bool {
   unread = apartments.sum(each => if each.reading is none { each.area.units } else { 0 })
   unread * 10_000 > cap.units * apartments.sum(each => each.area.units)
 }
@@ -47,7 +48,7 @@ pub fn unread_area(apartments: [Apartment]) -> Int {
 }
 
 // An unknown usage has no weight, but then the bill isn't divided by use.
-fn weight(usage: Usage) -> Int {
+pub fn weight(usage: Usage) -> Int {
   if usage.units() is some(units) { units.units } else { 0 }
 }
 

@@ -12,6 +12,7 @@ import server/http
 import ./access { Role }
 import ./accounts
 import ./database
+import ./statements
 import ./bills
 import ./readings
 import ./tenancies
@@ -24,6 +25,7 @@ fn add_routes(edit router: http.Router<Text>) {
   tenancies.add_routes(edit router)
   readings.add_routes(edit router)
   bills.add_routes(edit router)
+  statements.add_routes(edit router)
   router.health("/healthz", () => true)
 }
 

@@ -1,5 +1,6 @@
 // Works out who answers for each day of an apartment's billing period, and divides the apartment's
 // share of the bill among them.
+import sql { Row }
 import time { Date }
 import ./money { Cents, is_share_of }
 
@@ -12,7 +13,7 @@ pub type Days = Int where 1 <= it <= 366
 pub fn Period.days(self) -> Days { @last_day.day_number() - @first_day.day_number() + 1 }
 
 // A tenancy with no last day is still running.
-pub data Tenancy { tenant_id: Int, first_day: Date, last_day: Date? }
+pub data Tenancy is Row { tenant_id: Int, first_day: Date, last_day: Date? }
 
 spec fn Tenancy.covers(self, day: Int) -> Bool {
   @first_day.day_number() <= day and (if @last_day is some(last) { day <= last.day_number() })

@@ -92,3 +92,22 @@ pub data TestBill is Json {
 pub fn post_bill(building: Int, bill: TestBill = TestBill {}) -> Reply {
   manager().post("/buildings/{building}/bills", json.encode(bill))
 }
+
+// Sets up the first building, and returns its bill for 2026.
+//
+// | Apartment | Owner    | Area | Reading | Tenants' accounts                                  |
+// | 1, A      | 1, Olga  | 50   | 300     | 2 (Ann) all year                                   |
+// | 2, B      | 2, Otto  | 100  | 1,000   | 3 (Bo) for 73 days, none for 73, 4 (Cy) for 219    |
+// | 3, C      | 1, Olga  | 50   | none    | 5 (Di) all year                                    |
+pub fn set_up_elm() -> Int {
+  add_first_apartment()
+  _ = added(post_apartment(1, add_owner("Otto"), "B", "100"))
+  _ = added(post_apartment(1, 1, "C", "50"))
+  _ = added(post_tenancy(1, add_account("Ann", "tenant"), "2020-01-01"))
+  _ = added(post_tenancy(2, add_account("Bo", "tenant"), "2020-01-01", "2026-03-14"))
+  _ = added(post_tenancy(2, add_account("Cy", "tenant"), "2026-05-27"))
+  _ = added(post_tenancy(3, add_account("Di", "tenant"), "2026-01-01", "2026-12-31"))
+  expect put_reading(manager(), 1, "300").status() == 204
+  expect put_reading(manager(), 2, "1000").status() == 204
+  added(post_bill(1))
+}

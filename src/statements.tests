@@ -1,0 +1,87 @@
+import json
+import keys { KeyChecks }
+import server/scenarios { Reply }
+import ./scenes { added, manager, post_bill, with_server }
+import ./sheet { ChargeLine }
+
+with scenarios
+with Keys, KeyChecks = scenes.secrets()
+
+fn charges(reply: Reply) -> List<Text> {
+  json.parse(reply.body).at("charges").decode<List<ChargeLine>>().map(line => {
+    payer = if line.tenant_id is some(id) { "tenant {id}" } else { "owner {line.owner_id else 0}" }
+    amounts = "{line.fixed_cents} + {line.variable_cents} = {line.total_cents}"
+    "{line.apartment_id}, {payer}, {line.days} days: {amounts}"
+  })
+}
+
+// Worked by hand. The fixed 300.00 is 1.50 for each square meter. A and B used 1,300 units on
+// 50 × 365 + 100 × 292 = 47,450 square meter days, so C's estimate for its 18,250 is 500. The other
+// 700.00 then goes 300 : 1,000 : 500, which leaves one cent for A and one for B.
+const elm_charges: List<Text> = [
+  "1, tenant 2, 365 days: 7500 + 11667 = 19167",
+  "2, tenant 3, 73 days: 3000 + 9722 = 12722",
+  "2, tenant 4, 219 days: 9000 + 29167 = 38167",
+  "2, owner 2, 73 days: 3000 + 0 = 3000",
+  "3, tenant 5, 365 days: 7500 + 19444 = 26944",
+]
+
+test "a preview divides a bill with a vacancy and an estimate" {
+  with_server(() => {
+    bill = scenes.set_up_elm()
+    previewed = manager().get("/bills/{bill}/preview")
+    expect charges(previewed) == elm_charges
+    expect previewed.json_at("summary") == concat_json([
+      `"first_day":"2026-01-01","last_day":"2026-12-31","total_cents":100000,"fixed_percent":30.00`,
+      `"estimate_cap_percent":25.00,"fixed_cents":30000,"variable_cents":70000,"total_area":200.00`,
+      `"estimated_area":50.00,"total_units":1800.00,"area_only_reason":null,"explanation":null`,
+    ])
+
+    expect previewed.json_at("apartments.2") == concat_json([
+      `"apartment_id":3,"label":"C","area":50.00,"units":500.00,"is_estimated":true`,
+      `"compared_with":[1,2],"fixed_cents":7500,"variable_cents":19444`,
+    ])
+  })
+}
+
+fn concat_json(fields: [Str]) -> Text { "\{{fields.join(",")}\}" }
+
+test "over the cap, the whole bill goes by area and the statement says why" {
+  with_server(() => {
+    bill = scenes.set_up_elm()
+    expect manager().delete("/apartments/1/readings/2026").status() == 204
+
+    previewed = manager().get("/bills/{bill}/preview")
+    expect previewed.text_at("summary.area_only_reason") == "estimates_over_cap"
+    expect previewed.text_at("summary.explanation")
+      == "Estimates would cover 100.00 of 200.00 m², "
+        + "which is more than the cap of 25.00%, so the whole bill is divided by floor area."
+    expect charges(previewed) == [
+      "1, tenant 2, 365 days: 25000 + 0 = 25000",
+      "2, tenant 3, 73 days: 10000 + 0 = 10000",
+      "2, tenant 4, 219 days: 30000 + 0 = 30000",
+      "2, owner 2, 73 days: 10000 + 0 = 10000",
+      "3, tenant 5, 365 days: 25000 + 0 = 25000",
+    ]
+  })
+}
+
+test "other years and other buildings make no difference" {
+  with_server(() => {
+    bill = scenes.set_up_elm()
+    _ = added(scenes.post_apartment(scenes.add_building("Oak"), 1, "A", "80"))
+    _ = added(scenes.post_tenancy(4, 2, "2026-01-01"))
+    _ = added(scenes.post_tenancy(2, 2, "2019-01-01", "2019-12-31"))
+    expect scenes.put_reading(manager(), 4, "77").status() == 204
+    expect scenes.put_reading(manager(), 3, "77", year: 2025).status() == 204
+    expect charges(manager().get("/bills/{bill}/preview")) == elm_charges
+  })
+}
+
+test "a bill can't be divided among no apartments" {
+  with_server(() => {
+    bill = added(post_bill(scenes.add_building("Elm")))
+    expect manager().get("/bills/{bill}/preview").text_at("code") == "no_apartments"
+    expect manager().get("/bills/2/preview").status() == 404
+  })
+}
