@@ -5,7 +5,7 @@ import json { Json }
 import keys
 import sql { Row }
 import server/auth
-import server/http { SignedIn, Staff }
+import server/http { Staff }
 import server/row_ids { Id }
 import server/tables
 import server/verbs
@@ -44,8 +44,8 @@ pub fn sign_in(request: http.SignInRequest, admin_token: keys.Key) -> auth.SignI
   })
 }
 
-pub fn account_id(caller: SignedIn<Text>) -> Int {
-  caller.id.to_int() else panic("sign_in names a caller by their account's id")
+pub fn account_id(caller_id: Str) -> Int {
+  caller_id.to_int() else panic("sign_in names a caller by their account's id")
 }
 
 // ## Tables
@@ -114,6 +114,20 @@ Bills is tables.Shared {
   fixed = ["building_id"]
 }
 
+pub type Statements {}
+Statements is tables.Shared { name = "statement" }
+
+pub Statements is row_ids.Table {
+  Key = Int
+  fn column() -> row_ids.Column { Statements.whole().ids_in("id") }
+}
+
+pub type Lines {}
+Lines is tables.Shared { name = "statement_line" }
+
+pub type Charges {}
+Charges is tables.Shared { name = "charge" }
+
 // ## What a manager reaches
 
 pub type All<T> = sql.Writable<T, sql.Everyone>
@@ -126,6 +140,9 @@ pub fn apartments(_: Manager) -> All<Apartments> { Apartments.rows() }
 pub fn tenancies(_: Manager) -> All<Tenancies> { Tenancies.rows() }
 pub fn bills(_: Manager) -> All<Bills> { Bills.rows() }
 pub fn readings_for_billing(_: Manager) -> sql.Rows<Readings> { Readings.rows().read_only() }
+pub fn statements(_: Manager) -> All<Statements> { Statements.rows() }
+pub fn lines(_: Manager) -> All<Lines> { Lines.rows() }
+pub fn charges(_: Manager) -> All<Charges> { Charges.rows() }
 
 // ## What a meter reader reaches
 

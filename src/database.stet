@@ -83,5 +83,57 @@ pub Migrations is db.Schema {
             daterange(first_day, last_day, '[]') with &&))
         """,
     ),
+    // A statement copies all that it shows, so that it stays as it was issued.
+    db.step(
+      "create_statement",
+      """
+        create table statement (
+          id bigserial primary key,
+          bill_id bigint not null references bill,
+          issued_by bigint not null references account,
+          issued_at timestamptz not null default now(),
+          first_day date not null,
+          last_day date not null,
+          total_cents bigint not null,
+          fixed_percent numeric(5, 2) not null,
+          estimate_cap_percent numeric(5, 2) not null,
+          fixed_cents bigint not null,
+          variable_cents bigint not null,
+          total_area numeric not null,
+          estimated_area numeric not null,
+          total_units numeric,
+          area_only_reason text,
+          explanation text,
+          check (fixed_cents + variable_cents = total_cents),
+          constraint issued_once unique (bill_id));
+        create table statement_line (
+          statement_id bigint not null references statement,
+          apartment_id bigint not null references apartment,
+          label text not null,
+          area numeric(7, 2) not null,
+          units numeric,
+          is_estimated boolean not null,
+          compared_with bigint[] not null,
+          fixed_cents bigint not null,
+          variable_cents bigint not null,
+          primary key (statement_id, apartment_id));
+        create index on statement_line (apartment_id);
+        create table charge (
+          id bigserial primary key,
+          statement_id bigint not null references statement,
+          apartment_id bigint not null,
+          tenant_id bigint references account,
+          owner_id bigint references owner,
+          days integer not null check (days between 1 and 366),
+          fixed_cents bigint not null check (fixed_cents >= 0),
+          variable_cents bigint not null check (variable_cents >= 0),
+          total_cents bigint not null check (total_cents = fixed_cents + variable_cents),
+          check ((tenant_id is null) <> (owner_id is null)),
+          foreign key (statement_id, apartment_id) references statement_line);
+        create index on charge (statement_id, id);
+        create index on charge (tenant_id, id) where tenant_id is not null;
+        create index on charge (owner_id) where owner_id is not null
+        """,
+    ),
   ]
 }

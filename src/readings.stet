@@ -44,7 +44,7 @@ fn submit_reading(reader: Reader, edit tx: Tx, id: Int, year: Year, new: NewRead
   _ = error.found(tx.find<Door>(access.doors(reader), id))
   tx.execute("""
     insert into {access.readings(reader)} (apartment_id, year, units, read_by)
-    values ({id}, {year}, {new.units}, {access.account_id(reader.caller)})
+    values ({id}, {year}, {new.units}, {access.account_id(reader.caller.id)})
     on conflict (apartment_id, year) do update
     set units = excluded.units, read_by = excluded.read_by, submitted_at = now()
     """)

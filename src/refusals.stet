@@ -12,6 +12,7 @@ fn explain(constraint: Str) -> error.Error? {
       error.conflict("The building has a bill that ends in that year.", code: "year_billed")
     "bills_never_overlap" =>
       error.conflict("The building has a bill for some of those days.", code: "bill_overlaps")
+    "issued_once" => error.conflict("The bill has a statement in force.", code: "already_issued")
     else => none
   }
 }

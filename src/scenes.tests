@@ -111,3 +111,9 @@ pub fn set_up_elm() -> Int {
   expect put_reading(manager(), 2, "1000").status() == 204
   added(post_bill(1))
 }
+
+// ## Statements
+
+pub fn post_statement(bill: Int, client: TestClient = manager()) -> Reply {
+  client.post("/bills/{bill}/statements", "")
+}

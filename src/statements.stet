@@ -1,18 +1,26 @@
 // The routes that turn a bill into a statement.
 import error
+import format
+import json { Json }
 import sql { Row }
-import server/db { Tx }
-import server/http
+import server/db { Page, Tx }
+import server/http { Created }
+import server/row
+import server/row_ids { Id }
 import server/verbs { Verbs }
-import ./access { Manager }
+import ./access { Manager, Statements }
 import ./apportion { Apartment, Terms }
 import ./bills { Bill }
 import ./estimates { Area, Reading }
+import ./inputs { Paging }
 import ./occupancy { Period, Tenancy }
-import ./sheet { Sheet }
+import ./sheet { ApartmentLine, ChargeLine, Sheet, Summary }
 
 pub fn add_routes(edit router: http.Router<Text>) {
   router.query("GET /bills/:id/preview", preview)
+  router.change("POST /bills/:id/statements", issue)
+  router.query("GET /bills/:id/statements", list_statements)
+  router.query("GET /statements/:id", show_statement)
 }
 
 data ApartmentRow is Row { id: Int, owner_id: Int, label: Text, area: Area, units: Reading? }
@@ -68,3 +76,62 @@ fn sheet_for(manager: Manager, edit tx: Tx, bill_id: Int) -> Sheet {
 
 // Shows what a statement would say if it were issued now.
 fn preview(manager: Manager, edit tx: Tx, id: Int) -> Sheet { sheet_for(manager, edit tx, id) }
+
+data Heading is Row {
+  id: Id<Statements>,
+  bill_id: Int,
+  issued_by: Int,
+  issued_at: Moment,
+  summary: Summary,
+}
+
+Heading is Json { writes_null = true }
+Heading is row_ids.Searchable { skip summary }  // It's part of the same row.
+
+data NewStatement is Row { bill_id: Int, issued_by: Int, summary: Summary }
+data NewLine is Row { statement_id: Int, line: ApartmentLine }
+data NewCharge is Row { statement_id: Int, charge: ChargeLine }
+
+fn issue(manager: Manager, edit tx: Tx, id: Int) -> Created<Heading> {
+  Sheet { summary, apartments, charges } = take sheet_for(manager, edit tx, id)
+
+  statements = access.statements(manager)
+  tx.insert(statements, NewStatement {
+    bill_id: id,
+    issued_by: access.account_id(manager.id),
+    summary,
+  })
+
+  heading = row.required(tx.one<Heading>("select * from {statements} where bill_id = {id}"))
+
+  statement_id = heading.id.value
+  _ = tx.insert_all(access.lines(manager), apartments.map(line => NewLine { statement_id, line }))
+  _ = tx.insert_all(
+    access.charges(manager),
+    charges.map(charge => NewCharge { statement_id, charge }),
+  )
+  Created(heading)
+}
+
+fn list_statements(manager: Manager, edit tx: Tx, id: Int, paging: Paging) -> Page<Heading> {
+  _ = error.found(tx.find<Bill>(access.bills(manager), id))
+  tx.page<Heading>(access.statements(manager).where("bill_id = {id}"), "id", paging.page())
+}
+
+data Statement is Json {
+  heading: format.Flat<Heading>,
+  apartments: List<ApartmentLine>,
+  charges: List<ChargeLine>,
+}
+
+fn show_statement(manager: Manager, edit tx: Tx, id: Int) -> Statement {
+  Statement {
+    heading: format.Flat(error.found(tx.find<Heading>(access.statements(manager), id))),
+    apartments: tx.all<ApartmentLine>(
+      "select * from {access.lines(manager)} where statement_id = {id} order by apartment_id"
+    ),
+    charges: tx.all<ChargeLine>(
+      "select * from {access.charges(manager)} where statement_id = {id} order by id"
+    ),
+  }
+}

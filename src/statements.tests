@@ -1,7 +1,9 @@
 import json
 import keys { KeyChecks }
-import server/scenarios { Reply }
-import ./scenes { added, manager, post_bill, with_server }
+import tasks
+import server/scenarios { Reply, kill, start }
+import server/test_db
+import ./scenes { added, post_statement, manager, post_bill, with_server }
 import ./sheet { ChargeLine }
 
 with scenarios
@@ -83,5 +85,46 @@ test "a bill can't be divided among no apartments" {
     bill = added(post_bill(scenes.add_building("Elm")))
     expect manager().get("/bills/{bill}/preview").text_at("code") == "no_apartments"
     expect manager().get("/bills/2/preview").status() == 404
+  })
+}
+
+test "a statement says what its preview did, whatever happens afterward" {
+  with_server(() => {
+    bill = scenes.set_up_elm()
+    previewed = manager().get("/bills/{bill}/preview")
+    id = added(post_statement(bill))
+
+    expect manager().put("/apartments/2", scenes.apartment_json(1, "Z", "10")).status() == 200
+    expect manager().delete("/tenancies/2").status() == 204
+    kill()
+    start([])
+
+    shown = manager().get("/statements/{id}")
+    for part in ["summary", "apartments", "charges"] {
+      expect shown.json_at(part) == previewed.json_at(part)
+    }
+
+    expect manager().get("/bills/{bill}/statements").int_at("items.0.id") == id
+    expect manager().delete("/bills/{bill}").status() == 409
+  })
+}
+
+test "when a bill is issued twice at once, it's charged once" {
+  with_server(() => {
+    bill = scenes.set_up_elm()
+    expect tasks.map_index(2, _ => post_statement(bill).status()).sorted() == [201, 409]
+    expect post_statement(bill).text_at("code") == "already_issued"
+    expect test_db.rows("select sum(total_cents) from charge")[0][0] == "100000"
+  })
+}
+
+test "a statement is saved once and whole, whatever fails as it's issued" {
+  set_time_limit(120s)
+  with_server(() => {
+    (bill, client) = (scenes.set_up_elm(), manager().with_header("idempotency-key", "k"))
+    _ = simulate(() => post_statement(bill, client))
+    id = added(post_statement(bill, client))
+    expect charges(manager().get("/statements/{id}")) == elm_charges
+    expect test_db.rows("select count(*) from statement")[0][0] == "1"
   })
 }
