@@ -135,5 +135,14 @@ pub Migrations is db.Schema {
         create index on charge (owner_id) where owner_id is not null
         """,
     ),
+    db.step(
+      "allow_withdrawal",
+      """
+        alter table statement add column withdrawn_at timestamptz;
+        alter table statement drop constraint issued_once;
+        create unique index issued_once on statement (bill_id) where withdrawn_at is null;
+        create index on statement (bill_id, id)
+        """,
+    ),
   ]
 }

@@ -117,3 +117,7 @@ pub fn set_up_elm() -> Int {
 pub fn post_statement(bill: Int, client: TestClient = manager()) -> Reply {
   client.post("/bills/{bill}/statements", "")
 }
+
+pub fn withdraw(statement: Int) {
+  expect manager().post("/statements/{statement}/withdraw", "").status() == 200
+}

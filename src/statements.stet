@@ -21,6 +21,7 @@ pub fn add_routes(edit router: http.Router<Text>) {
   router.change("POST /bills/:id/statements", issue)
   router.query("GET /bills/:id/statements", list_statements)
   router.query("GET /statements/:id", show_statement)
+  router.change("POST /statements/:id/withdraw", withdraw)
 }
 
 data ApartmentRow is Row { id: Int, owner_id: Int, label: Text, area: Area, units: Reading? }
@@ -82,6 +83,7 @@ data Heading is Row {
   bill_id: Int,
   issued_by: Int,
   issued_at: Moment,
+  withdrawn_at: Moment?,
   summary: Summary,
 }
 
@@ -102,7 +104,9 @@ fn issue(manager: Manager, edit tx: Tx, id: Int) -> Created<Heading> {
     summary,
   })
 
-  heading = row.required(tx.one<Heading>("select * from {statements} where bill_id = {id}"))
+  heading = row.required(
+    tx.one<Heading>("select * from {statements} where bill_id = {id} and withdrawn_at is null")
+  )
 
   statement_id = heading.id.value
   _ = tx.insert_all(access.lines(manager), apartments.map(line => NewLine { statement_id, line }))
@@ -134,4 +138,14 @@ fn show_statement(manager: Manager, edit tx: Tx, id: Int) -> Statement {
       "select * from {access.charges(manager)} where statement_id = {id} order by id"
     ),
   }
+}
+
+// A withdrawn statement stays on record, but its charges no longer count, and its bill can be
+// corrected and issued again.
+fn withdraw(manager: Manager, edit tx: Tx, id: Int) -> Heading {
+  statements = access.statements(manager)
+  tx.execute(
+    "update {statements} set withdrawn_at = now() where id = {id} and withdrawn_at is null"
+  )
+  error.found(tx.find<Heading>(statements, id))
 }

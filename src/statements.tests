@@ -1,7 +1,7 @@
 import json
 import keys { KeyChecks }
 import tasks
-import server/scenarios { Reply, kill, start }
+import server/scenarios { Reply, kill, start, wait }
 import server/test_db
 import ./scenes { added, post_statement, manager, post_bill, with_server }
 import ./sheet { ChargeLine }
@@ -126,5 +126,27 @@ test "a statement is saved once and whole, whatever fails as it's issued" {
     id = added(post_statement(bill, client))
     expect charges(manager().get("/statements/{id}")) == elm_charges
     expect test_db.rows("select count(*) from statement")[0][0] == "1"
+  })
+}
+
+test "a withdrawn statement stays on record, and its bill can be corrected and issued again" {
+  with_server(() => {
+    bill = scenes.set_up_elm()
+    first = added(post_statement(bill))
+    withdrawn_at = manager().post("/statements/{first}/withdraw", "").text_at("withdrawn_at")
+
+    expect scenes.put_reading(manager(), 3, "700").status() == 204
+    second = added(post_statement(bill))
+    expect manager().get("/statements/{second}").int_at("charges.4.variable_cents") == 24_500
+    expect charges(manager().get("/statements/{first}")) == elm_charges
+
+    // Withdrawing the first again changes neither.
+    wait(1m)
+    scenes.withdraw(first)
+    listed = manager().get("/bills/{bill}/statements")
+    expect listed.text_at("items.0.withdrawn_at") == withdrawn_at
+    expect listed.json_at("items.1.withdrawn_at") == "null"
+    expect post_statement(bill).text_at("code") == "already_issued"
+    expect manager().post("/statements/99/withdraw", "").status() == 404
   })
 }
