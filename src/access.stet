@@ -5,6 +5,7 @@ import json { Json }
 import keys
 import sql { Row }
 import server/auth
+import server/db { Tx }
 import server/http { Staff }
 import server/row_ids { Id }
 import server/tables
@@ -122,6 +123,10 @@ pub Statements is row_ids.Table {
   fn column() -> row_ids.Column { Statements.whole().ids_in("id") }
 }
 
+fn statements_in_force() -> sql.Rows<Statements> {
+  Statements.rows().where("withdrawn_at is null").read_only()
+}
+
 pub type Lines {}
 Lines is tables.Shared { name = "statement_line" }
 
@@ -148,6 +153,14 @@ pub fn charges(_: Manager) -> All<Charges> { Charges.rows() }
 
 pub fn buildings_to_read(_: Reader) -> sql.Rows<Buildings> { Buildings.rows().read_only() }
 pub fn readings(_: Reader) -> All<Readings> { Readings.rows() }
+
+pub fn is_year_issued(_: Reader, edit tx: Tx, building_id: Int, year: Int) -> Bool {
+  tx.one<Int>("""
+    select statement.id from {statements_in_force()} join {Bills.rows()} on bill.id = statement.bill_id
+    where bill.building_id = {building_id} and bill.year = {year}
+    """)
+    is not none
+}
 
 // All that a reader learns about an apartment.
 pub data Door is Row { id: Int, building_id: Int, label: Text }

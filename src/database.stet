@@ -1,5 +1,6 @@
 // The tables, and the rules that the database keeps for every route.
 import server/db
+import server/db_rules
 import server/idempotency_sql
 
 pub type Migrations {}
@@ -144,5 +145,47 @@ pub Migrations is db.Schema {
         create index on statement (bill_id, id)
         """,
     ),
+    db_rules.always(
+      "statement_adds_up",
+      "statement",
+      """
+        fixed_cents = (select sum(charge.fixed_cents) from charge where statement_id = statement.id)
+        and variable_cents
+          = (select sum(charge.variable_cents) from charge where statement_id = statement.id)
+        """,
+    ),
+    db_rules.always(
+      "statement_matches_bill",
+      "statement",
+      """
+        withdrawn_at is not null or exists (
+          select 1 from bill where bill.id = statement.bill_id
+            and bill.total_cents = statement.total_cents
+            and bill.first_day = statement.first_day and bill.last_day = statement.last_day
+            and bill.fixed_percent = statement.fixed_percent
+            and bill.estimate_cap_percent = statement.estimate_cap_percent)
+        """,
+      message: "The bill has a statement in force. Withdraw that first.",
+    ),
+    db_rules.on_update(
+      "statement_is_only_withdrawn",
+      "statement",
+      """
+        old.withdrawn_at is null and (
+          new.bill_id, new.issued_by, new.issued_at, new.first_day, new.last_day, new.total_cents,
+          new.fixed_percent, new.estimate_cap_percent, new.fixed_cents, new.variable_cents,
+          new.total_area, new.estimated_area, new.total_units, new.area_only_reason,
+          new.explanation
+        ) is not distinct from (
+          old.bill_id, old.issued_by, old.issued_at, old.first_day, old.last_day, old.total_cents,
+          old.fixed_percent, old.estimate_cap_percent, old.fixed_cents, old.variable_cents,
+          old.total_area, old.estimated_area, old.total_units, old.area_only_reason,
+          old.explanation)
+        """,
+    ),
+    db_rules.on_update("line_is_final", "statement_line", "false"),
+    db_rules.on_delete("line_is_kept", "statement_line", "false"),
+    db_rules.on_update("charge_is_final", "charge", "false"),
+    db_rules.on_delete("charge_is_kept", "charge", "false"),
   ]
 }

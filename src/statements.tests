@@ -3,7 +3,7 @@ import keys { KeyChecks }
 import tasks
 import server/scenarios { Reply, kill, start, wait }
 import server/test_db
-import ./scenes { added, post_statement, manager, post_bill, with_server }
+import ./scenes { TestBill, added, post_statement, manager, post_bill, with_server }
 import ./sheet { ChargeLine }
 
 with scenarios
@@ -148,5 +148,85 @@ test "a withdrawn statement stays on record, and its bill can be corrected and i
     expect listed.json_at("items.1.withdrawn_at") == "null"
     expect post_statement(bill).text_at("code") == "already_issued"
     expect manager().post("/statements/99/withdraw", "").status() == 404
+  })
+}
+
+test "a bill and its readings can't change while its statement is in force" {
+  with_server(() => {
+    bill = scenes.set_up_elm()
+    statement = added(post_statement(bill))
+    corrections = [
+      TestBill { total_cents: 5 },
+      TestBill { first_day: "2026-01-02" },
+      TestBill { last_day: "2026-12-30" },
+      TestBill { fixed_percent: 50 },
+      TestBill { estimate_cap_percent: 50 },
+    ].map(corrected => json.encode(corrected))
+
+    for corrected in corrections {
+      expect manager().put("/bills/{bill}", corrected).status() == 409
+    }
+
+    expect scenes.put_reading(manager(), 3, "700").text_at("code") == "already_issued"
+    expect manager().delete("/apartments/1/readings/2026").text_at("code") == "already_issued"
+    expect scenes.put_reading(manager(), 3, "700", year: 2027).status() == 204
+
+    scenes.withdraw(statement)
+    for corrected in corrections {
+      expect manager().put("/bills/{bill}", corrected).status() == 200
+    }
+  })
+}
+
+test "a reading or a correction that races the statement is either on it or refused" {
+  with_server(() => {
+    bill = scenes.set_up_elm()
+    statuses = simulate(only: [], () => tasks.map_index(3, at => match at {
+      0 => post_statement(bill).status()
+      1 => scenes.put_reading(manager(), 3, "700").status()
+      else => manager().put("/bills/{bill}", json.encode(TestBill { total_cents: 5 })).status()
+    }))
+
+    expect statuses[0] == 201
+    id = manager().get("/bills/{bill}/statements").int_at("items.0.id")
+    shown = manager().get("/statements/{id}")
+    expect (statuses[1], shown.json_at("apartments.2.units")) is (204, "700.00") | (409, "500.00")
+    expect (statuses[2], shown.int_at("summary.total_cents")) is (200, 5) | (409, 100_000)
+  })
+}
+
+// Returns what the log would say about a write that the database refuses.
+fn refusal(write: sql.Statement) -> Text {
+  _ = db.execute(write) catch e { return e.operator_message() }
+  "it was saved"
+}
+
+test "the database itself refuses to alter a statement" {
+  with_server(() => {
+    _ = added(post_statement(scenes.set_up_elm()))
+    free = TestBill { first_day: "2025-01-01", last_day: "2025-12-31", total_cents: 0 }
+    _ = added(post_statement(added(post_bill(1, free))))
+    with db.Pool = db.new_pool(), db.Db = test_db.of_scene() {
+      expect refusal("update charge set tenant_id = 3 where tenant_id = 2")
+        .contains("charge_is_final")
+      expect refusal("delete from charge").contains("statement_adds_up")
+      expect refusal("update statement_line set units = 1").contains("line_is_final")
+      expect refusal("update statement set explanation = 'none'")
+        .contains("statement_is_only_withdrawn")
+      expect refusal("""
+        insert into charge
+          (statement_id, apartment_id, owner_id, days, fixed_cents, variable_cents, total_cents)
+        values (1, 1, 1, 1, 1, 0, 1)
+        """)
+        .contains("statement_adds_up")
+
+      // The second statement's charges are all zero, so it would add up without one of them.
+      expect refusal("delete from charge where statement_id = 2 and tenant_id = 2")
+        .contains("charge_is_kept")
+
+      expect db.execute("update statement set withdrawn_at = now()") == 2
+      expect refusal("update statement set withdrawn_at = null")
+        .contains("statement_is_only_withdrawn")
+    }
   })
 }
