@@ -6,10 +6,11 @@ import keys
 import sql { Row }
 import server/auth
 import server/db { Tx }
-import server/http { Staff }
+import server/http { SignedIn, Staff }
 import server/row_ids { Id }
 import server/tables
 import server/verbs
+import ./charges { OwnCharge }
 
 // ## Callers
 
@@ -147,7 +148,7 @@ pub fn bills(_: Manager) -> All<Bills> { Bills.rows() }
 pub fn readings_for_billing(_: Manager) -> sql.Rows<Readings> { Readings.rows().read_only() }
 pub fn statements(_: Manager) -> All<Statements> { Statements.rows() }
 pub fn lines(_: Manager) -> All<Lines> { Lines.rows() }
-pub fn charges(_: Manager) -> All<Charges> { Charges.rows() }
+pub fn all_charges(_: Manager) -> All<Charges> { Charges.rows() }
 
 // ## What a meter reader reaches
 
@@ -167,4 +168,27 @@ pub data Door is Row { id: Int, building_id: Int, label: Text }
 
 pub fn doors(_: Reader) -> sql.Rows<Door> {
   "select id, building_id, label from {Apartments.rows()}"
+}
+
+// ## What a tenant reaches
+
+pub fn own_charges(caller: SignedIn<Text>) -> sql.Rows<OwnCharge> {
+  """
+    select charge.id, charge.statement_id, statement.issued_at, bill.year, building.name as building,
+      charge.days, charge.fixed_cents as charge_fixed, charge.variable_cents as charge_variable,
+      charge.total_cents as charge_total,
+      line.label, line.area, line.units, line.is_estimated, line.fixed_cents as line_fixed,
+      line.variable_cents as line_variable,
+      statement.first_day, statement.last_day, statement.total_cents, statement.fixed_percent,
+      statement.estimate_cap_percent, statement.fixed_cents, statement.variable_cents,
+      statement.total_area, statement.estimated_area, statement.total_units,
+      statement.area_only_reason, statement.explanation
+    from {Charges.rows()}
+    join {statements_in_force()} on statement.id = charge.statement_id
+    join {Lines.rows()} line
+      on line.statement_id = charge.statement_id and line.apartment_id = charge.apartment_id
+    join {Bills.rows()} on bill.id = statement.bill_id
+    join {Buildings.rows()} on building.id = bill.building_id
+    where charge.tenant_id = {account_id(caller.id)}
+    """
 }

@@ -12,6 +12,7 @@ import server/http
 import ./access { Role }
 import ./accounts
 import ./database
+import ./charges
 import ./statements
 import ./bills
 import ./readings
@@ -26,6 +27,7 @@ fn add_routes(edit router: http.Router<Text>) {
   readings.add_routes(edit router)
   bills.add_routes(edit router)
   statements.add_routes(edit router)
+  charges.add_routes(edit router)
   router.health("/healthz", () => true)
 }
 

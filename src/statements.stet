@@ -111,7 +111,7 @@ fn issue(manager: Manager, edit tx: Tx, id: Int) -> Created<Heading> {
   statement_id = heading.id.value
   _ = tx.insert_all(access.lines(manager), apartments.map(line => NewLine { statement_id, line }))
   _ = tx.insert_all(
-    access.charges(manager),
+    access.all_charges(manager),
     charges.map(charge => NewCharge { statement_id, charge }),
   )
   Created(heading)
@@ -135,7 +135,7 @@ fn show_statement(manager: Manager, edit tx: Tx, id: Int) -> Statement {
       "select * from {access.lines(manager)} where statement_id = {id} order by apartment_id"
     ),
     charges: tx.all<ChargeLine>(
-      "select * from {access.charges(manager)} where statement_id = {id} order by id"
+      "select * from {access.all_charges(manager)} where statement_id = {id} order by id"
     ),
   }
 }
