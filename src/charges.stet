@@ -4,13 +4,14 @@ import sql { Row }
 import server/db { Page }
 import server/http { SignedIn }
 import server/verbs { Verbs }
-import ./access
+import ./access { Manager }
 import ./estimates { Area, Units }
-import ./inputs { Paging }
+import ./inputs { Paging, Year }
 import ./sheet { Summary }
 
 pub fn add_routes(edit router: http.Router<Text>) {
   router.read("GET /my/charges", list_own_charges)
+  router.read("GET /vacancy-charges/:year", list_vacancy_totals)
 }
 
 // The share of the whole apartment, for the whole period.
@@ -54,4 +55,32 @@ pub OwnCharge is Row {
 
 fn list_own_charges(caller: SignedIn<Text>, paging: Paging) -> Page<OwnCharge> {
   db.page<OwnCharge>(access.own_charges(caller), "id desc", paging.page())
+}
+
+data VacancyTotal is Json, Row {
+  owner_id: Int,
+  name: Text,
+  buildings: Int,
+  vacant_days: Int,
+  fixed_cents: Int,
+  variable_cents: Int,
+  total_cents: Int,
+}
+
+// Totals each owner's charges over all buildings, in one query. Owners with none are left out.
+fn list_vacancy_totals(manager: Manager, year: Year, paging: Paging) -> Page<VacancyTotal> {
+  totals: sql.Rows<VacancyTotal> = """
+    select owner.id as owner_id, owner.name, count(distinct bill.building_id) as buildings,
+      sum(charge.days) as vacant_days,
+      sum(charge.fixed_cents)::bigint as fixed_cents,
+      sum(charge.variable_cents)::bigint as variable_cents,
+      sum(charge.total_cents)::bigint as total_cents
+    from {access.owners(manager)}
+    join {access.all_charges(manager)} on charge.owner_id = owner.id
+    join {access.statements(manager)} on statement.id = charge.statement_id
+    join {access.bills(manager)} on bill.id = statement.bill_id
+    where bill.year = {year} and statement.withdrawn_at is null
+    group by owner.id, owner.name
+    """
+  db.page<VacancyTotal>(totals, "owner_id", paging.page())
 }

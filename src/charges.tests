@@ -1,6 +1,8 @@
 import keys { KeyChecks }
 import server/scenarios { TestClient }
-import ./scenes { added, manager, post_statement, sign_in, with_server }
+import ./scenes {
+  TestBill, added, manager, post_apartment, post_bill, post_statement, sign_in, with_server,
+}
 
 with scenarios
 with Keys, KeyChecks = scenes.secrets()
@@ -43,5 +45,37 @@ test "a tenant sees only the statement in force, and why it went by area" {
     _ = added(post_statement(bill))
     expect totals(ann) == [25_000]
     expect ann.get("/my/charges").text_at("items.0.summary.explanation").contains("cap of 25.00%")
+  })
+}
+
+test "an owner's vacancy charges are totaled across buildings, for one year" {
+  with_server(() => {
+    _ = added(post_statement(scenes.set_up_elm()))  // Otto owes 30.00 for 73 days.
+
+    // Nobody lives in Oak, but one of Otto's two apartments there was heated.
+    oak = scenes.add_building("Oak")
+    for (owner, label, units) in [(2, "A", "10"), (2, "B", "0"), (1, "C", "0")] {
+      apartment = added(post_apartment(oak, owner, label, "40"))
+      expect scenes.put_reading(manager(), apartment, units).status() == 204
+    }
+
+    bill = added(post_bill(oak))
+    scenes.withdraw(added(post_statement(bill)))
+    _ = added(post_statement(bill))
+    earlier = TestBill { first_day: "2024-07-01", last_day: "2025-06-30", total_cents: 300 }
+    _ = added(post_statement(added(post_bill(oak, earlier))))
+
+    // A later sale doesn't move what has been charged.
+    expect manager().put("/apartments/2", scenes.apartment_json(1, "B", "100")).status() == 200
+
+    first_page = manager().get("/vacancy-charges/2026?limit=1")
+    expect first_page.json_at("items")
+      == `[{"owner_id":1,"name":"Olga","buildings":1,"vacant_days":365,"fixed_cents":10000,"variable_cents":0,"total_cents":10000}]`
+    expect manager()
+        .get("/vacancy-charges/2026?after={first_page.text_at("next")}")
+        .json_at("items")
+      == `[{"owner_id":2,"name":"Otto","buildings":2,"vacant_days":803,"fixed_cents":23000,"variable_cents":70000,"total_cents":93000}]`
+    expect manager().get("/vacancy-charges/2025").int_at("items.1.total_cents") == 200
+    expect manager().get("/vacancy-charges/2024").int_at("items.size") == 0
   })
 }
