@@ -52,3 +52,16 @@ test "a bill needs a building, and a possible period, total and percentages" {
     expect post_bill(building, bill_for("2024-01-01", "2024-12-31")).status() == 201
   })
 }
+
+// These two work only once, so the test of every route in main.tests can't try them as each role.
+test "only a manager enters or deletes a bill" {
+  with_server(() => {
+    id = added(post_bill(scenes.add_building("Elm")))
+    next = json.encode(bill_for("2027-01-01", "2027-12-31"))
+    for role in ["tenant", "reader"] {
+      client = scenes.sign_in(scenes.add_account("Ann", role))
+      expect client.post("/buildings/1/bills", next).status() == 403
+      expect client.delete("/bills/{id}").status() == 403
+    }
+  })
+}
