@@ -16,11 +16,17 @@ import ./inputs { Paging }
 import ./occupancy { Period, Tenancy }
 import ./sheet { ApartmentLine, ChargeLine, Sheet, Summary }
 
+// The largest statement has a charge for each day of each of a thousand apartments.
+const whole_statement = http.Options { cpu: 10s, time_limit: 3m }
+
 pub fn add_routes(edit router: http.Router<Text>) {
-  router.query("GET /bills/:id/preview", preview)
-  router.change("POST /bills/:id/statements", issue)
+  router.with(whole_statement, group => {
+    group.query("GET /bills/:id/preview", preview)
+    group.change("POST /bills/:id/statements", issue)
+    group.query("GET /statements/:id", show_statement)
+  })
+
   router.query("GET /bills/:id/statements", list_statements)
-  router.query("GET /statements/:id", show_statement)
   router.change("POST /statements/:id/withdraw", withdraw)
 }
 

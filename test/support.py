@@ -33,7 +33,7 @@ def server():
                 call("GET", "/owners")
                 break
             time.sleep(0.1)
-        yield process
+        yield
     except BaseException:
         print("".join(open("log").readlines()[-20:]))
         raise

@@ -1,0 +1,63 @@
+#!/usr/bin/env python3
+"""Issues the largest statement that the limits allow, on the built server."""
+import os
+import subprocess
+import time
+import urllib.error
+
+from support import call, server
+
+APARTMENTS = 1000
+TOTAL = 100_000_000_000
+
+
+def sql(statement):
+    subprocess.run(["psql", os.environ["DATABASE_URL"], "-qc", statement], check=True)
+
+
+def timed(method, path):
+    start = time.monotonic()
+    reply = call(method, path)
+    print(f"{method} {path}: {time.monotonic() - start:.1f} s")
+    return reply
+
+
+with server():
+    call("POST", "/owners", {"name": "Olga"})
+    call("POST", "/buildings", {"name": "Tower"})
+    tenant = call("POST", "/accounts", {"name": "Ann", "role": "tenant"})["id"]
+
+    # Half of the apartments are estimated. Each has a new tenancy every day, and one vacant day.
+    sql(f"""
+        insert into apartment (building_id, owner_id, label, area)
+        select 1, 1, rpad(n::text, 200, 'x'), 10000 - n * 7919 % 9999
+        from generate_series(1, {APARTMENTS}) n;
+        insert into reading (apartment_id, year, units, read_by)
+        select id, 2024, 10000000, 1 from apartment where id % 2 = 0;
+        insert into tenancy (apartment_id, tenant_id, first_day, last_day)
+        select id, {tenant}, date '2024-01-01' + n, date '2024-01-01' + n
+        from apartment, generate_series(1, 365) n;
+        """)
+
+    try:
+        call("POST", "/buildings/1/apartments", {"owner_id": 1, "label": "One more", "area": 50})
+        assert False, "the building should be full"
+    except urllib.error.HTTPError as refusal:
+        assert b"building_full" in refusal.read()
+
+    call("POST", "/buildings/1/bills", {
+        "first_day": "2024-01-01", "last_day": "2024-12-31", "total_cents": TOTAL,
+        "fixed_percent": 30, "estimate_cap_percent": 100,
+    })
+    charges = timed("GET", "/bills/1/preview")["charges"]
+    assert len(charges) == APARTMENTS * 366
+    assert sum(charge["total_cents"] for charge in charges) == TOTAL
+
+    issued = timed("POST", "/bills/1/statements")
+    assert issued["summary"]["area_only_reason"] is None
+    assert timed("GET", f"/statements/{issued['id']}")["charges"] == charges
+
+    [vacancies] = timed("GET", "/vacancy-charges/2024")["items"]
+    assert vacancies["vacant_days"] == APARTMENTS
+    assert vacancies["total_cents"] == sum(c["total_cents"] for c in charges if "owner_id" in c)
+    assert timed("POST", f"/statements/{issued['id']}/withdraw")["withdrawn_at"]
