@@ -10,7 +10,11 @@ pub data Period { first_day: Date, last_day: Date }
 
 pub type Days = Int where 1 <= it <= 366
 
-pub fn Period.days(self) -> Days { @last_day.day_number() - @first_day.day_number() + 1 }
+pub fn Period.days(self) -> Days {
+  claim result == range_list(@first_day.day_number(), @last_day.day_number() + 1).size
+
+  @last_day.day_number() - @first_day.day_number() + 1
+}
 
 // A tenancy with no last day is still running.
 pub data Tenancy is Row { tenant_id: Int, first_day: Date, last_day: Date? }
@@ -73,6 +77,8 @@ pub fn stays_in(period: Period, owner_id: Int, tenancies: [Tenancy]) -> List<Sta
 
   var stays = List<Stay>(), vacant_days: Int = period.days()
   for tenancy in tenancies {
+    invariant stays.sum(stay => stay.days) + vacant_days == period.days()
+
     days = tenancy.days_in(period)
     if days > vacant_days { panic("the database refuses tenancies that overlap") }
     if days > 0 { stays.push(Stay { payer: :tenant(tenancy.tenant_id), days }) }
