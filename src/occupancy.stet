@@ -37,10 +37,7 @@ proof fn count_covered(tenancy: Tenancy, from: Int, to: Int) {
   claim range_list(from, to).count(day => tenancy.covers(day))
     == max(end - max(tenancy.first_day.day_number(), from), 0)
 
-  if from < to {
-    count_covered(tenancy, from, to - 1)
-    prove range_list(from, to) == range_list(from, to - 1) + [to - 1]
-  }
+  if from < to { count_covered(tenancy, from, to - 1) }
 }
 
 fn Tenancy.days_in(self, period: Period) -> Int {

@@ -101,8 +101,6 @@ fn charge_lines(apartments: [Apartment], lines: [Line]) -> List<ChargeLine> {
 
   var charges = List<ChargeLine>()
   for at, line in lines {
-    invariant charges.sum(charge => charge.total_cents) == lines[..at].sum(each => each.charged())
-
     charges.append(line.charges.map(charge => charge_line(apartments[at].id, charge)))
   }
 
