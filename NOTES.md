@@ -26,3 +26,20 @@ Each has the answer that the program gives today.
    no tenants and no money.
 
 ## Other rules
+- A building has one bill for each year. Its period is 1 to 366 days, and it may be issued before
+  that ends, in which case a running tenancy is taken to last.
+- Every apartment that the building has when a statement is issued is on it. One with no tenancy
+  counts as vacant.
+- An unread apartment that nobody lived in is estimated at zero, and still counts toward the cap.
+- While a statement is in force, changes to its bill and to that year's readings get 409. Tenancies
+  and apartments can still be changed, but that only affects statements that are issued afterward.
+- A withdrawn statement stays on record for managers. Tenants no longer see it, and vacancy totals
+  leave it out.
+- A bill that has had a statement can't be deleted, and nor can an apartment that has a tenancy, a
+  reading or a charge. Accounts, owners and buildings can't be renamed or deleted.
+- A period that spans two calendar years counts wholly in the second, for readings and for vacancy
+  totals. An owner with no vacancy in that year isn't listed.
+- A tenant sees their apartment's use and share for the whole period, even if they had it for only
+  part. A tenant who has moved out keeps seeing their charges until their token is revoked.
+- The limits are 1,000 apartments in a building, an area of 1 to 10,000 m², a reading of 10,000,000
+  units, a bill of 1,000,000,000.00, a name or a label of 200 characters, and 200 items on a page.

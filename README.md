@@ -1,3 +1,65 @@
 # Heat cost apportionment
 
-An HTTP service on Postgres that divides a building's heating bill among its apartments, to the cent.
+An HTTP service on Postgres that divides a building's heating bill among its apartments, to the cent. Managers keep the records and issue statements, meter readers submit readings, and tenants see their own charges. NOTES.md has the rules and the open questions.
+
+## Running it
+It needs Postgres 14 or later, and makes its own tables in the database that DATABASE_URL names.
+
+    stet build
+    export ADMIN_TOKEN=$(openssl rand -hex 16)    # signs in as the first manager
+    DATABASE_URL=postgres://app@localhost/heat tmp/main
+
+It listens on HOST and PORT, which default to 127.0.0.1 and 8080. On an empty database, this issues a first statement:
+
+    api() { curl -s -X "$1" "127.0.0.1:8080$2" -H "Authorization: Bearer $ADMIN_TOKEN" ${3:+--json "$3"}; echo; }
+    api POST /owners '{"name": "Olga"}'
+    api POST /buildings '{"name": "Elm"}'
+    api POST /buildings/1/apartments '{"owner_id": 1, "label": "A", "area": 50}'
+    api POST /accounts '{"name": "Ann", "role": "tenant"}'
+    api POST /apartments/1/tenancies '{"tenant_id": 2, "first_day": "2026-03-15"}'
+    api PUT /apartments/1/readings/2026 '{"units": 1200.5}'
+    api POST /buildings/1/bills '{"first_day": "2026-01-01", "last_day": "2026-12-31",
+      "total_cents": 100000, "fixed_percent": 30, "estimate_cap_percent": 25}'
+    api POST /bills/1/statements
+    api GET /statements/1           # Ann owes 940.00, and Olga 60.00 for 73 vacant days
+    api GET /vacancy-charges/2026
+    api POST /accounts/2/token      # Ann's token, for GET /my/charges
+
+## How a bill is divided
+1. `fixed_percent` of the bill, to the nearest cent, is divided by floor area. The rest is divided by use.
+2. A missing reading is estimated from up to three apartments in the building that were read and lived in: the nearest in days lived in, then in floor area, then the lowest id. The estimate is their combined use for each square meter and lived day, times this apartment's area and lived days.
+3. The whole bill is divided by area if the unread apartments have more than `estimate_cap_percent` of it (`estimates_over_cap`), if there's nothing to estimate from (`nothing_to_compare`), or if all use is zero (`no_use`). The statement has that `area_only_reason`, and an `explanation` in words.
+4. An apartment's fixed share is divided by days, with the vacant days going to its owner. Its tenants divide its variable share by their days, and the owner pays that only if it had no tenant.
+5. In each division, shares are rounded down, and the leftover cents go to the largest remainders. A tie goes to the lower apartment id, or within an apartment to the earlier tenancy, with the owner last.
+
+## Routes
+Send `Authorization: Bearer TOKEN`. Money is in whole cents. Areas (m²), units and percentages have up to two decimals, and a first and a last day are both included. A list has `items`, and a `next` to pass as `?after=`. A write that's repeated with the same `Idempotency-Key` header is done once, apart from making a token. A failure has an `error`, and often a `code` or a `field`.
+
+| Who | Route | Body, or what it does |
+|-|-|-|
+| Manager | `POST`, `GET /accounts` | `name`, `role` (`tenant`, `reader` or `manager`) |
+| Manager | `POST`, `DELETE /accounts/:id/token` | Replaces the account's token, which is shown once, or revokes it |
+| Manager | `POST`, `GET /owners` and `/buildings` | `name`. Readers may list buildings too |
+| Manager | `POST`, `GET /buildings/:id/apartments`; `PUT`, `DELETE /apartments/:id` | `owner_id`, `label`, `area` |
+| Manager | `POST`, `GET /apartments/:id/tenancies`; `PUT`, `DELETE /tenancies/:id` | `tenant_id`, `first_day`, and `last_day` once it's known |
+| Reader, manager | `PUT`, `DELETE /apartments/:id/readings/:year` | `units`: how much was used in that year's billing period, and not a running count |
+| Reader, manager | `GET /buildings/:id/readings/:year` | Each apartment, with its reading or null |
+| Manager | `POST`, `GET /buildings/:id/bills`; `PUT`, `DELETE /bills/:id` | `first_day`, `last_day`, `total_cents`, `fixed_percent`, `estimate_cap_percent`. A bill's year is that of its last day |
+| Manager | `GET /bills/:id/preview` | What the statement would say now |
+| Manager | `POST`, `GET /bills/:id/statements` | Issues the statement, or lists those issued |
+| Manager | `GET /statements/:id` | Its summary, apartments and charges |
+| Manager | `POST /statements/:id/withdraw` | Cancels its charges, so that the bill can be corrected and issued again |
+| Manager | `GET /vacancy-charges/:year` | Each owner's total, across buildings |
+| Tenant | `GET /my/charges` | Their own charges, newest first, with the figures behind each |
+| Anyone | `GET /healthz` | Whether the server is up |
+
+## What's proved, and what isn't
+**Proved,** of every bill that the calculation finishes:
+- The fixed and variable parts, the apartments' shares and the charges each add up to the bill exactly, and none is negative.
+- The fixed part is the manager's percentage, unless the bill goes by area for one of the three reasons. An apartment's share of each part is within a cent of its exact proportion, and a reading is never replaced by an estimate.
+- A tenant is charged for exactly the days of their tenancy, and the owner for all the others. Each charge's two parts are within a cent of their proportion of the apartment's. An owner pays for no use in an apartment that had a tenant.
+- The bill goes by area for `estimates_over_cap` exactly when the unread area is over the cap, and the statement then has an explanation.
+
+**Checked by the database at every write:** a saved statement's charges add up to it, and it matches its bill while it's in force. It can only be withdrawn, and its charges can't be changed or deleted. A bill has one statement in force, and neither a building's bills nor an apartment's tenancies overlap.
+
+**Only tested:** the size of an estimate, who gets a leftover cent, the explanation's words, loading the records and copying the results onto a statement, the vacancy totals, who may see and do what, and races, retries and crashes. test/model.py compares the built server with a slow model on random buildings. test/largest.py issues a statement of 366,000 charges, which takes about 15 seconds.
