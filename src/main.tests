@@ -59,5 +59,5 @@ test "each route keeps tenants apart, and readers to their readings" {
 
 test "no sequence of requests gets a 500" (seed: request_search.Seed) {
   set_time_limit(5m)
-  request_search.run(with_server, seed, set_up_tenant)
+  request_search.run(with_server, seed, set_up_tenant, requests: 200)
 }
