@@ -2,7 +2,7 @@
 import json { Json }
 import sql { Row }
 import ./estimates { Area, LivedDays, Meter, Reading, Usage }
-import ./money { Cents, Percent, is_share_of }
+import ./money { Cents, Percent, are_leftovers_fair, is_share_of }
 import ./occupancy { Charge, Period, Stay, Tenancy, are_charges_for, stays_in }
 
 // What the manager supplies. `estimate_cap` is a percentage of the building's floor area.
@@ -107,6 +107,18 @@ pub fn apportion(terms: Terms, apartments: [Apartment]) -> Apportionment {
     every line in result.lines {
       is_share_of(line.variable, result.variable, weight(line.usage), used)
     }
+  }
+
+  // A leftover cent goes to the apartment that lost the most by rounding, or else to the earlier.
+  claim are_leftovers_fair(
+    result.lines.map(line => line.fixed),
+    result.fixed,
+    apartments.map(apartment => apartment.area.units),
+  )
+
+  claim if result.area_only_reason is none {
+    weights = result.lines.map(line => weight(line.usage))
+    are_leftovers_fair(result.lines.map(line => line.variable), result.variable, weights)
   }
 
   claim every at, line in result.lines {

@@ -19,15 +19,109 @@ pub fn percent_of(amount: Cents, percent: Percent) -> Cents {
   (amount * percent.units + 5000) / 10_000
 }
 
-type Money = Decimal(2)
+// True if no share was rounded up ahead of one that lost more by being rounded down, or ahead of an
+// earlier one that lost the same. With the total and `is_share_of`, that settles every cent.
+pub spec fn are_leftovers_fair(shares: [Cents], amount: Int, weights: [Int]) -> Bool {
+  whole = weights.sum()
+  shares.size == weights.size and every up, raised in shares {
+    every down, lowered in shares {
+      would_have_lost = amount * weights[up] - (raised - 1) * whole
+      lost = amount * weights[down] - lowered * whole
+      if would_have_lost < whole and lost >= 0 {
+        would_have_lost > lost or (would_have_lost == lost and up < down)
+      }
+    }
+  }
+}
+
+// A share that has been rounded down. It lost `remainder / whole` of a cent.
+data Rounded { at: Int, cents: Cents, remainder: i128 }
+
+fn Rounded.is_ahead_of(self, other: Rounded) -> Bool {
+  @remainder > other.remainder or (@remainder == other.remainder and @at < other.at)
+}
+
+fn round_down(at: Int, amount: Cents, weight: Int, whole: i128) -> Rounded {
+  proved require 0 <= weight <= whole and whole > 0
+  claim result.at == at and 0 <= result.remainder < whole
+  claim result.cents * whole + result.remainder == amount * weight
+
+  exact = i128(amount) * weight
+  Rounded { at, cents: Cents(exact / whole), remainder: exact % whole }
+}
+
+// Returns the share that has exactly `count` others ahead of it.
+fn ranked_at(shares: [Rounded], count: Int) -> Rounded {
+  proved require 0 <= count < shares.size and every at, share in shares { share.at == at }
+  claim shares.has(result)
+  claim shares.count(share => share.is_ahead_of(result)) == count
+
+  var ranked = copy shares
+  ranked.sort_with((a, b) => a.is_ahead_of(b))
+  spec found = ranked[count]
+  proof permutation_distinct(ranked, shares, share => share.at)
+  prove every at, share in ranked { share.is_ahead_of(found) == (at < count) }
+  prove ranked[..count].count(share => share.is_ahead_of(found)) == count
+  prove ranked[count..].count(share => share.is_ahead_of(found)) == 0
+  prove ranked.count(share => share.is_ahead_of(found)) == count
+  ranked[count]
+}
 
 // Divides an amount in proportion to the weights, by the largest remainder method: each share is
 // rounded down, and the leftover cents go to those that lost the most. A tie goes to the earlier.
+// `Decimal.split_by_weights` does the same, but its claims don't say who gets those cents.
 pub fn split(amount: Cents, weights: [Int]) -> List<Cents> {
   proved require weights.all(weight => weight >= 0) and weights.sum() > 0
   claim result.size == weights.size and result.sum() == amount
   claim every at, share in result { is_share_of(share, amount, weights[at], weights.sum()) }
+  claim are_leftovers_fair(result, amount, weights)
 
-  shares = Money.units(amount).split_by_weights(weights) else panic("some weight is positive")
-  shares.map(share => Cents(share.units))
+  whole = weights.sum(weight => i128(weight))
+  prove whole == weights.sum()
+  rounded = List.filled_by(weights.size, at => round_down(at, amount, weights[at], whole))
+  leftover = amount - rounded.sum(share => share.cents)
+  proof remainders_add_up(rounded, amount, weights, whole)
+  proof sum_bounds(rounded, share => share.remainder, 0, whole - 1)
+  prove rounded.sum(share => share.remainder) == leftover * whole
+  prove 0 <= leftover < rounded.size
+
+  first_without = ranked_at(rounded, leftover)
+  proof exact_shares_get_nothing(rounded, first_without, leftover, whole)
+  rounded.map(share => Cents(share.cents + Int(share.is_ahead_of(first_without))))
+}
+
+proof fn remainders_add_up(rounded: [Rounded], amount: Int, weights: [Int], whole: Int) {
+  require rounded.size == weights.size
+  require every at, share in rounded {
+    share.cents * whole + share.remainder == amount * weights[at]
+  }
+
+  claim rounded.sum(share => share.cents) * whole + rounded.sum(share => share.remainder)
+    == amount * weights.sum()
+
+  if rounded.size > 0 {
+    remainders_add_up(rounded[..rounded.size - 1], amount, weights[..weights.size - 1], whole)
+  }
+}
+
+// There are too few leftover cents to reach a share that lost nothing.
+proof fn exact_shares_get_nothing(rounded: [Rounded], cut: Rounded, leftover: Int, whole: Int) {
+  require cut.remainder >= 0 and every share in rounded { 0 <= share.remainder < whole }
+  require rounded.sum(share => share.remainder) == leftover * whole
+  require rounded.count(share => share.is_ahead_of(cut)) == leftover
+  claim every share in rounded {
+    if share.is_ahead_of(cut) { share.remainder > 0 }
+  }
+
+  if cut.remainder == 0 {
+    sum_le(rounded, share => share.remainder, share => (whole - 1) * Int(share.is_ahead_of(cut)))
+    sum_scaled(
+      rounded,
+      whole - 1,
+      share => Int(share.is_ahead_of(cut)),
+      share => (whole - 1) * Int(share.is_ahead_of(cut)),
+    )
+    prove rounded.sum(share => Int(share.is_ahead_of(cut))) == leftover
+    prove leftover == 0
+  }
 }

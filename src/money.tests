@@ -17,3 +17,11 @@ test "weights may be too large to add up in an Int" {
   expect split(100_000_000_000, [Int.max_value(), Int.max_value(), 1])
     == [50_000_000_000, 50_000_000_000, 0]
 }
+
+type Money = Decimal(2)
+
+test "a split agrees with the library's" (amount: Cents, first: Size, others: [Size]) {
+  weights = [first + 1] + others.map(weight => Int(weight))
+  expected = Money.units(amount).split_by_weights(weights) else panic("some weight is positive")
+  expect split(amount, weights).map(share => Int(share)) == expected.map(share => share.units)
+}

@@ -2,7 +2,7 @@
 // share of the bill among them.
 import sql { Row }
 import time { Date }
-import ./money { Cents, is_share_of }
+import ./money { Cents, are_leftovers_fair, is_share_of }
 
 // Here and in a tenancy, both the first day and the last are included.
 pub data Period { first_day: Date, last_day: Date }
@@ -96,6 +96,8 @@ pub data Charge { stay: Stay, fixed: Cents, variable: Cents }
 pub spec fn are_charges_for(charges: [Charge], stays: [Stay], fixed: Int, variable: Int) -> Bool {
   days = stays.sum(stay => stay.days)
   lived_days = stays.sum(stay => stay.lived_days())
+  all_days = stays.map(stay => Int(stay.days))
+  days_of_use = if lived_days > 0 { stays.map(stay => stay.lived_days()) } else { all_days }
   charges.size == stays.size
     and charges.sum(charge => charge.fixed) == fixed
     and charges.sum(charge => charge.variable) == variable
@@ -108,6 +110,8 @@ pub spec fn are_charges_for(charges: [Charge], stays: [Stay], fixed: Int, variab
           is_share_of(charge.variable, variable, charge.stay.days, days)
         }
     }
+    and are_leftovers_fair(charges.map(charge => charge.fixed), fixed, all_days)
+    and are_leftovers_fair(charges.map(charge => charge.variable), variable, days_of_use)
 }
 
 pub fn charges_for(stays: [Stay], fixed: Cents, variable: Cents) -> List<Charge> {
@@ -125,7 +129,11 @@ pub fn charges_for(stays: [Stay], fixed: Cents, variable: Cents) -> List<Charge>
   lived_days = stays.map(stay => stay.lived_days())
   fixed_shares = money.split(fixed, days)
   variable_shares = money.split(variable, if lived_days.sum() > 0 { lived_days } else { days })
-  List.filled_by(stays.size, at => {
+  charges = List.filled_by(stays.size, at => {
     Charge { stay: stays[at], fixed: fixed_shares[at], variable: variable_shares[at] }
   })
+
+  prove charges.map(charge => charge.fixed) == fixed_shares
+  prove charges.map(charge => charge.variable) == variable_shares
+  charges
 }
