@@ -64,7 +64,11 @@ fn area_only_reason(apartments: [Apartment], usages: [Usage], cap: Percent) -> A
   }
 }
 
-fn meter_of(apartment: Apartment, period: Period) -> Meter {
+pub fn meter_of(apartment: Apartment, period: Period) -> Meter {
+  claim result.apartment_id == apartment.id and result.area == apartment.area
+  claim result.reading == apartment.reading
+  claim result.lived_days == occupancy.days_let(apartment.tenancies, period)
+
   stays = stays_in(period, apartment.owner_id, apartment.tenancies)
   lived_days = LivedDays(stays.sum(stay => stay.lived_days()))
   Meter { apartment_id: apartment.id, area: apartment.area, lived_days, reading: apartment.reading }
@@ -72,6 +76,7 @@ fn meter_of(apartment: Apartment, period: Period) -> Meter {
 
 pub fn apportion(terms: Terms, apartments: [Apartment]) -> Apportionment {
   proved require not apartments.is_empty()
+  proved require apartments.strictly_sorted((a, b) => a.id < b.id)
 
   // The two parts, the apartments' shares of each, and the charges all add up to the bill.
   claim result.fixed + result.variable == terms.total
@@ -125,6 +130,15 @@ pub fn apportion(terms: Terms, apartments: [Apartment]) -> Apportionment {
     if apartments[at].reading is some(reading) { weight(line.usage) == reading.units }
   }
 
+  claim every at, line in result.lines {
+    building = apartments.map(apartment => meter_of(apartment, terms.period))
+    (line.usage is :metered(_)) == (apartments[at].reading is not none)
+      and (line.usage is :unknown) == estimates.has_nothing_to_compare(building[at], building)
+      and if line.usage is :estimated(estimate) {
+        estimates.is_estimate_for(estimate.units, estimate.compared_with, building[at], building)
+      }
+  }
+
   // Each share goes to that apartment's own tenants and owner.
   claim every at, line in result.lines {
     stays = stays_in(terms.period, apartments[at].owner_id, apartments[at].tenancies)
@@ -132,6 +146,7 @@ pub fn apportion(terms: Terms, apartments: [Apartment]) -> Apportionment {
   }
 
   meters = apartments.map(apartment => meter_of(apartment, terms.period))
+  prove meters.all_distinct(meter => meter.apartment_id)
   usages = meters.map(meter => estimates.usage_of(meter, meters))
   reason = area_only_reason(apartments, usages, terms.estimate_cap)
 

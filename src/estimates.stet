@@ -24,6 +24,57 @@ pub fn Usage.units(self) -> Units? {
   }
 }
 
+// ## What an estimate has to be
+// These follow README.md's words, and share nothing with the code below.
+
+spec fn Meter.was_read_and_lived_in(self) -> Bool { @reading is not none and @lived_days >= 1 }
+
+// True if `a` is more like `meter` than `b` is.
+spec fn is_nearer(meter: Meter, a: Meter, b: Meter) -> Bool {
+  (days_a, days_b) =
+    ((a.lived_days - meter.lived_days).abs(), (b.lived_days - meter.lived_days).abs())
+  (area_a, area_b) =
+    ((a.area.units - meter.area.units).abs(), (b.area.units - meter.area.units).abs())
+  if days_a != days_b {
+    days_a < days_b
+  } else if area_a != area_b {
+    area_a < area_b
+  } else {
+    a.apartment_id < b.apartment_id
+  }
+}
+
+spec fn is_among_nearest(meter: Meter, other: Meter, building: [Meter]) -> Bool {
+  other.was_read_and_lived_in()
+    and building.count(each => each.was_read_and_lived_in() and is_nearer(meter, each, other)) < 3
+}
+
+// True if `units` is what the three nearest apartments used for each square meter and lived day,
+// times this one's area and lived days, to the nearest hundredth. `compared_with` names just those.
+pub spec fn is_estimate_for(
+  units: Units,
+  compared_with: [Int],
+  meter: Meter,
+  building: [Meter],
+) -> Bool {
+  if meter.lived_days == 0 { return units == 0 and compared_with.size == 0 }
+
+  nearest = building.filter(other => is_among_nearest(meter, other, building))
+  used = nearest.sum(other => if other.reading is some(reading) { reading.units } else { 0 })
+  heated = nearest.sum(other => other.area.units * other.lived_days)
+  error = units.units * heated - used * (meter.area.units * meter.lived_days)
+  is_permutation(compared_with, nearest.map(other => other.apartment_id))
+    and -heated < 2 * error <= heated
+}
+
+pub spec fn has_nothing_to_compare(meter: Meter, building: [Meter]) -> Bool {
+  meter.reading is none
+    and meter.lived_days > 0
+    and building.all(other => other.reading is none or other.lived_days == 0)
+}
+
+// ## Estimating
+
 const most_comparables = 3
 
 fn Meter.is_comparable(self) -> Bool { @reading is not none and @lived_days > 0 }
@@ -33,6 +84,10 @@ fn Meter.area_days(self) -> Int { @area.units * @lived_days }
 // days they were lived in, and then in floor area.
 fn comparables(meter: Meter, building: [Meter]) -> List<Meter> {
   claim result.is_empty() == not building.any(other => other.is_comparable())
+  claim every other in result { other.was_read_and_lived_in() }
+  claim if building.all_distinct(other => other.apartment_id) {
+    is_permutation(result, building.filter(other => is_among_nearest(meter, other, building)))
+  }
 
   var others = building.filter(other => other.is_comparable())
   others.sort_by(other => {
@@ -40,8 +95,42 @@ fn comparables(meter: Meter, building: [Meter]) -> List<Meter> {
     (days_apart, (other.area.units - meter.area.units).abs(), other.apartment_id)
   })
 
+  prove others.sorted((a, b) => is_nearer(meter, a, b))
+  prove is_permutation(others, building.filter(other => other.was_read_and_lived_in()))
+  proof nearest_come_first(meter, building, others)
   others.truncate(most_comparables)
   others
+}
+
+proof fn nearest_come_first(meter: Meter, building: [Meter], ranked: [Meter]) {
+  require is_permutation(ranked, building.filter(other => other.was_read_and_lived_in()))
+  require ranked.sorted((a, b) => is_nearer(meter, a, b))
+  claim if building.all_distinct(other => other.apartment_id) {
+    nearest = building.filter(other => is_among_nearest(meter, other, building))
+    is_permutation(ranked[..min(ranked.size, 3)], nearest)
+  }
+
+  if building.all_distinct(other => other.apartment_id) {
+    usable = building.filter(other => other.was_read_and_lived_in())
+    size = min(ranked.size, 3)
+    prove usable.all_distinct(other => other.apartment_id)
+    permutation_distinct(ranked, usable, other => other.apartment_id)
+    prove every at, other in ranked { is_among_nearest(meter, other, building) == (at < 3) } by {
+      prove every i, each in ranked { is_nearer(meter, each, other) == (i < at) }
+      prove ranked[..at].count(each => is_nearer(meter, each, other)) == at
+      prove ranked[at..].count(each => is_nearer(meter, each, other)) == 0
+      prove ranked.count(each => is_nearer(meter, each, other)) == at
+      prove usable.count(each => is_nearer(meter, each, other)) == at
+      prove building.count(each => each.was_read_and_lived_in() and is_nearer(meter, each, other))
+        == at
+    }
+
+    filter_all(ranked[..size], other => is_among_nearest(meter, other, building))
+    filter_none(ranked[size..], other => is_among_nearest(meter, other, building))
+    filter_join(ranked[..size], ranked[size..], other => is_among_nearest(meter, other, building))
+    prove ranked.filter(other => is_among_nearest(meter, other, building)) == ranked[..size]
+    permutation_filter(ranked, usable, other => is_among_nearest(meter, other, building))
+  }
 }
 
 // An apartment with no reading is taken to have used as much, for each square meter and each day
@@ -54,10 +143,11 @@ pub fn usage_of(meter: Meter, building: [Meter]) -> Usage {
     result is not :metered(_)
   }
 
-  claim (result is :unknown)
-    == (meter.reading is none
-      and meter.lived_days > 0
-      and building.all(other => other.reading is none or other.lived_days == 0))
+  claim (result is :unknown) == has_nothing_to_compare(meter, building)
+
+  claim if building.all_distinct(other => other.apartment_id) and result is :estimated(estimate) {
+    is_estimate_for(estimate.units, estimate.compared_with, meter, building)
+  }
 
   if meter.reading is some(reading) { return :metered(reading) }
   if meter.lived_days == 0 { return :estimated(Estimate { units: 0, compared_with: [] }) }
@@ -65,6 +155,15 @@ pub fn usage_of(meter: Meter, building: [Meter]) -> Usage {
   others = comparables(meter, building)
   if others.is_empty() { return :unknown }
 
+  spec nearest = building.filter(other => is_among_nearest(meter, other, building))
+  proof permutation_sum(others, nearest, other => if other.reading is some(reading) {
+    reading.units
+  } else {
+    0
+  })
+
+  proof permutation_sum(others, nearest, other => other.area.units * other.lived_days)
+  proof permutation_map(others, nearest, other => other.apartment_id)
   used = others.sum(other => (other.reading else panic("a comparable was read")).units)
   units = used.mul_div(meter.area_days(), others.sum(other => other.area_days()), :half_up)
     else panic("the limits on areas and readings keep an estimate in range")

@@ -29,6 +29,10 @@ pub spec fn days_covered(tenancy: Tenancy, period: Period) -> Int {
     .count(day => tenancy.covers(day))
 }
 
+pub spec fn days_let(tenancies: [Tenancy], period: Period) -> Int {
+  tenancies.sum(tenancy => days_covered(tenancy, period))
+}
+
 proof fn count_covered(tenancy: Tenancy, from: Int, to: Int) {
   require from <= to
   decreases to - from
@@ -71,6 +75,7 @@ pub fn stays_in(period: Period, owner_id: Int, tenancies: [Tenancy]) -> List<Sta
   }
 
   claim every stay in result { stay.payer is :tenant(_) or stay.payer == :owner(owner_id) }
+  claim result.sum(stay => stay.lived_days()) == days_let(tenancies, period)
 
   var stays = List<Stay>(), vacant_days: Int = period.days()
   for tenancy in tenancies {

@@ -109,6 +109,10 @@ fn charge_lines(apartments: [Apartment], lines: [Line]) -> List<ChargeLine> {
 
 pub fn draw_up(terms: Terms, apartments: [Apartment]) -> Sheet {
   proved require not apartments.is_empty()
+
+  // Ties go by this order, and a charge names its apartment by its id.
+  require every at in 1..apartments.size { apartments[at - 1].id < apartments[at].id }
+
   claim result.summary.fixed_cents + result.summary.variable_cents == terms.total
   claim result.charges.sum(charge => charge.total_cents) == terms.total
 
@@ -119,6 +123,7 @@ pub fn draw_up(terms: Terms, apartments: [Apartment]) -> Sheet {
       and result.summary.explanation is not none
   }
 
+  prove apartments.strictly_sorted((a, b) => a.id < b.id)
   divided = apportion.apportion(terms, apartments)
   reason = divided.area_only_reason
   total_area = TotalArea.units(apportion.total_area(apartments))
