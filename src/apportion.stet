@@ -3,7 +3,7 @@ import json { Json }
 import sql { Row }
 import ./estimates { Area, LivedDays, Meter, Reading, Usage }
 import ./money { Cents, Percent, are_leftovers_fair, is_share_of }
-import ./occupancy { Charge, Period, Stay, Tenancy, are_charges_for, stays_in }
+import ./occupancy { Charge, Period, Stay, Tenancy, are_charges_for, are_stays_for, stays_in }
 
 // What the manager supplies. `estimate_cap` is a percentage of the building's floor area.
 pub data Terms { period: Period, total: Cents, fixed_percent: Percent, estimate_cap: Percent }
@@ -141,8 +141,9 @@ pub fn apportion(terms: Terms, apartments: [Apartment]) -> Apportionment {
 
   // Each share goes to that apartment's own tenants and owner.
   claim every at, line in result.lines {
-    stays = stays_in(terms.period, apartments[at].owner_id, apartments[at].tenancies)
-    are_charges_for(line.charges, stays, line.fixed, line.variable)
+    stays = line.charges.map(charge => charge.stay)
+    are_stays_for(stays, terms.period, apartments[at].owner_id, apartments[at].tenancies)
+      and are_charges_for(line.charges, stays, line.fixed, line.variable)
   }
 
   meters = apartments.map(apartment => meter_of(apartment, terms.period))
@@ -186,7 +187,16 @@ fn line_for(
 ) -> Line {
   claim result.usage == usage and result.fixed == fixed and result.variable == variable
   claim result.charged() == fixed + variable
+  claim are_stays_for(
+    result.charges.map(charge => charge.stay),
+    period,
+    apartment.owner_id,
+    apartment.tenancies,
+  )
+  claim are_charges_for(result.charges, result.charges.map(charge => charge.stay), fixed, variable)
 
   stays = stays_in(period, apartment.owner_id, apartment.tenancies)
-  Line { usage, fixed, variable, charges: occupancy.charges_for(stays, fixed, variable) }
+  charges = occupancy.charges_for(stays, fixed, variable)
+  prove charges.map(charge => charge.stay) == stays
+  Line { usage, fixed, variable, charges }
 }

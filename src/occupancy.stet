@@ -63,9 +63,56 @@ pub fn Stay.lived_days(self) -> Int {
   if @payer is :tenant(_) { @days } else { 0 }
 }
 
+// True if the stays are those of the tenancies that touch the period, in the same order, and then
+// the owner's if any days are left.
+pub spec fn are_stays_for(
+  stays: [Stay],
+  period: Period,
+  owner_id: Int,
+  tenancies: [Tenancy],
+) -> Bool {
+  let = tenancies.filter(tenancy => days_covered(tenancy, period) > 0)
+  vacant_days = period.days() - days_let(tenancies, period)
+  vacant_days >= 0 and stays.size == let.size + Int(vacant_days > 0) and every at, stay in stays {
+    if at < let.size {
+      stay.payer == :tenant(let[at].tenant_id) and stay.days == days_covered(let[at], period)
+    } else {
+      stay.payer == :owner(owner_id) and stay.days == vacant_days
+    }
+  }
+}
+
+pub proof fn stays_add_up(stays: [Stay], period: Period, owner_id: Int, tenancies: [Tenancy]) {
+  require are_stays_for(stays, period, owner_id, tenancies)
+  claim stays.sum(stay => stay.days) == period.days()
+  claim stays.sum(stay => stay.lived_days()) == days_let(tenancies, period)
+  claim every id: Int {
+    stays.sum(stay => if stay.payer == :tenant(id) { stay.days } else { 0 })
+      == tenancies.sum(each => if each.tenant_id == id { days_covered(each, period) } else { 0 })
+  }
+
+  let = tenancies.filter(tenancy => days_covered(tenancy, period) > 0)
+  prove let.sum(each => days_covered(each, period)) == days_let(tenancies, period)
+  prove stays[..let.size].map(stay => Int(stay.days)) == let.map(each => days_covered(each, period))
+  prove stays[..let.size].map(stay => stay.lived_days())
+    == let.map(each => days_covered(each, period))
+  prove stays[..let.size].sum(stay => stay.days) == days_let(tenancies, period)
+  prove stays[..let.size].sum(stay => stay.lived_days()) == days_let(tenancies, period)
+  prove every id: Int {
+    stays.sum(stay => if stay.payer == :tenant(id) { stay.days } else { 0 })
+      == let.sum(each => if each.tenant_id == id { days_covered(each, period) } else { 0 })
+  } by {
+    prove stays[..let.size].map(stay => if stay.payer == :tenant(id) { Int(stay.days) } else { 0 })
+      == let.map(each => if each.tenant_id == id { days_covered(each, period) } else { 0 })
+    prove stays[..let.size].sum(stay => if stay.payer == :tenant(id) { stay.days } else { 0 })
+      == let.sum(each => if each.tenant_id == id { days_covered(each, period) } else { 0 })
+  }
+}
+
 // Returns a stay for each tenancy that touches the period, in order, and then the owner's if any
 // days are left. The tenancies mustn't overlap.
 pub fn stays_in(period: Period, owner_id: Int, tenancies: [Tenancy]) -> List<Stay> {
+  claim are_stays_for(result, period, owner_id, tenancies)
   claim result.sum(stay => stay.days) == period.days()
 
   // Each tenant answers for exactly the days of their own tenancies, so the owner has the rest.
@@ -78,7 +125,12 @@ pub fn stays_in(period: Period, owner_id: Int, tenancies: [Tenancy]) -> List<Sta
   claim result.sum(stay => stay.lived_days()) == days_let(tenancies, period)
 
   var stays = List<Stay>(), vacant_days: Int = period.days()
-  for tenancy in tenancies {
+  for at, tenancy in tenancies {
+    invariant vacant_days == period.days() - days_let(tenancies[..at], period)
+    invariant stays.map(stay => (stay.payer, Int(stay.days)))
+      == tenancies[..at]
+        .filter(each => days_covered(each, period) > 0)
+        .map(each => (Payer.tenant(each.tenant_id), days_covered(each, period)))
     invariant stays.sum(stay => stay.days) + vacant_days == period.days()
 
     days = tenancy.days_in(period)

@@ -5,7 +5,9 @@ import time { Date }
 import ./apportion { Apartment, AreaOnlyReason, Line, Terms }
 import ./estimates { Area, Units }
 import ./money { Cents, Percent }
-import ./occupancy { Charge }
+import ./occupancy {
+  Charge, Days, Payer, Period, Stay, are_charges_for, are_stays_for, days_covered, days_let,
+}
 
 pub type TotalArea = Decimal(2)
 
@@ -46,7 +48,7 @@ pub data ChargeLine is Json, Row {
   apartment_id: Int,
   tenant_id: Int?,
   owner_id: Int?,
-  days: Int,
+  days: Days,
   fixed_cents: Cents,
   variable_cents: Cents,
   total_cents: Int,
@@ -56,6 +58,78 @@ pub data Sheet is Json {
   summary: Summary,
   apartments: List<ApartmentLine>,
   charges: List<ChargeLine>,
+}
+
+// What a charge means to someone who reads the statement.
+spec fn ChargeLine.as_read(self) -> Charge {
+  payer: Payer = if @tenant_id is some(id) { :tenant(id) } else { :owner(@owner_id else 0) }
+  Charge { stay: Stay { payer, days: @days }, fixed: @fixed_cents, variable: @variable_cents }
+}
+
+spec fn charges_on(apartment: Apartment, charges: [ChargeLine]) -> [ChargeLine] {
+  charges.filter(charge => charge.apartment_id == apartment.id)
+}
+
+// Nobody pays for a day that wasn't theirs, no day is charged twice or left out, and an owner never
+// pays for a tenant's heat.
+spec fn is_nobody_wronged(charges: [ChargeLine], apartment: Apartment, period: Period) -> Bool {
+  charges.sum(charge => charge.days) == period.days()
+    and every id: Int {
+      charges.sum(charge => if charge.tenant_id == id { charge.days } else { 0 })
+        == apartment.tenancies.sum(each => if each.tenant_id == id {
+          days_covered(each, period)
+        } else {
+          0
+        })
+    }
+    and every charge in charges {
+      if charge.owner_id is some(id) {
+        id == apartment.owner_id
+          and (charge.variable_cents == 0 or days_let(apartment.tenancies, period) == 0)
+      }
+    }
+}
+
+proof fn right_charges_wrong_nobody(
+  charges: [ChargeLine],
+  apartment: Apartment,
+  period: Period,
+  line: Line,
+) {
+  spec stays = line.charges.map(charge => charge.stay)
+
+  require charges.map(charge => charge.as_read()) == line.charges
+  require every charge in charges { (charge.tenant_id is none) != (charge.owner_id is none) }
+  require are_stays_for(stays, period, apartment.owner_id, apartment.tenancies)
+  require are_charges_for(line.charges, stays, line.fixed, line.variable)
+
+  claim is_nobody_wronged(charges, apartment, period)
+
+  occupancy.stays_add_up(stays, period, apartment.owner_id, apartment.tenancies)
+  prove every at, charge in charges {
+    charge.as_read() == line.charges[at] and stays[at] == charge.as_read().stay
+  }
+
+  prove charges.map(charge => Int(charge.days)) == stays.map(stay => Int(stay.days))
+  prove charges.sum(charge => charge.days) == period.days()
+  prove every id: Int {
+    charges.sum(charge => if charge.tenant_id == id { charge.days } else { 0 })
+      == stays.sum(stay => if stay.payer == :tenant(id) { stay.days } else { 0 })
+  } by {
+    prove charges.map(charge => if charge.tenant_id == id { Int(charge.days) } else { 0 })
+      == stays.map(stay => if stay.payer == :tenant(id) { Int(stay.days) } else { 0 })
+  }
+
+  prove every at, charge in charges {
+    if charge.owner_id is some(id) {
+      id == apartment.owner_id
+        and (charge.variable_cents == 0 or days_let(apartment.tenancies, period) == 0)
+    }
+  } by {
+    prove if charge.owner_id is some(id) {
+      stays[at].payer == :owner(id) and stays[at].lived_days() == 0
+    }
+  }
 }
 
 fn explain(reason: AreaOnlyReason, estimated: TotalArea, total: TotalArea, cap: Percent) -> Text {
@@ -84,6 +158,8 @@ fn apartment_line(apartment: Apartment, line: Line) -> ApartmentLine {
 }
 
 fn charge_line(apartment_id: Int, charge: Charge) -> ChargeLine {
+  claim result.as_read() == charge
+
   ChargeLine {
     apartment_id,
     tenant_id: if charge.stay.payer is :tenant(id) { id } else { none },
@@ -97,11 +173,45 @@ fn charge_line(apartment_id: Int, charge: Charge) -> ChargeLine {
 
 fn charge_lines(apartments: [Apartment], lines: [Line]) -> List<ChargeLine> {
   require apartments.size == lines.size
+  proved require apartments.strictly_sorted((a, b) => a.id < b.id)
+  claim every at, apartment in apartments {
+    charges_on(apartment, result)
+      == lines[at].charges.map(charge => charge_line(apartment.id, charge))
+  }
+
+  claim every charge in result {
+    apartments.any(apartment => apartment.id == charge.apartment_id)
+      and (charge.tenant_id is none) != (charge.owner_id is none)
+      and charge.total_cents == charge.fixed_cents + charge.variable_cents
+  }
+
   claim result.sum(charge => charge.total_cents) == lines.sum(line => line.charged())
 
   var charges = List<ChargeLine>()
   for at, line in lines {
-    charges.append(line.charges.map(charge => charge_line(apartments[at].id, charge)))
+    invariant every i, apartment in apartments {
+      charges_on(apartment, charges)
+        == if i < at {
+          lines[i].charges.map(charge => charge_line(apartment.id, charge))
+        } else {
+          []
+        }
+    }
+
+    added = line.charges.map(charge => charge_line(apartments[at].id, charge))
+    prove every i, apartment in apartments {
+      charges_on(apartment, charges + added)
+        == charges_on(apartment, charges) + if i == at { added } else { [] }
+    } by {
+      filter_join(charges, added, charge => charge.apartment_id == apartment.id)
+      if i == at {
+        filter_all(added, charge => charge.apartment_id == apartment.id)
+      } else {
+        filter_none(added, charge => charge.apartment_id == apartment.id)
+      }
+    }
+
+    charges.append(added)
   }
 
   charges
@@ -121,6 +231,27 @@ pub fn draw_up(terms: Terms, apartments: [Apartment]) -> Sheet {
     result.summary.variable_cents == 0
       and result.summary.area_only_reason == :estimates_over_cap
       and result.summary.explanation is not none
+  }
+
+  // Each charge is on one of these apartments, and has one payer.
+  claim every charge in result.charges {
+    apartments.any(apartment => apartment.id == charge.apartment_id)
+      and (charge.tenant_id is none) != (charge.owner_id is none)
+      and charge.total_cents == charge.fixed_cents + charge.variable_cents
+  }
+
+  // An apartment's charges go to its own tenants and owner, and divide its own line by their days.
+  claim result.apartments.size == apartments.size
+  claim every at, apartment in apartments {
+    line = result.apartments[at]
+    charges = charges_on(apartment, result.charges).map(charge => charge.as_read())
+    stays = charges.map(charge => charge.stay)
+    are_stays_for(stays, terms.period, apartment.owner_id, apartment.tenancies)
+      and are_charges_for(charges, stays, line.fixed_cents, line.variable_cents)
+  }
+
+  claim every apartment in apartments {
+    is_nobody_wronged(charges_on(apartment, result.charges), apartment, terms.period)
   }
 
   prove apartments.strictly_sorted((a, b) => a.id < b.id)
@@ -144,12 +275,29 @@ pub fn draw_up(terms: Terms, apartments: [Apartment]) -> Sheet {
     explanation: reason.map(why => explain(why, estimated_area, total_area, terms.estimate_cap)),
   }
 
+  charges = charge_lines(apartments, divided.lines)
+  prove every at, apartment in apartments {
+    read = charges_on(apartment, charges).map(charge => charge.as_read())
+    read == divided.lines[at].charges
+  }
+
+  prove every at, apartment in apartments {
+    is_nobody_wronged(charges_on(apartment, charges), apartment, terms.period)
+  } by {
+    right_charges_wrong_nobody(
+      charges_on(apartment, charges),
+      apartment,
+      terms.period,
+      divided.lines[at],
+    )
+  }
+
   Sheet {
     summary,
     apartments: List.filled_by(
       apartments.size,
       at => apartment_line(apartments[at], divided.lines[at]),
     ),
-    charges: charge_lines(apartments, divided.lines),
+    charges,
   }
 }
