@@ -2,7 +2,7 @@
 import json { Json }
 import sql { Row }
 import ./estimates { Area, LivedDays, Meter, Reading, Usage }
-import ./money { Cents, Percent, are_leftovers_fair, is_share_of }
+import ./money { Cents, Percent, is_split }
 import ./occupancy { Charge, Period, Stay, Tenancy, are_charges_for, are_stays_for, stays_in }
 
 // What the manager supplies. `estimate_cap` is a percentage of the building's floor area.
@@ -100,22 +100,13 @@ pub fn apportion(terms: Terms, apartments: [Apartment]) -> Apportionment {
       and result.lines.all(line => line.usage is not :unknown)
       and result.lines.any(line => weight(line.usage) > 0))
 
+  claim (result.area_only_reason == :nothing_to_compare)
+    == (not is_over_cap(apartments, terms.estimate_cap)
+      and result.lines.any(line => line.usage is :unknown))
+
   // The fixed part follows floor area, and the rest follows use.
   claim result.lines.size == apartments.size
-  claim every at, line in result.lines {
-    area = apartments.sum(each => each.area.units)
-    is_share_of(line.fixed, result.fixed, apartments[at].area.units, area)
-  }
-
-  claim if result.area_only_reason is none {
-    used = result.lines.sum(line => weight(line.usage))
-    every line in result.lines {
-      is_share_of(line.variable, result.variable, weight(line.usage), used)
-    }
-  }
-
-  // A leftover cent goes to the apartment that lost the most by rounding, or else to the earlier.
-  claim are_leftovers_fair(
+  claim is_split(
     result.lines.map(line => line.fixed),
     result.fixed,
     apartments.map(apartment => apartment.area.units),
@@ -123,11 +114,13 @@ pub fn apportion(terms: Terms, apartments: [Apartment]) -> Apportionment {
 
   claim if result.area_only_reason is none {
     weights = result.lines.map(line => weight(line.usage))
-    are_leftovers_fair(result.lines.map(line => line.variable), result.variable, weights)
+    is_split(result.lines.map(line => line.variable), result.variable, weights)
+  } else {
+    result.lines.all(line => line.variable == 0)
   }
 
   claim every at, line in result.lines {
-    if apartments[at].reading is some(reading) { weight(line.usage) == reading.units }
+    if apartments[at].reading is some(reading) { line.usage == :metered(reading) }
   }
 
   claim every at, line in result.lines {

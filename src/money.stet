@@ -20,7 +20,7 @@ pub fn percent_of(amount: Cents, percent: Percent) -> Cents {
 }
 
 // True if no share was rounded up ahead of one that lost more by being rounded down, or ahead of an
-// earlier one that lost the same. With the total and `is_share_of`, that settles every cent.
+// earlier one that lost the same.
 pub spec fn are_leftovers_fair(shares: [Cents], amount: Int, weights: [Int]) -> Bool {
   whole = weights.sum()
   shares.size == weights.size and every up, raised in shares {
@@ -32,6 +32,36 @@ pub spec fn are_leftovers_fair(shares: [Cents], amount: Int, weights: [Int]) -> 
       }
     }
   }
+}
+
+// True if the shares divide the amount in proportion to the weights, to the cent.
+pub spec fn is_split(shares: [Cents], amount: Int, weights: [Int]) -> Bool {
+  are_leftovers_fair(shares, amount, weights)
+    and shares.sum() == amount
+    and every at, share in shares { is_share_of(share, amount, weights[at], weights.sum()) }
+}
+
+// That leaves no choice about any cent, so a bill always divides the same way.
+pub proof fn only_one_split(a: [Cents], b: [Cents], amount: Int, weights: [Int]) {
+  require is_split(a, amount, weights) and is_split(b, amount, weights)
+  claim a == b
+
+  prove every i in 0..a.size {
+    every j in 0..a.size { not (a[i] > b[i] and a[j] < b[j]) }
+  }
+
+  if every i in 0..a.size { a[i] <= b[i] } {
+    same_if_never_more(a, b)
+  } else {
+    same_if_never_more(b, a)
+  }
+}
+
+proof fn same_if_never_more(a: [Cents], b: [Cents]) {
+  require a.size == b.size and every i in 0..a.size { a[i] <= b[i] }
+  claim a.sum() <= b.sum() and if a.sum() == b.sum() { a == b }
+
+  if a.size > 0 { same_if_never_more(a[..a.size - 1], b[..b.size - 1]) }
 }
 
 // A share that has been rounded down. It lost `remainder / whole` of a cent.
@@ -72,9 +102,7 @@ fn ranked_at(shares: [Rounded], count: Int) -> Rounded {
 // `Decimal.split_by_weights` does the same, but its claims don't say who gets those cents.
 pub fn split(amount: Cents, weights: [Int]) -> List<Cents> {
   proved require weights.all(weight => weight >= 0) and weights.sum() > 0
-  claim result.size == weights.size and result.sum() == amount
-  claim every at, share in result { is_share_of(share, amount, weights[at], weights.sum()) }
-  claim are_leftovers_fair(result, amount, weights)
+  claim is_split(result, amount, weights)
 
   whole = weights.sum(weight => i128(weight))
   prove whole == weights.sum()

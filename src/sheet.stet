@@ -3,7 +3,7 @@ import json { Json }
 import sql { Row }
 import time { Date }
 import ./apportion { Apartment, AreaOnlyReason, Line, Terms }
-import ./estimates { Area, Units }
+import ./estimates { Area, Meter, Units }
 import ./money { Cents, Percent }
 import ./occupancy {
   Charge, Days, Payer, Period, Stay, are_charges_for, are_stays_for, days_covered, days_let,
@@ -58,6 +58,34 @@ pub data Sheet is Json {
   summary: Summary,
   apartments: List<ApartmentLine>,
   charges: List<ChargeLine>,
+}
+
+// ## What a statement has to say
+
+spec fn Summary.repeats(self, terms: Terms, apartments: [Apartment]) -> Bool {
+  (@first_day, @last_day) == (terms.period.first_day, terms.period.last_day)
+    and @total_cents == terms.total
+    and (@fixed_percent, @estimate_cap_percent) == (terms.fixed_percent, terms.estimate_cap)
+    and @total_area.units == apartments.sum(each => each.area.units)
+    and @estimated_area.units
+      == apartments.sum(each => if each.reading is none { each.area.units } else { 0 })
+}
+
+spec fn ApartmentLine.used(self) -> Int {
+  if @units is some(units) { units.units } else { 0 }
+}
+
+// True if the line has the meter's reading, or else its estimate if one can be made.
+spec fn ApartmentLine.shows_use_of(self, meter: Meter, building: [Meter]) -> Bool {
+  if meter.reading is some(reading) {
+    not @is_estimated and @units == reading and @compared_with.size == 0
+  } else if estimates.has_nothing_to_compare(meter, building) {
+    @is_estimated and @units is none and @compared_with.size == 0
+  } else {
+    @is_estimated
+      and @units is some(units)
+      and estimates.is_estimate_for(units, @compared_with, meter, building)
+  }
 }
 
 // What a charge means to someone who reads the statement.
@@ -131,6 +159,8 @@ proof fn right_charges_wrong_nobody(
     }
   }
 }
+
+// ## Drawing one up
 
 fn explain(reason: AreaOnlyReason, estimated: TotalArea, total: TotalArea, cap: Percent) -> Text {
   cause: Text = match reason {
@@ -233,6 +263,58 @@ pub fn draw_up(terms: Terms, apartments: [Apartment]) -> Sheet {
       and result.summary.explanation is not none
   }
 
+  // It gives a reason whenever it goes by area, and only one that's true.
+  claim result.summary.repeats(terms, apartments)
+  claim (result.summary.explanation is none) == (result.summary.area_only_reason is none)
+  claim result.summary.area_only_reason
+    == if apportion.is_over_cap(apartments, terms.estimate_cap) {
+      :estimates_over_cap
+    } else if result.apartments.any(line => line.units is none) {
+      :nothing_to_compare
+    } else if result.apartments.all(line => line.used() == 0) {
+      :no_use
+    } else {
+      none
+    }
+
+  claim result.summary.fixed_cents
+    == if result.summary.area_only_reason is none {
+      money.percent_of(terms.total, terms.fixed_percent)
+    } else {
+      terms.total
+    }
+
+  // Each apartment has a line, with its own area and use.
+  claim result.apartments.size == apartments.size
+  claim every at, line in result.apartments {
+    (line.apartment_id, line.area) == (apartments[at].id, apartments[at].area)
+      and line.label == apartments[at].label
+  }
+
+  claim every at, line in result.apartments {
+    building = apartments.map(apartment => apportion.meter_of(apartment, terms.period))
+    line.shows_use_of(building[at], building)
+  }
+
+  // The lines divide the fixed part by area, and the rest by use.
+  claim money.is_split(
+    result.apartments.map(line => line.fixed_cents),
+    result.summary.fixed_cents,
+    apartments.map(apartment => apartment.area.units),
+  )
+  claim if result.summary.area_only_reason is none {
+    used = result.apartments.map(line => line.used())
+    result.summary.total_units is some(total)
+      and total.units == used.sum()
+      and money.is_split(
+        result.apartments.map(line => line.variable_cents),
+        result.summary.variable_cents,
+        used,
+      )
+  } else {
+    result.summary.total_units is none and result.apartments.all(line => line.variable_cents == 0)
+  }
+
   // Each charge is on one of these apartments, and has one payer.
   claim every charge in result.charges {
     apartments.any(apartment => apartment.id == charge.apartment_id)
@@ -241,7 +323,6 @@ pub fn draw_up(terms: Terms, apartments: [Apartment]) -> Sheet {
   }
 
   // An apartment's charges go to its own tenants and owner, and divide its own line by their days.
-  claim result.apartments.size == apartments.size
   claim every at, apartment in apartments {
     line = result.apartments[at]
     charges = charges_on(apartment, result.charges).map(charge => charge.as_read())
@@ -275,6 +356,19 @@ pub fn draw_up(terms: Terms, apartments: [Apartment]) -> Sheet {
     explanation: reason.map(why => explain(why, estimated_area, total_area, terms.estimate_cap)),
   }
 
+  lines = List.filled_by(apartments.size, at => apartment_line(apartments[at], divided.lines[at]))
+  prove lines.map(line => line.fixed_cents) == divided.lines.map(line => line.fixed)
+  prove lines.map(line => line.variable_cents) == divided.lines.map(line => line.variable)
+  prove lines.map(line => line.used()) == divided.lines.map(line => apportion.weight(line.usage))
+  prove every at, line in lines {
+    (line.units is none) == (divided.lines[at].usage is :unknown)
+      and line.used() == apportion.weight(divided.lines[at].usage)
+  }
+
+  prove lines.any(line => line.units is none) == divided.lines.any(line => line.usage is :unknown)
+  prove lines.all(line => line.used() == 0)
+    == not divided.lines.any(line => apportion.weight(line.usage) > 0)
+
   charges = charge_lines(apartments, divided.lines)
   prove every at, apartment in apartments {
     read = charges_on(apartment, charges).map(charge => charge.as_read())
@@ -292,12 +386,5 @@ pub fn draw_up(terms: Terms, apartments: [Apartment]) -> Sheet {
     )
   }
 
-  Sheet {
-    summary,
-    apartments: List.filled_by(
-      apartments.size,
-      at => apartment_line(apartments[at], divided.lines[at]),
-    ),
-    charges,
-  }
+  Sheet { summary, apartments: lines, charges }
 }
