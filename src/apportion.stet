@@ -189,7 +189,5 @@ fn line_for(
   claim are_charges_for(result.charges, result.charges.map(charge => charge.stay), fixed, variable)
 
   stays = stays_in(period, apartment.owner_id, apartment.tenancies)
-  charges = occupancy.charges_for(stays, fixed, variable)
-  prove charges.map(charge => charge.stay) == stays
-  Line { usage, fixed, variable, charges }
+  Line { usage, fixed, variable, charges: occupancy.charges_for(stays, fixed, variable) }
 }

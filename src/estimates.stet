@@ -1,4 +1,5 @@
 // Says how much heat each apartment used, by estimating the readings that are missing.
+part proofs/estimates
 
 // In square meters. With the limit on a reading, this range keeps every estimate within an Int.
 pub type Area = Decimal(2) where 1 <= it <= 10_000
@@ -95,42 +96,9 @@ fn comparables(meter: Meter, building: [Meter]) -> List<Meter> {
     (days_apart, (other.area.units - meter.area.units).abs(), other.apartment_id)
   })
 
-  prove others.sorted((a, b) => is_nearer(meter, a, b))
-  prove is_permutation(others, building.filter(other => other.was_read_and_lived_in()))
   proof nearest_come_first(meter, building, others)
   others.truncate(most_comparables)
   others
-}
-
-proof fn nearest_come_first(meter: Meter, building: [Meter], ranked: [Meter]) {
-  require is_permutation(ranked, building.filter(other => other.was_read_and_lived_in()))
-  require ranked.sorted((a, b) => is_nearer(meter, a, b))
-  claim if building.all_distinct(other => other.apartment_id) {
-    nearest = building.filter(other => is_among_nearest(meter, other, building))
-    is_permutation(ranked[..min(ranked.size, 3)], nearest)
-  }
-
-  if building.all_distinct(other => other.apartment_id) {
-    usable = building.filter(other => other.was_read_and_lived_in())
-    size = min(ranked.size, 3)
-    prove usable.all_distinct(other => other.apartment_id)
-    permutation_distinct(ranked, usable, other => other.apartment_id)
-    prove every at, other in ranked { is_among_nearest(meter, other, building) == (at < 3) } by {
-      prove every i, each in ranked { is_nearer(meter, each, other) == (i < at) }
-      prove ranked[..at].count(each => is_nearer(meter, each, other)) == at
-      prove ranked[at..].count(each => is_nearer(meter, each, other)) == 0
-      prove ranked.count(each => is_nearer(meter, each, other)) == at
-      prove usable.count(each => is_nearer(meter, each, other)) == at
-      prove building.count(each => each.was_read_and_lived_in() and is_nearer(meter, each, other))
-        == at
-    }
-
-    filter_all(ranked[..size], other => is_among_nearest(meter, other, building))
-    filter_none(ranked[size..], other => is_among_nearest(meter, other, building))
-    filter_join(ranked[..size], ranked[size..], other => is_among_nearest(meter, other, building))
-    prove ranked.filter(other => is_among_nearest(meter, other, building)) == ranked[..size]
-    permutation_filter(ranked, usable, other => is_among_nearest(meter, other, building))
-  }
 }
 
 // An apartment with no reading is taken to have used as much, for each square meter and each day

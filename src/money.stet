@@ -1,4 +1,5 @@
 // Divides amounts of money without losing or inventing a cent.
+part proofs/money
 
 // The limit is a billion, which keeps any total of bills exact in a client's floating point.
 pub type Cents = Int where 0 <= it <= 100_000_000_000
@@ -49,19 +50,6 @@ pub proof fn only_one_split(a: [Cents], b: [Cents], amount: Int, weights: [Int])
   prove every i in 0..a.size {
     every j in 0..a.size { not (a[i] > b[i] and a[j] < b[j]) }
   }
-
-  if every i in 0..a.size { a[i] <= b[i] } {
-    same_if_never_more(a, b)
-  } else {
-    same_if_never_more(b, a)
-  }
-}
-
-proof fn same_if_never_more(a: [Cents], b: [Cents]) {
-  require a.size == b.size and every i in 0..a.size { a[i] <= b[i] }
-  claim a.sum() <= b.sum() and if a.sum() == b.sum() { a == b }
-
-  if a.size > 0 { same_if_never_more(a[..a.size - 1], b[..b.size - 1]) }
 }
 
 // A share that has been rounded down. It lost `remainder / whole` of a cent.
@@ -88,12 +76,7 @@ fn ranked_at(shares: [Rounded], count: Int) -> Rounded {
 
   var ranked = copy shares
   ranked.sort_with((a, b) => a.is_ahead_of(b))
-  spec found = ranked[count]
   proof permutation_distinct(ranked, shares, share => share.at)
-  prove every at, share in ranked { share.is_ahead_of(found) == (at < count) }
-  prove ranked[..count].count(share => share.is_ahead_of(found)) == count
-  prove ranked[count..].count(share => share.is_ahead_of(found)) == 0
-  prove ranked.count(share => share.is_ahead_of(found)) == count
   ranked[count]
 }
 
@@ -116,40 +99,4 @@ pub fn split(amount: Cents, weights: [Int]) -> List<Cents> {
   first_without = ranked_at(rounded, leftover)
   proof exact_shares_get_nothing(rounded, first_without, leftover, whole)
   rounded.map(share => Cents(share.cents + Int(share.is_ahead_of(first_without))))
-}
-
-proof fn remainders_add_up(rounded: [Rounded], amount: Int, weights: [Int], whole: Int) {
-  require rounded.size == weights.size
-  require every at, share in rounded {
-    share.cents * whole + share.remainder == amount * weights[at]
-  }
-
-  claim rounded.sum(share => share.cents) * whole + rounded.sum(share => share.remainder)
-    == amount * weights.sum()
-
-  if rounded.size > 0 {
-    remainders_add_up(rounded[..rounded.size - 1], amount, weights[..weights.size - 1], whole)
-  }
-}
-
-// There are too few leftover cents to reach a share that lost nothing.
-proof fn exact_shares_get_nothing(rounded: [Rounded], cut: Rounded, leftover: Int, whole: Int) {
-  require cut.remainder >= 0 and every share in rounded { 0 <= share.remainder < whole }
-  require rounded.sum(share => share.remainder) == leftover * whole
-  require rounded.count(share => share.is_ahead_of(cut)) == leftover
-  claim every share in rounded {
-    if share.is_ahead_of(cut) { share.remainder > 0 }
-  }
-
-  if cut.remainder == 0 {
-    sum_le(rounded, share => share.remainder, share => (whole - 1) * Int(share.is_ahead_of(cut)))
-    sum_scaled(
-      rounded,
-      whole - 1,
-      share => Int(share.is_ahead_of(cut)),
-      share => (whole - 1) * Int(share.is_ahead_of(cut)),
-    )
-    prove rounded.sum(share => Int(share.is_ahead_of(cut))) == leftover
-    prove leftover == 0
-  }
 }

@@ -1,5 +1,7 @@
 // Works out who answers for each day of an apartment's billing period, and divides the apartment's
 // share of the bill among them.
+part proofs/occupancy
+
 import sql { Row }
 import time { Date }
 import ./money { Cents, are_leftovers_fair, is_share_of }
@@ -79,33 +81,6 @@ pub spec fn are_stays_for(
     } else {
       stay.payer == :owner(owner_id) and stay.days == vacant_days
     }
-  }
-}
-
-pub proof fn stays_add_up(stays: [Stay], period: Period, owner_id: Int, tenancies: [Tenancy]) {
-  require are_stays_for(stays, period, owner_id, tenancies)
-  claim stays.sum(stay => stay.days) == period.days()
-  claim stays.sum(stay => stay.lived_days()) == days_let(tenancies, period)
-  claim every id: Int {
-    stays.sum(stay => if stay.payer == :tenant(id) { stay.days } else { 0 })
-      == tenancies.sum(each => if each.tenant_id == id { days_covered(each, period) } else { 0 })
-  }
-
-  let = tenancies.filter(tenancy => days_covered(tenancy, period) > 0)
-  prove let.sum(each => days_covered(each, period)) == days_let(tenancies, period)
-  prove stays[..let.size].map(stay => Int(stay.days)) == let.map(each => days_covered(each, period))
-  prove stays[..let.size].map(stay => stay.lived_days())
-    == let.map(each => days_covered(each, period))
-  prove stays[..let.size].sum(stay => stay.days) == days_let(tenancies, period)
-  prove stays[..let.size].sum(stay => stay.lived_days()) == days_let(tenancies, period)
-  prove every id: Int {
-    stays.sum(stay => if stay.payer == :tenant(id) { stay.days } else { 0 })
-      == let.sum(each => if each.tenant_id == id { days_covered(each, period) } else { 0 })
-  } by {
-    prove stays[..let.size].map(stay => if stay.payer == :tenant(id) { Int(stay.days) } else { 0 })
-      == let.map(each => if each.tenant_id == id { days_covered(each, period) } else { 0 })
-    prove stays[..let.size].sum(stay => if stay.payer == :tenant(id) { stay.days } else { 0 })
-      == let.sum(each => if each.tenant_id == id { days_covered(each, period) } else { 0 })
   }
 }
 

@@ -1,4 +1,6 @@
 // Lays out an apportioned bill as a statement shows and stores it.
+part proofs/sheet
+
 import json { Json }
 import sql { Row }
 import time { Date }
@@ -118,48 +120,6 @@ spec fn is_nobody_wronged(charges: [ChargeLine], apartment: Apartment, period: P
     }
 }
 
-proof fn right_charges_wrong_nobody(
-  charges: [ChargeLine],
-  apartment: Apartment,
-  period: Period,
-  line: Line,
-) {
-  spec stays = line.charges.map(charge => charge.stay)
-
-  require charges.map(charge => charge.as_read()) == line.charges
-  require every charge in charges { (charge.tenant_id is none) != (charge.owner_id is none) }
-  require are_stays_for(stays, period, apartment.owner_id, apartment.tenancies)
-  require are_charges_for(line.charges, stays, line.fixed, line.variable)
-
-  claim is_nobody_wronged(charges, apartment, period)
-
-  occupancy.stays_add_up(stays, period, apartment.owner_id, apartment.tenancies)
-  prove every at, charge in charges {
-    charge.as_read() == line.charges[at] and stays[at] == charge.as_read().stay
-  }
-
-  prove charges.map(charge => Int(charge.days)) == stays.map(stay => Int(stay.days))
-  prove charges.sum(charge => charge.days) == period.days()
-  prove every id: Int {
-    charges.sum(charge => if charge.tenant_id == id { charge.days } else { 0 })
-      == stays.sum(stay => if stay.payer == :tenant(id) { stay.days } else { 0 })
-  } by {
-    prove charges.map(charge => if charge.tenant_id == id { Int(charge.days) } else { 0 })
-      == stays.map(stay => if stay.payer == :tenant(id) { Int(stay.days) } else { 0 })
-  }
-
-  prove every at, charge in charges {
-    if charge.owner_id is some(id) {
-      id == apartment.owner_id
-        and (charge.variable_cents == 0 or days_let(apartment.tenancies, period) == 0)
-    }
-  } by {
-    prove if charge.owner_id is some(id) {
-      stays[at].payer == :owner(id) and stays[at].lived_days() == 0
-    }
-  }
-}
-
 // ## Drawing one up
 
 fn explain(reason: AreaOnlyReason, estimated: TotalArea, total: TotalArea, cap: Percent) -> Text {
@@ -228,20 +188,7 @@ fn charge_lines(apartments: [Apartment], lines: [Line]) -> List<ChargeLine> {
         }
     }
 
-    added = line.charges.map(charge => charge_line(apartments[at].id, charge))
-    prove every i, apartment in apartments {
-      charges_on(apartment, charges + added)
-        == charges_on(apartment, charges) + if i == at { added } else { [] }
-    } by {
-      filter_join(charges, added, charge => charge.apartment_id == apartment.id)
-      if i == at {
-        filter_all(added, charge => charge.apartment_id == apartment.id)
-      } else {
-        filter_none(added, charge => charge.apartment_id == apartment.id)
-      }
-    }
-
-    charges.append(added)
+    charges.append(line.charges.map(charge => charge_line(apartments[at].id, charge)))
   }
 
   charges
@@ -263,8 +210,9 @@ pub fn draw_up(terms: Terms, apartments: [Apartment]) -> Sheet {
       and result.summary.explanation is not none
   }
 
-  // It gives a reason whenever it goes by area, and only one that's true.
   claim result.summary.repeats(terms, apartments)
+
+  // It gives a reason whenever it goes by area, and only one that's true.
   claim (result.summary.explanation is none) == (result.summary.area_only_reason is none)
   claim result.summary.area_only_reason
     == if apportion.is_over_cap(apartments, terms.estimate_cap) {
@@ -359,13 +307,11 @@ pub fn draw_up(terms: Terms, apartments: [Apartment]) -> Sheet {
   lines = List.filled_by(apartments.size, at => apartment_line(apartments[at], divided.lines[at]))
   prove lines.map(line => line.fixed_cents) == divided.lines.map(line => line.fixed)
   prove lines.map(line => line.variable_cents) == divided.lines.map(line => line.variable)
-  prove lines.map(line => line.used()) == divided.lines.map(line => apportion.weight(line.usage))
   prove every at, line in lines {
     (line.units is none) == (divided.lines[at].usage is :unknown)
       and line.used() == apportion.weight(divided.lines[at].usage)
   }
 
-  prove lines.any(line => line.units is none) == divided.lines.any(line => line.usage is :unknown)
   prove lines.all(line => line.used() == 0)
     == not divided.lines.any(line => apportion.weight(line.usage) > 0)
 

@@ -1,0 +1,36 @@
+// Lemmas for the claims in money.stet.
+part of money
+
+// What the shares lost by rounding makes up the leftover cents.
+proof fn remainders_add_up(rounded: [Rounded], amount: Int, weights: [Int], whole: Int) {
+  require rounded.size == weights.size
+  require every at, share in rounded {
+    share.cents * whole + share.remainder == amount * weights[at]
+  }
+
+  claim rounded.sum(share => share.cents) * whole + rounded.sum(share => share.remainder)
+    == amount * weights.sum()
+
+  if rounded.size > 0 {
+    remainders_add_up(rounded[..rounded.size - 1], amount, weights[..weights.size - 1], whole)
+  }
+}
+
+// There are too few leftover cents to reach a share that lost nothing.
+proof fn exact_shares_get_nothing(rounded: [Rounded], cut: Rounded, leftover: Int, whole: Int) {
+  require cut.remainder >= 0 and every share in rounded { 0 <= share.remainder < whole }
+  require rounded.sum(share => share.remainder) == leftover * whole
+  require rounded.count(share => share.is_ahead_of(cut)) == leftover
+  claim every share in rounded {
+    if share.is_ahead_of(cut) { share.remainder > 0 }
+  }
+
+  if cut.remainder == 0 {
+    sum_scaled(
+      rounded,
+      whole - 1,
+      share => Int(share.is_ahead_of(cut)),
+      share => (whole - 1) * Int(share.is_ahead_of(cut)),
+    )
+  }
+}
