@@ -187,5 +187,37 @@ pub Migrations is db.Schema {
     db_rules.on_delete("line_is_kept", "statement_line", "false"),
     db_rules.on_update("charge_is_final", "charge", "false"),
     db_rules.on_delete("charge_is_kept", "charge", "false"),
+    db.step(
+      "index_charge_by_line",
+      "create index concurrently if not exists charge_by_line on charge (statement_id, apartment_id)",
+    ),
+    // Every line has some area and every charge has some days, so these two rules also stop
+    // anything from being added to a statement later, even if it costs nothing.
+    db_rules.always(
+      "lines_make_up_statement",
+      "statement",
+      """
+        (select sum(line.fixed_cents) = statement.fixed_cents
+          and sum(line.variable_cents) = statement.variable_cents
+          and sum(line.area) = statement.total_area and min(line.area) > 0
+          and sum(case when line.is_estimated then line.area else 0 end) = statement.estimated_area
+          and (statement.total_units is null or sum(line.units) = statement.total_units)
+        from statement_line line where line.statement_id = statement.id)
+        """,
+    ),
+    db_rules.always(
+      "charges_make_up_line",
+      "statement_line",
+      """
+        (select sum(charge.fixed_cents) = statement_line.fixed_cents
+          and sum(charge.variable_cents) = statement_line.variable_cents
+          and sum(charge.days) = (
+            select statement.last_day - statement.first_day + 1 from statement
+            where statement.id = statement_line.statement_id)
+        from charge
+        where charge.statement_id = statement_line.statement_id
+          and charge.apartment_id = statement_line.apartment_id)
+        """,
+    ),
   ]
 }

@@ -1,0 +1,114 @@
+// Writes that no route makes today, sent straight to the database, as a faulty route would.
+import json
+import keys { KeyChecks }
+import sql
+import server/scenarios
+import server/test_db
+import ./scenes { added, manager, post_statement, with_server }
+import ./sheet { Sheet }
+
+with scenarios
+with Keys, KeyChecks = scenes.secrets()
+
+// Returns what the log would say about a write that the database refuses.
+fn outcome(write: sql.Statement) -> Text {
+  with db.Pool = db.new_pool(), db.Db = test_db.of_scene() {
+    _ = db.execute(write) catch e { return e.operator_message() }
+  }
+
+  "it was saved"
+}
+
+// Tries to save the first bill's statement, with a mistake in it.
+fn issue_with(mistake: fn(edit Sheet)) -> Text {
+  var sheet = json.decode<Sheet>(manager().get("/bills/1/preview").body)
+  mistake(edit sheet)
+  outcome("""
+    with saved as (
+      insert into statement (bill_id, issued_by, first_day, last_day, total_cents, fixed_percent,
+        estimate_cap_percent, fixed_cents, variable_cents, total_area, estimated_area, total_units,
+        area_only_reason, explanation)
+      select 1, 1, first_day, last_day, total_cents, fixed_percent, estimate_cap_percent,
+        fixed_cents, variable_cents, total_area, estimated_area, total_units, area_only_reason,
+        explanation
+      from json_populate_record(null::statement, {json.encode(sheet.summary)}::text::json)
+      returning id
+    ), lines as (
+      insert into statement_line
+      select saved.id, apartment_id, label, area, units, is_estimated, compared_with, fixed_cents,
+        variable_cents
+      from saved,
+        json_populate_recordset(null::statement_line, {json.encode(sheet.apartments)}::text::json)
+    )
+    insert into charge (statement_id, apartment_id, tenant_id, owner_id, days, fixed_cents,
+      variable_cents, total_cents)
+    select saved.id, apartment_id, tenant_id, owner_id, days, fixed_cents, variable_cents,
+      fixed_cents + variable_cents
+    from saved, json_populate_recordset(null::charge, {json.encode(sheet.charges)}::text::json)
+    """)
+}
+
+// Elm's charges are, in order, Ann's on A, then Bo's, Cy's and the owner's on B, and Di's on C.
+
+test "a statement's lines have to add up to it" {
+  with_server(() => {
+    _ = scenes.set_up_elm()
+    for refusal in [
+      issue_with(sheet => sheet.summary.total_area += 0.01),
+      issue_with(sheet => sheet.summary.estimated_area -= 0.01),
+      issue_with(sheet => sheet.summary.total_units = 1799.99),
+      issue_with(sheet => sheet.apartments[2].units = 500.01),
+    ] {
+      expect refusal.contains("lines_make_up_statement")
+    }
+
+    expect issue_with(_ => {}) == "it was saved"
+  })
+}
+
+test "an apartment's charges have to add up to its line, and to the days of the period" {
+  with_server(() => {
+    _ = scenes.set_up_elm()
+    fixed_cent_moved = issue_with(sheet => {
+      sheet.charges[0].fixed_cents -= 1
+      sheet.charges[4].fixed_cents += 1
+    })
+
+    variable_cent_moved = issue_with(sheet => {
+      sheet.apartments[0].variable_cents -= 1
+      sheet.apartments[2].variable_cents += 1
+    })
+
+    for refusal in [
+      fixed_cent_moved,
+      variable_cent_moved,
+      issue_with(sheet => sheet.charges[3].days += 1),
+      issue_with(sheet => sheet.charges[3].days -= 1),
+    ] {
+      expect refusal.contains("charges_make_up_line")
+    }
+  })
+}
+
+test "nothing can be added to a statement later, even if it costs nothing" {
+  with_server(() => {
+    statement = added(post_statement(scenes.set_up_elm()))
+    if each(false, true) { scenes.withdraw(statement) }
+
+    expect outcome("""
+      insert into charge
+        (statement_id, apartment_id, owner_id, days, fixed_cents, variable_cents, total_cents)
+      values (1, 1, 1, 1, 0, 0, 0)
+      """)
+      .contains("charges_make_up_line")
+
+    _ = added(scenes.post_apartment(1, 1, "D", "40"))
+    expect outcome("""
+      with line as (insert into statement_line values (1, 4, 'D', 40, 0, true, '\{}', 0, 0))
+      insert into charge
+        (statement_id, apartment_id, owner_id, days, fixed_cents, variable_cents, total_cents)
+      values (1, 4, 1, 365, 0, 0, 0)
+      """)
+      .contains("lines_make_up_statement")
+  })
+}
