@@ -5,6 +5,8 @@ import server/idempotency_sql
 
 pub type Migrations {}
 
+const year_is_issued: Literal = "That year's statement has been issued."
+
 // At startup the server runs any of these that it hasn't run before. To change a table, add a step
 // at the end, and never edit one that has run.
 pub Migrations is db.Schema {
@@ -218,6 +220,50 @@ pub Migrations is db.Schema {
         where charge.statement_id = statement_line.statement_id
           and charge.apartment_id = statement_line.apartment_id)
         """,
+    ),
+    // While a statement is in force, its building's readings for that year are frozen.
+    db_rules.on_insert(
+      "reading_is_added_in_time",
+      "reading",
+      """
+        not exists (
+          select 1 from apartment
+          join bill on bill.building_id = apartment.building_id
+          join statement on statement.bill_id = bill.id
+          where apartment.id = new.apartment_id and bill.year = new.year
+            and statement.withdrawn_at is null)
+        """,
+      message: year_is_issued,
+    ),
+    db_rules.on_update(
+      "reading_is_changed_in_time",
+      "reading",
+      """
+        (new.apartment_id, new.year) = (old.apartment_id, old.year) and not exists (
+          select 1 from apartment
+          join bill on bill.building_id = apartment.building_id
+          join statement on statement.bill_id = bill.id
+          where apartment.id = old.apartment_id and bill.year = old.year
+            and statement.withdrawn_at is null)
+        """,
+      message: year_is_issued,
+    ),
+    // This stops a reading from being deleted. It also stops a statement that has missed one, as
+    // when the two are saved at the same time.
+    db_rules.always(
+      "line_matches_reading",
+      "statement_line",
+      """
+        not exists (
+          select 1 from statement
+          join bill on bill.id = statement.bill_id
+          where statement.id = statement_line.statement_id and statement.withdrawn_at is null
+            and (select reading.units from reading
+              where reading.apartment_id = statement_line.apartment_id and reading.year = bill.year)
+              is distinct from
+              case when not statement_line.is_estimated then statement_line.units end)
+        """,
+      message: "A statement in force has to show that year's readings.",
     ),
   ]
 }
