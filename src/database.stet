@@ -189,10 +189,6 @@ pub Migrations is db.Schema {
     db_rules.on_delete("line_is_kept", "statement_line", "false"),
     db_rules.on_update("charge_is_final", "charge", "false"),
     db_rules.on_delete("charge_is_kept", "charge", "false"),
-    db.step(
-      "index_charge_by_line",
-      "create index concurrently if not exists charge_by_line on charge (statement_id, apartment_id)",
-    ),
     // Every line has some area and every charge has some days, so these two rules also stop
     // anything from being added to a statement later, even if it costs nothing.
     db_rules.always(
@@ -208,17 +204,19 @@ pub Migrations is db.Schema {
         """,
     ),
     db_rules.always(
-      "charges_make_up_line",
-      "statement_line",
+      "charges_make_up_lines",
+      "statement",
       """
-        (select sum(charge.fixed_cents) = statement_line.fixed_cents
-          and sum(charge.variable_cents) = statement_line.variable_cents
-          and sum(charge.days) = (
-            select statement.last_day - statement.first_day + 1 from statement
-            where statement.id = statement_line.statement_id)
-        from charge
-        where charge.statement_id = statement_line.statement_id
-          and charge.apartment_id = statement_line.apartment_id)
+        array(
+          select (charge.apartment_id, sum(charge.fixed_cents)::bigint,
+            sum(charge.variable_cents)::bigint, sum(charge.days)::integer)
+          from charge where charge.statement_id = statement.id
+          group by charge.apartment_id order by charge.apartment_id
+        ) = array(
+          select (line.apartment_id, line.fixed_cents, line.variable_cents,
+            statement.last_day - statement.first_day + 1)
+          from statement_line line where line.statement_id = statement.id
+          order by line.apartment_id)
         """,
     ),
     // While a statement is in force, its building's readings for that year are frozen.

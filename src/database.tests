@@ -86,7 +86,7 @@ test "an apartment's charges have to add up to its line, and to the days of the 
       issue_with(sheet => sheet.charges[3].days += 1),
       issue_with(sheet => sheet.charges[3].days -= 1),
     ] {
-      expect refusal.contains("charges_make_up_line")
+      expect refusal.contains("charges_make_up_lines")
     }
   })
 }
@@ -101,7 +101,7 @@ test "nothing can be added to a statement later, even if it costs nothing" {
         (statement_id, apartment_id, owner_id, days, fixed_cents, variable_cents, total_cents)
       values (1, 1, 1, 1, 0, 0, 0)
       """)
-      .contains("charges_make_up_line")
+      .contains("charges_make_up_lines")
 
     _ = added(scenes.post_apartment(1, 1, "D", "40"))
     expect outcome("""
