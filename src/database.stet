@@ -219,6 +219,8 @@ pub Migrations is db.Schema {
           order by line.apartment_id)
         """,
     ),
+    // The two above imply it, and each subquery on `charge` costs a trigger for every row saved.
+    db_rules.drop("statement_adds_up"),
     // While a statement is in force, its building's readings for that year are frozen.
     db_rules.on_insert(
       "reading_is_added_in_time",

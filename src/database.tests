@@ -54,7 +54,19 @@ fn issue_with(mistake: fn(edit Sheet)) -> Text {
 test "a statement's lines have to add up to it" {
   with_server(() => {
     _ = scenes.set_up_elm()
+    fixed_cent_added = issue_with(sheet => {
+      sheet.apartments[0].fixed_cents += 1
+      sheet.charges[0].fixed_cents += 1
+    })
+
+    variable_cent_lost = issue_with(sheet => {
+      sheet.apartments[0].variable_cents -= 1
+      sheet.charges[0].variable_cents -= 1
+    })
+
     for refusal in [
+      fixed_cent_added,
+      variable_cent_lost,
       issue_with(sheet => sheet.summary.total_area += 0.01),
       issue_with(sheet => sheet.summary.estimated_area -= 0.01),
       issue_with(sheet => sheet.summary.total_units = 1799.99),
@@ -83,6 +95,8 @@ test "an apartment's charges have to add up to its line, and to the days of the 
     for refusal in [
       fixed_cent_moved,
       variable_cent_moved,
+      issue_with(sheet => sheet.charges[0].fixed_cents += 1),
+      issue_with(sheet => sheet.charges[0].variable_cents -= 1),
       issue_with(sheet => sheet.charges[3].days += 1),
       issue_with(sheet => sheet.charges[3].days -= 1),
     ] {

@@ -209,7 +209,7 @@ test "the database itself refuses to alter a statement" {
     with db.Pool = db.new_pool(), db.Db = test_db.of_scene() {
       expect refusal("update charge set tenant_id = 3 where tenant_id = 2")
         .contains("charge_is_final")
-      expect refusal("delete from charge").contains("statement_adds_up")
+      expect refusal("delete from charge").contains("charge_is_kept")
       expect refusal("update statement_line set units = 1").contains("line_is_final")
       expect refusal("update statement set explanation = 'none'")
         .contains("statement_is_only_withdrawn")
@@ -218,7 +218,7 @@ test "the database itself refuses to alter a statement" {
           (statement_id, apartment_id, owner_id, days, fixed_cents, variable_cents, total_cents)
         values (1, 1, 1, 1, 1, 0, 1)
         """)
-        .contains("statement_adds_up")
+        .contains("charges_make_up_lines")
 
       // The second statement's charges are all zero, so it would add up without one of them.
       expect refusal("delete from charge where statement_id = 2 and tenant_id = 2")
