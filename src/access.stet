@@ -5,7 +5,6 @@ import json { Json }
 import keys
 import sql { Row }
 import server/auth
-import server/db { Tx }
 import server/http { SignedIn, Staff }
 import server/row_ids { Id }
 import server/tables
@@ -154,14 +153,6 @@ pub fn all_charges(_: Manager) -> All<Charges> { Charges.rows() }
 
 pub fn buildings_to_read(_: Reader) -> sql.Rows<Buildings> { Buildings.rows().read_only() }
 pub fn readings(_: Reader) -> All<Readings> { Readings.rows() }
-
-pub fn is_year_issued(_: Reader, edit tx: Tx, building_id: Int, year: Int) -> Bool {
-  tx.one<Int>("""
-    select statement.id from {statements_in_force()} join {Bills.rows()} on bill.id = statement.bill_id
-    where bill.building_id = {building_id} and bill.year = {year}
-    """)
-    is not none
-}
 
 // All that a reader learns about an apartment.
 pub data Door is Row { id: Int, building_id: Int, label: Text }

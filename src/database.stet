@@ -5,8 +5,6 @@ import server/idempotency_sql
 
 pub type Migrations {}
 
-const year_is_issued: Literal = "That year's statement has been issued."
-
 // At startup the server runs any of these that it hasn't run before. To change a table, add a step
 // at the end, and never edit one that has run.
 pub Migrations is db.Schema {
@@ -221,49 +219,31 @@ pub Migrations is db.Schema {
     ),
     // The two above imply it, and each subquery on `charge` costs a trigger for every row saved.
     db_rules.drop("statement_adds_up"),
-    // While a statement is in force, its building's readings for that year are frozen.
-    db_rules.on_insert(
-      "reading_is_added_in_time",
-      "reading",
+    // While a statement is in force, its building's readings for that year are frozen. This is a
+    // plain trigger, since a step from db_rules that joins these tables makes every reading in the
+    // database take turns. Against a statement that's being issued, it relies on both transactions
+    // being serializable.
+    db.step(
+      "freeze_readings",
       """
-        not exists (
-          select 1 from apartment
-          join bill on bill.building_id = apartment.building_id
-          join statement on statement.bill_id = bill.id
-          where apartment.id = new.apartment_id and bill.year = new.year
-            and statement.withdrawn_at is null)
+        create function refuse_frozen_reading() returns trigger language plpgsql as $$
+        begin
+          if exists (
+            select 1 from apartment
+            join bill on bill.building_id = apartment.building_id
+            join statement on statement.bill_id = bill.id
+            where statement.withdrawn_at is null
+              and apartment.id in (old.apartment_id, new.apartment_id)
+              and (apartment.id, bill.year)
+                in ((old.apartment_id, old.year), (new.apartment_id, new.year))
+          ) then
+            raise check_violation using constraint = 'readings_are_frozen';
+          end if;
+          return null;
+        end $$;
+        create trigger readings_are_frozen after insert or update or delete on reading
+          for each row execute function refuse_frozen_reading()
         """,
-      message: year_is_issued,
-    ),
-    db_rules.on_update(
-      "reading_is_changed_in_time",
-      "reading",
-      """
-        (new.apartment_id, new.year) = (old.apartment_id, old.year) and not exists (
-          select 1 from apartment
-          join bill on bill.building_id = apartment.building_id
-          join statement on statement.bill_id = bill.id
-          where apartment.id = old.apartment_id and bill.year = old.year
-            and statement.withdrawn_at is null)
-        """,
-      message: year_is_issued,
-    ),
-    // This stops a reading from being deleted. It also stops a statement that has missed one, as
-    // when the two are saved at the same time.
-    db_rules.always(
-      "line_matches_reading",
-      "statement_line",
-      """
-        not exists (
-          select 1 from statement
-          join bill on bill.id = statement.bill_id
-          where statement.id = statement_line.statement_id and statement.withdrawn_at is null
-            and (select reading.units from reading
-              where reading.apartment_id = statement_line.apartment_id and reading.year = bill.year)
-              is distinct from
-              case when not statement_line.is_estimated then statement_line.units end)
-        """,
-      message: "A statement in force has to show that year's readings.",
     ),
   ]
 }

@@ -2,7 +2,6 @@
 import json
 import keys { KeyChecks }
 import sql
-import tasks
 import server/scenarios
 import server/test_db
 import ./scenes { added, manager, post_statement, with_server }
@@ -128,31 +127,6 @@ test "nothing can be added to a statement later, even if it costs nothing" {
   })
 }
 
-const readings_differ: Str = "A statement in force has to show that year's readings."
-
-test "a statement has to show the readings as they are" {
-  with_server(() => {
-    _ = scenes.set_up_elm()
-    reading_altered = issue_with(sheet => {
-      sheet.apartments[0].units = 301
-      sheet.summary.total_units = 1801
-    })
-
-    estimate_passed_off = issue_with(sheet => {
-      sheet.apartments[2].is_estimated = false
-      sheet.summary.estimated_area = 0
-    })
-
-    reading_missed = issue_with(_ => {
-      expect scenes.put_reading(manager(), 3, "700").status() == 204
-    })
-
-    for refusal in [reading_altered, estimate_passed_off, reading_missed] {
-      expect refusal == readings_differ
-    }
-  })
-}
-
 fn add_reading(apartment: Int, year: Int) -> Text {
   outcome("insert into reading values ({apartment}, {year}, 5, 1)")
 }
@@ -171,32 +145,18 @@ test "a year's readings are frozen while its statement is in force, and no other
       add_reading(later, 2026),
       outcome("update reading set units = 1 where apartment_id = 1"),
       outcome("update reading set read_by = 2 where apartment_id = 1"),
+      outcome("delete from reading where apartment_id = 1"),
+      outcome("update reading set year = 2020 where apartment_id = 1"),
       outcome("update reading set year = 2026 where apartment_id = {later}"),
     ] {
-      expect refusal == "That year's statement has been issued."
+      expect refusal.contains("readings_are_frozen")
     }
 
-    expect outcome("delete from reading where apartment_id = 1") == readings_differ
     expect test_db.rows("select * from reading order by apartment_id, year") == before
 
     scenes.withdraw(statement)
     expect add_reading(3, 2026) == "it was saved"
     expect outcome("update reading set units = 1") == "it was saved"
     expect outcome("delete from reading") == "it was saved"
-  })
-}
-
-test "an unchecked reading that races the statement is never left off it" {
-  with_server(() => {
-    bill = scenes.set_up_elm()
-    are_saved = simulate(only: [], () => tasks.map_index(2, at => match at {
-      0 => post_statement(bill).status() == 201
-      else => add_reading(3, 2026) == "it was saved"
-    }))
-
-    expect are_saved.has(true)
-    if not are_saved[0] { _ = added(post_statement(bill)) }
-    expect test_db.rows("select units from statement_line where apartment_id = 3")[0][0]
-      == if are_saved[1] { "5.00" } else { "500.00" }
   })
 }

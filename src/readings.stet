@@ -5,7 +5,7 @@ import sql { Row }
 import server/db { Page, Tx }
 import server/http
 import server/verbs { Verbs }
-import ./access { All, Door, Reader, Readings }
+import ./access { Door, Reader }
 import ./estimates { Reading }
 import ./inputs { Paging, Year }
 import ./property { Building }
@@ -40,20 +40,11 @@ fn list_readings(reader: Reader, edit tx: Tx, id: Int, year: Year, paging: Pagin
 
 data NewReading is Json { units: Reading }
 
-// Returns the readings to change, unless it's too late for this one to reach the statement.
-fn open_readings(reader: Reader, edit tx: Tx, apartment_id: Int, year: Year) -> All<Readings> {
-  door = error.found(tx.find<Door>(access.doors(reader), apartment_id))
-  if access.is_year_issued(reader, edit tx, door.building_id, year) {
-    fail error.conflict("That year's statement has been issued.", code: "already_issued")
-  }
-
-  access.readings(reader)
-}
-
+// The database refuses a change to a reading once that year's statement has been issued.
 fn submit_reading(reader: Reader, edit tx: Tx, id: Int, year: Year, new: NewReading) {
-  readings = open_readings(reader, edit tx, id, year)
+  _ = error.found(tx.find<Door>(access.doors(reader), id))
   tx.execute("""
-    insert into {readings} (apartment_id, year, units, read_by)
+    insert into {access.readings(reader)} (apartment_id, year, units, read_by)
     values ({id}, {year}, {new.units}, {access.account_id(reader.caller.id)})
     on conflict (apartment_id, year) do update
     set units = excluded.units, read_by = excluded.read_by, submitted_at = now()
@@ -61,6 +52,7 @@ fn submit_reading(reader: Reader, edit tx: Tx, id: Int, year: Year, new: NewRead
 }
 
 fn delete_reading(reader: Reader, edit tx: Tx, id: Int, year: Year) {
-  readings = open_readings(reader, edit tx, id, year)
-  tx.must_change("delete from {readings} where apartment_id = {id} and year = {year}")
+  tx.must_change(
+    "delete from {access.readings(reader)} where apartment_id = {id} and year = {year}"
+  )
 }

@@ -13,12 +13,15 @@ fn explain(constraint: Str) -> error.Error? {
     "bills_never_overlap" =>
       error.conflict("The building has a bill for some of those days.", code: "bill_overlaps")
     "issued_once" => error.conflict("The bill has a statement in force.", code: "already_issued")
+    "readings_are_frozen" =>
+      error.conflict("That year's statement has been issued.", code: "already_issued")
     else => none
   }
 }
 
 pub fn respond(request: http.Request, failure: error.Error) -> http.Response {
-  if failure.cause is :duplicate(constraint) and explain(constraint) is some(explained) {
+  if failure.cause is :duplicate(constraint) | :constraint(constraint)
+      and explain(constraint) is some(explained) {
     return http.json_errors(request, explained)
   }
 

@@ -169,6 +169,7 @@ test "a bill and its readings can't change while its statement is in force" {
 
     expect scenes.put_reading(manager(), 3, "700").text_at("code") == "already_issued"
     expect manager().delete("/apartments/1/readings/2026").text_at("code") == "already_issued"
+    expect scenes.put_reading(manager(), 1, "700").status() == 409
     expect scenes.put_reading(manager(), 3, "700", year: 2027).status() == 204
 
     scenes.withdraw(statement)
