@@ -245,5 +245,14 @@ pub Migrations is db.Schema {
           for each row execute function refuse_frozen_reading()
         """,
     ),
+    db_rules.always(
+      "cap_is_kept",
+      "statement",
+      """
+        (estimated_area * 100 > estimate_cap_percent * total_area)
+          = (area_only_reason is not distinct from 'estimates_over_cap')
+        and (area_only_reason is null or (variable_cents = 0 and explanation is not null))
+        """,
+    ),
   ]
 }

@@ -5,7 +5,7 @@ import sql
 import server/scenarios
 import server/test_db
 import ./scenes { added, manager, post_statement, with_server }
-import ./sheet { Sheet }
+import ./sheet { Sheet, Summary }
 
 with scenarios
 with Keys, KeyChecks = scenes.secrets()
@@ -158,5 +158,37 @@ test "a year's readings are frozen while its statement is in force, and no other
     expect add_reading(3, 2026) == "it was saved"
     expect outcome("update reading set units = 1") == "it was saved"
     expect outcome("delete from reading") == "it was saved"
+  })
+}
+
+test "a statement that's over the cap has to go by area, and say why" {
+  with_server(() => {
+    bill = scenes.set_up_elm()
+    at_cap_by_use = json.decode<Sheet>(manager().get("/bills/{bill}/preview").body)
+    bill_with_lower_cap = json.encode(scenes.TestBill { estimate_cap_percent: 24 })
+    expect manager().put("/bills/{bill}", bill_with_lower_cap).status() == 200
+
+    by_use = issue_with(sheet => {
+      sheet = at_cap_by_use
+      sheet.summary.estimate_cap_percent = 24
+    })
+
+    by_use_with_reason = issue_with(sheet => {
+      sheet = at_cap_by_use
+      sheet.summary.estimate_cap_percent = 24
+      sheet.summary.area_only_reason = :estimates_over_cap
+      sheet.summary.explanation = "It went by area."
+    })
+
+    for refusal in [
+      by_use,
+      by_use_with_reason,
+      issue_with(sheet => sheet.summary.area_only_reason = :no_use),
+      issue_with(sheet => sheet.summary.explanation = none),
+    ] {
+      expect refusal.contains("cap_is_kept")
+    }
+
+    expect issue_with(_ => {}) == "it was saved"
   })
 }
