@@ -163,9 +163,12 @@ pub fn doors(_: Reader) -> sql.Rows<Door> {
 
 // ## What a tenant reaches
 
+// A charge's id, or its statement's, would tell a tenant how many other people have been charged.
+// So their own charges are numbered instead, including any withdrawn, which keeps each one's
+// number.
 pub fn own_charges(caller: SignedIn<Text>) -> sql.Rows<OwnCharge> {
   """
-    select charge.id, charge.statement_id, statement.issued_at, bill.year, building.name as building,
+    select charge.number, statement.issued_at, bill.year, building.name as building,
       charge.days, charge.fixed_cents as charge_fixed, charge.variable_cents as charge_variable,
       charge.total_cents as charge_total,
       line.label, line.area, line.units, line.is_estimated, line.fixed_cents as line_fixed,
@@ -174,12 +177,13 @@ pub fn own_charges(caller: SignedIn<Text>) -> sql.Rows<OwnCharge> {
       statement.estimate_cap_percent, statement.fixed_cents, statement.variable_cents,
       statement.total_area, statement.estimated_area, statement.total_units,
       statement.area_only_reason, statement.explanation
-    from {Charges.rows()}
+    from (
+      select charge.*, row_number() over (order by charge.id) as number from {Charges.rows()}
+      where charge.tenant_id = {account_id(caller.id)}) charge
     join {statements_in_force()} on statement.id = charge.statement_id
     join {Lines.rows()} line
       on line.statement_id = charge.statement_id and line.apartment_id = charge.apartment_id
     join {Bills.rows()} on bill.id = statement.bill_id
     join {Buildings.rows()} on building.id = bill.building_id
-    where charge.tenant_id = {account_id(caller.id)}
     """
 }

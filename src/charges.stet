@@ -33,8 +33,7 @@ pub OwnApartment is Row {
 
 // A tenant's charge, with the figures that it came from. It names no other apartment or person.
 pub data OwnCharge is Json {
-  id: Int,
-  statement_id: Int,
+  number: Int,
   issued_at: Moment,
   year: Int,
   building: Text,
@@ -54,7 +53,7 @@ pub OwnCharge is Row {
 }
 
 fn list_own_charges(caller: SignedIn<Text>, paging: Paging) -> Page<OwnCharge> {
-  db.page<OwnCharge>(access.own_charges(caller), "id desc", paging.page())
+  db.page<OwnCharge>(access.own_charges(caller), "number desc", paging.page())
 }
 
 data VacancyTotal is Json, Row {

@@ -44,6 +44,7 @@ test "a tenant sees only the statement in force, and why it went by area" {
     expect manager().delete("/apartments/1/readings/2026").status() == 204
     _ = added(post_statement(bill))
     expect totals(ann) == [25_000]
+    expect ann.get("/my/charges").int_at("items.0.number") == 2
     expect ann.get("/my/charges").text_at("items.0.summary.explanation").contains("cap of 25.00%")
   })
 }

@@ -15,9 +15,9 @@ def sql(statement):
     subprocess.run(["psql", os.environ["DATABASE_URL"], "-qc", statement], check=True)
 
 
-def timed(method, path):
+def timed(method, path, **options):
     start = time.monotonic()
-    reply = call(method, path)
+    reply = call(method, path, **options)
     print(f"{method} {path}: {time.monotonic() - start:.1f} s")
     return reply
 
@@ -56,6 +56,9 @@ with server():
     issued = timed("POST", "/bills/1/statements")
     assert issued["summary"]["area_only_reason"] is None
     assert timed("GET", f"/statements/{issued['id']}")["charges"] == charges
+
+    own = timed("GET", "/my/charges", token=call("POST", f"/accounts/{tenant}/token")["token"])
+    assert own["items"][0]["number"] == APARTMENTS * 365
 
     [vacancies] = timed("GET", "/vacancy-charges/2024")["items"]
     assert vacancies["vacant_days"] == APARTMENTS

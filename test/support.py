@@ -1,4 +1,4 @@
-"""Starts the built server, and calls it as the admin."""
+"""Starts the built server, and calls it, as the admin unless another token is given."""
 import contextlib
 import json
 import os
@@ -10,13 +10,13 @@ from fractions import Fraction
 TOKEN = "an-admin-token-for-scripts"
 
 
-def call(method, path, body=None):
+def call(method, path, body=None, token=TOKEN):
     """Returns the reply's JSON, with exact fractions. Raises an error unless it's a 2xx."""
     request = urllib.request.Request(
         os.environ["URL"] + path,
         method=method,
         data=None if body is None else json.dumps(body).encode(),
-        headers={"authorization": f"Bearer {TOKEN}", "content-type": "application/json"},
+        headers={"authorization": f"Bearer {token}", "content-type": "application/json"},
     )
     with urllib.request.urlopen(request, timeout=300) as reply:
         return json.loads(reply.read() or "null", parse_float=Fraction)

@@ -1,0 +1,55 @@
+// Each test plays a scene in two worlds that differ only in something that the outsider mustn't
+// see. They then try every route, and have to get the same bytes back in both.
+import keys { KeyChecks }
+import server/scenarios { Reply }
+import server/two_worlds
+import ./scenes { TestBill, added, manager, post_bill, post_statement, sign_in, with_server }
+
+with scenarios
+with Keys, KeyChecks = scenes.secrets()
+
+fn bill_for(year: Int) -> TestBill {
+  TestBill { first_day: "{year}-01-01", last_day: "{year}-12-31" }
+}
+
+fn expect_done(reply: Reply) { expect 200 <= reply.status() < 300 }
+
+// The outsider is Cy, who has had apartment B since May.
+test "a tenant can't tell anything about other tenants, owners, apartments' readings or buildings" {
+  set_time_limit(10m)
+  two_worlds.run(with_server, worlds => {
+    bill = scenes.set_up_elm()
+    cy = sign_in(4)
+    expect_done(scenes.put_reading(manager(), 3, "500"))
+
+    _ = worlds.secretly(owner: manager(), outsiders: [cy], () => {
+      // Two other people had Cy's apartment before, in place of Bo.
+      expect_done(manager().put("/tenancies/2", scenes.tenancy_json(2, "2020-01-01", "2026-01-31")))
+      _ = added(
+        scenes.post_tenancy(2, scenes.add_account("Eve", "tenant"), "2026-02-01", "2026-03-14")
+      )
+
+      // Next door has another owner and no tenant, and the neighbors used each other's heat.
+      expect_done(manager().put("/apartments/1", scenes.apartment_json(2, "Z", "50")))
+      expect_done(manager().delete("/tenancies/1"))
+      expect_done(scenes.put_reading(manager(), 1, "500"))
+      expect_done(scenes.put_reading(manager(), 3, "300"))
+
+      // Another building has been billed.
+      oak = scenes.add_building("Oak")
+      _ = added(
+        scenes.post_tenancy(added(scenes.post_apartment(oak, 2, "A", "80")), 3, "2026-04-01")
+      )
+      post_statement(added(post_bill(oak)))
+    })
+
+    _ = added(post_statement(bill))
+    _ = added(post_statement(added(post_bill(1, bill_for(2027)))))
+
+    first_page = cy.get("/my/charges?limit=1")
+    expect cy.get("/my/charges?after={first_page.text_at("next")}").int_at("items.0.year") == 2026
+    for path in ["/apartments/1", "/apartments/1/readings/2026", "/bills/2", "/tenancies/1"] {
+      expect cy.delete(path).status() == 403
+    }
+  })
+}
