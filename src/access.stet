@@ -24,6 +24,8 @@ pub type Manager = Staff<Text>
 pub type Reader = verbs.HasRole<Text, 1>
 claim Int(Role.reader) == 1
 
+pub fn is_manager(reader: Reader) -> Bool { reader.caller.role == Int(Role.manager) }
+
 // The first migration adds this account, which is a manager.
 const admin_id: Str = "1"
 

@@ -1,5 +1,6 @@
 // Each test plays a scene in two worlds that differ only in something that the outsider mustn't
 // see. They then try every route, and have to get the same bytes back in both.
+import json
 import keys { KeyChecks }
 import server/scenarios { Reply }
 import server/two_worlds
@@ -51,5 +52,52 @@ test "a tenant can't tell anything about other tenants, owners, apartments' read
     for path in ["/apartments/1", "/apartments/1/readings/2026", "/bills/2", "/tenancies/1"] {
       expect cy.delete(path).status() == 403
     }
+  })
+}
+
+// A reader is meant to learn that a year's statement is in force, since that closes its readings.
+test "a meter reader can't tell anything about tenants, owners or money" {
+  set_time_limit(10m)
+  two_worlds.run(with_server, worlds => {
+    bill = scenes.set_up_elm()
+    rex = sign_in(scenes.add_account("Rex", "reader"))
+
+    _ = worlds.secretly(owner: manager(), outsiders: [rex], () => {
+      // There's another owner and another tenant, and C is empty.
+      expect_done(
+        manager().put("/apartments/1", scenes.apartment_json(scenes.add_owner("Oscar"), "A", "55"))
+      )
+      _ = added(
+        scenes.post_tenancy(2, scenes.add_account("Eve", "tenant"), "2026-04-01", "2026-04-30")
+      )
+      expect_done(manager().delete("/tenancies/4"))
+
+      // Next year has a bill, and this year's is withdrawn and then goes by area.
+      _ = added(post_bill(1, bill_for(2027)))
+      scenes.withdraw(added(post_statement(bill)))
+      other = TestBill {
+        first_day: "2026-02-01",
+        total_cents: 777,
+        fixed_percent: 50,
+        estimate_cap_percent: 0,
+      }
+
+      manager().put("/bills/{bill}", json.encode(other))
+    })
+
+    // A colleague's id depends on how many accounts there are.
+    token =
+      manager().post("/accounts/{scenes.add_account("Ria", "reader")}/token", "").text_at("token")
+    expect_done(scenes.put_reading(scenes.with_token("Ria", token), 1, "310"))
+    _ = added(post_statement(bill))
+
+    expect scenes.put_reading(rex, 3, "700").text_at("code") == "already_issued"
+    expect rex.delete("/apartments/1/readings/2026").text_at("code") == "already_issued"
+    expect_done(scenes.put_reading(rex, 3, "700", year: 2027))
+    for path in ["/apartments/1", "/bills/2", "/tenancies/4"] {
+      expect rex.delete(path).status() == 403
+    }
+
+    worlds.also_get(["/buildings?limit=1", "/buildings/1/readings/2026?limit=1"])
   })
 }

@@ -16,7 +16,7 @@ pub fn add_routes(edit router: http.Router<Text>) {
   router.change("DELETE /apartments/:id/readings/:year", delete_reading)
 }
 
-data Entry is Row {
+data EntryRow is Row {
   apartment_id: Int,
   label: Text,
   units: Reading?,
@@ -24,18 +24,38 @@ data Entry is Row {
   submitted_at: Moment?,
 }
 
+// `read_by` is left out for a meter reader, since an account's id counts the tenants' accounts too.
+data Entry {
+  apartment_id: Int,
+  label: Text,
+  units: Reading?,
+  read_by: Int??,
+  submitted_at: Moment?,
+}
+
 Entry is Json { writes_null = true }
+
+fn EntryRow.shown_to(self, reader: Reader) -> Entry {
+  Entry {
+    apartment_id: @apartment_id,
+    label: @label,
+    units: @units,
+    read_by: if access.is_manager(reader) { some(@read_by) } else { none },
+    submitted_at: @submitted_at,
+  }
+}
 
 // Lists every apartment, so that a reader sees which are still to be read.
 fn list_readings(reader: Reader, edit tx: Tx, id: Int, year: Year, paging: Paging) -> Page<Entry> {
   _ = error.found(tx.find<Building>(access.buildings_to_read(reader), id))
-  entries: sql.Rows<Entry> = """
+  entries: sql.Rows<EntryRow> = """
     select door.id as apartment_id, door.label, reading.units, reading.read_by, reading.submitted_at
     from {access.doors(reader)} door
     left join {access.readings(reader)} on reading.apartment_id = door.id and reading.year = {year}
     where door.building_id = {id}
     """
-  tx.page<Entry>(entries, "apartment_id", paging.page())
+  page = tx.page<EntryRow>(entries, "apartment_id", paging.page())
+  Page { items: page.items.map(entry => entry.shown_to(reader)), next: page.next }
 }
 
 data NewReading is Json { units: Reading }

@@ -15,8 +15,13 @@ test "a reader submits, corrects and removes a reading, and sees which are missi
     expect put_reading(reader, 2, "7", year: 2025).status() == 204
 
     listed = reader.get("/buildings/1/readings/2026")
-    expect listed.json_at("items.0.units") == "120.50" and listed.int_at("items.0.read_by") == 2
+    expect listed.json_at("items.0.units") == "120.50" and not listed.contains("read_by")
     expect listed.json_at("items.1")
+      == `{"apartment_id":2,"label":"B","units":null,"submitted_at":null}`
+
+    audited = scenes.manager().get("/buildings/1/readings/2026")
+    expect audited.int_at("items.0.read_by") == 2
+    expect audited.json_at("items.1")
       == `{"apartment_id":2,"label":"B","units":null,"read_by":null,"submitted_at":null}`
 
     expect reader.delete("/apartments/1/readings/2026").status() == 204
