@@ -1,7 +1,9 @@
 #!/usr/bin/env python3
-"""Compares the built server's statements with a slow model, on random buildings.
+"""Compares the built server with a slow model, on random buildings over several years.
 
-The model follows README.md's words, walks through each day, and uses exact fractions.
+The model follows README.md's words, walks through each day, and uses exact fractions. It covers
+each statement, each tenant's own list and the vacancy totals, as statements are issued, withdrawn
+and issued again, and as apartments are sold.
 """
 import random
 from collections import Counter
@@ -11,7 +13,12 @@ from math import floor
 
 from support import call, server
 
-YEAR = 2024
+YEARS = [2023, 2024, 2025]
+AMOUNTS = ["fixed_cents", "variable_cents", "total_cents"]
+
+
+def pick(record, *names):
+    return {name: record[name] for name in names}
 
 
 def nearest(amount):
@@ -28,22 +35,33 @@ def split(cents, weights):
 
 
 def units_used(flat, flats):
+    """Returns the units, and the ids of the apartments that they're estimated from."""
     if flat["reading"] is not None:
-        return flat["reading"]
+        return flat["reading"], []
     if flat["lived"] == 0:
-        return 0
+        return 0, []
     alike = sorted(
         (other for other in flats if other["reading"] is not None and other["lived"] > 0),
         key=lambda o: (abs(o["lived"] - flat["lived"]), abs(o["area"] - flat["area"]), o["id"]),
     )[:3]
     if not alike:
-        return None
+        return None, []
     rate = sum(o["reading"] for o in alike) / sum(o["area"] * o["lived"] for o in alike)
-    return Fraction(nearest(100 * rate * flat["area"] * flat["lived"]), 100)
+    return Fraction(nearest(100 * rate * flat["area"] * flat["lived"]), 100), [o["id"] for o in alike]
+
+
+def explanation(reason, unread, area, cap):
+    cause = {
+        "estimates_over_cap": f"Estimates would cover {float(unread):.2f} of {float(area):.2f} m², "
+                              f"which is more than the cap of {float(cap):.2f}%",
+        "nothing_to_compare": "A reading is missing, and no occupied apartment has one to estimate it from",
+        "no_use": "The readings show no use at all",
+    }.get(reason)
+    return cause and f"{cause}, so the whole bill is divided by floor area."
 
 
 def model(bill, days, flats):
-    """Returns the reason for going by area alone, and the charges."""
+    """Returns a statement's summary, apartments and charges."""
     for flat in flats:
         stays = [
             ("tenant_id", tenant, sum(first <= day <= (last or day) for day in days))
@@ -54,7 +72,7 @@ def model(bill, days, flats):
         flat["stays"] = [stay for stay in stays if stay[2] > 0]
 
     areas = [flat["area"] for flat in flats]
-    used = [units_used(flat, flats) for flat in flats]
+    used, compared = zip(*(units_used(flat, flats) for flat in flats))
     unread = sum(flat["area"] for flat in flats if flat["reading"] is None)
     if 100 * unread / sum(areas) > bill["estimate_cap_percent"]:
         reason = "estimates_over_cap"
@@ -66,8 +84,15 @@ def model(bill, days, flats):
     total = bill["total_cents"]
     fixed_part = total if reason else nearest(total * bill["fixed_percent"] / 100)
     variable_shares = [0] * len(flats) if reason else split(total - fixed_part, used)
-    charges = []
-    for flat, fixed, variable in zip(flats, split(fixed_part, areas), variable_shares):
+    lines, charges = [], []
+    for flat, units, others, fixed, variable in zip(
+        flats, used, compared, split(fixed_part, areas), variable_shares
+    ):
+        lines.append({
+            "apartment_id": flat["id"], "label": flat["label"], "area": flat["area"], "units": units,
+            "is_estimated": flat["reading"] is None, "compared_with": others,
+            "fixed_cents": fixed, "variable_cents": variable,
+        })
         all_days = [count for _, _, count in flat["stays"]]
         lived_days = [count * (kind == "tenant_id") for kind, _, count in flat["stays"]]
         parts = zip(split(fixed, all_days), split(variable, lived_days if flat["lived"] else all_days))
@@ -76,21 +101,70 @@ def model(bill, days, flats):
                 "apartment_id": flat["id"], kind: payer, "days": count,
                 "fixed_cents": by_area, "variable_cents": by_use, "total_cents": by_area + by_use,
             })
-    return reason, charges
+
+    summary = {
+        **bill, "fixed_cents": fixed_part, "variable_cents": total - fixed_part,
+        "total_area": sum(areas), "estimated_area": unread,
+        "total_units": None if reason else sum(used), "area_only_reason": reason,
+        "explanation": explanation(reason, unread, sum(areas), bill["estimate_cap_percent"]),
+    }
+    return {"summary": summary, "apartments": lines, "charges": charges}
+
+
+def own_charges(tenant, statements):
+    """Returns what GET /my/charges should list."""
+    own = [
+        (statement, charge)
+        for statement in statements for charge in statement["charges"]
+        if charge.get("tenant_id") == tenant
+    ]
+    listed = []
+    for number, (statement, charge) in enumerate(own, 1):
+        [line] = [l for l in statement["apartments"] if l["apartment_id"] == charge["apartment_id"]]
+        if statement["is_in_force"]:
+            listed.insert(0, {
+                "number": number, "building": statement["building"]["name"],
+                **pick(statement, "issued_at", "year", "summary"), **pick(charge, "days", *AMOUNTS),
+                "apartment": pick(
+                    line, "label", "area", "units", "is_estimated", "fixed_cents", "variable_cents"),
+            })
+    return listed
+
+
+def vacancy_totals(year, owners, statements):
+    """Returns what GET /vacancy-charges/:year should list."""
+    totals = []
+    for owner in owners:
+        owed = [
+            (statement["building"]["id"], charge)
+            for statement in statements if statement["is_in_force"] and statement["year"] == year
+            for charge in statement["charges"] if charge.get("owner_id") == owner["id"]
+        ]
+        if owed:
+            totals.append({
+                "owner_id": owner["id"], "name": owner["name"],
+                "buildings": len({building for building, _ in owed}),
+                "vacant_days": sum(charge["days"] for _, charge in owed),
+                **{amount: sum(charge[amount] for _, charge in owed) for amount in AMOUNTS},
+            })
+    return totals
 
 
 def hundredths(low, high):
     return Fraction(random.randint(100 * low, 100 * high), 100)
 
 
-def add_flat(building, label, days, owners, tenants):
+def add_flat(building, label, periods, owners, tenants):
     area = random.choice([Fraction(50), Fraction(60), hundredths(20, 200), hundredths(1, 10_000)])
-    flat = call("POST", f"/buildings/{building}/apartments",
-                {"owner_id": random.choice(owners), "label": label, "area": float(area)})
+    flat = call("POST", f"/buildings/{building['id']}/apartments",
+                {"owner_id": random.choice(owners)["id"], "label": label, "area": area})
 
-    # Moves fall on and around the ends of the period, as well as inside it.
-    moves = {days[0] + timedelta(at) for at in (-400, -1, 0, 1, len(days) - 1, len(days))}
-    moves = sorted(random.sample(sorted(moves | set(random.choices(days, k=4))), random.randint(1, 4)))
+    # Moves fall on and around the ends of each period, as well as inside it.
+    moves = set()
+    for days in periods:
+        edges = {days[0] + timedelta(at) for at in (-400, -1, 0, 1, len(days) - 1, len(days))}
+        moves.update(random.sample(sorted(edges | set(random.choices(days, k=4))), random.randint(1, 4)))
+    moves = sorted(moves)
     lasts = [move - timedelta(1) for move in moves[1:]] + [None]
     flat["tenancies"] = [
         (first, last, random.choice(tenants)) for first, last in zip(moves, lasts) if random.random() < 0.7
@@ -99,46 +173,110 @@ def add_flat(building, label, days, owners, tenants):
     for first, last, tenant in flat["tenancies"]:
         call("POST", f"/apartments/{flat['id']}/tenancies",
              {"tenant_id": tenant, "first_day": str(first), "last_day": last and str(last)})
-
-    flat["reading"] = random.choice([None, Fraction(0), Fraction(100), hundredths(0, 10_000_000)])
-    if flat["reading"] is not None:
-        call("PUT", f"/apartments/{flat['id']}/readings/{YEAR}", {"units": float(flat["reading"])})
     return flat
 
 
-def check_building(owners, tenants):
-    building = call("POST", "/buildings", {"name": "Elm"})["id"]
-    last_day = date(YEAR, 1, 1) + timedelta(random.randrange(366))
-    days = [last_day - timedelta(back) for back in reversed(range(random.choice([1, 90, 365, 366])))]
-    flats = [add_flat(building, str(at), days, owners, tenants) for at in range(random.randint(1, 8))]
-    bill = call("POST", f"/buildings/{building}/bills", {
-        "first_day": str(days[0]),
-        "last_day": str(last_day),
-        "total_cents": random.choice([0, 1, 7, random.randrange(10**7), 10**11]),
-        "fixed_percent": random.choice([0, 30, 100, float(hundredths(0, 100))]),
-        "estimate_cap_percent": random.choice([0, 25, 50, 100, 100]),
-    })
+def read_meters(flats, year):
+    for flat in flats:
+        path = f"/apartments/{flat['id']}/readings/{year}"
+        flat["reading"] = random.choice([None, Fraction(0), Fraction(100), hundredths(0, 10_000_000)])
+        call("PUT", path, {"units": flat["reading"] or 0})
+        if flat["reading"] is None:
+            call("DELETE", path)
 
-    issued = call("POST", f"/bills/{bill['id']}/statements")
-    statement = call("GET", f"/statements/{issued['id']}")
-    reason, charges = model(bill, days, flats)
-    assert statement["summary"]["area_only_reason"] == reason, (statement, reason)
-    assert statement["charges"] == charges, (statement, charges)
-    return reason, charges
+
+def sell_one(flats, owners):
+    flat = random.choice(flats)
+    changes = {"owner_id": random.choice(owners)["id"], "label": flat["label"] + "'", "area": hundredths(20, 200)}
+    call("PUT", f"/apartments/{flat['id']}", changes)
+    flat.update(changes)
+
+
+def random_bill(days):
+    return {
+        "first_day": str(days[0]),
+        "last_day": str(days[-1]),
+        "total_cents": random.choice([0, 1, 7, random.randrange(10**7), 10**11]),
+        "fixed_percent": random.choice([0, 30, 100, hundredths(0, 100)]),
+        "estimate_cap_percent": random.choice([0, 25, 50, 100, 100]),
+    }
+
+
+def random_periods():
+    """Returns the days of periods that end in different years. Some start in the year before."""
+    periods = []
+    for year in sorted(random.sample(YEARS, random.randint(1, 2))):
+        last_day = date(year, 1, 1) + timedelta(random.choice([0, 364, random.randrange(365)]))
+        days = [last_day - timedelta(back) for back in reversed(range(random.choice([1, 90, 365, 366])))]
+        periods.append([day for day in days if not periods or day > periods[-1][-1]])
+    return periods
+
+
+def bill_building(name, owners, tenants):
+    """Returns the model of each statement that was issued, in order."""
+    building = call("POST", "/buildings", {"name": name})
+    periods = random_periods()
+    flats = [add_flat(building, str(at), periods, owners, tenants) for at in range(random.randint(1, 8))]
+    statements = []
+    for days in random.sample(periods, len(periods)):
+        bill_id = call("POST", f"/buildings/{building['id']}/bills", random_bill(days))["id"]
+        for is_in_force in random.choice([[True], [True], [False], [False, True], [False, False, True]]):
+            bill = random_bill(days)
+            call("PUT", f"/bills/{bill_id}", bill)
+            read_meters(flats, days[-1].year)
+            expected = model(bill, days, flats)
+            expect_equal(call("GET", f"/bills/{bill_id}/preview"), expected)
+
+            issued = call("POST", f"/bills/{bill_id}/statements")
+            statements.append({
+                **expected, **pick(issued, "id", "issued_at"),
+                "building": building, "year": days[-1].year, "is_in_force": is_in_force,
+            })
+            if not is_in_force:
+                call("POST", f"/statements/{issued['id']}/withdraw")
+            if random.random() < 0.3:
+                sell_one(flats, owners)
+    return statements
+
+
+def expect_equal(actual, expected):
+    assert actual == expected, f"\nthe server: {actual}\nthe model:  {expected}"
+
+
+def all_pages(path, limit, **options):
+    page = call("GET", f"{path}?limit={limit}", **options)
+    items = page["items"]
+    while page.get("next"):
+        page = call("GET", f"{path}?limit={limit}&after={page['next']}", **options)
+        items += page["items"]
+    return items
+
+
+def check_lists(owners, tokens, statements):
+    for tenant, token in tokens.items():
+        expect_equal(all_pages("/my/charges", 50, token=token), own_charges(tenant, statements))
+    for year in range(YEARS[0] - 1, YEARS[-1] + 2):
+        expect_equal(all_pages(f"/vacancy-charges/{year}", 2), vacancy_totals(year, owners, statements))
 
 
 random.seed(1)
 with server():
-    owners = [call("POST", "/owners", {"name": name})["id"] for name in "ABC"]
-    tenants = [call("POST", "/accounts", {"name": name, "role": "tenant"})["id"] for name in "DEF"]
-    reasons, vacancies = Counter(), Counter()
-    for _ in range(150):
-        reason, charges = check_building(owners, tenants)
-        reasons[reason] += 1
-        for charge in charges:
-            if "owner_id" in charge:
-                vacancies[charge["owner_id"]] += charge["total_cents"]
+    # Two owners have the same name. The last owner and the last tenant are never charged.
+    owners = [call("POST", "/owners", {"name": name}) for name in "AABC"]
+    tenants = [call("POST", "/accounts", {"name": name, "role": "tenant"})["id"] for name in "DEFG"]
+    tokens = {tenant: call("POST", f"/accounts/{tenant}/token")["token"] for tenant in tenants}
 
-    assert len(reasons) == 4, f"each way of dividing a bill should come up: {reasons}"
-    totals = call("GET", f"/vacancy-charges/{YEAR}")["items"]
-    assert {total["owner_id"]: total["total_cents"] for total in totals} == vacancies
+    statements = []
+    for at in range(150):
+        statements += bill_building(f"House {at % 100}", owners[:-1], tenants[:-1])
+        if at % 25 == 0:
+            check_lists(owners, tokens, statements)
+
+    check_lists(owners, tokens, statements)
+    for statement in statements:
+        shown, parts = call("GET", f"/statements/{statement['id']}"), ["summary", "apartments", "charges"]
+        expect_equal(pick(shown, *parts), pick(statement, *parts))
+        expect_equal(shown["withdrawn_at"] is None, statement["is_in_force"])
+
+    kinds = Counter((each["summary"]["area_only_reason"], each["is_in_force"]) for each in statements)
+    assert len(kinds) == 8, f"each way of dividing a bill should come up, in force and not: {kinds}"
