@@ -52,6 +52,9 @@ test "a tenant can't tell anything about other tenants, owners, apartments' read
     for path in ["/apartments/1", "/apartments/1/readings/2026", "/bills/2", "/tenancies/1"] {
       expect cy.delete(path).status() == 403
     }
+
+    // A route that the scene has called is only tried in the forms that it used, and in these.
+    worlds.also_get(["/my/charges", "/my/charges?after=nonsense"])
   })
 }
 
@@ -98,6 +101,10 @@ test "a meter reader can't tell anything about tenants, owners or money" {
       expect rex.delete(path).status() == 403
     }
 
-    worlds.also_get(["/buildings?limit=1", "/buildings/1/readings/2026?limit=1"])
+    for list in ["/buildings", "/buildings/1/readings/2026", "/buildings/1/readings/2027"] {
+      worlds.also_get(["{list}", "{list}?limit=1"])
+    }
+
+    worlds.also_get(["/my/charges"])
   })
 }
