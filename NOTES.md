@@ -13,6 +13,10 @@ Each has the answer that the program gives today.
    everything, and whose meter readers may read any building.
 4. **Who is charged if an apartment is sold?** Whoever is on record as its owner when the statement
    is issued. Its floor area is taken at that moment too.
+5. **May a tenant see the building's totals?** Yes, so that they can check their charge. But in a
+   building of two, the total use gives away the neighbor's reading, and an estimate gives away how
+   much its comparables used together. Their own apartment's figures also show that someone else had
+   it for the other days, though not who.
 
 ## Rules that must always hold
 1. The charges on a statement add up to the bill, to the cent, and none is negative.
@@ -23,7 +27,7 @@ Each has the answer that the program gives today.
    and the statement says why.
 5. Nobody is charged twice for the same day, and a statement never changes once it's issued.
 6. A tenant sees only their own charges. Only a manager issues a statement, and a meter reader sees
-   no tenants and no money.
+   no tenants and no money. No id, count, order or refusal tells either of them more.
 
 ## Other rules
 - A building has one bill for each year. Its period is 1 to 366 days, and it may be issued before
@@ -41,5 +45,8 @@ Each has the answer that the program gives today.
   totals. An owner with no vacancy in that year isn't listed.
 - A tenant sees their apartment's use and share for the whole period, even if they had it for only
   part. A tenant who has moved out keeps seeing their charges until their token is revoked.
+- A tenant's charges are numbered from 1, and a withdrawn one leaves a gap. If two of their
+  statements are being issued at the same moment, the newest numbers can shift until both are saved.
+- A meter reader can tell that a year's statement is in force, since its readings are then refused.
 - The limits are 1,000 apartments in a building, an area of 1 to 10,000 m², a reading of 10,000,000
   units, a bill of 1,000,000,000.00, a name or a label of 200 characters, and 200 items on a page.

@@ -43,23 +43,35 @@ Send `Authorization: Bearer TOKEN`. Money is in whole cents. Areas (m²), units 
 | Manager | `POST`, `GET /buildings/:id/apartments`; `PUT`, `DELETE /apartments/:id` | `owner_id`, `label`, `area` |
 | Manager | `POST`, `GET /apartments/:id/tenancies`; `PUT`, `DELETE /tenancies/:id` | `tenant_id`, `first_day`, and `last_day` once it's known |
 | Reader, manager | `PUT`, `DELETE /apartments/:id/readings/:year` | `units`: how much was used in that year's billing period, and not a running count |
-| Reader, manager | `GET /buildings/:id/readings/:year` | Each apartment, with its reading or null |
+| Reader, manager | `GET /buildings/:id/readings/:year` | Each apartment, with its reading or null. A manager also gets `read_by` |
 | Manager | `POST`, `GET /buildings/:id/bills`; `PUT`, `DELETE /bills/:id` | `first_day`, `last_day`, `total_cents`, `fixed_percent`, `estimate_cap_percent`. A bill's year is that of its last day |
 | Manager | `GET /bills/:id/preview` | What the statement would say now |
 | Manager | `POST`, `GET /bills/:id/statements` | Issues the statement, or lists those issued |
 | Manager | `GET /statements/:id` | Its summary, apartments and charges |
 | Manager | `POST /statements/:id/withdraw` | Cancels its charges, so that the bill can be corrected and issued again |
 | Manager | `GET /vacancy-charges/:year` | Each owner's total, across buildings |
-| Tenant | `GET /my/charges` | Their own charges, newest first, with the figures behind each |
+| Tenant | `GET /my/charges` | Their own charges, newest first, each with its `number` among theirs and the figures behind it |
 | Anyone | `GET /healthz` | Whether the server is up |
 
 ## What's proved, and what isn't
-**Proved,** of every bill that the calculation finishes:
+**Proved,** of the summary, apartment lines and charges that `sheet.draw_up` makes for a preview or a statement, whenever it finishes:
 - The fixed and variable parts, the apartments' shares and the charges each add up to the bill exactly, and none is negative.
-- The fixed part is the manager's percentage, unless the bill goes by area for one of the three reasons. An apartment's share of each part is within a cent of its exact proportion, and a reading is never replaced by an estimate.
-- A tenant is charged for exactly the days of their tenancy, and the owner for all the others. Each charge's two parts are within a cent of their proportion of the apartment's. An owner pays for no use in an apartment that had a tenant.
-- The bill goes by area for `estimates_over_cap` exactly when the unread area is over the cap, and the statement then has an explanation.
+- The summary repeats the bill. The fixed part is the manager's percentage, unless the bill goes by area. It does so exactly when one of the three reasons applies, and then gives the first that does, with an explanation.
+- Each apartment has one line, with its own area and reading. An estimate is just what step 2 says, to the nearest hundredth, and names the apartments that it came from.
+- An apartment's charges go to its own tenants, each for exactly the days of their tenancy, and to its own owner for all the others. An owner pays for no use in an apartment that had a tenant.
+- Every share and charge is within a cent of its exact proportion, and each leftover cent goes where step 5 says.
 
-**Checked by the database at every write:** a saved statement's charges add up to it, and it matches its bill while it's in force. It can only be withdrawn, and its charges can't be changed or deleted. A bill has one statement in force, and neither a building's bills nor an apartment's tenancies overlap.
+Those proofs start from the records that `draw_up` is given, and end at what it returns. That the apartments come in order of id is checked on every call, and that tenancies don't overlap is left to the database.
 
-**Only tested:** the size of an estimate, who gets a leftover cent, the explanation's words, loading the records and copying the results onto a statement, the vacancy totals, who may see and do what, and races, retries and crashes. test/model.py compares the built server with a slow model on random buildings. test/largest.py issues a statement of 366,000 charges, which takes about 15 seconds.
+**Checked by the database at every write,** whichever route makes it:
+- A statement's lines add up to its amounts, areas and units. Each line's charges add up to that line, and their days to the period.
+- A statement that's over the cap has no variable part, and says why.
+- A statement can only be withdrawn. No line or charge can be changed, deleted or added later.
+- While it's in force, its bill and its building's readings for that year can't change. If a reading is saved just as the statement is issued, that relies on serializable transactions, which all the routes use.
+- A bill has one statement in force, and neither a building's bills nor an apartment's tenancies overlap.
+
+**Only tested:**
+- Loading the right records, with the tenancies in order of date, saving and showing what `draw_up` returns, the explanation's words, a tenant's own list and the vacancy totals. test/model.py compares all of those with a slow model, on random buildings over three years, with sales and withdrawals.
+- Who may see and do what. src/privacy.tests also runs the server twice, with different hidden data, and compares what a tenant or a meter reader gets back from each route. It doesn't compare how long a reply takes. NOTES.md says what each of them is allowed to learn.
+- Races, retries and crashes.
+- The largest statement. test/largest.py issues one of 366,000 charges, which takes about 15 seconds.
