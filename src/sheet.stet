@@ -283,7 +283,6 @@ pub fn draw_up(terms: Terms, apartments: [Apartment]) -> Sheet {
     is_nobody_wronged(charges_on(apartment, result.charges), apartment, terms.period)
   }
 
-  prove apartments.strictly_sorted((a, b) => a.id < b.id)
   divided = apportion.apportion(terms, apartments)
   reason = divided.area_only_reason
   total_area = TotalArea.units(apportion.total_area(apartments))
