@@ -42,3 +42,10 @@ test "a token ends when it's replaced or revoked" {
     expect manager().post("/accounts/99/token", "").status() == 404
   })
 }
+
+test "the admin's token can't be revoked or replaced by a route, since it's a setting" {
+  with_server(() => {
+    expect manager().delete("/accounts/1/token").status() == 409
+    expect manager().post("/accounts/1/token", "").text_at("code") == "token_is_a_setting"
+  })
+}
