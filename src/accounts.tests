@@ -49,3 +49,14 @@ test "the admin's token can't be revoked or replaced by a route, since it's a se
     expect manager().post("/accounts/1/token", "").text_at("code") == "token_is_a_setting"
   })
 }
+
+test "whoever a token belongs to, it stops working exactly when a route says that it has ended" {
+  with_server(() => {
+    role = each("admin", "manager", "reader", "tenant")
+    id = if role == "admin" { 1 } else { scenes.add_account("Ann", role) }
+    holder = if role == "admin" { manager() } else { sign_in(id) }
+
+    has_ended = manager().call(each("POST", "DELETE"), "/accounts/{id}/token", "").status() < 300
+    expect holder.get("/my/charges").status() == if has_ended { 401 } else { 200 }
+  })
+}
