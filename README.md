@@ -38,7 +38,7 @@ Send `Authorization: Bearer TOKEN`. Money is in whole cents. Areas (m²), units 
 | Who | Route | Body, or what it does |
 |-|-|-|
 | Manager | `POST`, `GET /accounts` | `name`, `role` (`tenant`, `reader` or `manager`) |
-| Manager | `POST`, `DELETE /accounts/:id/token` | Replaces the account's token, which is shown once, or revokes it |
+| Manager | `POST`, `DELETE /accounts/:id/token` | Replaces the account's token, which is shown once, or revokes it. The admin's can only be changed by setting ADMIN_TOKEN |
 | Manager | `POST`, `GET /owners` and `/buildings` | `name`. Readers may list buildings too |
 | Manager | `POST`, `GET /buildings/:id/apartments`; `PUT`, `DELETE /apartments/:id` | `owner_id`, `label`, `area` |
 | Manager | `POST`, `GET /apartments/:id/tenancies`; `PUT`, `DELETE /tenancies/:id` | `tenant_id`, `first_day`, and `last_day` once it's known |

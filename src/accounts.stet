@@ -1,5 +1,6 @@
 // Managers add the accounts of tenants, meter readers and other managers, and hand out their
 // tokens.
+import error
 import json { Json }
 import sql { Row }
 import server/auth
@@ -35,12 +36,21 @@ fn list_accounts(manager: Manager, paging: Paging) -> Page<Account> {
 }
 
 // The account's last token stops working.
+fn set_token(manager: Manager, edit tx: Tx, id: Int, hash: [u8; 32]?) {
+  if id == access.admin_id {
+    fail error.conflict(
+      "The admin's token is the setting ADMIN_TOKEN. Change that instead.",
+      code: "token_is_a_setting",
+    )
+  }
+
+  tx.must_change("update {access.accounts(manager)} set token_hash = {hash} where id = {id}")
+}
+
 fn replace_token(manager: Manager, edit tx: Tx, id: Int) -> http.Response {
   token = auth.new_token()
-  tx.must_change("update {access.accounts(manager)} set token_hash = {token.hash} where id = {id}")
+  set_token(manager, edit tx, id, token.hash)
   http.json_with_token(201, "token", token)
 }
 
-fn revoke_token(manager: Manager, edit tx: Tx, id: Int) {
-  tx.must_change("update {access.accounts(manager)} set token_hash = null where id = {id}")
-}
+fn revoke_token(manager: Manager, edit tx: Tx, id: Int) { set_token(manager, edit tx, id, none) }

@@ -254,5 +254,14 @@ pub Migrations is db.Schema {
         and (area_only_reason is null or (variable_cents = 0 and explanation is not null))
         """,
     ),
+    // The admin signs in by ADMIN_TOKEN alone, so changing that shuts out whoever had the last one.
+    db.step(
+      "admin_has_no_stored_token",
+      """
+        update account set token_hash = null where id = 1;
+        alter table account add constraint admin_has_no_stored_token
+          check (id <> 1 or token_hash is null)
+        """,
+    ),
   ]
 }

@@ -4,6 +4,8 @@ import keys { KeyChecks }
 import sql
 import server/scenarios
 import server/test_db
+import ./database
+import ./main
 import ./scenes { added, manager, post_statement, with_server }
 import ./sheet { Sheet, Summary }
 
@@ -190,5 +192,19 @@ test "a statement that's over the cap has to go by area, and say why" {
     }
 
     expect issue_with(_ => {}) == "it was saved"
+  })
+}
+
+test "an upgrade ends a token that was stored for the admin, and no other" {
+  before = database.Migrations.steps[..21]  // up to cap_is_kept
+  tokens: Sql = """
+    update account set token_hash = sha256('stored');
+    insert into account (name, role, token_hash) values ('Max', 'manager', sha256('kept'))
+    """
+  test_db.run(main.main, before, inserts: [tokens], () => {
+    expect scenes.with_token("admin", "stored").get("/accounts").status() == 401
+    expect scenes.with_token("Max", "kept").get("/accounts").status() == 200
+    expect outcome("update account set token_hash = sha256('again') where id = 1")
+      .contains("admin_has_no_stored_token")
   })
 }
