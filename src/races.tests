@@ -52,3 +52,53 @@ test "a reading that another program is saving doesn't slip past a statement" {
     expect manager().get("/statements/1").json_at("apartments.2.units") == "700.00"
   })
 }
+
+// Issuing Elm's statement then stops as it saves the charges, since one of them is Otto's.
+fn hold_up_elm() {
+  save_slowly("select from owner where name = 'Otto' for update")
+}
+
+type Level = read_committed | serializable
+type Timing = writes_first | begins_first | writes_meanwhile
+
+// Another program changes a reading, unless that's refused because they're frozen.
+fn change_reading(write: sql.Statement, level: Level, timing: Timing) {
+  with db.Pool = db.new_pool(), db.Db = test_db.of_scene() {
+    match level {
+      :read_committed => db.read_committed(tx => write_with_pause(edit tx, write, timing))
+      :serializable => db.transaction(tx => write_with_pause(edit tx, write, timing))
+    } catch e {
+      expect e.operator_message().contains("readings_are_frozen")
+    }
+  }
+}
+
+fn write_with_pause(edit tx: Tx, write: sql.Statement, timing: Timing) {
+  if timing == :begins_first { pause(edit tx) }
+  tx.execute(write)
+  if timing == :writes_first { pause(edit tx) }
+}
+
+test "a statement in force has the readings that are on record, however another program races it" {
+  set_time_limit(120s)
+  with_server(() => {
+    bill = scenes.set_up_elm()
+    (level, timing) = (each(Level.all), each(Timing.all))
+    write: sql.Statement = each(
+      "insert into reading values (3, 2026, 700, 1)",
+      "update reading set units = 1 where apartment_id = 1",
+      "delete from reading where apartment_id = 1",
+    )
+
+    is_meanwhile = timing == :writes_meanwhile
+    one_after_another(3, at => match at {
+      0 => if is_meanwhile { hold_up_elm() } else { change_reading(write, level, timing) }
+      1 => _ = added(post_statement(bill))
+      else => if is_meanwhile { change_reading(write, level, timing) }
+    })
+
+    expect test_db.rows("select apartment_id, units from reading order by 1") == test_db.rows(
+      "select apartment_id, units from statement_line where not is_estimated order by 1"
+    )
+  })
+}
