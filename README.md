@@ -67,7 +67,7 @@ Those proofs start from the records that `draw_up` is given, and end at what it 
 - A statement's lines add up to its amounts, areas and units. Each line's charges add up to that line, and their days to the period.
 - A statement that's over the cap has no variable part, and says why.
 - A statement can only be withdrawn. No line or charge can be changed, deleted or added later.
-- While it's in force, its bill and its building's readings for that year can't change. If a reading is saved just as the statement is issued, that relies on serializable transactions, which all the routes use.
+- While it's in force, its bill and its building's readings for that year can't change. A reading that's saved just as the statement is issued is either on it or refused, even if another program saves it.
 - A bill has one statement in force, and neither a building's bills nor an apartment's tenancies overlap.
 
 **Only tested:**

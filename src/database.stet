@@ -221,8 +221,7 @@ pub Migrations is db.Schema {
     db_rules.drop("statement_adds_up"),
     // While a statement is in force, its building's readings for that year are frozen. This is a
     // plain trigger, since a step from db_rules that joins these tables makes every reading in the
-    // database take turns. Against a statement that's being issued, it relies on both transactions
-    // being serializable.
+    // database take turns.
     db.step(
       "freeze_readings",
       """
@@ -261,6 +260,30 @@ pub Migrations is db.Schema {
         update account set token_hash = null where id = 1;
         alter table account add constraint admin_has_no_stored_token
           check (id <> 1 or token_hash is null)
+        """,
+    ),
+    // A building's readings and its new statements take turns, so the freeze can't miss a statement
+    // that's being issued. They update its row, since only locking it wouldn't stop a transaction
+    // whose snapshot is from before its turn. Triggers run in order of name, so the freeze is next.
+    db.step(
+      "take_turns_by_building",
+      """
+        create function take_turn_for_reading() returns trigger language plpgsql as $$
+        begin
+          update building set name = name where id in (
+            select building_id from apartment where id in (old.apartment_id, new.apartment_id));
+          return null;
+        end $$;
+        create trigger building_takes_turns after insert or update or delete on reading
+          for each row execute function take_turn_for_reading();
+        create function take_turn_for_statement() returns trigger language plpgsql as $$
+        begin
+          update building set name = name
+          where id = (select building_id from bill where id = new.bill_id);
+          return null;
+        end $$;
+        create trigger building_takes_turns after insert on statement
+          for each row execute function take_turn_for_statement()
         """,
     ),
   ]

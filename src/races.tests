@@ -49,7 +49,8 @@ test "a reading that another program is saving doesn't slip past a statement" {
       else => _ = added(post_statement(bill))
     })
 
-    expect manager().get("/statements/1").json_at("apartments.2.units") == "700.00"
+    id = manager().get("/bills/{bill}/statements").int_at("items.0.id")
+    expect manager().get("/statements/{id}").json_at("apartments.2.units") == "700.00"
   })
 }
 
