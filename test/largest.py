@@ -1,18 +1,12 @@
 #!/usr/bin/env python3
 """Issues the largest statement that the limits allow, on the built server."""
-import os
-import subprocess
 import time
 import urllib.error
 
-from support import call, server
+from support import call, server, sql
 
 APARTMENTS = 1000
 TOTAL = 100_000_000_000
-
-
-def sql(statement):
-    subprocess.run(["psql", os.environ["DATABASE_URL"], "-qc", statement], check=True)
 
 
 def timed(method, path, **options):

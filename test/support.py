@@ -22,6 +22,10 @@ def call(method, path, body=None, token=TOKEN):
         return json.loads(reply.read() or "null", parse_float=Fraction)
 
 
+def sql(statement):
+    subprocess.run(["psql", os.environ["DATABASE_URL"], "-qc", statement], check=True)
+
+
 @contextlib.contextmanager
 def server():
     process = subprocess.Popen(
