@@ -1,11 +1,12 @@
 // Scenes in which something happens while a statement is being issued.
+import json
 import keys { KeyChecks }
 import sql
 import tasks
 import server/db { Tx }
 import server/scenarios
 import server/test_db
-import ./scenes { added, manager, post_statement, with_server }
+import ./scenes { TestBill, added, manager, post_apartment, post_bill, post_statement, with_server }
 
 with scenarios
 with Keys, KeyChecks = scenes.secrets()
@@ -54,9 +55,26 @@ test "a reading that another program is saving doesn't slip past a statement" {
   })
 }
 
-// Issuing Elm's statement then stops as it saves the charges, since one of them is Otto's.
-fn hold_up_elm() {
-  save_slowly("select from owner where name = 'Otto' for update")
+// Where issuing the first bill's statement pauses: once it has read the records, or saved it all.
+type Stage = drawn_up | saved
+
+fn pause_first_bill(stage: Stage) {
+  with db.Pool = db.new_pool(), db.Db = test_db.of_scene() {
+    _ = db.execute("""
+      create function pause() returns trigger language plpgsql
+      as 'begin perform pg_advisory_xact_lock_shared(0); return new; end'
+      """)
+    _ = db.execute(match stage {
+      :drawn_up => """
+        create trigger pause before insert on statement
+        for each row when (new.bill_id = 1) execute function pause()
+        """
+      :saved => """
+        create constraint trigger pause after insert on statement initially deferred
+        for each row when (new.bill_id = 1) execute function pause()
+        """
+    })
+  }
 }
 
 type Level = read_committed | serializable
@@ -92,8 +110,9 @@ test "a statement in force has the readings that are on record, however another 
     )
 
     is_meanwhile = timing == :writes_meanwhile
+    if is_meanwhile { pause_first_bill(each(Stage.all)) }
     one_after_another(3, at => match at {
-      0 => if is_meanwhile { hold_up_elm() } else { change_reading(write, level, timing) }
+      0 => if not is_meanwhile { change_reading(write, level, timing) }
       1 => _ = added(post_statement(bill))
       else => if is_meanwhile { change_reading(write, level, timing) }
     })
@@ -101,5 +120,33 @@ test "a statement in force has the readings that are on record, however another 
     expect test_db.rows("select apartment_id, units from reading order by 1") == test_db.rows(
       "select apartment_id, units from statement_line where not is_estimated order by 1"
     )
+  })
+}
+
+test "work on another building neither waits for a statement nor makes it start again" {
+  set_time_limit(120s)
+  with_server(() => {
+    bill = scenes.set_up_elm()
+    (oak, eve) = (scenes.add_building("Oak"), scenes.add_account("Eve", "tenant"))
+    (apartment, other_bill) = (added(post_apartment(oak, 1, "A", "80")), added(post_bill(oak)))
+    work = each("reading", "tenancy", "apartment", "bill", "statement")
+
+    pause_first_bill(each(Stage.all))
+    one_after_another(2, at => match at {
+      // An attempt that's rolled back uses up an id.
+      0 => expect added(post_statement(bill)) == 1
+      else => {
+        reply = match work {
+          "reading" => scenes.put_reading(manager(), apartment, "5")
+          "tenancy" => scenes.post_tenancy(apartment, eve, "2026-01-01")
+          "apartment" => post_apartment(oak, 1, "B", "80")
+          "bill" => manager().put("/bills/{other_bill}", json.encode(TestBill { total_cents: 5 }))
+          else => post_statement(other_bill)
+        }
+
+        expect reply.status() < 300
+        expect manager().get("/bills/{bill}/statements").int_at("items.size") == 0
+      }
+    })
   })
 }
