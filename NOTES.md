@@ -37,6 +37,8 @@ Each has the answer that the program gives today.
 - An unread apartment that nobody lived in is estimated at zero, and still counts toward the cap.
 - While a statement is in force, changes to its bill and to that year's readings get 409. Tenancies
   and apartments can still be changed, but that only affects statements that are issued afterward.
+- While a statement is being issued, changes to its bill and to its building's readings and
+  apartments wait for it. Other buildings aren't held up.
 - A withdrawn statement stays on record for managers. Tenants no longer see it, and vacancy totals
   leave it out.
 - A bill that has had a statement can't be deleted, and nor can an apartment that has a tenancy, a

@@ -73,7 +73,8 @@ fn check_owner(manager: Manager, edit tx: Tx, id: Int) {
 }
 
 fn add_apartment(manager: Manager, edit tx: Tx, id: Int, new: NewApartment) -> Created<Apartment> {
-  _ = error.found(tx.find<Building>(access.buildings(manager), id))
+  // The lock keeps the count true, and waits for a statement that's being issued.
+  _ = error.found(tx.find_for_update<Building>(access.buildings(manager), id))
   check_owner(manager, edit tx, new.owner_id)
 
   apartments = access.apartments(manager)

@@ -150,3 +150,49 @@ test "work on another building neither waits for a statement nor makes it start 
     })
   })
 }
+
+test "a statement shows the records as they were at one moment" {
+  set_time_limit(120s)
+  with_server(() => {
+    bill = scenes.set_up_elm()
+    spare = added(post_apartment(1, 1, "D", "40"))
+    change = each("sale", "new apartment", "deletion", "reading", "correction")
+
+    // The statement waits after it has read the apartments, and before it reads the tenancies.
+    one_after_another(3, at => match at {
+      0 => save_slowly("lock table tenancy")
+      1 => _ = added(post_statement(bill))
+      else => {
+        _ = match change {
+          "sale" => manager().put("/apartments/2", scenes.apartment_json(1, "B", "100"))
+          "new apartment" => post_apartment(1, 1, "E", "40")
+          "deletion" => manager().delete("/apartments/{spare}")
+          "reading" => scenes.put_reading(manager(), 1, "700")
+          else => manager().put("/bills/{bill}", json.encode(TestBill { total_cents: 5 }))
+        }
+
+        // It's too late to be on the statement, so it has to come after it.
+        expect manager().get("/bills/{bill}/statements").int_at("items.size") == 1
+      }
+    })
+  })
+}
+
+test "when a building's last apartment is added twice at once, only one is saved" {
+  with_server(() => {
+    scenes.add_first_apartment()
+    with db.Pool = db.new_pool(), db.Db = test_db.of_scene() {
+      _ = db.execute("""
+        insert into apartment (building_id, owner_id, label, area)
+        select 1, 1, n::text, 50 from generate_series(2, 999) n
+        """)
+    }
+
+    // Both can count the apartments, but neither can add one until the pause is over.
+    one_after_another(3, at => match at {
+      0 => save_slowly("lock table apartment in share mode")
+      1 => _ = added(post_apartment(1, 1, "B", "50"))
+      else => expect post_apartment(1, 1, "C", "50").text_at("code") == "building_full"
+    })
+  })
+}

@@ -14,6 +14,7 @@ import ./bills { Bill }
 import ./estimates { Area, Reading }
 import ./inputs { Paging }
 import ./occupancy { Period, Tenancy }
+import ./property { Building }
 import ./sheet { ApartmentLine, ChargeLine, Sheet, Summary }
 
 // The largest statement has a charge for each day of each of a thousand apartments.
@@ -100,7 +101,20 @@ data NewStatement is Row { bill_id: Int, issued_by: Int, summary: Summary }
 data NewLine is Row { statement_id: Int, line: ApartmentLine }
 data NewCharge is Row { statement_id: Int, charge: ChargeLine }
 
+// Holds the bill, its building's readings and its apartments still until the commit. The tenancies
+// are then read by one query, so a statement shows all of the records as they were at one moment.
+fn lock_records(manager: Manager, edit tx: Tx, bill_id: Int) {
+  bill = error.found(tx.find_for_update<Bill>(access.bills(manager), bill_id))
+
+  // Whoever changes a reading or adds an apartment takes this lock too.
+  _ = tx.find_for_update<Building>(access.buildings(manager), bill.building_id)
+  _ = tx.all<Int>(
+    "select id from {access.apartments(manager)} where building_id = {bill.building_id} for share"
+  )
+}
+
 fn issue(manager: Manager, edit tx: Tx, id: Int) -> Created<Heading> {
+  lock_records(manager, edit tx, id)
   Sheet { summary, apartments, charges } = take sheet_for(manager, edit tx, id)
 
   statements = access.statements(manager)
