@@ -196,3 +196,25 @@ test "when a building's last apartment is added twice at once, only one is saved
     })
   })
 }
+
+// Gives Ann, of Elm, an apartment in Oak too, and returns Oak's bill.
+fn set_up_oak() -> Int {
+  oak = scenes.add_building("Oak")
+  _ = added(scenes.post_tenancy(added(post_apartment(oak, 1, "A", "80")), 2, "2026-01-01"))
+  added(post_bill(oak))
+}
+
+test "a tenant's charge keeps its number when two buildings are billed at once" {
+  with_server(() => {
+    (elm, oak, ann) = (scenes.set_up_elm(), set_up_oak(), scenes.sign_in(2))
+    pause_first_bill(:saved)
+    one_after_another(2, at => {
+      _ = added(post_statement(if at == 0 { elm } else { oak }))
+      if at == 1 {
+        newest = ann.get("/my/charges").json_at("items.0")
+        _ = tasks.sleep(5s)
+        expect ann.get("/my/charges").body.contains(newest)
+      }
+    })
+  })
+}
