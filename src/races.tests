@@ -4,7 +4,7 @@ import keys { KeyChecks }
 import sql
 import tasks
 import server/db { Tx }
-import server/scenarios
+import server/scenarios { TestClient }
 import server/test_db
 import ./scenes { TestBill, added, manager, post_apartment, post_bill, post_statement, with_server }
 
@@ -216,5 +216,43 @@ test "a tenant's charge keeps its number when two buildings are billed at once" 
         expect ann.get("/my/charges").body.contains(newest)
       }
     })
+  })
+}
+
+// Looks at a tenant's list for a while, and fails if a number comes to mean another charge.
+fn watch_numbers(tenant: TestClient) {
+  var seen = Map<Int, Text>()
+  for _ in 0..20 {
+    listed = tenant.get("/my/charges")
+    for at in 0..listed.int_at("items.size") {
+      charge = listed.json_at("items.{at}")
+      expect seen.get_or_insert(listed.int_at("items.{at}.number"), copy charge) == charge
+    }
+
+    _ = tasks.sleep(100ms)
+  }
+}
+
+test "a tenant's number never comes to mean another charge, however statements overlap" {
+  set_time_limit(120s)
+  with_server(() => {
+    (elm, oak, ann) = (scenes.set_up_elm(), set_up_oak(), scenes.sign_in(2))
+    next_year = added(post_bill(1, TestBill { first_day: "2027-01-01", last_day: "2027-12-31" }))
+    (other, is_corrected) = (each(oak, next_year), each(false, true))
+
+    pause_first_bill(each(Stage.all))
+    one_after_another(3, at => match at {
+      0 => watch_numbers(ann)
+      1 => _ = added(post_statement(elm))
+      else => {
+        statement = added(post_statement(other))
+        if is_corrected {
+          scenes.withdraw(statement)
+          _ = added(post_statement(other))
+        }
+      }
+    })
+
+    expect ann.get("/my/charges").int_at("items.size") == 2
   })
 }
