@@ -38,7 +38,7 @@ Each has the answer that the program gives today.
 - While a statement is in force, changes to its bill and to that year's readings get 409. Tenancies
   and apartments can still be changed, but that only affects statements that are issued afterward.
 - While a statement is being issued, changes to its bill and to its building's readings and
-  apartments wait for it. Other buildings aren't held up.
+  apartments wait for it. So does another statement that charges one of the same tenants.
 - A withdrawn statement stays on record for managers. Tenants no longer see it, and vacancy totals
   leave it out.
 - A bill that has had a statement can't be deleted, and nor can an apartment that has a tenancy, a
@@ -47,8 +47,7 @@ Each has the answer that the program gives today.
   totals. An owner with no vacancy in that year isn't listed.
 - A tenant sees their apartment's use and share for the whole period, even if they had it for only
   part. A tenant who has moved out keeps seeing their charges until their token is revoked.
-- A tenant's charges are numbered from 1, and a withdrawn one leaves a gap. If two of their
-  statements are being issued at the same moment, the newest numbers can shift until both are saved.
+- A tenant's charges are numbered from 1, and a withdrawn one leaves a gap. A number never changes.
 - A meter reader can tell that a year's statement is in force, since its readings are then refused.
 - The limits are 1,000 apartments in a building, an area of 1 to 10,000 m², a reading of 10,000,000
   units, a bill of 1,000,000,000.00, a name or a label of 200 characters, and 200 items on a page.

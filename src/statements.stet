@@ -113,9 +113,19 @@ fn lock_records(manager: Manager, edit tx: Tx, bill_id: Int) {
   )
 }
 
+// A tenant's charges are numbered in order of id, so they have to be committed in that order.
+// Statements that share a tenant therefore take turns, from before their charges get ids.
+fn lock_tenants(manager: Manager, edit tx: Tx, charges: [ChargeLine]) {
+  ids = Set.of(charges.filter_map(charge => charge.tenant_id)).keys()
+  _ = tx.all<Int>(
+    "select id from {access.accounts(manager)} where id = any({ids}) order by id for no key update"
+  )
+}
+
 fn issue(manager: Manager, edit tx: Tx, id: Int) -> Created<Heading> {
   lock_records(manager, edit tx, id)
   Sheet { summary, apartments, charges } = take sheet_for(manager, edit tx, id)
+  lock_tenants(manager, edit tx, charges)
 
   statements = access.statements(manager)
   tx.insert(statements, NewStatement {
