@@ -1,5 +1,6 @@
 import keys { KeyChecks }
-import server/scenarios { anonymous }
+import tasks
+import server/scenarios { Reply, anonymous }
 import ./scenes { manager, post_account, sign_in, with_server, with_token }
 
 with scenarios
@@ -58,5 +59,26 @@ test "whoever a token belongs to, it stops working exactly when a route says tha
 
     has_ended = manager().call(each("POST", "DELETE"), "/accounts/{id}/token", "").status() < 300
     expect holder.get("/my/charges").status() == if has_ended { 401 } else { 200 }
+  })
+}
+
+// Sends a request whose body is still arriving when its account's token is revoked.
+fn call_across_revocation(account: Int, method: Str, path: Str) -> Reply {
+  holder = sign_in(account).with_slow_body(2s)
+  (reply, _) = tasks.all(
+    () => holder.call(method, path, "\{  \}"),
+    () => {
+      _ = tasks.sleep(1s)
+      expect manager().delete("/accounts/{account}/token").status() == 204
+    },
+  )
+
+  reply
+}
+
+test "a manager who is being shut out can't give themselves a new token" {
+  with_server(() => {
+    id = scenes.add_account("Max", "manager")
+    expect call_across_revocation(id, "POST", "/accounts/{id}/token").status() == 401
   })
 }
