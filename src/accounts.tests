@@ -82,3 +82,17 @@ test "a manager who is being shut out can't give themselves a new token" {
     expect call_across_revocation(id, "POST", "/accounts/{id}/token").status() == 401
   })
 }
+
+test "no route serves a request whose token was revoked while it was arriving" {
+  with_server(() => {
+    _ = scenes.set_up_elm()
+    id = scenes.add_account("Max", "manager")
+    for (method, pattern) in scenarios.served_routes() {
+      if pattern == "/healthz" { continue }
+      for path in scenarios.fill_in_path(pattern, ["1"]) {
+        status = call_across_revocation(id, method, path).status()
+        expect (method, path, status) == (method, path, 401)
+      }
+    }
+  })
+}

@@ -256,3 +256,19 @@ test "a tenant's number never comes to mean another charge, however statements o
     expect ann.get("/my/charges").int_at("items.size") == 2
   })
 }
+
+test "once a token is said to have ended, nothing more is saved with it" {
+  with_server(() => {
+    (bill, max) = (scenes.set_up_elm(), scenes.add_account("Max", "manager"))
+    (holder, method) = (scenes.sign_in(max), each("POST", "DELETE"))
+    pause_first_bill(each(Stage.all))
+    one_after_another(2, at => if at == 0 {
+      _ = post_statement(bill, holder)
+    } else {
+      expect manager().call(method, "/accounts/{max}/token", "").status() < 300
+      statements = test_db.rows("select id from statement")
+      _ = tasks.sleep(5s)
+      expect test_db.rows("select id from statement") == statements
+    })
+  })
+}
