@@ -48,6 +48,7 @@ Each has the answer that the program gives today.
 - A tenant sees their apartment's use and share for the whole period, even if they had it for only
   part. A tenant who has moved out keeps seeing their charges until their token is revoked.
 - A tenant's charges are numbered from 1, and a withdrawn one leaves a gap. A number never changes.
+- Revoking or replacing a token waits for what's being done with it. Any other request gets 401.
 - A meter reader can tell that a year's statement is in force, since its readings are then refused.
 - The limits are 1,000 apartments in a building, an area of 1 to 10,000 m², a reading of 10,000,000
   units, a bill of 1,000,000,000.00, a name or a label of 200 characters, and 200 items on a page.

@@ -1,11 +1,13 @@
 // Who is calling, and which rows they may reach. A SQL statement takes each table from one of these
 // functions, and each of them asks for a caller who may use those rows.
 
+import error
 import json { Json }
 import keys
 import sql { Row }
 import server/auth
-import server/http { SignedIn, Staff }
+import server/db { Tx }
+import server/http { SignedIn }
 import server/row_ids { Id }
 import server/tables
 import server/verbs
@@ -18,37 +20,72 @@ pub type Role = tenant | reader | manager
 pub Role is Json
 pub Role is Row
 
-pub type Manager = Staff<Text>
-
-// A meter reader, or a manager, who may do all that a reader can.
-pub type Reader = verbs.HasRole<Text, 1>
-claim Int(Role.reader) == 1
-
-pub fn is_manager(reader: Reader) -> Bool { reader.caller.role == Int(Role.manager) }
+// Whose token a request has. The admin's is a setting. Every other is stored, as its hash.
+pub type Bearer { account_id: Int, token_hash: [u8; 32]? }
 
 // The first migration adds this account, which is a manager.
 pub const admin_id = 1
 
 data TokenOwner is Row { id: Int, role: Role }
 
-// The admin's token is a setting. Every other is stored, as its hash.
-pub fn sign_in(request: http.SignInRequest, admin_token: keys.Key) -> auth.SignIn<Text> {
+pub fn sign_in(request: http.SignInRequest, admin_token: keys.Key) -> auth.SignIn<Bearer> {
   proof = auth.verify_key("ADMIN_TOKEN", request.bearer(), admin_token) catch e {
     return auth.key_unavailable(e)
   }
 
   if proof is not none {
-    return auth.by_proof_lookup(proof, _ => :found("{admin_id}", Int(Role.manager)))
+    return auth.by_proof_lookup_with_id(
+      proof,
+      _ => :found(Bearer { account_id: admin_id, token_hash: none }, Int(Role.manager)),
+      bearer => "{bearer.account_id}",
+    )
   }
 
-  auth.by_hash(request.bearer(), hash => {
-    owner = Accounts.whole().find_by_token<TokenOwner>("token_hash", hash) else return :unknown
-    :found("{owner.id}", Int(owner.role))
-  })
+  auth.by_hash_with_id(
+    request.bearer(),
+    hash => {
+      owner = Accounts.whole().find_by_token<TokenOwner>("token_hash", hash) else return :unknown
+      :found(Bearer { account_id: owner.id, token_hash: hash }, Int(owner.role))
+    },
+    bearer => "{bearer.account_id}",
+  )
 }
 
-pub fn account_id(caller_id: Str) -> Int {
-  caller_id.to_int() else panic("sign_in names a caller by their account's id")
+// Someone whose role is at least `least`, and whose token can't end before their transaction does.
+pub check Caller<least> { pub account_id: Int, pub is_manager: Bool }
+
+pub type AccountHolder = Caller<0>
+pub type Reader = Caller<1>  // A manager may do all that a meter reader can.
+pub type Manager = Caller<2>
+claim (Int(Role.tenant), Int(Role.reader), Int(Role.manager)) == (0, 1, 2)
+
+pub Caller<least> is verbs.Caller<Bearer> {
+  role = least
+  checks = ["token in force"]
+
+  // `sign_in` ran when the headers arrived, so the token may have ended since.
+  fn admit(take by: SignedIn<Bearer>, _given: (), edit tx: Tx) -> Caller<least> {
+    Bearer { account_id, token_hash } = by.id
+    if token_hash is some(hash) {
+      _ = tx.one<Text>("select pg_advisory_xact_lock_shared({token_lock(account_id)})::text")
+      _ = tx.one<Int>("select id from {Accounts.rows()} where token_hash = {hash}")
+        else fail error.new(401, code: "token_ended")
+    }
+
+    Caller { account_id, is_manager: by.role == Int(Role.manager) }
+  }
+}
+
+// Waits for what's being done with the account's token, and holds off any more until the commit.
+pub fn lock_token(_: Manager, edit tx: Tx, account_id: Int) {
+  _ = tx.one<Text>("select pg_advisory_xact_lock({token_lock(account_id)})::text")
+}
+
+type LockKey {}
+
+// It's an advisory lock, since a stream of shared locks on a row could keep a revocation waiting.
+fn token_lock(account_id: Int) -> sql.Fragment<LockKey> {
+  "hashtextextended(current_schema() || ' token', {account_id})"
 }
 
 // ## Tables
@@ -57,9 +94,8 @@ pub fn account_id(caller_id: Str) -> Int {
 
 pub type Accounts {}
 
-Accounts is tables.OfMember {
+Accounts is tables.Shared {
   name = "account"
-  member_column = "id"
   fixed = ["role"]
 }
 
@@ -139,8 +175,7 @@ Charges is tables.Shared { name = "charge" }
 
 pub type All<T> = sql.Writable<T, sql.Everyone>
 
-pub fn accounts(manager: Manager) -> All<Accounts> { Accounts.whole().for_staff(manager) }
-
+pub fn accounts(_: Manager) -> All<Accounts> { Accounts.rows() }
 pub fn owners(_: Manager) -> All<Owners> { Owners.rows() }
 pub fn buildings(_: Manager) -> All<Buildings> { Buildings.rows() }
 pub fn apartments(_: Manager) -> All<Apartments> { Apartments.rows() }
@@ -168,7 +203,7 @@ pub fn doors(_: Reader) -> sql.Rows<Door> {
 // A charge's id, or its statement's, would tell a tenant how many other people have been charged.
 // So their own charges are numbered instead, including any withdrawn, which keeps each one's
 // number.
-pub fn own_charges(caller: SignedIn<Text>) -> sql.Rows<OwnCharge> {
+pub fn own_charges(caller: AccountHolder) -> sql.Rows<OwnCharge> {
   """
     select charge.number, statement.issued_at, bill.year, building.name as building,
       charge.days, charge.fixed_cents as charge_fixed, charge.variable_cents as charge_variable,
@@ -181,7 +216,7 @@ pub fn own_charges(caller: SignedIn<Text>) -> sql.Rows<OwnCharge> {
       statement.area_only_reason, statement.explanation
     from (
       select charge.*, row_number() over (order by charge.id) as number from {Charges.rows()}
-      where charge.tenant_id = {account_id(caller.id)}) charge
+      where charge.tenant_id = {caller.account_id}) charge
     join {statements_in_force()} on statement.id = charge.statement_id
     join {Lines.rows()} line
       on line.statement_id = charge.statement_id and line.apartment_id = charge.apartment_id

@@ -9,16 +9,19 @@ import server/http { Created }
 import server/row
 import server/row_ids { Id }
 import server/verbs { Verbs }
-import ./access { Accounts, Manager, Role }
+import ./access { Accounts, Bearer, Manager, Role }
 import ./inputs { Name, Paging }
 
-pub fn add_routes(edit router: http.Router<Text>) {
+pub fn add_routes(edit router: http.Router<Bearer>) {
   router.change("POST /accounts", add_account)
   router.read("GET /accounts", list_accounts)
 
-  // A token is never stored, so a retry can't be sent the same one. It gets a new one.
-  router.change("POST /accounts/:id/token", replace_token, key: :ignored)
-  router.change("DELETE /accounts/:id/token", revoke_token)
+  // These wait for whatever the token is doing, which for a statement may be three minutes.
+  router.with(http.Options { time_limit: 4m }, group => {
+    // A token is never stored, so a retry can't be sent the same one. It gets a new one.
+    group.change("POST /accounts/:id/token", replace_token, key: :ignored)
+    group.change("DELETE /accounts/:id/token", revoke_token)
+  })
 }
 
 data NewAccount is Json { name: Name, role: Role }
@@ -44,6 +47,7 @@ fn set_token(manager: Manager, edit tx: Tx, id: Int, hash: [u8; 32]?) {
     )
   }
 
+  access.lock_token(manager, edit tx, id)
   tx.must_change("update {access.accounts(manager)} set token_hash = {hash} where id = {id}")
 }
 

@@ -7,12 +7,12 @@ import server/db { Page, Tx }
 import server/http { Created }
 import server/row
 import server/verbs { Verbs }
-import ./access { Manager }
+import ./access { Bearer, Manager }
 import ./inputs { Day, Paging }
 import ./money { Cents, Percent }
 import ./property { Building }
 
-pub fn add_routes(edit router: http.Router<Text>) {
+pub fn add_routes(edit router: http.Router<Bearer>) {
   router.change("POST /buildings/:id/bills", add_bill)
   router.query("GET /buildings/:id/bills", list_bills)
   router.change("PUT /bills/:id", replace_bill)

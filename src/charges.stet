@@ -2,14 +2,14 @@
 import json { Json }
 import sql { Row }
 import server/db { Page }
-import server/http { SignedIn }
+import server/http
 import server/verbs { Verbs }
-import ./access { Manager }
+import ./access { AccountHolder, Bearer, Manager }
 import ./estimates { Area, Units }
 import ./inputs { Paging, Year }
 import ./sheet { Summary }
 
-pub fn add_routes(edit router: http.Router<Text>) {
+pub fn add_routes(edit router: http.Router<Bearer>) {
   router.read("GET /my/charges", list_own_charges)
   router.read("GET /vacancy-charges/:year", list_vacancy_totals)
 }
@@ -52,7 +52,7 @@ pub OwnCharge is Row {
   total_cents as "charge_total"
 }
 
-fn list_own_charges(caller: SignedIn<Text>, paging: Paging) -> Page<OwnCharge> {
+fn list_own_charges(caller: AccountHolder, paging: Paging) -> Page<OwnCharge> {
   db.page<OwnCharge>(access.own_charges(caller), "number desc", paging.page())
 }
 

@@ -7,11 +7,11 @@ import server/http { Created }
 import server/row
 import server/row_ids { Id }
 import server/verbs { Verbs }
-import ./access { Apartments, Buildings, Manager, Owners, Reader }
+import ./access { Apartments, Bearer, Buildings, Manager, Owners, Reader }
 import ./estimates { Area }
 import ./inputs { Name, Paging }
 
-pub fn add_routes(edit router: http.Router<Text>) {
+pub fn add_routes(edit router: http.Router<Bearer>) {
   router.change("POST /owners", add_owner)
   router.read("GET /owners", list_owners)
   router.change("POST /buildings", add_building)

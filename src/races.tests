@@ -11,8 +11,8 @@ import ./scenes { TestBill, added, manager, post_apartment, post_bill, post_stat
 with scenarios
 with Keys, KeyChecks = scenes.secrets()
 
-// Starts each of the actors a little after the last. Any that pauses goes on once all have begun.
-fn one_after_another(actors: Int, act: concurrent fn(Int)) {
+// Starts each of the actors a little after the last. A pause ends a while after all have begun.
+fn one_after_another(actors: Int, extra_pause: Duration = 0s, act: concurrent fn(Int)) {
   tasks.each_index(actors + 1, at => {
     _ = tasks.sleep(200ms * at)
     if at > 0 { return act(at - 1) }
@@ -21,7 +21,7 @@ fn one_after_another(actors: Int, act: concurrent fn(Int)) {
     with db.Pool = db.new_pool(), db.Db = test_db.of_scene() {
       db.long_snapshot(edit nothing, (tx, _) => {
         _ = tx.one<Text>("select pg_advisory_xact_lock(0)::text")
-        _ = tasks.sleep(200ms * (actors + 1))
+        _ = tasks.sleep(200ms * (actors + 1) + extra_pause)
       })
     }
   })
@@ -260,12 +260,12 @@ test "a tenant's number never comes to mean another charge, however statements o
 test "once a token is said to have ended, nothing more is saved with it" {
   with_server(() => {
     (bill, max) = (scenes.set_up_elm(), scenes.add_account("Max", "manager"))
-    (holder, method) = (scenes.sign_in(max), each("POST", "DELETE"))
+    (holder, method) = (scenes.sign_in(max).with_timeout(5m), each("POST", "DELETE"))
     pause_first_bill(each(Stage.all))
-    one_after_another(2, at => if at == 0 {
+    one_after_another(2, extra_pause: each(0s, 2m), at => if at == 0 {
       _ = post_statement(bill, holder)
     } else {
-      expect manager().call(method, "/accounts/{max}/token", "").status() < 300
+      expect manager().with_timeout(5m).call(method, "/accounts/{max}/token", "").status() < 300
       statements = test_db.rows("select id from statement")
       _ = tasks.sleep(5s)
       expect test_db.rows("select id from statement") == statements

@@ -5,12 +5,12 @@ import sql { Row }
 import server/db { Page, Tx }
 import server/http
 import server/verbs { Verbs }
-import ./access { Door, Reader }
+import ./access { Bearer, Door, Reader }
 import ./estimates { Reading }
 import ./inputs { Paging, Year }
 import ./property { Building }
 
-pub fn add_routes(edit router: http.Router<Text>) {
+pub fn add_routes(edit router: http.Router<Bearer>) {
   router.query("GET /buildings/:id/readings/:year", list_readings)
   router.change("PUT /apartments/:id/readings/:year", submit_reading)
   router.change("DELETE /apartments/:id/readings/:year", delete_reading)
@@ -40,7 +40,7 @@ fn EntryRow.shown_to(self, reader: Reader) -> Entry {
     apartment_id: @apartment_id,
     label: @label,
     units: @units,
-    read_by: if access.is_manager(reader) { some(@read_by) } else { none },
+    read_by: if reader.is_manager { some(@read_by) } else { none },
     submitted_at: @submitted_at,
   }
 }
@@ -65,7 +65,7 @@ fn submit_reading(reader: Reader, edit tx: Tx, id: Int, year: Year, new: NewRead
   _ = error.found(tx.find<Door>(access.doors(reader), id))
   tx.execute("""
     insert into {access.readings(reader)} (apartment_id, year, units, read_by)
-    values ({id}, {year}, {new.units}, {access.account_id(reader.caller.id)})
+    values ({id}, {year}, {new.units}, {reader.account_id})
     on conflict (apartment_id, year) do update
     set units = excluded.units, read_by = excluded.read_by, submitted_at = now()
     """)

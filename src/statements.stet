@@ -8,7 +8,7 @@ import server/http { Created }
 import server/row
 import server/row_ids { Id }
 import server/verbs { Verbs }
-import ./access { Manager, Statements }
+import ./access { Bearer, Manager, Statements }
 import ./apportion { Apartment, Terms }
 import ./bills { Bill }
 import ./estimates { Area, Reading }
@@ -20,7 +20,7 @@ import ./sheet { ApartmentLine, ChargeLine, Sheet, Summary }
 // The largest statement has a charge for each day of each of a thousand apartments.
 const whole_statement = http.Options { cpu: 10s, time_limit: 3m }
 
-pub fn add_routes(edit router: http.Router<Text>) {
+pub fn add_routes(edit router: http.Router<Bearer>) {
   router.with(whole_statement, group => {
     group.query("GET /bills/:id/preview", preview)
     group.change("POST /bills/:id/statements", issue)
@@ -128,11 +128,7 @@ fn issue(manager: Manager, edit tx: Tx, id: Int) -> Created<Heading> {
   lock_tenants(manager, edit tx, charges)
 
   statements = access.statements(manager)
-  tx.insert(statements, NewStatement {
-    bill_id: id,
-    issued_by: access.account_id(manager.id),
-    summary,
-  })
+  tx.insert(statements, NewStatement { bill_id: id, issued_by: manager.account_id, summary })
 
   heading = row.required(
     tx.one<Heading>("select * from {statements} where bill_id = {id} and withdrawn_at is null")

@@ -8,11 +8,11 @@ import server/db { Page, Tx }
 import server/http { Created }
 import server/row
 import server/verbs { Verbs }
-import ./access { Manager, Role }
+import ./access { Bearer, Manager, Role }
 import ./inputs { Day, Paging }
 import ./property { Apartment }
 
-pub fn add_routes(edit router: http.Router<Text>) {
+pub fn add_routes(edit router: http.Router<Bearer>) {
   router.change("POST /apartments/:id/tenancies", add_tenancy)
   router.query("GET /apartments/:id/tenancies", list_tenancies)
   router.change("PUT /tenancies/:id", replace_tenancy)
