@@ -22,7 +22,9 @@ with server():
     tenant = call("POST", "/accounts", {"name": "Ann", "role": "tenant"})["id"]
 
     # Half of the apartments are estimated. Each has a new tenancy every day, and one vacant day.
+    # They don't overlap, and checking that for each would take longer than all the rest.
     sql(f"""
+        alter table tenancy drop constraint tenancies_never_overlap;
         insert into apartment (building_id, owner_id, label, area)
         select 1, 1, rpad(n::text, 200, 'x'), 10000 - n * 7919 % 9999
         from generate_series(1, {APARTMENTS}) n;
