@@ -42,17 +42,27 @@ test "the largest estimate fits" {
   expect usage_of(meter(4, 10_000, none, 366), building).units() == 36_600_000_000_000
 }
 
-// The units that it used for each square meter and lived day.
-fn rate(of: Meter, units: Units) -> F64 { F64(units) / F64(of.area) / F64(of.lived_days) }
+test "a huge estimate is still right to the hundredth" {
+  building = [meter(1, 1.02, 9_999_999.98, 1)]
+  expect usage_of(meter(2, 9834.75, none), building).units() == 35192977870790.51
+}
+
+// Compares use for each square meter and lived day, exactly. Each use is in hundredths.
+fn is_no_warmer(a: Meter, a_used: Int, b: Meter, b_used: Int) -> Bool {
+  i128(a_used) * (b.area.units * b.lived_days) <= i128(b_used) * (a.area.units * a.lived_days)
+}
 
 test "nobody is estimated to use more than every neighbor, or less" (own: Meter, others: [Meter]) {
   :estimated(estimate) = usage_of(own, others) else return
   if own.lived_days == 0 { return }
 
-  rates = others
-    .filter(other => other.lived_days > 0)
-    .filter_map(other => other.reading.map(units => rate(other, units)))
-  rounding = rate(own, 0.01)
-  expect rates.any(each => each <= rate(own, estimate.units) + rounding)
-  expect rates.any(each => each >= rate(own, estimate.units) - rounding)
+  // Rounding may move the estimate by a hundredth.
+  (least, most) = (estimate.units.units - 1, estimate.units.units + 1)
+  lived_in = others.filter(other => other.lived_days > 0)
+  expect lived_in.any(
+    other => other.reading is some(used) and is_no_warmer(other, used.units, own, most)
+  )
+  expect lived_in.any(
+    other => other.reading is some(used) and is_no_warmer(own, least, other, used.units)
+  )
 }
