@@ -6,17 +6,29 @@ Each has the answer that the program gives today.
 1. **Who pays for metered use in an apartment that was empty for part of the period?** The spec
    gives the owner only the fixed charge, so the tenants share all of the use, by their days. No
    reading is taken at a move, so someone who moves in late also pays for any heating of the empty
-   rooms before then. If nobody lived there at all, the owner pays for the use.
+   rooms before then, even if they only had the last day. If nobody lived there at all, the owner
+   pays for the use. The alternatives are a reading at each move, or dividing the use by all days.
 2. **What does an owner pay when the whole bill is divided by area?** All of the bill then counts as
    fixed, so the owner pays the vacant days' part of the apartment's whole share.
 3. **Are managers kept apart?** No. One database serves one firm, all of whose managers may do
    everything, and whose meter readers may read any building.
 4. **Who is charged if an apartment is sold?** Whoever is on record as its owner when the statement
-   is issued. Its floor area is taken at that moment too.
+   is issued, even for an earlier year that's issued again. Its floor area is taken at that moment
+   too. The alternative is to record the dates of ownership.
 5. **May a tenant see the building's totals?** Yes, so that they can check their charge. But in a
    building of two, the total use gives away the neighbor's reading, and an estimate gives away how
-   much its comparables used together. Their own apartment's figures also show that someone else had
-   it for the other days, though not who.
+   much its comparables used together. Their own apartment's figures also show what was charged for
+   its other days, though not to whom. The alternative is to show only their own amounts.
+6. **Is an empty apartment with no reading estimated from its neighbors?** No, it's estimated at
+   zero, and still counts toward the cap. So its owner pays for no use, while the owner of an empty
+   one that was read does. The alternative is to estimate it from other empty apartments.
+7. **Is an apartment that was hardly lived in comparable?** Yes, if it's among the three nearest,
+   and its whole reading counts as used on its lived days. If the only one read 300 and was let for
+   a day, a neighbor of the same size who stayed all year is estimated at 109,500. The alternative
+   is to ask for some share of the period, and otherwise divide by area.
+8. **Which years may a meter reader submit?** Any from 1 to 9999, with or without a bill. So a
+   reader can store that many readings for each apartment, and a mistyped year isn't noticed. The
+   alternative is to accept only years near the present.
 
 ## Rules that must always hold
 1. The charges on a statement add up to the bill, to the cent, and none is negative.
@@ -34,7 +46,6 @@ Each has the answer that the program gives today.
   that ends, in which case a running tenancy is taken to last.
 - Every apartment that the building has when a statement is issued is on it. One with no tenancy
   counts as vacant.
-- An unread apartment that nobody lived in is estimated at zero, and still counts toward the cap.
 - While a statement is in force, changes to its bill and to that year's readings get 409. Tenancies
   and apartments can still be changed, but that only affects statements that are issued afterward.
 - While a statement is being issued, changes to its bill and to its building's readings and

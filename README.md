@@ -59,7 +59,7 @@ Send `Authorization: Bearer TOKEN`. Money is in whole cents. Areas (m²), units 
 - The summary repeats the bill. The fixed part is the manager's percentage, unless the bill goes by area. It does so exactly when one of the three reasons applies, and then gives the first that does, with an explanation.
 - Each apartment has one line, with its own area and reading. An estimate is just what step 2 says, to the nearest hundredth, and names the apartments that it came from.
 - An apartment's charges go to its own tenants, each for exactly the days of their tenancy, and to its own owner for all the others. An owner pays for no use in an apartment that had a tenant.
-- Every share and charge is within a cent of its exact proportion, and each leftover cent goes where step 5 says.
+- In each division, every share is within a cent of its exact proportion, and each leftover cent goes where step 5 says. A charge comes out of several divisions, so its total can be a few cents from exact.
 
 Those proofs start from the records that `draw_up` is given, and end at what it returns. That the apartments come in order of id is checked on every call, and that tenancies don't overlap is left to the database.
 
@@ -73,5 +73,5 @@ Those proofs start from the records that `draw_up` is given, and end at what it 
 **Only tested:**
 - Loading the right records, with the tenancies in order of date, saving and showing what `draw_up` returns, the explanation's words, a tenant's own list and the vacancy totals. test/model.py compares all of those with a slow model, on random buildings over three years, with sales and withdrawals.
 - Who may see and do what. src/privacy.tests also runs the server twice, with different hidden data, and compares what a tenant or a meter reader gets back from each route. It doesn't compare how long a reply takes. NOTES.md says what each of them is allowed to learn.
-- Races, retries and crashes.
-- The largest statement. test/largest.py issues one of 366,000 charges, which takes about 15 seconds.
+- Races, retries and crashes. That includes a statement showing its records as they were at one moment, a tenant's numbers staying the same, and a token ending for requests that are under way. test/busy.py issues a large statement while another building is being read.
+- The largest statement. test/largest.py issues one of 366,000 charges, which takes about 15 seconds. Changes that wait for a statement each hold a database connection, so 13 or more of them at once hold up other callers until it's saved, unless SQL_POOL is raised from 16.
