@@ -1,0 +1,67 @@
+// Whole bills with a missing reading, through the server. Each is for 2026, and is 10,000.00 with
+// 30% fixed.
+import json
+import keys { KeyChecks }
+import time { Date }
+import server/scenarios
+import ./scenes { TestBill, added, manager, post_bill, post_statement, with_server }
+import ./sheet { Sheet }
+
+with scenarios
+with Keys, KeyChecks = scenes.secrets()
+
+data Flat { days_let: Int, reading: Int?, area: Int }
+
+fn let_for(days: Int, reading: Int?, area: Int = 50) -> Flat {
+  Flat { days_let: days, reading, area }
+}
+
+fn empty(reading: Int?, area: Int = 50) -> Flat { let_for(0, reading, area) }
+
+const last_day = Date { year: 2026, month: 12, day: 31 }
+
+// Adds apartments A, B and so on, with ids from 1, and returns their bill. Each has an owner with
+// the same id. Each tenancy ends with the year, and the tenants' accounts count from 2.
+fn set_up(flats: [Flat], cap: Int = 25) -> Int {
+  building = scenes.add_building("Elm")
+  for at, flat in flats {
+    label = "ABCDEF"[at..at + 1]
+    owner = scenes.add_owner("{label}'s owner")
+    id = added(scenes.post_apartment(building, owner, label, "{flat.area}"))
+    if flat.days_let > 0 {
+      tenant = scenes.add_account("{label}'s tenant", "tenant")
+      first_day = Date.from_day_number(last_day.day_number() + 1 - flat.days_let)
+      _ = added(scenes.post_tenancy(id, tenant, "{first_day}", "{last_day}"))
+    }
+
+    if flat.reading is some(units) {
+      expect scenes.put_reading(manager(), id, "{units}").status() == 204
+    }
+  }
+
+  added(post_bill(building, TestBill { total_cents: 1_000_000, estimate_cap_percent: cap }))
+}
+
+// Issues the bill's statement, which has to say what its preview did.
+fn issue(bill: Int) -> Sheet {
+  previewed = json.decode<Sheet>(manager().get("/bills/{bill}/preview").body)
+  expect json.decode<Sheet>(manager().get("/statements/{added(post_statement(bill))}").body)
+    == previewed
+  previewed
+}
+
+fn shares(sheet: Sheet) -> List<(Int, Int)> {
+  sheet.apartments.map(line => (Int(line.fixed_cents), Int(line.variable_cents)))
+}
+
+test "one day's tenancy isn't scaled up to a year, so the bill goes by area" {
+  with_server(() => {
+    issued = issue(set_up([let_for(1, 400), empty(400), empty(400), let_for(365, none)]))
+    expect issued.apartments[3].units == none
+    expect issued.summary.area_only_reason == :nothing_to_compare
+    expect issued.summary.explanation
+      == "A reading is missing, and no apartment that was read was lived in long enough "
+        + "to estimate it from, so the whole bill is divided by floor area."
+    expect shares(issued) == [(250_000, 0), (250_000, 0), (250_000, 0), (250_000, 0)]
+  })
+}
