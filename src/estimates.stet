@@ -74,6 +74,28 @@ pub spec fn has_nothing_to_compare(meter: Meter, building: [Meter]) -> Bool {
     and building.all(other => other.reading is none or other.lived_days == 0)
 }
 
+// ## What an estimate must never do
+// These look only at the apartments that a statement names, and not at how they were chosen.
+
+spec fn Meter.used(self) -> Int {
+  if @reading is some(reading) { reading.units } else { 0 }
+}
+
+// True if the estimate comes from no apartment that was lived in for less than half as many days.
+// For each square meter, it's at most twice one of their readings, before it's rounded up.
+pub spec fn is_not_blown_up(
+  units: Units,
+  compared_with: [Int],
+  meter: Meter,
+  building: [Meter],
+) -> Bool {
+  sources = building.filter(other => compared_with.has(other.apartment_id))
+  sources.all(other => 2 * other.lived_days >= meter.lived_days)
+    and (units == 0 or sources.any(other => {
+      (2 * units.units - 1) * other.area.units <= 4 * other.used() * meter.area.units
+    }))
+}
+
 // ## Estimating
 
 const most_comparables = 3

@@ -66,3 +66,26 @@ test "nobody is estimated to use more than every neighbor, or less" (own: Meter,
     other => other.reading is some(used) and is_no_warmer(own, least, other, used.units)
   )
 }
+
+// Gives each apartment its position as its id.
+fn numbered(drawn: [Meter]) -> List<Meter> {
+  List.filled_by(drawn.size, at => Meter { ..drawn[at], apartment_id: at })
+}
+
+// Compares use for each square meter, exactly. Each use is in hundredths.
+fn is_no_more_by_area(a: Meter, a_used: Int, b: Meter, b_used: Int) -> Bool {
+  i128(a_used) * b.area.units <= i128(b_used) * a.area.units
+}
+
+test "a short stay is never scaled up to a long one" (own: Meter, others: [Meter]) {
+  building = numbered(others)
+  :estimated(estimate) = usage_of(Meter { ..own, reading: none }, building) else return
+  sources = estimate.compared_with.map(id => building[id])
+  expect sources.all(other => 2 * other.lived_days >= own.lived_days)
+
+  // Rounding may add a hundredth.
+  expect estimate.units == 0 or sources.any(other => {
+    other.reading is some(used)
+      and is_no_more_by_area(own, estimate.units.units - 1, other, 2 * used.units)
+  })
+}

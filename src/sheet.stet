@@ -244,6 +244,14 @@ pub fn draw_up(terms: Terms, apartments: [Apartment]) -> Sheet {
     line.shows_use_of(building[at], building)
   }
 
+  // A short stay next door is never scaled up to a long one.
+  claim every at, line in result.apartments {
+    building = apartments.map(apartment => apportion.meter_of(apartment, terms.period))
+    if line.is_estimated and line.units is some(units) {
+      estimates.is_not_blown_up(units, line.compared_with, building[at], building)
+    }
+  }
+
   // The lines divide the fixed part by area, and the rest by use.
   claim money.is_split(
     result.apartments.map(line => line.fixed_cents),
