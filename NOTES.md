@@ -22,11 +22,7 @@ Each has the answer that the program gives today.
 6. **Is an empty apartment with no reading estimated from its neighbors?** No, it's estimated at
    zero, and still counts toward the cap. So its owner pays for no use, while the owner of an empty
    one that was read does. The alternative is to estimate it from other empty apartments.
-7. **Is an apartment that was hardly lived in comparable?** Yes, if it's among the three nearest,
-   and its whole reading counts as used on its lived days. If the only one read 300 and was let for
-   a day, a neighbor of the same size who stayed all year is estimated at 109,500. The alternative
-   is to ask for some share of the period, and otherwise divide by area.
-8. **Which years may a meter reader submit?** Any from 1 to 9999, with or without a bill. So a
+7. **Which years may a meter reader submit?** Any from 1 to 9999, with or without a bill. So a
    reader can store that many readings for each apartment, and a mistyped year isn't noticed. The
    alternative is to accept only years near the present.
 
@@ -40,6 +36,9 @@ Each has the answer that the program gives today.
 5. Nobody is charged twice for the same day, and a statement never changes once it's issued.
 6. A tenant sees only their own charges. Only a manager issues a statement, and a meter reader sees
    no tenants and no money. No id, count, order or refusal tells either of them more.
+7. My apartment's estimate never comes from one that was lived in for less than half as many days.
+   For each square meter, it's never more than twice the highest reading that it came from, apart
+   from rounding.
 
 ## Other rules
 - A building has one bill for each year. Its period is 1 to 366 days, and it may be issued before

@@ -132,6 +132,13 @@ pub fn apportion(terms: Terms, apartments: [Apartment]) -> Apportionment {
       }
   }
 
+  claim every at, line in result.lines {
+    building = apartments.map(apartment => meter_of(apartment, terms.period))
+    if line.usage is :estimated(estimate) {
+      estimates.is_not_blown_up(estimate.units, estimate.compared_with, building[at], building)
+    }
+  }
+
   // Each share goes to that apartment's own tenants and owner.
   claim every at, line in result.lines {
     stays = line.charges.map(charge => charge.stay)

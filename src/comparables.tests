@@ -5,6 +5,7 @@ import keys { KeyChecks }
 import time { Date }
 import server/scenarios
 import ./scenes { TestBill, added, manager, post_bill, post_statement, with_server }
+import ./estimates { Units }
 import ./sheet { Sheet }
 
 with scenarios
@@ -54,6 +55,17 @@ fn shares(sheet: Sheet) -> List<(Int, Int)> {
   sheet.apartments.map(line => (Int(line.fixed_cents), Int(line.variable_cents)))
 }
 
+fn variable_shares(sheet: Sheet) -> List<Int> {
+  sheet.apartments.map(line => Int(line.variable_cents))
+}
+
+// Returns the last apartment's estimate, and the ids of those that it came from.
+fn estimate(sheet: Sheet) -> (Units?, List<Int>) {
+  line = sheet.apartments[sheet.apartments.size - 1]
+  expect line.is_estimated
+  (line.units, line.compared_with)
+}
+
 test "one day's tenancy isn't scaled up to a year, so the bill goes by area" {
   with_server(() => {
     issued = issue(set_up([let_for(1, 400), empty(400), empty(400), let_for(365, none)]))
@@ -63,5 +75,34 @@ test "one day's tenancy isn't scaled up to a year, so the bill goes by area" {
       == "A reading is missing, and no apartment that was read was lived in long enough "
         + "to estimate it from, so the whole bill is divided by floor area."
     expect shares(issued) == [(250_000, 0), (250_000, 0), (250_000, 0), (250_000, 0)]
+  })
+}
+
+fn with_one_short_stay() -> Int {
+  set_up([let_for(1, 400), let_for(365, 1000), let_for(365, 1400), let_for(365, none)])
+}
+
+test "a short stay is left out of an estimate that others can give" {
+  with_server(() => {
+    issued = issue(with_one_short_stay())
+    expect estimate(issued) == (1200, [2, 3])
+    expect variable_shares(issued) == [70_000, 175_000, 245_000, 210_000]
+  })
+}
+
+test "exactly half as many days is enough" {
+  with_server(() => {
+    issued = issue(set_up([let_for(100, 300), let_for(99, 900), empty(200), let_for(200, none)]))
+    expect estimate(issued) == (600, [1])
+    expect variable_shares(issued) == [105_000, 315_000, 70_000, 210_000]
+  })
+}
+
+test "just under half as many days isn't" {
+  with_server(() => {
+    issued = issue(set_up([let_for(100, 300), let_for(99, 900), empty(200), let_for(201, none)]))
+    expect estimate(issued) == (none, [])
+    expect issued.summary.area_only_reason == :nothing_to_compare
+    expect variable_shares(issued) == [0, 0, 0, 0]
   })
 }

@@ -28,7 +28,14 @@ pub fn Usage.units(self) -> Units? {
 // ## What an estimate has to be
 // These follow README.md's words, and share nothing with the code below.
 
-spec fn Meter.was_read_and_lived_in(self) -> Bool { @reading is not none and @lived_days >= 1 }
+spec fn Meter.used(self) -> Int {
+  if @reading is some(reading) { reading.units } else { 0 }
+}
+
+// True if `meter` may be estimated from this apartment.
+spec fn Meter.can_stand_for(self, meter: Meter) -> Bool {
+  @reading is not none and @lived_days >= meter.lived_days.ceil_div(2)
+}
 
 // True if `a` is more like `meter` than `b` is.
 spec fn is_nearer(meter: Meter, a: Meter, b: Meter) -> Bool {
@@ -46,8 +53,8 @@ spec fn is_nearer(meter: Meter, a: Meter, b: Meter) -> Bool {
 }
 
 spec fn is_among_nearest(meter: Meter, other: Meter, building: [Meter]) -> Bool {
-  other.was_read_and_lived_in()
-    and building.count(each => each.was_read_and_lived_in() and is_nearer(meter, each, other)) < 3
+  other.can_stand_for(meter)
+    and building.count(each => each.can_stand_for(meter) and is_nearer(meter, each, other)) < 3
 }
 
 // True if `units` is what the three nearest apartments used for each square meter and lived day,
@@ -61,7 +68,7 @@ pub spec fn is_estimate_for(
   if meter.lived_days == 0 { return units == 0 and compared_with.size == 0 }
 
   nearest = building.filter(other => is_among_nearest(meter, other, building))
-  used = nearest.sum(other => if other.reading is some(reading) { reading.units } else { 0 })
+  used = nearest.sum(other => other.used())
   heated = nearest.sum(other => other.area.units * other.lived_days)
   error = units.units * heated - used * (meter.area.units * meter.lived_days)
   is_permutation(compared_with, nearest.map(other => other.apartment_id))
@@ -71,15 +78,11 @@ pub spec fn is_estimate_for(
 pub spec fn has_nothing_to_compare(meter: Meter, building: [Meter]) -> Bool {
   meter.reading is none
     and meter.lived_days > 0
-    and building.all(other => other.reading is none or other.lived_days == 0)
+    and not building.any(other => other.can_stand_for(meter))
 }
 
 // ## What an estimate must never do
 // These look only at the apartments that a statement names, and not at how they were chosen.
-
-spec fn Meter.used(self) -> Int {
-  if @reading is some(reading) { reading.units } else { 0 }
-}
 
 // True if the estimate comes from no apartment that was lived in for less than half as many days.
 // For each square meter, it's at most twice one of their readings, before it's rounded up.
@@ -100,19 +103,23 @@ pub spec fn is_not_blown_up(
 
 const most_comparables = 3
 
-fn Meter.is_comparable(self) -> Bool { @reading is not none and @lived_days > 0 }
+// A year's reading can't tell on which days the heat was used, so a much shorter stay says little.
+fn Meter.is_comparable_with(self, meter: Meter) -> Bool {
+  @reading is not none and 2 * @lived_days >= meter.lived_days
+}
+
 fn Meter.area_days(self) -> Int { @area.units * @lived_days }
 
-// Returns the apartments that were read and lived in, and are most like this one: first in how many
-// days they were lived in, and then in floor area.
+// Returns the comparable apartments that are most like this one: first in how many days they were
+// lived in, and then in floor area.
 fn comparables(meter: Meter, building: [Meter]) -> List<Meter> {
-  claim result.is_empty() == not building.any(other => other.is_comparable())
-  claim every other in result { other.was_read_and_lived_in() }
+  claim result.is_empty() == not building.any(other => other.is_comparable_with(meter))
+  claim every other in result { other.can_stand_for(meter) }
   claim if building.all_distinct(other => other.apartment_id) {
     is_permutation(result, building.filter(other => is_among_nearest(meter, other, building)))
   }
 
-  var others = building.filter(other => other.is_comparable())
+  var others = building.filter(other => other.is_comparable_with(meter))
   others.sort_by(other => {
     days_apart = (other.lived_days - meter.lived_days).abs()
     (days_apart, (other.area.units - meter.area.units).abs(), other.apartment_id)
@@ -139,6 +146,14 @@ pub fn usage_of(meter: Meter, building: [Meter]) -> Usage {
     is_estimate_for(estimate.units, estimate.compared_with, meter, building)
   }
 
+  claim if building.all_distinct(other => other.apartment_id) and result is :estimated(estimate) {
+    is_not_blown_up(estimate.units, estimate.compared_with, meter, building)
+  } by {
+    if result is :estimated(estimate) {
+      estimate_is_not_blown_up(estimate.units, estimate.compared_with, meter, building)
+    }
+  }
+
   if meter.reading is some(reading) { return :metered(reading) }
   if meter.lived_days == 0 { return :estimated(Estimate { units: 0, compared_with: [] }) }
 
@@ -146,12 +161,7 @@ pub fn usage_of(meter: Meter, building: [Meter]) -> Usage {
   if others.is_empty() { return :unknown }
 
   spec nearest = building.filter(other => is_among_nearest(meter, other, building))
-  proof permutation_sum(others, nearest, other => if other.reading is some(reading) {
-    reading.units
-  } else {
-    0
-  })
-
+  proof permutation_sum(others, nearest, other => other.used())
   proof permutation_sum(others, nearest, other => other.area.units * other.lived_days)
   proof permutation_map(others, nearest, other => other.apartment_id)
   used = others.sum(other => (other.reading else panic("a comparable was read")).units)

@@ -28,8 +28,21 @@ test "an estimate covers only the days that the apartment was lived in" {
 }
 
 test "an apartment that was lived in for as long is a better match than one of the same size" {
-  building = [meter(1, 50, 300, 2), meter(2, 80, 800), meter(3, 80, 800), meter(4, 80, 800)]
+  building = [meter(1, 50, 300, 364), meter(2, 80, 800), meter(3, 80, 800), meter(4, 80, 800)]
   expect usage_of(meter(5, 50, none), building) == estimated(500, [2, 3, 4])
+}
+
+test "a comparable was lived in for at least half as many days" {
+  expect usage_of(meter(2, 50, none, 366), [meter(1, 50, 100, 183)]) == estimated(200, [1])
+  expect usage_of(meter(2, 50, none, 365), [meter(1, 50, 100, 182)]) == :unknown
+  expect usage_of(meter(2, 50, none, 2), [meter(1, 50, 100, 1)]) == estimated(200, [1])
+  expect usage_of(meter(2, 50, none, 1), [meter(1, 50, 100, 0)]) == :unknown
+  expect usage_of(meter(2, 50, none, 1), [meter(1, 50, 365, 365)]) == estimated(1, [1])
+}
+
+test "a stay that's too short takes no place among the three, however near it is" {
+  building = [meter(1, 50, 9999, 49), meter(2, 50, 365), meter(3, 50, 365), meter(4, 50, 365)]
+  expect usage_of(meter(5, 50, none, 100), building) == estimated(100, [2, 3, 4])
 }
 
 test "empty and unread apartments aren't comparable" {
@@ -38,13 +51,13 @@ test "empty and unread apartments aren't comparable" {
 }
 
 test "the largest estimate fits" {
-  building = [meter(1, 1, 10_000_000, 1), meter(2, 1, 10_000_000, 1), meter(3, 1, 10_000_000, 1)]
-  expect usage_of(meter(4, 10_000, none, 366), building).units() == 36_600_000_000_000
+  building = List.filled_by(3, at => meter(at + 1, 1, 10_000_000, 183))
+  expect usage_of(meter(4, 10_000, none, 366), building).units() == 200_000_000_000
 }
 
 test "a huge estimate is still right to the hundredth" {
-  building = [meter(1, 1.02, 9_999_999.98, 1)]
-  expect usage_of(meter(2, 9834.75, none), building).units() == 35192977870790.51
+  building = [meter(1, 1.02, 9_999_999.98, 183)]
+  expect usage_of(meter(2, 9834.75, none), building).units() == 192311354485.19
 }
 
 // Compares use for each square meter and lived day, exactly. Each use is in hundredths.

@@ -127,7 +127,8 @@ fn explain(reason: AreaOnlyReason, estimated: TotalArea, total: TotalArea, cap: 
     :estimates_over_cap =>
       "Estimates would cover {estimated} of {total} m², which is more than the cap of {cap}%"
     :nothing_to_compare =>
-      "A reading is missing, and no occupied apartment has one to estimate it from"
+      "A reading is missing, and no apartment that was read was lived in long enough "
+        + "to estimate it from"
     :no_use => "The readings show no use at all"
   }
 

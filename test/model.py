@@ -41,7 +41,7 @@ def units_used(flat, flats):
     if flat["lived"] == 0:
         return 0, []
     alike = sorted(
-        (other for other in flats if other["reading"] is not None and other["lived"] > 0),
+        (o for o in flats if o["reading"] is not None and o["lived"] >= Fraction(flat["lived"], 2)),
         key=lambda o: (abs(o["lived"] - flat["lived"]), abs(o["area"] - flat["area"]), o["id"]),
     )[:3]
     if not alike:
@@ -54,7 +54,8 @@ def explanation(reason, unread, area, cap):
     cause = {
         "estimates_over_cap": f"Estimates would cover {float(unread):.2f} of {float(area):.2f} m², "
                               f"which is more than the cap of {float(cap):.2f}%",
-        "nothing_to_compare": "A reading is missing, and no occupied apartment has one to estimate it from",
+        "nothing_to_compare": "A reading is missing, and no apartment that was read was lived in long enough "
+                              "to estimate it from",
         "no_use": "The readings show no use at all",
     }.get(reason)
     return cause and f"{cause}, so the whole bill is divided by floor area."
