@@ -106,3 +106,21 @@ test "just under half as many days isn't" {
     expect variable_shares(issued) == [0, 0, 0, 0]
   })
 }
+
+fn with_two_empty(cap: Int = 25) -> Int {
+  set_up([let_for(365, 1000), let_for(365, 1200), empty(300), empty(none)], cap)
+}
+
+test "an empty apartment that wasn't read pays as much as its twin that was" {
+  with_server(() => {
+    issued = issue(with_two_empty())
+    expect estimate(issued) == (300, [3])
+    expect variable_shares(issued) == [250_000, 300_000, 75_000, 75_000]
+    expect issued.charges
+        .filter(charge => charge.apartment_id == 4)
+        .map(charge => (charge.tenant_id, charge.owner_id, charge.total_cents))
+      == [(none, 4, 150_000)]
+    expect manager().get("/vacancy-charges/2026").json_at("items.1")
+      == `{"owner_id":4,"name":"D's owner","buildings":1,"vacant_days":365,"fixed_cents":75000,"variable_cents":75000,"total_cents":150000}`
+  })
+}
