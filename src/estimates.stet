@@ -82,7 +82,7 @@ pub spec fn has_nothing_to_compare(meter: Meter, building: [Meter]) -> Bool {
 }
 
 // ## What an estimate must never do
-// These look only at the apartments that a statement names, and not at how they were chosen.
+// These don't depend on how its apartments are chosen, or on how their readings are combined.
 
 // True if the estimate comes from no apartment that was lived in for less than half as many days.
 // For each square meter, it's at most twice one of their readings, before it's rounded up.
@@ -97,6 +97,29 @@ pub spec fn is_not_blown_up(
     and (units == 0 or sources.any(other => {
       (2 * units.units - 1) * other.area.units <= 4 * other.used() * meter.area.units
     }))
+}
+
+// True if an empty apartment's estimate comes only from others that stood empty. For each square
+// meter it's between the lowest and the highest of those that were read, apart from rounding.
+pub spec fn is_like_other_empty_ones(
+  units: Units,
+  compared_with: [Int],
+  meter: Meter,
+  building: [Meter],
+) -> Bool {
+  sources = building.filter(other => compared_with.has(other.apartment_id))
+  empty = building.filter(other => other.reading is not none and other.lived_days == 0)
+  sources.all(other => other.lived_days == 0)
+    and if empty.size == 0 {
+      units == 0
+    } else {
+      empty.any(
+        other => (2 * units.units + 1) * other.area.units > 2 * other.used() * meter.area.units
+      )
+        and empty.any(
+          other => (2 * units.units - 1) * other.area.units <= 2 * other.used() * meter.area.units
+        )
+    }
 }
 
 // ## Estimating

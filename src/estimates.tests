@@ -102,3 +102,27 @@ test "a short stay is never scaled up to a long one" (own: Meter, others: [Meter
       and is_no_more_by_area(own, estimate.units.units - 1, other, 2 * used.units)
   })
 }
+
+test "an empty apartment is estimated to use as much as the empty ones that were read" (
+  area: Area,
+  others: [Meter],
+) {
+  (own, building) = (meter(-1, area, none, 0), numbered(others))
+  :estimated(estimate) = usage_of(own, building) else panic("an empty apartment has an estimate")
+  expect estimate.compared_with.all(id => building[id].lived_days == 0)
+
+  empty = building.filter(other => other.reading is not none and other.lived_days == 0)
+  if empty.is_empty() {
+    expect estimate.units == 0
+    return
+  }
+
+  // Rounding may move the estimate by a hundredth.
+  (least, most) = (estimate.units.units - 1, estimate.units.units + 1)
+  expect empty.any(
+    other => other.reading is some(used) and is_no_more_by_area(other, used.units, own, most)
+  )
+  expect empty.any(
+    other => other.reading is some(used) and is_no_more_by_area(own, least, other, used.units)
+  )
+}

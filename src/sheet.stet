@@ -253,6 +253,15 @@ pub fn draw_up(terms: Terms, apartments: [Apartment]) -> Sheet {
     }
   }
 
+  // An empty apartment doesn't get off more lightly because nobody read it.
+  claim every at, line in result.apartments {
+    building = apartments.map(apartment => apportion.meter_of(apartment, terms.period))
+    if line.is_estimated and building[at].lived_days == 0 {
+      line.units is some(units)
+        and estimates.is_like_other_empty_ones(units, line.compared_with, building[at], building)
+    }
+  }
+
   // The lines divide the fixed part by area, and the rest by use.
   claim money.is_split(
     result.apartments.map(line => line.fixed_cents),
