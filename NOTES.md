@@ -19,10 +19,7 @@ Each has the answer that the program gives today.
    building of two, the total use gives away the neighbor's reading, and an estimate gives away how
    much its comparables used together. Their own apartment's figures also show what was charged for
    its other days, though not to whom. The alternative is to show only their own amounts.
-6. **Is an empty apartment with no reading estimated from its neighbors?** No, it's estimated at
-   zero, and still counts toward the cap. So its owner pays for no use, while the owner of an empty
-   one that was read does. The alternative is to estimate it from other empty apartments.
-7. **Which years may a meter reader submit?** Any from 1 to 9999, with or without a bill. So a
+6. **Which years may a meter reader submit?** Any from 1 to 9999, with or without a bill. So a
    reader can store that many readings for each apartment, and a mistyped year isn't noticed. The
    alternative is to accept only years near the present.
 
@@ -39,6 +36,8 @@ Each has the answer that the program gives today.
 7. My apartment's estimate never comes from one that was lived in for less than half as many days.
    For each square meter, it's never more than twice the highest reading that it came from, apart
    from rounding.
+8. An apartment that stood empty throughout is estimated only from others that did, and only its
+   owner pays for that use.
 
 ## Other rules
 - A building has one bill for each year. Its period is 1 to 366 days, and it may be issued before

@@ -29,6 +29,9 @@ It listens on HOST and PORT, which default to 127.0.0.1 and 8080. On an empty da
 1. `fixed_percent` of the bill, to the nearest cent, is divided by floor area. The rest is divided by use.
 2. A missing reading is estimated from up to three apartments in the building that were read. A year's reading can't tell on which days the heat was used, so only some apartments are comparable:
    - If the apartment had a tenant in the period, it's those that were lived in for at least half as many days. Exactly half is enough. The nearest in days lived in are taken, then in floor area, then the lowest id. The estimate is their combined use for each square meter and lived day, times this apartment's area and lived days. If there's none, it has no estimate.
+   - If it had no tenant on any day, it's those that had none either. The nearest in floor area are taken, then the lowest id. The estimate is their combined use for each square meter, times this apartment's area. If there's none, the estimate is zero, and the bill can still go by use.
+
+   An estimate is to the nearest hundredth, with a half rounded up, and `compared_with` names its apartments, nearest first. Both kinds count toward the cap.
 3. The whole bill is divided by area if the unread apartments have more than `estimate_cap_percent` of it (`estimates_over_cap`), if one that had a tenant has nothing to estimate from (`nothing_to_compare`), or if all use is zero (`no_use`). The statement has that `area_only_reason`, and an `explanation` in words.
 4. An apartment's fixed share is divided by days, with the vacant days going to its owner. Its tenants divide its variable share by their days, and the owner pays that only if it had no tenant.
 5. In each division, shares are rounded down, and the leftover cents go to the largest remainders. A tie goes to the lower apartment id, or within an apartment to the earlier tenancy, with the owner last.
@@ -60,6 +63,7 @@ Send `Authorization: Bearer TOKEN`. Money is in whole cents. Areas (m²), units 
 - The summary repeats the bill. The fixed part is the manager's percentage, unless the bill goes by area. It does so exactly when one of the three reasons applies, and then gives the first that does, with an explanation.
 - Each apartment has one line, with its own area and reading. An estimate is just what step 2 says, to the nearest hundredth, and names the apartments that it came from.
 - None of those was lived in for less than half as many days. For each square meter, an estimate is never more than twice the highest of their readings, apart from rounding.
+- An apartment that stood empty throughout is estimated only from others that did, and only its owner is charged for it. If any of them was read, then for each square meter its estimate is between their lowest and highest readings, apart from rounding.
 - An apartment's charges go to its own tenants, each for exactly the days of their tenancy, and to its own owner for all the others. An owner pays for no use in an apartment that had a tenant.
 - In each division, every share is within a cent of its exact proportion, and each leftover cent goes where step 5 says. A charge comes out of several divisions, so its total can be a few cents from exact.
 

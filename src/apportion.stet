@@ -136,6 +136,14 @@ pub fn apportion(terms: Terms, apartments: [Apartment]) -> Apportionment {
     building = apartments.map(apartment => meter_of(apartment, terms.period))
     if line.usage is :estimated(estimate) {
       estimates.is_not_blown_up(estimate.units, estimate.compared_with, building[at], building)
+        and if building[at].lived_days == 0 {
+          estimates.is_like_other_empty_ones(
+            estimate.units,
+            estimate.compared_with,
+            building[at],
+            building,
+          )
+        }
     }
   }
 

@@ -124,3 +124,34 @@ test "an empty apartment that wasn't read pays as much as its twin that was" {
       == `{"owner_id":4,"name":"D's owner","buildings":1,"vacant_days":365,"fixed_cents":75000,"variable_cents":75000,"total_cents":150000}`
   })
 }
+
+test "an empty apartment's estimate counts toward the cap" {
+  with_server(() => {
+    issued = issue(with_two_empty(cap: 24))
+    expect issued.summary.area_only_reason == :estimates_over_cap
+    expect shares(issued) == [(250_000, 0), (250_000, 0), (250_000, 0), (250_000, 0)]
+  })
+}
+
+test "an empty apartment is estimated from the three empty ones that are nearest in area" {
+  with_server(() => {
+    issued = issue(set_up([
+      let_for(365, 1000, area: 60),
+      empty(100, area: 50),
+      empty(200, area: 70),
+      empty(900, area: 70),
+      empty(120, area: 60),
+      empty(none, area: 60),
+    ]))
+    expect estimate(issued) == (140, [5, 2, 3])
+    expect variable_shares(issued)[5] == 39_837
+  })
+}
+
+test "with no other empty apartment, the estimate is zero and the bill still goes by use" {
+  with_server(() => {
+    issued = issue(set_up([let_for(365, 1000), let_for(365, 1200), let_for(1, 300), empty(none)]))
+    expect estimate(issued) == (0, [])
+    expect variable_shares(issued) == [280_000, 336_000, 84_000, 0]
+  })
+}

@@ -32,9 +32,14 @@ spec fn Meter.used(self) -> Int {
   if @reading is some(reading) { reading.units } else { 0 }
 }
 
+// Square meters times lived days, or just square meters if it stood empty.
+spec fn Meter.heated(self) -> Int { @area.units * max(@lived_days, 1) }
+
 // True if `meter` may be estimated from this apartment.
 spec fn Meter.can_stand_for(self, meter: Meter) -> Bool {
-  @reading is not none and @lived_days >= meter.lived_days.ceil_div(2)
+  @reading is not none
+    and (@lived_days == 0) == (meter.lived_days == 0)
+    and @lived_days >= meter.lived_days.ceil_div(2)
 }
 
 // True if `a` is more like `meter` than `b` is.
@@ -59,18 +64,21 @@ spec fn is_among_nearest(meter: Meter, other: Meter, building: [Meter]) -> Bool 
 
 // True if `units` is what the three nearest apartments used for each square meter and lived day,
 // times this one's area and lived days, to the nearest hundredth. `compared_with` names just those.
+// For an apartment that stood empty the days are left out, and with none to go by it's zero.
 pub spec fn is_estimate_for(
   units: Units,
   compared_with: [Int],
   meter: Meter,
   building: [Meter],
 ) -> Bool {
-  if meter.lived_days == 0 { return units == 0 and compared_with.size == 0 }
+  if not building.any(other => other.can_stand_for(meter)) {
+    return meter.lived_days == 0 and units == 0 and compared_with.size == 0
+  }
 
   nearest = building.filter(other => is_among_nearest(meter, other, building))
   used = nearest.sum(other => other.used())
-  heated = nearest.sum(other => other.area.units * other.lived_days)
-  error = units.units * heated - used * (meter.area.units * meter.lived_days)
+  heated = nearest.sum(other => other.heated())
+  error = units.units * heated - used * meter.heated()
   is_permutation(compared_with, nearest.map(other => other.apartment_id))
     and -heated < 2 * error <= heated
 }
@@ -126,12 +134,18 @@ pub spec fn is_like_other_empty_ones(
 
 const most_comparables = 3
 
-// A year's reading can't tell on which days the heat was used, so a much shorter stay says little.
+// A year's reading can't tell on which days the heat was used, so a much shorter stay says little
+// about a long one, and no stay says what an empty apartment uses.
 fn Meter.is_comparable_with(self, meter: Meter) -> Bool {
-  @reading is not none and 2 * @lived_days >= meter.lived_days
+  if @reading is none { return false }
+  if meter.lived_days == 0 { @lived_days == 0 } else { 2 * @lived_days >= meter.lived_days }
 }
 
-fn Meter.area_days(self) -> Int { @area.units * @lived_days }
+// What use is taken to be in proportion to. Empty apartments are only compared with each other, so
+// the two kinds of weight are never mixed.
+fn Meter.weight(self) -> Int {
+  if @lived_days == 0 { @area.units } else { @area.units * @lived_days }
+}
 
 // Returns the comparable apartments that are most like this one: first in how many days they were
 // lived in, and then in floor area.
@@ -154,7 +168,7 @@ fn comparables(meter: Meter, building: [Meter]) -> List<Meter> {
 }
 
 // An apartment with no reading is taken to have used as much, for each square meter and each day
-// that it was lived in, as its comparables did together.
+// that it was lived in, as its comparables did together. One that stood empty goes by area alone.
 pub fn usage_of(meter: Meter, building: [Meter]) -> Usage {
   // A reading is never replaced by an estimate, and an estimate never passes for a reading.
   claim if meter.reading is some(reading) {
@@ -171,24 +185,30 @@ pub fn usage_of(meter: Meter, building: [Meter]) -> Usage {
 
   claim if building.all_distinct(other => other.apartment_id) and result is :estimated(estimate) {
     is_not_blown_up(estimate.units, estimate.compared_with, meter, building)
+      and if meter.lived_days == 0 {
+        is_like_other_empty_ones(estimate.units, estimate.compared_with, meter, building)
+      }
   } by {
     if result is :estimated(estimate) {
-      estimate_is_not_blown_up(estimate.units, estimate.compared_with, meter, building)
+      right_estimate_wrongs_nobody(estimate.units, estimate.compared_with, meter, building)
     }
   }
 
   if meter.reading is some(reading) { return :metered(reading) }
-  if meter.lived_days == 0 { return :estimated(Estimate { units: 0, compared_with: [] }) }
 
   others = comparables(meter, building)
-  if others.is_empty() { return :unknown }
+  if others.is_empty() {
+    if meter.lived_days > 0 { return :unknown }
+    return :estimated(Estimate { units: 0, compared_with: [] })
+  }
 
   spec nearest = building.filter(other => is_among_nearest(meter, other, building))
   proof permutation_sum(others, nearest, other => other.used())
-  proof permutation_sum(others, nearest, other => other.area.units * other.lived_days)
+  proof permutation_sum(others, nearest, other => other.heated())
+  proof sum_same(others, other => other.weight(), other => other.heated())
   proof permutation_map(others, nearest, other => other.apartment_id)
   used = others.sum(other => (other.reading else panic("a comparable was read")).units)
-  units = used.mul_div(meter.area_days(), others.sum(other => other.area_days()), :half_up)
+  units = used.mul_div(meter.weight(), others.sum(other => other.weight()), :half_up)
     else panic("the limits on areas and readings keep an estimate in range")
   :estimated(Estimate {
     units: Units.units(units),

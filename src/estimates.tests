@@ -45,14 +45,27 @@ test "a stay that's too short takes no place among the three, however near it is
   expect usage_of(meter(5, 50, none, 100), building) == estimated(100, [2, 3, 4])
 }
 
-test "empty and unread apartments aren't comparable" {
+test "empty and unread apartments aren't comparable with one that was lived in" {
   building = [meter(1, 50, 20, 0), meter(2, 50, none), meter(3, 50, none)]
   expect usage_of(building[1], building) == :unknown
+}
+
+test "an empty apartment's estimate is to the nearest hundredth, with a half rounded up" {
+  expect usage_of(meter(2, 50, none, 0), [meter(1, 100, 0.01, 0)]) == estimated(0.01, [1])
+  expect usage_of(meter(2, 49.99, none, 0), [meter(1, 100, 0.01, 0)]) == estimated(0, [1])
+}
+
+test "an empty apartment isn't estimated from another estimate" {
+  building = [meter(1, 50, none, 0), meter(2, 50, none, 0), meter(3, 100, 400, 0)]
+  expect usage_of(building[1], building) == estimated(200, [3])
 }
 
 test "the largest estimate fits" {
   building = List.filled_by(3, at => meter(at + 1, 1, 10_000_000, 183))
   expect usage_of(meter(4, 10_000, none, 366), building).units() == 200_000_000_000
+
+  empty = List.filled_by(3, at => meter(at + 1, 1, 10_000_000, 0))
+  expect usage_of(meter(4, 10_000, none, 0), empty).units() == 100_000_000_000
 }
 
 test "a huge estimate is still right to the hundredth" {

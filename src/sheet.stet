@@ -100,8 +100,8 @@ spec fn charges_on(apartment: Apartment, charges: [ChargeLine]) -> [ChargeLine] 
   charges.filter(charge => charge.apartment_id == apartment.id)
 }
 
-// Nobody pays for a day that wasn't theirs, no day is charged twice or left out, and an owner never
-// pays for a tenant's heat.
+// Nobody pays for a day that wasn't theirs, no day is charged twice or left out, an owner never
+// pays for a tenant's heat, and only its owner pays for an apartment that stood empty.
 spec fn is_nobody_wronged(charges: [ChargeLine], apartment: Apartment, period: Period) -> Bool {
   charges.sum(charge => charge.days) == period.days()
     and every id: Int {
@@ -116,6 +116,8 @@ spec fn is_nobody_wronged(charges: [ChargeLine], apartment: Apartment, period: P
       if charge.owner_id is some(id) {
         id == apartment.owner_id
           and (charge.variable_cents == 0 or days_let(apartment.tenancies, period) == 0)
+      } else {
+        days_let(apartment.tenancies, period) > 0
       }
     }
 }

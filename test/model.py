@@ -34,12 +34,23 @@ def split(cents, weights):
     return shares
 
 
+def units_used_empty(flat, flats):
+    alike = sorted(
+        (o for o in flats if o["reading"] is not None and o["lived"] == 0),
+        key=lambda o: (abs(o["area"] - flat["area"]), o["id"]),
+    )[:3]
+    if not alike:
+        return 0, []
+    rate = sum(o["reading"] for o in alike) / sum(o["area"] for o in alike)
+    return Fraction(nearest(100 * rate * flat["area"]), 100), [o["id"] for o in alike]
+
+
 def units_used(flat, flats):
     """Returns the units, and the ids of the apartments that they're estimated from."""
     if flat["reading"] is not None:
         return flat["reading"], []
     if flat["lived"] == 0:
-        return 0, []
+        return units_used_empty(flat, flats)
     alike = sorted(
         (o for o in flats if o["reading"] is not None and o["lived"] >= Fraction(flat["lived"], 2)),
         key=lambda o: (abs(o["lived"] - flat["lived"]), abs(o["area"] - flat["area"]), o["id"]),

@@ -28,9 +28,7 @@ proof fn nearest_come_first(meter: Meter, building: [Meter], ranked: [Meter]) {
   }
 }
 
-// If every source read less than half of the estimate for each square meter, so would all of them
-// together, and at most doubling their days couldn't make that up.
-proof fn estimate_is_not_blown_up(
+proof fn right_estimate_wrongs_nobody(
   units: Units,
   compared_with: [Int],
   meter: Meter,
@@ -39,11 +37,14 @@ proof fn estimate_is_not_blown_up(
   require building.all_distinct(other => other.apartment_id)
   require is_estimate_for(units, compared_with, meter, building)
   claim is_not_blown_up(units, compared_with, meter, building)
+  claim if meter.lived_days == 0 {
+    is_like_other_empty_ones(units, compared_with, meter, building)
+  }
 
-  if meter.lived_days > 0 {
+  if building.any(other => other.can_stand_for(meter)) {
     nearest = building.filter(other => is_among_nearest(meter, other, building))
     names_just_the_nearest(compared_with, meter, building)
-    if units != 0 { one_reads_at_least_half(units.units, meter, nearest) }
+    sources_bound_it(units.units, meter, nearest)
   }
 }
 
@@ -63,29 +64,56 @@ proof fn names_just_the_nearest(compared_with: [Int], meter: Meter, building: [M
   )
 }
 
-proof fn one_reads_at_least_half(units: Int, meter: Meter, sources: [Meter]) {
-  spec used = sources.sum(other => other.used())
-  spec heated = sources.sum(other => other.area.units * other.lived_days)
+// Before rounding, an estimate is an average of its sources, so one is as high and one as low.
+proof fn sources_bound_it(units: Int, meter: Meter, sources: [Meter]) {
+  spec heated = sources.sum(other => other.heated())
+  spec error = units * heated - sources.sum(other => other.used()) * meter.heated()
 
-  require units > 0 and meter.lived_days > 0 and heated > 0
-  require every other in sources { 2 * other.lived_days >= meter.lived_days }
-  require (2 * units - 1) * heated <= 2 * used * (meter.area.units * meter.lived_days)
+  require -heated < 2 * error <= heated
+  require every other in sources { other.can_stand_for(meter) }
 
-  claim sources.any(
-    other => (2 * units - 1) * other.area.units <= 4 * other.used() * meter.area.units
-  )
+  claim units <= 0
+    or sources.any(
+      other => (2 * units - 1) * other.area.units <= 4 * other.used() * meter.area.units
+    )
+  claim if meter.lived_days == 0 {
+    sources.any(other => (2 * units + 1) * other.area.units > 2 * other.used() * meter.area.units)
+      and sources.any(
+        other => (2 * units - 1) * other.area.units <= 2 * other.used() * meter.area.units
+      )
+  }
 
-  one_is_at_least_average(sources, 2 * units - 1, 2 * meter.area.units * meter.lived_days)
+  one_is_on_the_same_side(sources, 2 * units - 1, 2 * meter.heated())
+  one_is_on_the_same_side(sources, 2 * units + 1, 2 * meter.heated())
+  prove every other in sources {
+    if units > 0 and (2 * units - 1) * other.heated() <= 2 * meter.heated() * other.used() {
+      (2 * units - 1) * other.area.units <= 4 * other.used() * meter.area.units
+    }
+  } by {
+    at_most_doubled(
+      (2 * units - 1) * other.area.units,
+      2 * other.used() * meter.area.units,
+      max(other.lived_days, 1),
+      max(meter.lived_days, 1),
+    )
+  }
 }
 
-proof fn one_is_at_least_average(sources: [Meter], a: Int, b: Int) {
-  require sources.size > 0
-  require a * sources.sum(other => other.area.units * other.lived_days)
-    <= b * sources.sum(other => other.used())
-  claim sources.any(other => a * (other.area.units * other.lived_days) <= b * other.used())
+proof fn at_most_doubled(a: Int, b: Int, short: Int, long: Int) {
+  require b >= 0 and 0 < long <= 2 * short
+  claim if a * short <= b * long { a <= 2 * b }
+}
 
-  last = sources[sources.size - 1]
-  if sources.size > 1 and a * (last.area.units * last.lived_days) > b * last.used() {
-    one_is_at_least_average(sources[..sources.size - 1], a, b)
+// Whichever side of the rate `used / heated` the sources are on together, one of them is there too.
+proof fn one_is_on_the_same_side(sources: [Meter], used: Int, heated: Int) {
+  spec is_above =
+    used * sources.sum(other => other.heated()) <= heated * sources.sum(other => other.used())
+
+  require sources.size > 0
+
+  claim sources.any(other => (used * other.heated() <= heated * other.used()) == is_above)
+
+  if sources.size > 1 {
+    one_is_on_the_same_side(sources[..sources.size - 1], used, heated)
   }
 }
