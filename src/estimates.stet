@@ -57,14 +57,18 @@ spec fn is_nearer(meter: Meter, a: Meter, b: Meter) -> Bool {
   }
 }
 
+// The nearest has the rank 0.
+spec fn rank(meter: Meter, other: Meter, building: [Meter]) -> Int {
+  building.count(each => each.can_stand_for(meter) and is_nearer(meter, each, other))
+}
+
 spec fn is_among_nearest(meter: Meter, other: Meter, building: [Meter]) -> Bool {
-  other.can_stand_for(meter)
-    and building.count(each => each.can_stand_for(meter) and is_nearer(meter, each, other)) < 3
+  other.can_stand_for(meter) and rank(meter, other, building) < 3
 }
 
 // True if `units` is what the three nearest apartments used for each square meter and lived day,
-// times this one's area and lived days, to the nearest hundredth. `compared_with` names just those.
-// For an apartment that stood empty the days are left out, and with none to go by it's zero.
+// times this one's area and lived days, to the nearest hundredth. `compared_with` names just those,
+// nearest first. For an empty apartment the days are left out, and with none to go by it's zero.
 pub spec fn is_estimate_for(
   units: Units,
   compared_with: [Int],
@@ -80,6 +84,7 @@ pub spec fn is_estimate_for(
   heated = nearest.sum(other => other.heated())
   error = units.units * heated - used * meter.heated()
   is_permutation(compared_with, nearest.map(other => other.apartment_id))
+    and nearest.all(other => compared_with.get(rank(meter, other, building)) == other.apartment_id)
     and -heated < 2 * error <= heated
 }
 
@@ -154,6 +159,7 @@ fn comparables(meter: Meter, building: [Meter]) -> List<Meter> {
   claim every other in result { other.can_stand_for(meter) }
   claim if building.all_distinct(other => other.apartment_id) {
     is_permutation(result, building.filter(other => is_among_nearest(meter, other, building)))
+      and every at, other in result { rank(meter, other, building) == at }
   }
 
   var others = building.filter(other => other.is_comparable_with(meter))
@@ -206,6 +212,7 @@ pub fn usage_of(meter: Meter, building: [Meter]) -> Usage {
   proof permutation_sum(others, nearest, other => other.used())
   proof permutation_sum(others, nearest, other => other.heated())
   proof sum_same(others, other => other.weight(), other => other.heated())
+  proof permutation_has_same_items(others, nearest)
   proof permutation_map(others, nearest, other => other.apartment_id)
   used = others.sum(other => (other.reading else panic("a comparable was read")).units)
   units = used.mul_div(meter.weight(), others.sum(other => other.weight()), :half_up)

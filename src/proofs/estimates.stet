@@ -8,6 +8,7 @@ proof fn nearest_come_first(meter: Meter, building: [Meter], ranked: [Meter]) {
   claim if building.all_distinct(other => other.apartment_id) {
     nearest = building.filter(other => is_among_nearest(meter, other, building))
     is_permutation(ranked[..min(ranked.size, 3)], nearest)
+      and every at, other in ranked { rank(meter, other, building) == at }
   }
 
   if building.all_distinct(other => other.apartment_id) {
@@ -15,7 +16,7 @@ proof fn nearest_come_first(meter: Meter, building: [Meter], ranked: [Meter]) {
     size = min(ranked.size, 3)
     prove usable.all_distinct(other => other.apartment_id)
     permutation_distinct(ranked, usable, other => other.apartment_id)
-    prove every at, other in ranked { is_among_nearest(meter, other, building) == (at < 3) } by {
+    prove every at, other in ranked { rank(meter, other, building) == at } by {
       prove ranked[..at].count(each => is_nearer(meter, each, other)) == at
       prove ranked[at..].count(each => is_nearer(meter, each, other)) == 0
       prove building.count(each => each.can_stand_for(meter) and is_nearer(meter, each, other))
