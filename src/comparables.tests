@@ -3,7 +3,9 @@
 import json
 import keys { KeyChecks }
 import time { Date }
-import server/scenarios
+import server/db
+import server/scenarios { TestClient }
+import server/test_db
 import ./scenes { TestBill, added, manager, post_bill, post_statement, with_server }
 import ./estimates { Units }
 import ./sheet { Sheet }
@@ -43,11 +45,14 @@ fn set_up(flats: [Flat], cap: Int = 25) -> Int {
   added(post_bill(building, TestBill { total_cents: 1_000_000, estimate_cap_percent: cap }))
 }
 
+fn shown(statement: Int) -> Sheet {
+  json.decode<Sheet>(manager().get("/statements/{statement}").body)
+}
+
 // Issues the bill's statement, which has to say what its preview did.
 fn issue(bill: Int) -> Sheet {
   previewed = json.decode<Sheet>(manager().get("/bills/{bill}/preview").body)
-  expect json.decode<Sheet>(manager().get("/statements/{added(post_statement(bill))}").body)
-    == previewed
+  expect shown(added(post_statement(bill))) == previewed
   previewed
 }
 
@@ -153,5 +158,58 @@ test "with no other empty apartment, the estimate is zero and the bill still goe
     issued = issue(set_up([let_for(365, 1000), let_for(365, 1200), let_for(1, 300), empty(none)]))
     expect estimate(issued) == (0, [])
     expect variable_shares(issued) == [280_000, 336_000, 84_000, 0]
+  })
+}
+
+// What the server saved for `with_one_short_stay` when any stay was comparable.
+fn save_earlier_statement() {
+  with db.Pool = db.new_pool(), db.Db = test_db.of_scene() {
+    _ = db.execute("""
+      with saved as (
+        insert into statement (bill_id, issued_by, first_day, last_day, total_cents, fixed_percent,
+          estimate_cap_percent, fixed_cents, variable_cents, total_area, estimated_area, total_units)
+        values (1, 1, '2026-01-01', '2026-12-31', 1000000, 30, 25, 300000, 700000, 200, 50, 4198.08)
+      ), lines as (
+        insert into statement_line values
+          (1, 1, 'A', 50, 400, false, '\{}', 75000, 66697),
+          (1, 2, 'B', 50, 1000, false, '\{}', 75000, 166743),
+          (1, 3, 'C', 50, 1400, false, '\{}', 75000, 233440),
+          (1, 4, 'D', 50, 1398.08, true, '\{2,3,1}', 75000, 233120)
+      )
+      insert into charge (statement_id, apartment_id, tenant_id, owner_id, days, fixed_cents,
+        variable_cents, total_cents)
+      values
+        (1, 1, 2, null, 1, 205, 66697, 66902),
+        (1, 1, null, 1, 364, 74795, 0, 74795),
+        (1, 2, 3, null, 365, 75000, 166743, 241743),
+        (1, 3, 4, null, 365, 75000, 233440, 308440),
+        (1, 4, 5, null, 365, 75000, 233120, 308120)
+      """)
+  }
+}
+
+fn own_use(tenant: TestClient) -> (Text, Int) {
+  listed = tenant.get("/my/charges")
+  expect listed.int_at("items.size") == 1
+  (listed.json_at("items.0.apartment.units"), listed.int_at("items.0.variable_cents"))
+}
+
+test "a statement that was issued under an earlier rule keeps its figures until it's replaced" {
+  with_server(() => {
+    bill = with_one_short_stay()
+    save_earlier_statement()
+    tenant = scenes.sign_in(5)
+
+    earlier = shown(1)
+    expect estimate(earlier) == (1398.08, [2, 3, 1])
+    expect variable_shares(earlier) == [66_697, 166_743, 233_440, 233_120]
+    expect own_use(tenant) == ("1398.08", 233_120)
+
+    scenes.withdraw(1)
+    issued = issue(bill)
+    expect estimate(issued) == (1200, [2, 3])
+    expect variable_shares(issued) == [70_000, 175_000, 245_000, 210_000]
+    expect own_use(tenant) == ("1200.00", 210_000)
+    expect shown(1) == earlier
   })
 }
