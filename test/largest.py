@@ -7,6 +7,10 @@ from support import call, server, sql
 
 APARTMENTS = 1000
 TOTAL = 100_000_000_000
+BILL = {
+    "first_day": "2024-01-01", "last_day": "2024-12-31", "total_cents": TOTAL,
+    "fixed_percent": 30, "estimate_cap_percent": 100,
+}
 
 
 def timed(method, path, **options):
@@ -41,10 +45,7 @@ with server():
     except urllib.error.HTTPError as refusal:
         assert b"building_full" in refusal.read()
 
-    call("POST", "/buildings/1/bills", {
-        "first_day": "2024-01-01", "last_day": "2024-12-31", "total_cents": TOTAL,
-        "fixed_percent": 30, "estimate_cap_percent": 100,
-    })
+    call("POST", "/buildings/1/bills", BILL)
     charges = timed("GET", "/bills/1/preview")["charges"]
     assert len(charges) == APARTMENTS * 366
     assert sum(charge["total_cents"] for charge in charges) == TOTAL
@@ -60,3 +61,20 @@ with server():
     assert vacancies["vacant_days"] == APARTMENTS
     assert vacancies["total_cents"] == sum(c["total_cents"] for c in charges if "owner_id" in c)
     assert timed("POST", f"/statements/{issued['id']}/withdraw")["withdrawn_at"]
+
+    # A full building that stood empty, in which the smallest apartments are read.
+    call("POST", "/buildings", {"name": "Shell"})
+    sql(f"""
+        insert into apartment (building_id, owner_id, label, area)
+        select 2, 1, n::text, 1 + n % 2 * 9999 from generate_series(1, {APARTMENTS}) n;
+        insert into reading (apartment_id, year, units, read_by)
+        select id, 2024, 10000000, 1 from apartment where building_id = 2 and area = 1;
+        """)
+    call("POST", "/buildings/2/bills", BILL)
+    lines = timed("GET", "/bills/2/preview")["apartments"]
+    estimates = [line["units"] for line in lines if line["is_estimated"]]
+    assert estimates == [10_000_000 * 10_000] * (APARTMENTS // 2)
+
+    issued = timed("POST", "/bills/2/statements")
+    assert issued["summary"]["area_only_reason"] is None
+    assert timed("GET", f"/statements/{issued['id']}")["apartments"] == lines
