@@ -251,6 +251,10 @@ def bill_building(name, owners, tenants):
     return statements
 
 
+def is_let(statement, line):
+    return any("tenant_id" in c for c in statement["charges"] if c["apartment_id"] == line["apartment_id"])
+
+
 def expect_equal(actual, expected):
     assert actual == expected, f"\nthe server: {actual}\nthe model:  {expected}"
 
@@ -292,3 +296,9 @@ with server():
 
     kinds = Counter((each["summary"]["area_only_reason"], each["is_in_force"]) for each in statements)
     assert len(kinds) == 8, f"each way of dividing a bill should come up, in force and not: {kinds}"
+
+    sources = Counter(
+        (is_let(statement, line), len(line["compared_with"]))
+        for statement in statements for line in statement["apartments"] if line["is_estimated"]
+    )
+    assert len(sources) == 8, f"let and empty apartments should each have 0 to 3 comparables: {sources}"
