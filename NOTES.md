@@ -3,25 +3,11 @@
 ## Open questions about the spec
 Each has the answer that the program gives today.
 
-1. **Who pays for metered use in an apartment that was empty for part of the period?** The spec
-   gives the owner only the fixed charge, so the tenants share all of the use, by their days. No
-   reading is taken at a move, so someone who moves in late also pays for any heating of the empty
-   rooms before then, even if they only had the last day. If nobody lived there at all, the owner
-   pays for the use. The alternatives are a reading at each move, or dividing the use by all days.
-2. **What does an owner pay when the whole bill is divided by area?** All of the bill then counts as
-   fixed, so the owner pays the vacant days' part of the apartment's whole share.
-3. **Are managers kept apart?** No. One database serves one firm, all of whose managers may do
-   everything, and whose meter readers may read any building.
-4. **Who is charged if an apartment is sold?** Whoever is on record as its owner when the statement
-   is issued, even for an earlier year that's issued again. Its floor area is taken at that moment
-   too. The alternative is to record the dates of ownership.
-5. **May a tenant see the building's totals?** Yes, so that they can check their charge. But in a
-   building of two, the total use gives away the neighbor's reading, and an estimate gives away how
-   much its comparables used together. Their own apartment's figures also show what was charged for
-   its other days, though not to whom. The alternative is to show only their own amounts.
-6. **Which years may a meter reader submit?** Any from 1 to 9999, with or without a bill. So a
-   reader can store that many readings for each apartment, and a mistyped year isn't noticed. The
-   alternative is to accept only years near the present.
+1. **Should an unread apartment that was let only briefly be estimated at less than an empty one?**
+   It can be, since its estimate covers only its lived days. Beside two that were let all year and
+   read 1,000 and 1,200, and an empty one that read 300, all of one size, it's estimated at 300 if
+   it stood empty, and at 3.01 if it was let for a day. The others then carry its heating. The
+   alternative is to add an estimate for its vacant days, from the empty apartments.
 
 ## Rules that must always hold
 1. The charges on a statement add up to the bill, to the cent, and none is negative.
@@ -44,6 +30,15 @@ Each has the answer that the program gives today.
   that ends, in which case a running tenancy is taken to last.
 - Every apartment that the building has when a statement is issued is on it. One with no tenancy
   counts as vacant.
+- No reading is taken at a move. An apartment's tenants share all of its use by their days, so they
+  also pay for any heating while it was empty, even if they only had the last day.
+- When a bill is divided by area, all of it counts as fixed. So an owner pays the vacant days' part
+  of the apartment's whole share.
+- An apartment's owner and floor area are those on record when the statement is issued, even for an
+  earlier year that's issued again. So a buyer pays for vacancies from before the sale.
+- One database serves one firm. All of its managers may do everything, and its meter readers may
+  read any building.
+- A reader may submit any year from 1 to 9999, with or without a bill.
 - While a statement is in force, changes to its bill and to that year's readings get 409. Tenancies
   and apartments can still be changed, but that only affects statements that are issued afterward.
 - While a statement is being issued, changes to its bill and to its building's readings and
@@ -56,6 +51,10 @@ Each has the answer that the program gives today.
   totals. An owner with no vacancy in that year isn't listed.
 - A tenant sees their apartment's use and share for the whole period, even if they had it for only
   part. A tenant who has moved out keeps seeing their charges until their token is revoked.
+- A tenant sees the building's totals, and why a bill went by area, so that they can check their
+  charge. That's so even where it gives away a neighbor's reading, as in a building of two, what an
+  estimate's comparables used together, that no read apartment was lived in for long enough, or what
+  was charged for their own apartment's other days.
 - A tenant's charges are numbered from 1, and a withdrawn one leaves a gap. A number never changes.
 - Revoking or replacing a token waits for what's being done with it. Any other request gets 401.
 - A meter reader can tell that a year's statement is in force, since its readings are then refused.
