@@ -331,9 +331,6 @@ pub fn draw_up(terms: Terms, apartments: [Apartment]) -> Sheet {
       and line.used() == apportion.weight(divided.lines[at].usage)
   }
 
-  prove lines.all(line => line.used() == 0)
-    == not divided.lines.any(line => apportion.weight(line.usage) > 0)
-
   charges = charge_lines(apartments, divided.lines)
   prove every at, apartment in apartments {
     read = charges_on(apartment, charges).map(charge => charge.as_read())

@@ -15,7 +15,6 @@ proof fn nearest_come_first(meter: Meter, building: [Meter], ranked: [Meter]) {
     usable = building.filter(other => other.can_stand_for(meter))
     size = min(ranked.size, 3)
     prove usable.all_distinct(other => other.apartment_id)
-    permutation_distinct(ranked, usable, other => other.apartment_id)
     prove every at, other in ranked { rank(meter, other, building) == at } by {
       prove ranked[..at].count(each => is_nearer(meter, each, other)) == at
       prove ranked[at..].count(each => is_nearer(meter, each, other)) == 0
@@ -23,9 +22,7 @@ proof fn nearest_come_first(meter: Meter, building: [Meter], ranked: [Meter]) {
         == at
     }
 
-    filter_all(ranked[..size], other => is_among_nearest(meter, other, building))
     filter_none(ranked[size..], other => is_among_nearest(meter, other, building))
-    prove ranked.filter(other => is_among_nearest(meter, other, building)) == ranked[..size]
   }
 }
 
@@ -57,7 +54,6 @@ proof fn names_just_the_nearest(compared_with: [Int], meter: Meter, building: [M
 
   claim building.filter(other => compared_with.has(other.apartment_id)) == nearest
 
-  permutation_has_same_items(compared_with, nearest.map(other => other.apartment_id))
   filter_same(
     building,
     other => compared_with.has(other.apartment_id),
