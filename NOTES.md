@@ -3,11 +3,14 @@
 ## Open questions about the spec
 Each has the answer that the program gives today.
 
-1. **Should an unread apartment that was let only briefly be estimated at less than an empty one?**
-   It can be, since its estimate covers only its lived days. Beside two that were let all year and
-   read 1,000 and 1,200, and an empty one that read 300, all of one size, it's estimated at 300 if
-   it stood empty, and at 3.01 if it was let for a day. The others then carry its heating. The
-   alternative is to add an estimate for its vacant days, from the empty apartments.
+1. **Should an interim reading on the period's last day stand in for a missing year's reading?**
+   It's ignored, as the ticket says, so the last stretch is estimated. A tenant who leaves on that
+   day gets rule 9 only from the year's own reading.
+2. **Should a vacant last stretch be estimated at zero?** It is, if the apartment had a tenant
+   earlier in the period, since the estimate covers only lived days. So once the last tenant has
+   left with a reading, the owner pays for later heating only if the year's reading is taken.
+3. **Should such an apartment still need comparables?** With none, its `units` is null and the bill
+   goes by area, although any comparables would have given zero for that stretch.
 
 ## Rules that must always hold
 1. The charges on a statement add up to the bill, to the cent, and none is negative.
@@ -21,24 +24,35 @@ Each has the answer that the program gives today.
    no tenants and no money. No id, count, order or refusal tells either of them more.
 7. My apartment's estimate never comes from one that was lived in for less than half as many days.
    For each square meter, it's never more than twice the highest reading that it came from, apart
-   from rounding.
+   from rounding. That's the estimate for the whole period, before interim readings replace any of it.
 8. An apartment that stood empty throughout is estimated only from others that did, and only its
    owner pays for that use.
+9. If the meter was read just before my first day and on my last, and the bill goes by use, I pay
+   for the use between those readings alone, and nobody else pays for it.
+10. An apartment's stretches add up to its use and its variable share, and none is negative.
+11. An apartment's readings for a year never fall, with the year's own reading last, even when two
+    arrive at once.
 
 ## Other rules
 - A building has one bill for each year. Its period is 1 to 366 days, and it may be issued before
   that ends, in which case a running tenancy is taken to last.
 - Every apartment that the building has when a statement is issued is on it. One with no tenancy
   counts as vacant.
-- No reading is taken at a move. An apartment's tenants share all of its use by their days, so they
-  also pay for any heating while it was empty, even if they only had the last day.
+- A stretch's tenants share all of its use, so they also pay for any heating on its vacant days,
+  even if they only had its last day. A reading at the move prevents that.
+- An unread apartment that had a tenant is estimated only for its lived days, even if that's less
+  than it would get for standing empty. The others then carry the rest of its heating.
 - When a bill is divided by area, all of it counts as fixed. So an owner pays the vacant days' part
   of the apartment's whole share.
 - An apartment's owner and floor area are those on record when the statement is issued, even for an
   earlier year that's issued again. So a buyer pays for vacancies from before the sale.
 - One database serves one firm. All of its managers may do everything, and its meter readers may
   read any building.
-- A reader may submit any year from 1 to 9999, with or without a bill.
+- A reader may submit any year from 1 to 9999, with or without a bill. There's no year 0, so an
+  interim reading that's dated in it gets 400, as does one whose day isn't a date.
+- An interim reading that a bill ignores is still listed, kept in order and frozen. A write that's
+  both frozen and out of order gets `already_issued`.
+- Replacing a bill without `month_weights` removes its weights.
 - While a statement is in force, changes to its bill and to that year's readings get 409. Tenancies
   and apartments can still be changed, but that only affects statements that are issued afterward.
 - While a statement is being issued, changes to its bill and to its building's readings and
@@ -55,6 +69,8 @@ Each has the answer that the program gives today.
   charge. That's so even where it gives away a neighbor's reading, as in a building of two, what an
   estimate's comparables used together, that no read apartment was lived in for long enough, or what
   was charged for their own apartment's other days.
+- A tenant sees the dates, use and cents of each stretch that they share in, even where it reaches
+  beyond their tenancy, and sees no other stretch.
 - A tenant's charges are numbered from 1, and a withdrawn one leaves a gap. A number never changes.
 - Revoking or replacing a token waits for what's being done with it. Any other request gets 401.
 - A meter reader can tell that a year's statement is in force, since its readings are then refused.
