@@ -49,7 +49,7 @@ Each has the answer that the program gives today.
 - One database serves one firm. All of its managers may do everything, and its meter readers may
   read any building.
 - A reader may submit any year from 1 to 9999, with or without a bill. There's no year 0, so an
-  interim reading that's dated in it gets 400, as does one whose day isn't a date.
+  interim reading that's dated in it gets 400. A path whose year or day isn't one gets 404.
 - An interim reading that a bill ignores is still listed, kept in order and frozen. A write that's
   both frozen and out of order gets `already_issued`.
 - Replacing a bill without `month_weights` removes its weights.

@@ -146,6 +146,13 @@ Readings is tables.Shared {
   fixed = ["apartment_id", "year"]
 }
 
+pub type InterimReadings {}
+
+InterimReadings is tables.Shared {
+  name = "interim_reading"
+  fixed = ["apartment_id", "year", "day"]
+}
+
 pub type Bills {}
 
 Bills is tables.Shared {
@@ -190,6 +197,7 @@ pub fn all_charges(_: Manager) -> All<Charges> { Charges.rows() }
 
 pub fn buildings_to_read(_: Reader) -> sql.Rows<Buildings> { Buildings.rows().read_only() }
 pub fn readings(_: Reader) -> All<Readings> { Readings.rows() }
+pub fn interim_readings(_: Reader) -> All<InterimReadings> { InterimReadings.rows() }
 
 // All that a reader learns about an apartment.
 pub data Door is Row { id: Int, building_id: Int, label: Text }

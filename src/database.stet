@@ -286,5 +286,50 @@ pub Migrations is db.Schema {
           for each row execute function take_turn_for_statement()
         """,
     ),
+    // These take turns and are frozen just as the year's own readings are.
+    db.step(
+      "create_interim_reading",
+      """
+        create table interim_reading (
+          apartment_id bigint not null references apartment,
+          year integer not null,
+          day date not null check (extract(year from day) in (year - 1, year)),
+          units numeric(10, 2) not null check (units between 0 and 10000000),
+          primary key (apartment_id, year, day));
+        create trigger building_takes_turns after insert or update or delete on interim_reading
+          for each row execute function take_turn_for_reading();
+        create trigger readings_are_frozen after insert or update or delete on interim_reading
+          for each row execute function refuse_frozen_reading()
+        """,
+    ),
+    // By its name, this trigger runs once the write has its building's turn. So of two writes that
+    // arrive at once, the second sees the first.
+    db.step(
+      "keep_readings_in_order",
+      """
+        create function refuse_falling_reading() returns trigger language plpgsql as $$
+        begin
+          if exists (
+            select 1 from (
+              select units, lag(units) over (order by day nulls last) as earlier
+              from (
+                select day, units from interim_reading
+                where apartment_id = new.apartment_id and year = new.year
+                union all
+                select null, units from reading
+                where apartment_id = new.apartment_id and year = new.year
+              ) readings
+            ) pairs where units < earlier
+          ) then
+            raise check_violation using constraint = 'readings_never_fall';
+          end if;
+          return null;
+        end $$;
+        create trigger readings_never_fall after insert or update on interim_reading
+          for each row execute function refuse_falling_reading();
+        create trigger readings_never_fall after insert or update on reading
+          for each row execute function refuse_falling_reading()
+        """,
+    ),
   ]
 }

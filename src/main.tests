@@ -18,6 +18,10 @@ fn set_up_tenant(name: Str) -> Customer {
   _ = added(scenes.post_tenancy(apartment, account, "2024-03-01"))
   for year in 2024..=2026 {
     _ = scenes.put_reading(reader, apartment, "300", year)
+    if year == 2026 {
+      _ = scenes.put_interim(reader, apartment, "2026-04-30", "100")
+    }
+
     period = scenes.TestBill { first_day: "{year}-01-01", last_day: "{year}-12-31" }
     bill = added(scenes.post_bill(building, period))
     if year < 2026 { _ = added(scenes.post_statement(bill)) }
@@ -35,7 +39,7 @@ fn set_up_tenant(name: Str) -> Customer {
     refused: [
       (
         reader,
-        "/* except /my/charges /healthz /buildings /buildings/:id/readings/:year /apartments/:id/readings/:year",
+        "/* except /my/charges /healthz /buildings /buildings/:id/readings/:year /apartments/:id/readings/:year /apartments/:id/readings/:year/:day",
       ),
       (reader, "POST /buildings"),
     ],

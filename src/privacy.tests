@@ -15,6 +15,13 @@ fn bill_for(year: Int) -> TestBill {
 
 fn expect_done(reply: Reply) { expect 200 <= reply.status() < 300 }
 
+// With three inputs in their path, the search would try more forms of these than one run has room
+// for. So each scene sends them itself, and those replies are compared.
+const sent_by_scene: [Str] = [
+  "PUT /apartments/:id/readings/:year/:day",
+  "DELETE /apartments/:id/readings/:year/:day",
+]
+
 // The outsider is Cy, who has had apartment B since May.
 test "a tenant can't tell anything about other tenants, owners, apartments' readings or buildings" {
   set_time_limit(10m)
@@ -53,9 +60,14 @@ test "a tenant can't tell anything about other tenants, owners, apartments' read
       expect cy.delete(path).status() == 403
     }
 
+    for apartment in [1, 2, 4] {
+      expect scenes.put_interim(cy, apartment, "2026-03-14", "400").status() == 403
+      expect cy.delete("/apartments/{apartment}/readings/2026/2026-03-14").status() == 403
+    }
+
     // A route that the scene has called is only tried in the forms that it used, and in these.
     worlds.also_get(["/my/charges", "/my/charges?after=nonsense"])
-  })
+  }, except: sent_by_scene)
 }
 
 // A reader is meant to learn that a year's statement is in force, since that closes its readings.
@@ -92,11 +104,23 @@ test "a meter reader can't tell anything about tenants, owners or money" {
     token =
       manager().post("/accounts/{scenes.add_account("Ria", "reader")}/token", "").text_at("token")
     expect_done(scenes.put_reading(scenes.with_token("Ria", token), 1, "310"))
+
+    // In one world, these days are outside the bill's period and the apartment has no tenant.
+    expect_done(scenes.put_interim(rex, 3, "2026-01-15", "20"))
+    expect scenes.put_interim(rex, 3, "2026-01-16", "19").text_at("code") == "readings_out_of_order"
     _ = added(post_statement(bill))
 
     expect scenes.put_reading(rex, 3, "700").text_at("code") == "already_issued"
     expect rex.delete("/apartments/1/readings/2026").text_at("code") == "already_issued"
+    expect rex.delete("/apartments/3/readings/2026/2026-01-15").text_at("code") == "already_issued"
     expect_done(scenes.put_reading(rex, 3, "700", year: 2027))
+    for apartment in 2..=4 {
+      for day in ["2025-12-31", "2026-04-30", "2027-06-30"] {
+        _ = scenes.put_interim(rex, apartment, day, "5", year: 2027)
+        _ = rex.delete("/apartments/{apartment}/readings/2027/{day}")
+      }
+    }
+
     for path in ["/apartments/1", "/bills/2", "/tenancies/4"] {
       expect rex.delete(path).status() == 403
     }
@@ -106,5 +130,5 @@ test "a meter reader can't tell anything about tenants, owners or money" {
     }
 
     worlds.also_get(["/my/charges"])
-  })
+  }, except: sent_by_scene)
 }

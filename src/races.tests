@@ -123,13 +123,47 @@ test "a statement in force has the readings that are on record, however another 
   })
 }
 
+test "of two readings that would fall together, the second to arrive is refused" {
+  set_time_limit(120s)
+  with_server(() => {
+    scenes.add_first_apartment()
+    pair = each("two interim", "the year's first", "the year's second")
+    one_after_another(2, at => if at > 0 {
+      reply = match pair {
+        "two interim" => scenes.put_interim(manager(), 1, "2026-06-01", "599")
+        "the year's first" => scenes.put_interim(manager(), 1, "2026-06-01", "601")
+        else => scenes.put_reading(manager(), 1, "599")
+      }
+
+      expect reply.text_at("code") == "readings_out_of_order"
+    } else if pair == "the year's first" {
+      save_slowly("insert into reading values (1, 2026, 600, 1)")
+    } else {
+      save_slowly("insert into interim_reading values (1, 2026, '2026-04-30', 600)")
+    })
+  })
+}
+
+test "when three readings that all clash arrive at once, just one is saved" {
+  with_server(() => {
+    scenes.add_first_apartment()
+    statuses = simulate(only: [], () => tasks.map_index(3, at => match at {
+      0 => scenes.put_interim(manager(), 1, "2026-04-30", "600").status()
+      1 => scenes.put_interim(manager(), 1, "2026-06-01", "500").status()
+      else => scenes.put_reading(manager(), 1, "400").status()
+    }))
+
+    expect statuses.sorted() == [204, 409, 409]
+  })
+}
+
 test "work on another building neither waits for a statement nor makes it start again" {
   set_time_limit(120s)
   with_server(() => {
     bill = scenes.set_up_elm()
     (oak, eve) = (scenes.add_building("Oak"), scenes.add_account("Eve", "tenant"))
     (apartment, other_bill) = (added(post_apartment(oak, 1, "A", "80")), added(post_bill(oak)))
-    work = each("reading", "tenancy", "apartment", "bill", "statement")
+    work = each("reading", "interim", "tenancy", "apartment", "bill", "statement")
 
     pause_first_bill(each(Stage.all))
     one_after_another(2, at => match at {
@@ -138,6 +172,7 @@ test "work on another building neither waits for a statement nor makes it start 
       else => {
         reply = match work {
           "reading" => scenes.put_reading(manager(), apartment, "5")
+          "interim" => scenes.put_interim(manager(), apartment, "2026-04-30", "5")
           "tenancy" => scenes.post_tenancy(apartment, eve, "2026-01-01")
           "apartment" => post_apartment(oak, 1, "B", "80")
           "bill" => manager().put("/bills/{other_bill}", json.encode(TestBill { total_cents: 5 }))
@@ -156,7 +191,7 @@ test "a statement shows the records as they were at one moment" {
   with_server(() => {
     bill = scenes.set_up_elm()
     spare = added(post_apartment(1, 1, "D", "40"))
-    change = each("sale", "new apartment", "deletion", "reading", "correction")
+    change = each("sale", "new apartment", "deletion", "reading", "interim", "correction")
 
     // The statement waits after it has read the apartments, and before it reads the tenancies.
     one_after_another(3, at => match at {
@@ -168,6 +203,7 @@ test "a statement shows the records as they were at one moment" {
           "new apartment" => post_apartment(1, 1, "E", "40")
           "deletion" => manager().delete("/apartments/{spare}")
           "reading" => scenes.put_reading(manager(), 1, "700")
+          "interim" => scenes.put_interim(manager(), 1, "2026-04-30", "100")
           else => manager().put("/bills/{bill}", json.encode(TestBill { total_cents: 5 }))
         }
 

@@ -1,19 +1,24 @@
-// The routes for meter readers. A reading is how much an apartment used in one billing year.
+// The routes for meter readers. A reading is how much an apartment used in one billing year, and
+// an interim reading is how much of that it had used by the end of some day.
 import error
 import json { Json }
 import sql { Row }
+import time { Date }
 import server/db { Page, Tx }
 import server/http
 import server/verbs { Verbs }
 import ./access { Bearer, Door, Reader }
 import ./estimates { Reading }
-import ./inputs { Paging, Year }
+import ./inputs { Day, Paging, Year }
 import ./property { Building }
+import ./stretches { Interim }
 
 pub fn add_routes(edit router: http.Router<Bearer>) {
   router.query("GET /buildings/:id/readings/:year", list_readings)
   router.change("PUT /apartments/:id/readings/:year", submit_reading)
   router.change("DELETE /apartments/:id/readings/:year", delete_reading)
+  router.change("PUT /apartments/:id/readings/:year/:day", submit_interim)
+  router.change("DELETE /apartments/:id/readings/:year/:day", delete_interim)
 }
 
 data EntryRow is Row {
@@ -31,18 +36,31 @@ data Entry {
   units: Reading?,
   read_by: Int??,
   submitted_at: Moment?,
+  interim: List<Interim>,
 }
 
 Entry is Json { writes_null = true }
 
-fn EntryRow.shown_to(self, reader: Reader) -> Entry {
+fn EntryRow.shown_to(self, reader: Reader, take interim: List<Interim>) -> Entry {
   Entry {
     apartment_id: @apartment_id,
     label: @label,
     units: @units,
     read_by: if reader.is_manager { some(@read_by) } else { none },
     submitted_at: @submitted_at,
+    interim,
   }
+}
+
+pub data InterimRow is Row { apartment_id: Int, interim: Interim }
+
+pub fn by_apartment(rows: [InterimRow]) -> Map<Int, List<Interim>> {
+  var grouped = Map<Int, List<Interim>>()
+  for row in rows {
+    grouped.get_or_insert(row.apartment_id, []).push(row.interim)
+  }
+
+  grouped
 }
 
 // Lists every apartment, so that a reader sees which are still to be read.
@@ -55,12 +73,23 @@ fn list_readings(reader: Reader, edit tx: Tx, id: Int, year: Year, paging: Pagin
     where door.building_id = {id}
     """
   page = tx.page<EntryRow>(entries, "apartment_id", paging.page())
-  Page { items: page.items.map(entry => entry.shown_to(reader)), next: page.next }
+  ids = page.items.map(entry => entry.apartment_id)
+  var interim = by_apartment(tx.all<InterimRow>("""
+    select * from {access.interim_readings(reader)}
+    where apartment_id = any({ids}) and year = {year} order by apartment_id, day
+    """))
+
+  items = page.items.map(entry => {
+    entry.shown_to(reader, interim.swap_remove(entry.apartment_id) else [])
+  })
+
+  Page { items, next: page.next }
 }
 
 data NewReading is Json { units: Reading }
 
-// The database refuses a change to a reading once that year's statement has been issued.
+// The database refuses a change to a reading of either kind once that year's statement has been
+// issued, or if it would make the apartment's readings fall.
 fn submit_reading(reader: Reader, edit tx: Tx, id: Int, year: Year, new: NewReading) {
   _ = error.found(tx.find<Door>(access.doors(reader), id))
   tx.execute("""
@@ -75,4 +104,26 @@ fn delete_reading(reader: Reader, edit tx: Tx, id: Int, year: Year) {
   tx.must_change(
     "delete from {access.readings(reader)} where apartment_id = {id} and year = {year}"
   )
+}
+
+// The day doesn't depend on any bill or tenancy, since a refusal would tell a reader about those.
+fn interim_day(day: Date, year: Year) -> Day {
+  if day.year >= 1 and year - 1 <= day.year <= year { return day }
+  fail error.with_field(error.bad_request("must be a day of that year or the one before"), "day")
+}
+
+fn submit_interim(reader: Reader, edit tx: Tx, id: Int, year: Year, day: Date, new: NewReading) {
+  _ = error.found(tx.find<Door>(access.doors(reader), id))
+  tx.execute("""
+    insert into {access.interim_readings(reader)} (apartment_id, year, day, units)
+    values ({id}, {year}, {interim_day(day, year)}, {new.units})
+    on conflict (apartment_id, year, day) do update set units = excluded.units
+    """)
+}
+
+fn delete_interim(reader: Reader, edit tx: Tx, id: Int, year: Year, day: Date) {
+  tx.must_change("""
+    delete from {access.interim_readings(reader)}
+    where apartment_id = {id} and year = {year} and day = {interim_day(day, year)}
+    """)
 }

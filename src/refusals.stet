@@ -15,6 +15,10 @@ fn explain(constraint: Str) -> error.Error? {
     "issued_once" => error.conflict("The bill has a statement in force.", code: "already_issued")
     "readings_are_frozen" =>
       error.conflict("That year's statement has been issued.", code: "already_issued")
+    "readings_never_fall" => error.conflict(
+      "An apartment's readings for a year can't fall.",
+      code: "readings_out_of_order",
+    )
     else => none
   }
 }

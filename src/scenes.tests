@@ -79,6 +79,16 @@ pub fn put_reading(client: TestClient, apartment: Int, units: Str, year: Int = 2
   client.put("/apartments/{apartment}/readings/{year}", "\{\"units\":{units}\}")
 }
 
+pub fn put_interim(
+  client: TestClient,
+  apartment: Int,
+  day: Str,
+  units: Str,
+  year: Int = 2026,
+) -> Reply {
+  client.put("/apartments/{apartment}/readings/{year}/{day}", "\{\"units\":{units}\}")
+}
+
 // ## Bills
 
 pub data TestBill is Json {
