@@ -219,7 +219,8 @@ pub fn own_charges(caller: AccountHolder) -> sql.Rows<OwnCharge> {
       line.label, line.area, line.units, line.is_estimated, line.fixed_cents as line_fixed,
       line.variable_cents as line_variable,
       statement.first_day, statement.last_day, statement.total_cents, statement.fixed_percent,
-      statement.estimate_cap_percent, statement.fixed_cents, statement.variable_cents,
+      statement.estimate_cap_percent, statement.month_weights,
+      statement.fixed_cents, statement.variable_cents,
       statement.total_area, statement.estimated_area, statement.total_units,
       statement.area_only_reason, statement.explanation
     from (

@@ -4,9 +4,16 @@ import sql { Row }
 import ./estimates { Area, LivedDays, Meter, Reading, Usage }
 import ./money { Cents, Percent, is_split }
 import ./occupancy { Charge, Period, Stay, Tenancy, are_charges_for, are_stays_for, stays_in }
+import ./seasons { MonthWeights }
 
 // What the manager supplies. `estimate_cap` is a percentage of the building's floor area.
-pub data Terms { period: Period, total: Cents, fixed_percent: Percent, estimate_cap: Percent }
+pub data Terms {
+  period: Period,
+  total: Cents,
+  fixed_percent: Percent,
+  estimate_cap: Percent,
+  month_weights: MonthWeights?,
+}
 
 pub data Apartment {
   id: Int,

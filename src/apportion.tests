@@ -6,7 +6,7 @@ const year = Period {
 }
 
 fn terms(total: Cents, fixed_percent: Percent, estimate_cap: Percent) -> Terms {
-  Terms { period: year, total, fixed_percent, estimate_cap }
+  Terms { period: year, total, fixed_percent, estimate_cap, month_weights: none }
 }
 
 fn empty(id: Int, area: Area, reading: Reading?) -> Apartment {

@@ -11,6 +11,7 @@ import ./access { Bearer, Manager }
 import ./inputs { Day, Paging }
 import ./money { Cents, Percent }
 import ./property { Building }
+import ./seasons { MonthWeights }
 
 pub fn add_routes(edit router: http.Router<Bearer>) {
   router.change("POST /buildings/:id/bills", add_bill)
@@ -25,9 +26,10 @@ data NewBill is Json {
   total_cents: Cents,
   fixed_percent: Percent,
   estimate_cap_percent: Percent,
+  month_weights: MonthWeights?,
 }
 
-pub data Bill is Json, Row {
+pub data Bill is Row {
   id: Int,
   building_id: Int,
   year: Int,
@@ -36,7 +38,10 @@ pub data Bill is Json, Row {
   total_cents: Cents,
   fixed_percent: Percent,
   estimate_cap_percent: Percent,
+  month_weights: MonthWeights?,
 }
+
+pub Bill is Json { writes_null = true }
 
 fn check_period(new: NewBill) {
   if not (0 <= time.days_between(new.first_day, new.last_day) < 366) {
@@ -44,14 +49,22 @@ fn check_period(new: NewBill) {
   }
 }
 
+type WeightsColumn {}
+
+// A statement can't be given an optional list.
+fn weights_of(new: NewBill) -> sql.Fragment<WeightsColumn> {
+  if new.month_weights is some(weights) { "{weights}::integer[]" } else { "null" }
+}
+
 fn add_bill(manager: Manager, edit tx: Tx, id: Int, new: NewBill) -> Created<Bill> {
   _ = error.found(tx.find<Building>(access.buildings(manager), id))
   check_period(new)
   Created(row.required(tx.execute_one<Bill>("""
     insert into {access.bills(manager)}
-      (building_id, first_day, last_day, total_cents, fixed_percent, estimate_cap_percent)
+      (building_id, first_day, last_day, total_cents, fixed_percent, estimate_cap_percent,
+        month_weights)
     values ({id}, {new.first_day}, {new.last_day}, {new.total_cents}, {new.fixed_percent},
-      {new.estimate_cap_percent})
+      {new.estimate_cap_percent}, {weights_of(new)})
     returning *
     """)))
 }
@@ -66,7 +79,8 @@ fn replace_bill(manager: Manager, edit tx: Tx, id: Int, new: NewBill) -> Bill {
   error.found(tx.execute_one<Bill>("""
     update {access.bills(manager)}
     set first_day = {new.first_day}, last_day = {new.last_day}, total_cents = {new.total_cents},
-      fixed_percent = {new.fixed_percent}, estimate_cap_percent = {new.estimate_cap_percent}
+      fixed_percent = {new.fixed_percent}, estimate_cap_percent = {new.estimate_cap_percent},
+      month_weights = {weights_of(new)}
     where id = {id} returning *
     """))
 }

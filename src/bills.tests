@@ -53,6 +53,44 @@ test "a bill needs a building, and a possible period, total and percentages" {
   })
 }
 
+fn with_weights(weights: Str) -> Text {
+  json.encode(TestBill { month_weights: some([]) }).replace("[]", weights)
+}
+
+test "a bill's month weights are twelve whole numbers from 1 to 1,000, or null" {
+  with_server(() => {
+    _ = scenes.add_building("Elm")
+    weights = "[1,2,3,4,5,6,7,8,9,10,11,1000]"
+    expect manager().post("/buildings/1/bills", with_weights(weights)).json_at("month_weights")
+      == weights
+
+    for december in [
+      "",
+      ",12,13",
+      ",0",
+      ",-1",
+      ",1001",
+      ",1.5",
+      ",null",
+      `,"12"`,
+      ",true",
+      ",[12]",
+    ] {
+      body = with_weights(weights.replace(",1000", december))
+      expect manager().post("/buildings/1/bills", body).status() == 400
+      expect manager().put("/bills/1", body).status() == 400
+    }
+
+    for other in ["[]", "12", `"none"`, `{}`, "false"] {
+      expect manager().put("/bills/1", with_weights(other)).status() == 400
+    }
+
+    expect manager().get("/buildings/1/bills").json_at("items.0.month_weights") == weights
+    without = each(with_weights("null"), json.encode(TestBill {}))
+    expect manager().put("/bills/1", without).json_at("month_weights") == "null"
+  })
+}
+
 // These two work only once, so the test of every route in main.tests can't try them as each role.
 test "only a manager enters or deletes a bill" {
   with_server(() => {

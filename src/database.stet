@@ -331,5 +331,29 @@ pub Migrations is db.Schema {
           for each row execute function refuse_falling_reading()
         """,
     ),
+    db.step(
+      "add_bill_weights",
+      """
+        alter table bill add column month_weights integer[] check (
+          cardinality(month_weights) = 12
+          and 1 <= all(month_weights) and 1000 >= all(month_weights))
+        """,
+    ),
+    db.step("add_statement_weights", "alter table statement add column month_weights integer[]"),
+    db_rules.always(
+      "statement_matches_bill_weights",
+      "statement",
+      """
+        withdrawn_at is not null or exists (
+          select 1 from bill where bill.id = statement.bill_id
+            and bill.month_weights is not distinct from statement.month_weights)
+        """,
+      message: "The bill has a statement in force. Withdraw that first.",
+    ),
+    db_rules.on_update(
+      "statement_weights_are_final",
+      "statement",
+      "new.month_weights is not distinct from old.month_weights",
+    ),
   ]
 }

@@ -97,7 +97,10 @@ pub data TestBill is Json {
   total_cents: Int = 100_000,
   fixed_percent: Int = 30,
   estimate_cap_percent: Int = 25,
+  month_weights: List<Int>? = none,
 }
+
+pub const month_weights: List<Int> = [170, 150, 130, 80, 40, 14, 13, 13, 30, 80, 120, 160]
 
 pub fn post_bill(building: Int, bill: TestBill = TestBill {}) -> Reply {
   manager().post("/buildings/{building}/bills", json.encode(bill))

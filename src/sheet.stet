@@ -10,6 +10,7 @@ import ./money { Cents, Percent }
 import ./occupancy {
   Charge, Days, Payer, Period, Stay, are_charges_for, are_stays_for, days_covered, days_let,
 }
+import ./seasons { MonthWeights }
 
 pub type TotalArea = Decimal(2)
 
@@ -21,6 +22,7 @@ pub data Summary is Row {
   total_cents: Cents,
   fixed_percent: Percent,
   estimate_cap_percent: Percent,
+  month_weights: MonthWeights?,
   fixed_cents: Cents,
   variable_cents: Cents,
   total_area: TotalArea,
@@ -68,6 +70,7 @@ spec fn Summary.repeats(self, terms: Terms, apartments: [Apartment]) -> Bool {
   (@first_day, @last_day) == (terms.period.first_day, terms.period.last_day)
     and @total_cents == terms.total
     and (@fixed_percent, @estimate_cap_percent) == (terms.fixed_percent, terms.estimate_cap)
+    and @month_weights == terms.month_weights
     and @total_area.units == apartments.sum(each => each.area.units)
     and @estimated_area.units
       == apartments.sum(each => if each.reading is none { each.area.units } else { 0 })
@@ -314,6 +317,7 @@ pub fn draw_up(terms: Terms, apartments: [Apartment]) -> Sheet {
     total_cents: terms.total,
     fixed_percent: terms.fixed_percent,
     estimate_cap_percent: terms.estimate_cap,
+    month_weights: terms.month_weights,
     fixed_cents: divided.fixed,
     variable_cents: divided.variable,
     total_area,

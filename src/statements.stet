@@ -77,6 +77,7 @@ fn sheet_for(manager: Manager, edit tx: Tx, bill_id: Int) -> Sheet {
     total: bill.total_cents,
     fixed_percent: bill.fixed_percent,
     estimate_cap: bill.estimate_cap_percent,
+    month_weights: bill.month_weights,
   }
 
   sheet.draw_up(terms, apartments)

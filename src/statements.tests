@@ -35,7 +35,8 @@ test "a preview divides a bill with a vacancy and an estimate" {
     expect charges(previewed) == elm_charges
     expect previewed.json_at("summary") == concat_json([
       `"first_day":"2026-01-01","last_day":"2026-12-31","total_cents":100000,"fixed_percent":30.00`,
-      `"estimate_cap_percent":25.00,"fixed_cents":30000,"variable_cents":70000,"total_area":200.00`,
+      `"estimate_cap_percent":25.00,"month_weights":null`,
+      `"fixed_cents":30000,"variable_cents":70000,"total_area":200.00`,
       `"estimated_area":50.00,"total_units":1800.00,"area_only_reason":null,"explanation":null`,
     ])
 
@@ -161,6 +162,7 @@ test "a bill and its readings can't change while its statement is in force" {
       TestBill { last_day: "2026-12-30" },
       TestBill { fixed_percent: 50 },
       TestBill { estimate_cap_percent: 50 },
+      TestBill { month_weights: scenes.month_weights },
     ].map(corrected => json.encode(corrected))
 
     for corrected in corrections {
@@ -214,6 +216,10 @@ test "the database itself refuses to alter a statement" {
       expect refusal("update statement_line set units = 1").contains("line_is_final")
       expect refusal("update statement set explanation = 'none'")
         .contains("statement_is_only_withdrawn")
+      expect refusal("""
+        update statement set withdrawn_at = now(), month_weights = array_fill(1, array[12])
+        """)
+        .contains("statement_weights_are_final")
       expect refusal("""
         insert into charge
           (statement_id, apartment_id, owner_id, days, fixed_cents, variable_cents, total_cents)
