@@ -1,10 +1,11 @@
 // Divides a building's bill among its apartments, and then among their tenants and owners.
 import json { Json }
 import sql { Row }
-import ./estimates { Area, LivedDays, Meter, Reading, Usage }
+import ./estimates { Area, LivedDays, Meter, Reading, Units, Usage }
 import ./money { Cents, Percent, is_split }
 import ./occupancy { Charge, Period, Stay, Tenancy, are_charges_for, are_stays_for, stays_in }
 import ./seasons { MonthWeights }
+import ./stretches { Interim }
 
 // What the manager supplies. `estimate_cap` is a percentage of the building's floor area.
 pub data Terms {
@@ -21,6 +22,7 @@ pub data Apartment {
   label: Text,
   area: Area,
   reading: Reading?,
+  interim: List<Interim>,
   tenancies: List<Tenancy>,
 }
 
@@ -29,8 +31,9 @@ pub type AreaOnlyReason = estimates_over_cap | nothing_to_compare | no_use
 pub AreaOnlyReason is Json
 pub AreaOnlyReason is Row
 
-// One apartment's share.
-pub data Line { usage: Usage, fixed: Cents, variable: Cents, charges: List<Charge> }
+// One apartment's share. An estimate in `usage` is for the whole period, and `units` is the use
+// once interim readings have replaced some of that.
+pub data Line { usage: Usage, units: Units?, fixed: Cents, variable: Cents, charges: List<Charge> }
 
 pub spec fn Line.charged(self) -> Int { @charges.sum(charge => charge.fixed + charge.variable) }
 
@@ -55,16 +58,41 @@ pub fn unread_area(apartments: [Apartment]) -> Int {
 }
 
 // An unknown usage has no weight, but then the bill isn't divided by use.
-pub fn weight(usage: Usage) -> Int {
-  if usage.units() is some(units) { units.units } else { 0 }
+pub fn weight(used: Units?) -> Int {
+  if used is some(units) { units.units } else { 0 }
 }
 
-fn area_only_reason(apartments: [Apartment], usages: [Usage], cap: Percent) -> AreaOnlyReason? {
+// True if the apartment's use is what its interim readings and this estimate make together.
+pub spec fn rests_on(units: Units, estimate: Units, apartment: Apartment, terms: Terms) -> Bool {
+  stretches.is_completed_by(
+    units, estimate, terms.period, apartment.interim, apartment.tenancies, terms.month_weights,
+  )
+}
+
+pub spec fn is_use_from(used: Units?, usage: Usage, apartment: Apartment, terms: Terms) -> Bool {
+  match usage {
+    :metered(reading) => used == reading
+    :estimated(estimate) =>
+      used is some(units) and rests_on(units, estimate.units, apartment, terms)
+    :unknown => used is none
+  }
+}
+
+fn use_from(usage: Usage, apartment: Apartment, terms: Terms) -> Units? {
+  claim is_use_from(result, usage, apartment, terms)
+
+  :estimated(estimate) = usage else return usage.units()
+  stretches.complete(
+    estimate.units, terms.period, apartment.interim, apartment.tenancies, terms.month_weights,
+  )
+}
+
+fn area_only_reason(apartments: [Apartment], uses: [Units?], cap: Percent) -> AreaOnlyReason? {
   if unread_area(apartments) * 10_000 > cap.units * total_area(apartments) {
     :estimates_over_cap
-  } else if usages.any(usage => usage is :unknown) {
+  } else if uses.any(used => used is none) {
     :nothing_to_compare
-  } else if usages.all(usage => weight(usage) == 0) {
+  } else if uses.all(used => weight(used) == 0) {
     :no_use
   } else {
     none
@@ -105,7 +133,7 @@ pub fn apportion(terms: Terms, apartments: [Apartment]) -> Apportionment {
   claim (result.area_only_reason is none)
     == (not is_over_cap(apartments, terms.estimate_cap)
       and result.lines.all(line => line.usage is not :unknown)
-      and result.lines.any(line => weight(line.usage) > 0))
+      and result.lines.any(line => weight(line.units) > 0))
 
   claim (result.area_only_reason == :nothing_to_compare)
     == (not is_over_cap(apartments, terms.estimate_cap)
@@ -120,7 +148,7 @@ pub fn apportion(terms: Terms, apartments: [Apartment]) -> Apportionment {
   )
 
   claim if result.area_only_reason is none {
-    weights = result.lines.map(line => weight(line.usage))
+    weights = result.lines.map(line => weight(line.units))
     is_split(result.lines.map(line => line.variable), result.variable, weights)
   } else {
     result.lines.all(line => line.variable == 0)
@@ -154,6 +182,10 @@ pub fn apportion(terms: Terms, apartments: [Apartment]) -> Apportionment {
     }
   }
 
+  claim every at, line in result.lines {
+    is_use_from(line.units, line.usage, apartments[at], terms)
+  }
+
   // Each share goes to that apartment's own tenants and owner.
   claim every at, line in result.lines {
     stays = line.charges.map(charge => charge.stay)
@@ -164,7 +196,8 @@ pub fn apportion(terms: Terms, apartments: [Apartment]) -> Apportionment {
   meters = apartments.map(apartment => meter_of(apartment, terms.period))
   prove meters.all_distinct(meter => meter.apartment_id)
   usages = meters.map(meter => estimates.usage_of(meter, meters))
-  reason = area_only_reason(apartments, usages, terms.estimate_cap)
+  uses = List.filled_by(apartments.size, at => use_from(usages[at], apartments[at], terms))
+  reason = area_only_reason(apartments, uses, terms.estimate_cap)
 
   fixed = if reason is none {
     money.percent_of(terms.total, terms.fixed_percent)
@@ -174,7 +207,7 @@ pub fn apportion(terms: Terms, apartments: [Apartment]) -> Apportionment {
 
   variable = terms.total - fixed
   fixed_shares = money.split(fixed, apartments.map(apartment => apartment.area.units))
-  weights = usages.map(usage => weight(usage))
+  weights = uses.map(used => weight(used))
   variable_shares: List<Cents> = if reason is none {
     money.split(variable, weights)
   } else {
@@ -182,13 +215,20 @@ pub fn apportion(terms: Terms, apartments: [Apartment]) -> Apportionment {
   }
 
   lines = List.filled_by(apartments.size, at => {
-    line_for(apartments[at], terms.period, usages[at], fixed_shares[at], variable_shares[at])
+    line_for(
+      apartments[at],
+      terms.period,
+      usages[at],
+      uses[at],
+      fixed_shares[at],
+      variable_shares[at],
+    )
   })
 
   prove lines.map(line => line.fixed) == fixed_shares
   prove lines.map(line => line.variable) == variable_shares
-  prove lines.map(line => weight(line.usage)) == weights
-  prove lines.sum(line => weight(line.usage)) == weights.sum()
+  prove lines.map(line => weight(line.units)) == weights
+  prove lines.sum(line => weight(line.units)) == weights.sum()
   proof sum_same(lines, line => line.charged(), line => line.fixed + line.variable)
   Apportionment { fixed, variable, area_only_reason: reason, lines }
 }
@@ -197,10 +237,12 @@ fn line_for(
   apartment: Apartment,
   period: Period,
   take usage: Usage,
+  units: Units?,
   fixed: Cents,
   variable: Cents,
 ) -> Line {
-  claim result.usage == usage and result.fixed == fixed and result.variable == variable
+  claim result.usage == usage and result.units == units
+  claim result.fixed == fixed and result.variable == variable
   claim result.charged() == fixed + variable
   claim are_stays_for(
     result.charges.map(charge => charge.stay),
@@ -211,5 +253,5 @@ fn line_for(
   claim are_charges_for(result.charges, result.charges.map(charge => charge.stay), fixed, variable)
 
   stays = stays_in(period, apartment.owner_id, apartment.tenancies)
-  Line { usage, fixed, variable, charges: occupancy.charges_for(stays, fixed, variable) }
+  Line { usage, units, fixed, variable, charges: occupancy.charges_for(stays, fixed, variable) }
 }

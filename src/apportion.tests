@@ -10,7 +10,7 @@ fn terms(total: Cents, fixed_percent: Percent, estimate_cap: Percent) -> Terms {
 }
 
 fn empty(id: Int, area: Area, reading: Reading?) -> Apartment {
-  Apartment { id, owner_id: id, label: "{id}", area, reading, tenancies: [] }
+  Apartment { id, owner_id: id, label: "{id}", area, reading, interim: [], tenancies: [] }
 }
 
 fn let(id: Int, area: Area, reading: Reading?) -> Apartment {

@@ -3,8 +3,9 @@
 part proofs/occupancy
 
 import sql { Row }
-import time { Date }
+import time { Date, DayNumber }
 import ./money { Cents, are_leftovers_fair, is_share_of }
+import ./seasons { MonthWeights, weight_of_day, weight_of_days }
 
 // Here and in a tenancy, both the first day and the last are included.
 pub data Period { first_day: Date, last_day: Date }
@@ -16,6 +17,10 @@ pub fn Period.days(self) -> Days {
   claim result == range_list(@first_day.day_number(), @last_day.day_number() + 1).size
 
   @last_day.day_number() - @first_day.day_number() + 1
+}
+
+pub fn Period.weight(self, weights: MonthWeights?) -> Int {
+  seasons.weigh(@first_day.day_number(), @last_day.day_number(), weights)
 }
 
 // A tenancy with no last day is still running.
@@ -46,14 +51,50 @@ proof fn count_covered(tenancy: Tenancy, from: Int, to: Int) {
   if from < to { count_covered(tenancy, from, to - 1) }
 }
 
-fn Tenancy.days_in(self, period: Period) -> Int {
+// Returns its first and last day in the period. If it has none there, the last is before the first.
+fn Tenancy.ends_in(self, period: Period) -> (DayNumber, DayNumber) {
+  first = max(@first_day.day_number(), period.first_day.day_number())
+  (first, min((@last_day else period.last_day).day_number(), period.last_day.day_number()))
+}
+
+pub fn Tenancy.days_in(self, period: Period) -> Int {
   claim result == days_covered(self, period)
   claim 0 <= result <= period.days()
 
   proof count_covered(self, period.first_day.day_number(), period.last_day.day_number() + 1)
-  first = max(@first_day.day_number(), period.first_day.day_number())
-  last = min((@last_day else period.last_day).day_number(), period.last_day.day_number())
+  (first, last) = @ends_in(period)
   max(last - first + 1, 0)
+}
+
+// Adds up the weights of the days from `first` to `last` that the tenancy covers, one by one.
+pub spec fn weight_covered(tenancy: Tenancy, first: Int, last: Int, weights: MonthWeights?) -> Int {
+  range_list(first, last + 1)
+    .sum(day => if tenancy.covers(day) { weight_of_day(day, weights) } else { 0 })
+}
+
+pub fn Tenancy.weight_in(self, period: Period, weights: MonthWeights?) -> Int {
+  claim result
+    == weight_covered(self, period.first_day.day_number(), period.last_day.day_number(), weights)
+  claim if days_covered(self, period) > 0 { result > 0 } else { result == 0 }
+
+  proof count_covered(self, period.first_day.day_number(), period.last_day.day_number() + 1)
+  proof weigh_covered(self, period.first_day.day_number(), period.last_day.day_number(), weights)
+  (first, last) = @ends_in(period)
+  seasons.weigh(first, last, weights)
+}
+
+pub fn lived_weight(tenancies: [Tenancy], period: Period, weights: MonthWeights?) -> Int {
+  claim result == tenancies.sum(
+    each => weight_covered(
+      each,
+      period.first_day.day_number(),
+      period.last_day.day_number(),
+      weights,
+    )
+  )
+  claim if tenancies.any(each => days_covered(each, period) > 0) { result > 0 }
+
+  tenancies.sum(each => each.weight_in(period, weights))
 }
 
 pub type Payer = tenant(Int) | owner(Int)

@@ -1,5 +1,5 @@
 // Says how much each day weighs when an apartment's use is shared out.
-import time { Date }
+import time { Date, DayNumber }
 
 pub type MonthWeight = Int where 1 <= it <= 1000
 
@@ -21,4 +21,30 @@ pub fn day_weight(day: Date, weights: MonthWeights?) -> DayWeight {
 
   months = weights else return 1
   months[day.month - 1] * (parts_in_month / time.days_in_month(day.year, day.month))
+}
+
+// The same, by the day's number. One that's outside the calendar is never asked for.
+pub spec fn weight_of_day(day: Int, weights: MonthWeights?) -> Int {
+  claim result >= 1
+
+  if -719_528 <= day <= 2_932_896 { day_weight(Date.from_day_number(day), weights) } else { 1 }
+}
+
+// Here and below, both days are included.
+pub spec fn weight_of_days(first: Int, last: Int, weights: MonthWeights?) -> Int {
+  range_list(first, last + 1).sum(day => weight_of_day(day, weights))
+}
+
+pub fn weigh(first: DayNumber, last: DayNumber, weights: MonthWeights?) -> Int {
+  claim result == weight_of_days(first, last, weights)
+  claim if first <= last { result > 0 } else { result == 0 }
+
+  var total = 0
+  for day in first..last + 1 {
+    invariant total == weight_of_days(first, day - 1, weights) and total >= day - first
+
+    total += day_weight(Date.from_day_number(day), weights)
+  }
+
+  total
 }

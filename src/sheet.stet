@@ -80,8 +80,16 @@ spec fn ApartmentLine.used(self) -> Int {
   if @units is some(units) { units.units } else { 0 }
 }
 
-// True if the line has the meter's reading, or else its estimate if one can be made.
-spec fn ApartmentLine.shows_use_of(self, meter: Meter, building: [Meter]) -> Bool {
+// True if this is the right estimate for the whole period. A short stay next door is never scaled
+// up to a long one, and an empty apartment doesn't get off more lightly because nobody read it.
+spec fn is_fair_estimate(units: Units, compared_with: [Int], meter: Meter, building: [Meter]) -> Bool {
+  estimates.is_estimate_for(units, compared_with, meter, building)
+    and estimates.is_not_blown_up(units, compared_with, meter, building)
+    and if meter.lived_days == 0 { estimates.is_like_other_empty_ones(units, compared_with, meter, building) }
+}
+
+// True if the line has the meter's reading, or else rests on its estimate if one can be made.
+spec fn ApartmentLine.shows_use_of(self, apartment: Apartment, terms: Terms, meter: Meter, building: [Meter]) -> Bool {
   if meter.reading is some(reading) {
     not @is_estimated and @units == reading and @compared_with.size == 0
   } else if estimates.has_nothing_to_compare(meter, building) {
@@ -89,7 +97,10 @@ spec fn ApartmentLine.shows_use_of(self, meter: Meter, building: [Meter]) -> Boo
   } else {
     @is_estimated
       and @units is some(units)
-      and estimates.is_estimate_for(units, @compared_with, meter, building)
+      and any estimate: Units {
+        is_fair_estimate(estimate, @compared_with, meter, building)
+          and apportion.rests_on(units, estimate, apartment, terms)
+      }
   }
 }
 
@@ -145,7 +156,7 @@ fn apartment_line(apartment: Apartment, line: Line) -> ApartmentLine {
     apartment_id: apartment.id,
     label: apartment.label,
     area: apartment.area,
-    units: line.usage.units(),
+    units: line.units,
     is_estimated: line.usage is not :metered(_),
     compared_with: if line.usage is :estimated(estimate) { estimate.compared_with } else { [] },
     fixed_cents: line.fixed,
@@ -247,24 +258,7 @@ pub fn draw_up(terms: Terms, apartments: [Apartment]) -> Sheet {
 
   claim every at, line in result.apartments {
     building = apartments.map(apartment => apportion.meter_of(apartment, terms.period))
-    line.shows_use_of(building[at], building)
-  }
-
-  // A short stay next door is never scaled up to a long one.
-  claim every at, line in result.apartments {
-    building = apartments.map(apartment => apportion.meter_of(apartment, terms.period))
-    if line.is_estimated and line.units is some(units) {
-      estimates.is_not_blown_up(units, line.compared_with, building[at], building)
-    }
-  }
-
-  // An empty apartment doesn't get off more lightly because nobody read it.
-  claim every at, line in result.apartments {
-    building = apartments.map(apartment => apportion.meter_of(apartment, terms.period))
-    if line.is_estimated and building[at].lived_days == 0 {
-      line.units is some(units)
-        and estimates.is_like_other_empty_ones(units, line.compared_with, building[at], building)
-    }
+    line.shows_use_of(apartments[at], terms, building[at], building)
   }
 
   // The lines divide the fixed part by area, and the rest by use.
@@ -310,7 +304,7 @@ pub fn draw_up(terms: Terms, apartments: [Apartment]) -> Sheet {
   reason = divided.area_only_reason
   total_area = TotalArea.units(apportion.total_area(apartments))
   estimated_area = TotalArea.units(apportion.unread_area(apartments))
-  total_units = Units.units(divided.lines.sum(line => apportion.weight(line.usage)))
+  total_units = Units.units(divided.lines.sum(line => apportion.weight(line.units)))
   summary = Summary {
     first_day: terms.period.first_day,
     last_day: terms.period.last_day,
@@ -332,7 +326,7 @@ pub fn draw_up(terms: Terms, apartments: [Apartment]) -> Sheet {
   prove lines.map(line => line.variable_cents) == divided.lines.map(line => line.variable)
   prove every at, line in lines {
     (line.units is none) == (divided.lines[at].usage is :unknown)
-      and line.used() == apportion.weight(divided.lines[at].usage)
+      and line.used() == apportion.weight(divided.lines[at].units)
   }
 
   charges = charge_lines(apartments, divided.lines)

@@ -15,6 +15,7 @@ import ./estimates { Area, Reading }
 import ./inputs { Paging }
 import ./occupancy { Period, Tenancy }
 import ./property { Building }
+import ./readings { InterimRow }
 import ./sheet { ApartmentLine, ChargeLine, Sheet, Summary }
 
 // The largest statement has a charge for each day of each of a thousand apartments.
@@ -34,7 +35,7 @@ pub fn add_routes(edit router: http.Router<Bearer>) {
 data ApartmentRow is Row { id: Int, owner_id: Int, label: Text, area: Area, units: Reading? }
 data TenancyRow is Row { apartment_id: Int, tenancy: Tenancy }
 
-// Ties for a leftover cent go by these two orders, so a bill always divides the same way.
+// Ties for a leftover cent go by these three orders, so a bill always divides the same way.
 fn load_apartments(manager: Manager, edit tx: Tx, bill: Bill) -> List<Apartment> {
   apartments = access.apartments(manager).where("building_id = {bill.building_id}")
   rows = tx.all<ApartmentRow>("""
@@ -43,6 +44,13 @@ fn load_apartments(manager: Manager, edit tx: Tx, bill: Bill) -> List<Apartment>
       on reading.apartment_id = apartment.id and reading.year = {bill.year}
     order by apartment.id
     """)
+
+  var interim = readings.by_apartment(tx.all<InterimRow>("""
+    select interim_reading.* from {access.interim_for_billing(manager)}
+    join {apartments} on apartment.id = interim_reading.apartment_id
+    where interim_reading.year = {bill.year}
+    order by interim_reading.apartment_id, interim_reading.day
+    """))
 
   var tenancies = Map<Int, List<Tenancy>>()
   for found in tx.all<TenancyRow>("""
@@ -61,6 +69,7 @@ fn load_apartments(manager: Manager, edit tx: Tx, bill: Bill) -> List<Apartment>
     label: row.label,
     area: row.area,
     reading: row.units,
+    interim: interim.swap_remove(row.id) else [],
     tenancies: tenancies.swap_remove(row.id) else [],
   })
 }

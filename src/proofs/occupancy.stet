@@ -21,3 +21,14 @@ pub proof fn stays_add_up(stays: [Stay], period: Period, owner_id: Int, tenancie
       == let.sum(each => if each.tenant_id == id { days_covered(each, period) } else { 0 })
   }
 }
+
+proof fn weigh_covered(tenancy: Tenancy, first: Int, last: Int, weights: MonthWeights?) {
+  require first <= last + 1
+  decreases last + 1 - first
+
+  spec end = if tenancy.last_day is some(day) { min(day.day_number(), last) } else { last }
+  claim weight_covered(tenancy, first, last, weights)
+    == weight_of_days(max(tenancy.first_day.day_number(), first), end, weights)
+
+  if first <= last { weigh_covered(tenancy, first, last - 1, weights) }
+}
