@@ -1,8 +1,10 @@
-// Interim readings, which cut an apartment's billing period into stretches.
+// Cuts an apartment's billing period into stretches at its interim readings, and says what each
+// stretch used and costs.
 import json { Json }
 import sql { Row }
 import time { Date }
 import ./estimates { Reading, Units }
+import ./money { Cents, is_split }
 import ./occupancy { Period, Tenancy, days_covered, weight_covered }
 import ./seasons { MonthWeights, weight_of_days }
 
@@ -83,4 +85,91 @@ pub fn complete(
   estimated =
     estimate.units.mul_div(part, whole, :half_up) else panic("a part of an estimate is in range")
   Units.units(cut.units.units + estimated)
+}
+
+// ## Cutting a period into stretches
+
+pub data Stretch { period: Period, units: Units, is_estimated: Bool, cents: Cents }
+
+// The number of the day on which the first `count` stretches end.
+pub spec fn end_after(count: Int, cuts: [Interim], period: Period) -> Int {
+  if count <= 0 { return period.first_day.day_number() - 1 }
+  if count <= cuts.size { cuts[count - 1].day.day_number() } else { period.last_day.day_number() }
+}
+
+// What the first `count` stretches used together, in hundredths.
+pub spec fn used_after(count: Int, cuts: [Interim], units: Units) -> Int {
+  if count <= 0 { return 0 }
+  if count <= cuts.size { cuts[count - 1].units.units } else { units.units }
+}
+
+// True if the stretches run from one reading to the next, only the last may be estimated, and they
+// divide the apartment's use and its variable share exactly.
+pub spec fn are_stretches_for(
+  stretches: [Stretch],
+  period: Period,
+  interim: [Interim],
+  units: Units,
+  is_estimated: Bool,
+  cents: Int,
+) -> Bool {
+  cuts = cuts_of(interim, period)
+  stretches.size == cuts.size + 1
+    and every at, stretch in stretches {
+      stretch.period.first_day.day_number() == end_after(at, cuts, period) + 1
+        and stretch.period.last_day.day_number() == end_after(at + 1, cuts, period)
+        and stretch.units.units == used_after(at + 1, cuts, units) - used_after(at, cuts, units)
+        and stretch.is_estimated == (is_estimated and at == cuts.size)
+    }
+    and stretches.sum(stretch => stretch.units.units) == units.units
+    and stretches.sum(stretch => stretch.cents) == cents
+    and if units > 0 {
+      is_split(
+        stretches.map(stretch => stretch.cents),
+        cents,
+        stretches.map(stretch => stretch.units.units),
+      )
+    }
+}
+
+pub spec fn are_in_order(stretches: [Stretch]) -> Bool {
+  every later in 0..stretches.size {
+    every earlier in 0..later {
+      stretches[earlier].period.last_day.day_number()
+        < stretches[later].period.first_day.day_number()
+    }
+  }
+}
+
+// `units` and `cents` are the apartment's whole use and variable share. The readings have to be in
+// order of date, and mustn't fall.
+pub fn cut_up(
+  period: Period,
+  interim: [Interim],
+  units: Units,
+  is_estimated: Bool,
+  cents: Cents,
+) -> List<Stretch> {
+  proved require units > 0 or cents == 0
+  claim are_stretches_for(result, period, interim, units, is_estimated, cents)
+  claim are_in_order(result)
+
+  cuts = cuts_in(period, interim)
+  uses = List.filled_by(cuts.size + 1, at => {
+    before: Units = if at > 0 { cuts[at - 1].units } else { 0 }
+    after: Units = if at < cuts.size { cuts[at].units } else { units }
+    if after < before { panic("the database refuses readings that fall") }
+    after.units - before.units
+  })
+
+  shares: List<Cents> = if units > 0 { money.split(cents, uses) } else { List.filled(uses.size, 0) }
+  List.filled_by(uses.size, at => Stretch {
+    period: Period {
+      first_day: if at > 0 { cuts[at - 1].next_day() } else { period.first_day },
+      last_day: if at < cuts.size { cuts[at].day } else { period.last_day },
+    },
+    units: Units.units(uses[at]),
+    is_estimated: is_estimated and at == cuts.size,
+    cents: shares[at],
+  })
 }

@@ -32,3 +32,31 @@ test "the largest estimate can be completed with the largest weights" {
   expect complete(200_000_000_000, april, [read("04-03", 10_000_000)], [], heaviest)
     == 180_010_000_000
 }
+
+fn described(stretches: [Stretch]) -> List<Text> {
+  stretches.map(stretch => {
+    kind = if stretch.is_estimated { "estimated" } else { "read" }
+    "{stretch.period.first_day.day} to {stretch.period.last_day.day}: {stretch.units} {kind}, {stretch.cents}"
+  })
+}
+
+test "stretches run from reading to reading, and a leftover cent goes to the earlier" {
+  interim = [
+    read("03-31", 1),
+    read("04-01", 5),
+    read("04-10", 5),
+    read("04-29", 10),
+    read("04-30", 11),
+  ]
+  expect described(cut_up(april, interim, 15, true, 100)) == [
+    "1 to 1: 5.00 read, 34",
+    "2 to 10: 0.00 read, 0",
+    "11 to 29: 5.00 read, 33",
+    "30 to 30: 5.00 estimated, 33",
+  ]
+}
+
+test "an apartment that used nothing still has its stretches" {
+  expect described(cut_up(april, [read("04-10", 0)], 0, false, 0))
+    == ["1 to 10: 0.00 read, 0", "11 to 30: 0.00 read, 0"]
+}
