@@ -3,9 +3,10 @@ import json { Json }
 import sql { Row }
 import ./estimates { Area, LivedDays, Meter, Reading, Units, Usage }
 import ./money { Cents, Percent, is_split }
-import ./occupancy { Charge, Period, Stay, Tenancy, are_charges_for, are_stays_for, stays_in }
+import ./occupancy { Period, Stay, Tenancy, are_stays_for, let_during, stays_in }
 import ./seasons { MonthWeights }
-import ./stretches { Interim }
+import ./settlement { Charge, are_charges_for, is_use_shared }
+import ./stretches { Interim, Stretch, are_stretches_for }
 
 // What the manager supplies. `estimate_cap` is a percentage of the building's floor area.
 pub data Terms {
@@ -33,9 +34,43 @@ pub AreaOnlyReason is Row
 
 // One apartment's share. An estimate in `usage` is for the whole period, and `units` is the use
 // once interim readings have replaced some of that.
-pub data Line { usage: Usage, units: Units?, fixed: Cents, variable: Cents, charges: List<Charge> }
+pub data Line {
+  usage: Usage,
+  units: Units?,
+  fixed: Cents,
+  variable: Cents,
+  stretches: List<Stretch>,
+  charges: List<Charge>,
+}
 
 pub spec fn Line.charged(self) -> Int { @charges.sum(charge => charge.fixed + charge.variable) }
+
+// True if the line's two shares go to the apartment's own tenants and owner. Its use goes by its
+// stretches, and it has none of those if the bill goes by area.
+pub spec fn Line.is_settled(self, apartment: Apartment, terms: Terms, is_by_use: Bool) -> Bool {
+  stays = @charges.map(charge => charge.stay)
+  are_stays_for(stays, terms.period, apartment.owner_id, apartment.tenancies)
+    and are_charges_for(@charges, stays, @fixed, @variable)
+    and is_use_shared(
+      @charges,
+      @stretches,
+      let_during(terms.period, apartment.tenancies),
+      terms.month_weights,
+    )
+    and if is_by_use {
+      @units is some(units)
+        and are_stretches_for(
+          @stretches,
+          terms.period,
+          apartment.interim,
+          units,
+          apartment.reading is none,
+          @variable,
+        )
+    } else {
+      @stretches.size == 0
+    }
+}
 
 // There's a line for each apartment, in the same order.
 pub data Apportionment {
@@ -188,9 +223,7 @@ pub fn apportion(terms: Terms, apartments: [Apartment]) -> Apportionment {
 
   // Each share goes to that apartment's own tenants and owner.
   claim every at, line in result.lines {
-    stays = line.charges.map(charge => charge.stay)
-    are_stays_for(stays, terms.period, apartments[at].owner_id, apartments[at].tenancies)
-      and are_charges_for(line.charges, stays, line.fixed, line.variable)
+    line.is_settled(apartments[at], terms, is_by_use: result.area_only_reason is none)
   }
 
   meters = apartments.map(apartment => meter_of(apartment, terms.period))
@@ -215,14 +248,8 @@ pub fn apportion(terms: Terms, apartments: [Apartment]) -> Apportionment {
   }
 
   lines = List.filled_by(apartments.size, at => {
-    line_for(
-      apartments[at],
-      terms.period,
-      usages[at],
-      uses[at],
-      fixed_shares[at],
-      variable_shares[at],
-    )
+    by_use: Cents? = if reason is none { variable_shares[at] } else { none }
+    line_for(apartments[at], terms, usages[at], uses[at], fixed_shares[at], by_use)
   })
 
   prove lines.map(line => line.fixed) == fixed_shares
@@ -233,25 +260,29 @@ pub fn apportion(terms: Terms, apartments: [Apartment]) -> Apportionment {
   Apportionment { fixed, variable, area_only_reason: reason, lines }
 }
 
+// `by_use` is the apartment's variable share, or none if the bill goes by area.
 fn line_for(
   apartment: Apartment,
-  period: Period,
+  terms: Terms,
   take usage: Usage,
   units: Units?,
   fixed: Cents,
-  variable: Cents,
+  by_use: Cents?,
 ) -> Line {
+  proved require if by_use is some(cents) { units is some(used) and (used > 0 or cents == 0) }
   claim result.usage == usage and result.units == units
-  claim result.fixed == fixed and result.variable == variable
-  claim result.charged() == fixed + variable
-  claim are_stays_for(
-    result.charges.map(charge => charge.stay),
-    period,
-    apartment.owner_id,
-    apartment.tenancies,
-  )
-  claim are_charges_for(result.charges, result.charges.map(charge => charge.stay), fixed, variable)
+  claim result.fixed == fixed and result.variable == (by_use else 0)
+  claim result.charged() == result.fixed + result.variable
+  claim result.is_settled(apartment, terms, is_by_use: by_use is not none)
 
-  stays = stays_in(period, apartment.owner_id, apartment.tenancies)
-  Line { usage, units, fixed, variable, charges: occupancy.charges_for(stays, fixed, variable) }
+  cut: List<Stretch> = if by_use is some(cents) and units is some(used) {
+    stretches.cut_up(terms.period, apartment.interim, used, apartment.reading is none, cents)
+  } else {
+    []
+  }
+
+  stays = stays_in(terms.period, apartment.owner_id, apartment.tenancies)
+  let = apartment.tenancies.filter(tenancy => tenancy.touches(terms.period))
+  charges = settlement.charges_for(stays, let, fixed, cut, terms.month_weights)
+  Line { usage, units, fixed, variable: by_use else 0, stretches: cut, charges }
 }

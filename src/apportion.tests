@@ -57,8 +57,9 @@ test "a bill goes by area if no use was recorded" {
 
 test "an empty apartment's fixed charge goes to its owner" {
   divided = apportion(terms(1000, 40, 50), [let(1, 50, 80), empty(2, 50, none)])
-  expect divided.lines.flat_map(line => line.charges) == [
-    Charge { stay: Stay { payer: :tenant(1), days: 365 }, fixed: 200, variable: 600 },
-    Charge { stay: Stay { payer: :owner(2), days: 365 }, fixed: 200, variable: 0 },
+  charges = divided.lines.flat_map(line => line.charges)
+  expect charges.map(charge => (charge.stay, Int(charge.fixed), Int(charge.variable))) == [
+    (Stay { payer: :tenant(1), days: 365 }, 200, 600),
+    (Stay { payer: :owner(2), days: 365 }, 200, 0),
   ]
 }

@@ -355,5 +355,11 @@ pub Migrations is db.Schema {
       "statement",
       "new.month_weights is not distinct from old.month_weights",
     ),
+    // Being in the charge's own row, they're as final as it is, and only its payer's to see.
+    // Charges from before this step have none.
+    db.step(
+      "add_charge_stretches",
+      "alter table charge add column stretches jsonb not null default '[]'",
+    ),
   ]
 }

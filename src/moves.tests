@@ -4,7 +4,7 @@ import json
 import keys { KeyChecks }
 import server/scenarios
 import ./scenes { TestBill, added, manager, post_statement, with_server }
-import ./sheet { Sheet }
+import ./sheet { ChargeLine, Sheet }
 
 with scenarios
 with Keys, KeyChecks = scenes.secrets()
@@ -60,6 +60,98 @@ fn settle(bill: TestBill, move: Move) -> Sheet {
   previewed
 }
 
+// What each of A's charges pays for use.
+fn for_use(sheet: Sheet) -> List<Int> {
+  sheet.charges.filter(charge => charge.apartment_id == 1).map(charge => Int(charge.variable_cents))
+}
+
+fn stretches_of(charge: ChargeLine) -> List<Text> {
+  charge.stretches.value.map(share => {
+    used = "{share.units} {if share.is_estimated { "estimated" } else { "read" }}"
+    paid = "{share.variable_cents} of {share.stretch_cents} for {share.days} days"
+    "{share.first_day} to {share.last_day}, {used}: {paid}"
+  })
+}
+
+test "with no interim reading, tenants share the year by their days, or by the seasons" {
+  with_server(() => {
+    (bill, anns, bobs) = each((plain, 57_534, 117_466), (weighted, 92_750, 82_250))
+    issued = settle(bill, Move {})
+    expect for_use(issued) == [anns, bobs]
+    expect issued.charges[..2].map(charge => Int(charge.fixed_cents)) == [24_658, 50_342]
+
+    year = "2026-01-01 to 2026-12-31, 1000.00 read"
+    expect stretches_of(issued.charges[0]) == ["{year}: {anns} of 175000 for 120 days"]
+    expect stretches_of(issued.charges[1]) == ["{year}: {bobs} of 175000 for 245 days"]
+  })
+}
+
+const with_gap = Move {
+  bob_comes: "2026-10-01",
+  interim: [("2026-04-30", 600), ("2026-09-30", 640)],
+}
+
+test "with a reading at each move, tenants pay for their own use and the owner for the gap" {
+  with_server(() => {
+    issued = settle(weighted, with_gap)
+    expect for_use(issued) == [105_000, 63_000, 7000]
+    expect stretches_of(issued.charges[2])
+      == ["2026-05-01 to 2026-09-30, 40.00 read: 7000 of 7000 for 153 days"]
+
+    vacancies = manager().get("/vacancy-charges/2026")
+    expect vacancies.int_at("items.0.total_cents") == 38_438
+    expect vacancies.int_at("items.0.vacant_days") == 153
+  })
+}
+
+test "a gap that wasn't read at its end is part of the next tenant's stretch" {
+  with_server(() => {
+    issued = settle(weighted, Move { ..with_gap, interim: [("2026-04-30", 600)] })
+    expect for_use(issued) == [105_000, 70_000, 0]
+    expect stretches_of(issued.charges[2]).is_empty()
+  })
+}
+
+test "a tenant of one day pays only for that day, if the meter was read before it" {
+  with_server(() => {
+    move = Move {
+      ann_leaves: none,
+      bob_comes: "2026-12-31",
+      interim: [("2026-12-30", 396)],
+      reading: 400,
+    }
+
+    issued = settle(plain, move)
+    expect issued.apartments[0].variable_cents == 82_353
+    expect for_use(issued) == [824, 81_529]
+  })
+}
+
+test "if the meter was read late, both tenants share the first stretch" {
+  with_server(() => {
+    issued = settle(weighted, Move { interim: [("2026-05-10", 600)] })
+    expect for_use(issued) == [102_504, 72_496]
+    expect stretches_of(issued.charges[1]) == [
+      "2026-01-01 to 2026-05-10, 600.00 read: 2496 of 105000 for 10 days",
+      "2026-05-11 to 2026-12-31, 400.00 read: 70000 of 70000 for 235 days",
+    ]
+  })
+}
+
+test "the seasons follow the calendar, and a reading outside the period or on its last day is ignored" {
+  with_server(() => {
+    bill = TestBill { ..weighted, first_day: "2027-07-01", last_day: "2028-06-30" }
+    issued = settle(bill, Move {
+      ann_leaves: "2028-02-14",
+      bob_comes: "2028-02-15",
+      interim: [("2027-06-30", 5), ("2028-06-30", 990)],
+      year: 2028,
+    })
+
+    expect for_use(issued) == [115_222, 59_778]
+  })
+}
+
 const unread = Move { interim: [("2026-04-30", 2500)], reading: none }
 
 test "with no reading for the year, only the last stretch is estimated" {
@@ -68,6 +160,10 @@ test "with no reading for the year, only the last stretch is estimated" {
     line = issued.apartments[0]
     expect line.units == 2970 and line.is_estimated and line.variable_cents == 348_241
     expect line.compared_with == [2, 3, 4]
+    expect stretches_of(issued.charges[0])
+      == ["2026-01-01 to 2026-04-30, 2500.00 read: 293132 of 293132 for 120 days"]
+    expect stretches_of(issued.charges[1])
+      == ["2026-05-01 to 2026-12-31, 470.00 estimated: 55109 of 55109 for 245 days"]
   })
 }
 
@@ -80,6 +176,7 @@ test "an apartment that has only interim readings counts wholly toward the cap" 
     issued = settle(TestBill { ..weighted, estimate_cap_percent: 24 }, unread)
     expect issued.summary.area_only_reason == :estimates_over_cap
     expect issued.charges[..2].map(charge => charge.total_cents) == [82_192, 167_808]
+    expect issued.charges.all(charge => stretches_of(charge).is_empty())
   })
 }
 

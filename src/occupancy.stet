@@ -1,10 +1,8 @@
-// Works out who answers for each day of an apartment's billing period, and divides the apartment's
-// share of the bill among them.
+// Works out who answers for each day of an apartment's billing period.
 part proofs/occupancy
 
 import sql { Row }
 import time { Date, DayNumber }
-import ./money { Cents, are_leftovers_fair, is_share_of }
 import ./seasons { MonthWeights, weight_of_day, weight_of_days }
 
 // Here and in a tenancy, both the first day and the last are included.
@@ -26,7 +24,7 @@ pub fn Period.weight(self, weights: MonthWeights?) -> Int {
 // A tenancy with no last day is still running.
 pub data Tenancy is Row { tenant_id: Int, first_day: Date, last_day: Date? }
 
-spec fn Tenancy.covers(self, day: Int) -> Bool {
+pub spec fn Tenancy.covers(self, day: Int) -> Bool {
   @first_day.day_number() <= day and (if @last_day is some(last) { day <= last.day_number() })
 }
 
@@ -34,6 +32,10 @@ spec fn Tenancy.covers(self, day: Int) -> Bool {
 pub spec fn days_covered(tenancy: Tenancy, period: Period) -> Int {
   range_list(period.first_day.day_number(), period.last_day.day_number() + 1)
     .count(day => tenancy.covers(day))
+}
+
+pub spec fn let_during(period: Period, tenancies: [Tenancy]) -> [Tenancy] {
+  tenancies.filter(tenancy => days_covered(tenancy, period) > 0)
 }
 
 pub spec fn days_let(tenancies: [Tenancy], period: Period) -> Int {
@@ -64,6 +66,18 @@ pub fn Tenancy.days_in(self, period: Period) -> Int {
   proof count_covered(self, period.first_day.day_number(), period.last_day.day_number() + 1)
   (first, last) = @ends_in(period)
   max(last - first + 1, 0)
+}
+
+pub fn Tenancy.touches(self, period: Period) -> Bool {
+  claim result == (days_covered(self, period) > 0)
+
+  proof count_covered(self, period.first_day.day_number(), period.last_day.day_number() + 1)
+  @first_day <= period.last_day
+    and if @last_day is some(last_day) {
+      period.first_day <= last_day and @first_day <= last_day
+    } else {
+      true
+    }
 }
 
 // Adds up the weights of the days from `first` to `last` that the tenancy covers, one by one.
@@ -160,53 +174,4 @@ pub fn stays_in(period: Period, owner_id: Int, tenancies: [Tenancy]) -> List<Sta
   }
 
   stays
-}
-
-pub data Charge { stay: Stay, fixed: Cents, variable: Cents }
-
-// True if there's a charge for each stay, and they divide an apartment's two shares exactly. Every
-// day carries the fixed share. Tenants pay for the use, and the owner only if there were none.
-pub spec fn are_charges_for(charges: [Charge], stays: [Stay], fixed: Int, variable: Int) -> Bool {
-  days = stays.sum(stay => stay.days)
-  lived_days = stays.sum(stay => stay.lived_days())
-  all_days = stays.map(stay => Int(stay.days))
-  days_of_use = if lived_days > 0 { stays.map(stay => stay.lived_days()) } else { all_days }
-  charges.size == stays.size
-    and charges.sum(charge => charge.fixed) == fixed
-    and charges.sum(charge => charge.variable) == variable
-    and every at, charge in charges {
-      charge.stay == stays[at]
-        and is_share_of(charge.fixed, fixed, charge.stay.days, days)
-        and if lived_days > 0 {
-          is_share_of(charge.variable, variable, charge.stay.lived_days(), lived_days)
-        } else {
-          is_share_of(charge.variable, variable, charge.stay.days, days)
-        }
-    }
-    and are_leftovers_fair(charges.map(charge => charge.fixed), fixed, all_days)
-    and are_leftovers_fair(charges.map(charge => charge.variable), variable, days_of_use)
-}
-
-pub fn charges_for(stays: [Stay], fixed: Cents, variable: Cents) -> List<Charge> {
-  proved require not stays.is_empty()
-  claim are_charges_for(result, stays, fixed, variable)
-
-  // An owner never pays for a tenant's heat.
-  claim if stays.any(stay => stay.payer is :tenant(_)) {
-    every charge in result {
-      if charge.stay.payer is :owner(_) { charge.variable == 0 }
-    }
-  }
-
-  days: List<Int> = stays.map(stay => Int(stay.days))
-  lived_days = stays.map(stay => stay.lived_days())
-  fixed_shares = money.split(fixed, days)
-  variable_shares = money.split(variable, if lived_days.sum() > 0 { lived_days } else { days })
-  charges = List.filled_by(stays.size, at => {
-    Charge { stay: stays[at], fixed: fixed_shares[at], variable: variable_shares[at] }
-  })
-
-  prove charges.map(charge => charge.fixed) == fixed_shares
-  prove charges.map(charge => charge.variable) == variable_shares
-  charges
 }

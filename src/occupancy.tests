@@ -24,16 +24,3 @@ test "the first and the last day both count" {
   tenancies = [tenancy(2, "2026-12-31", "9999-12-31"), tenancy(1, "2025-01-01", "2026-01-01")]
   expect stays_in(year(2026), 9, tenancies) == [tenant(2, 1), tenant(1, 1), vacant(363)]
 }
-
-fn amounts(stays: [Stay], fixed: Cents, variable: Cents) -> List<(Int, Int)> {
-  charges_for(stays, fixed, variable).map(charge => (Int(charge.fixed), Int(charge.variable)))
-}
-
-test "the owner pays the fixed charge for vacant days, and the tenants pay for the use" {
-  expect amounts([tenant(1, 90), tenant(2, 184), vacant(91)], 36_500, 27_400)
-    == [(9000, 9000), (18_400, 18_400), (9100, 0)]
-}
-
-test "the owner pays for the use of an apartment that nobody lived in" {
-  expect amounts([vacant(365)], 36_500, 700) == [(36_500, 700)]
-}

@@ -8,9 +8,10 @@ import ./apportion { Apartment, AreaOnlyReason, Line, Terms }
 import ./estimates { Area, Meter, Units }
 import ./money { Cents, Percent }
 import ./occupancy {
-  Charge, Days, Payer, Period, Stay, are_charges_for, are_stays_for, days_covered, days_let,
+  Days, Payer, Period, Stay, are_stays_for, days_covered, days_let,
 }
 import ./seasons { MonthWeights }
+import ./settlement { Charge, StretchShare, are_charges_for }
 
 pub type TotalArea = Decimal(2)
 
@@ -56,6 +57,7 @@ pub data ChargeLine is Json, Row {
   fixed_cents: Cents,
   variable_cents: Cents,
   total_cents: Int,
+  stretches: json.AsText<List<StretchShare>>,
 }
 
 pub data Sheet is Json {
@@ -107,7 +109,7 @@ spec fn ApartmentLine.shows_use_of(self, apartment: Apartment, terms: Terms, met
 // What a charge means to someone who reads the statement.
 spec fn ChargeLine.as_read(self) -> Charge {
   payer: Payer = if @tenant_id is some(id) { :tenant(id) } else { :owner(@owner_id else 0) }
-  Charge { stay: Stay { payer, days: @days }, fixed: @fixed_cents, variable: @variable_cents }
+  Charge { stay: Stay { payer, days: @days }, fixed: @fixed_cents, variable: @variable_cents, shares: @stretches.value }
 }
 
 spec fn charges_on(apartment: Apartment, charges: [ChargeLine]) -> [ChargeLine] {
@@ -129,7 +131,10 @@ spec fn is_nobody_wronged(charges: [ChargeLine], apartment: Apartment, period: P
     and every charge in charges {
       if charge.owner_id is some(id) {
         id == apartment.owner_id
-          and (charge.variable_cents == 0 or days_let(apartment.tenancies, period) == 0)
+          and charge.variable_cents == charge.stretches.value.sum(share => share.variable_cents)
+          and every share in charge.stretches.value {
+            apartment.tenancies.all(tenancy => share.is_apart_from(tenancy))
+          }
       } else {
         days_let(apartment.tenancies, period) > 0
       }
@@ -175,6 +180,7 @@ fn charge_line(apartment_id: Int, charge: Charge) -> ChargeLine {
     fixed_cents: charge.fixed,
     variable_cents: charge.variable,
     total_cents: charge.fixed + charge.variable,
+    stretches: json.AsText(charge.shares),
   }
 }
 
