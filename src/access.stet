@@ -216,7 +216,7 @@ pub fn own_charges(caller: AccountHolder) -> sql.Rows<OwnCharge> {
   """
     select charge.number, statement.issued_at, bill.year, building.name as building,
       charge.days, charge.fixed_cents as charge_fixed, charge.variable_cents as charge_variable,
-      charge.total_cents as charge_total,
+      charge.total_cents as charge_total, charge.stretches,
       line.label, line.area, line.units, line.is_estimated, line.fixed_cents as line_fixed,
       line.variable_cents as line_variable,
       statement.first_day, statement.last_day, statement.total_cents, statement.fixed_percent,

@@ -7,6 +7,7 @@ import server/verbs { Verbs }
 import ./access { AccountHolder, Bearer, Manager }
 import ./estimates { Area, Units }
 import ./inputs { Paging, Year }
+import ./settlement { StretchShare }
 import ./sheet { Summary }
 
 pub fn add_routes(edit router: http.Router<Bearer>) {
@@ -41,6 +42,7 @@ pub data OwnCharge is Json {
   fixed_cents: Int,
   variable_cents: Int,
   total_cents: Int,
+  stretches: json.AsText<List<StretchShare>>,
   apartment: OwnApartment,
   summary: Summary,
 }

@@ -204,6 +204,9 @@ test "a statement that was issued under an earlier rule keeps its figures until 
     expect estimate(earlier) == (1398.08, [2, 3, 1])
     expect variable_shares(earlier) == [66_697, 166_743, 233_440, 233_120]
     expect own_use(tenant) == ("1398.08", 233_120)
+    expect earlier.summary.month_weights is none
+    expect earlier.charges.all(charge => charge.stretches.value.is_empty())
+    expect tenant.get("/my/charges").json_at("items.0.stretches") == "[]"
 
     scenes.withdraw(1)
     issued = issue(bill)

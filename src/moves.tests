@@ -192,3 +192,32 @@ test "an apartment that has only interim readings is nobody's comparable, and ne
     expect issued.apartments.all(line => line.units is none)
   })
 }
+
+test "a tenant sees their own stretches, and no others" {
+  with_server(() => {
+    _ = settle(weighted, with_gap)
+    own = scenes.sign_in(bob).get("/my/charges")
+    expect own.json_at("items.0.stretches")
+      == `[{"first_day":"2026-10-01","last_day":"2026-12-31","units":360.00,"is_estimated":false,"stretch_cents":63000,"days":92,"variable_cents":63000}]`
+    expect own.json_at("items.0.summary.month_weights") == json.encode(scenes.month_weights)
+  })
+}
+
+test "a withdrawn statement keeps its own weights and stretches when the records are corrected" {
+  with_server(() => {
+    issued = settle(weighted, with_gap)
+    for statuses in [[409, 409, 409, 409], [204, 204, 204, 200]] {
+      corrected = TestBill { ..plain, month_weights: List.filled(12, 1) }
+      expect statuses == [
+        scenes.put_interim(manager(), 2, "2026-06-01", "5").status(),
+        scenes.put_interim(manager(), 1, "2026-04-30", "550").status(),
+        manager().delete("/apartments/1/readings/2026/2026-09-30").status(),
+        manager().put("/bills/1", json.encode(corrected)).status(),
+      ]
+      scenes.withdraw(1)
+    }
+
+    expect for_use(shown(added(post_statement(1)))) == [96_250, 78_750, 0]
+    expect shown(1) == issued
+  })
+}

@@ -29,6 +29,7 @@ test "a tenant can't tell anything about other tenants, owners, apartments' read
     bill = scenes.set_up_elm()
     cy = sign_in(4)
     expect_done(scenes.put_reading(manager(), 3, "500"))
+    expect_done(scenes.put_interim(manager(), 2, "2026-05-26", "400"))
 
     _ = worlds.secretly(owner: manager(), outsiders: [cy], () => {
       // Two other people had Cy's apartment before, in place of Bo.
@@ -36,6 +37,10 @@ test "a tenant can't tell anything about other tenants, owners, apartments' read
       _ = added(
         scenes.post_tenancy(2, scenes.add_account("Eve", "tenant"), "2026-02-01", "2026-03-14")
       )
+
+      // The meter was also read at that move, and so was a neighbor's.
+      expect_done(scenes.put_interim(manager(), 2, "2026-01-31", "100"))
+      expect_done(scenes.put_interim(manager(), 1, "2026-06-30", "200"))
 
       // Next door has another owner and no tenant, and the neighbors used each other's heat.
       expect_done(manager().put("/apartments/1", scenes.apartment_json(2, "Z", "50")))
