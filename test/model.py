@@ -6,6 +6,7 @@ each statement, each tenant's own list and the vacancy totals, as statements are
 and issued again, and as apartments are sold.
 """
 import random
+from calendar import monthrange
 from collections import Counter
 from datetime import date, timedelta
 from fractions import Fraction
@@ -61,6 +62,54 @@ def units_used(flat, flats):
     return Fraction(nearest(100 * rate * flat["area"] * flat["lived"]), 100), [o["id"] for o in alike]
 
 
+def day_weight(day, bill):
+    weights = bill["month_weights"]
+    return Fraction(weights[day.month - 1], monthrange(day.year, day.month)[1]) if weights else 1
+
+
+def weigh(days, bill):
+    return sum(day_weight(day, bill) for day in days)
+
+
+def cut_up(days, flat):
+    """Returns the days of each stretch."""
+    stretches = [[]]
+    for day in days:
+        stretches[-1].append(day)
+        if day in flat["interim"] and day != days[-1]:
+            stretches.append([])
+    return stretches
+
+
+def with_interim(units, flat, days, bill):
+    """Replaces all of an estimate but its last stretch with what was read."""
+    *earlier, last = cut_up(days, flat)
+    if flat["reading"] is not None or units is None:
+        return units
+    lived = {day for kind, _, own in flat["stays"] if kind == "tenant_id" for day in own} or set(days)
+    rest = Fraction(units) * weigh(lived & set(last), bill) / weigh(lived, bill)
+    return Fraction(nearest(100 * rest), 100) + (flat["interim"][earlier[-1][-1]] if earlier else 0)
+
+
+def share_stretches(flat, units, cents, days, bill):
+    """Returns the stretches of each stay."""
+    stretches = cut_up(days, flat)
+    marks = [0] + [flat["interim"][stretch[-1]] for stretch in stretches[:-1]] + [units]
+    uses = [after - before for before, after in zip(marks, marks[1:])]
+    shares = [[] for _ in flat["stays"]]
+    for stretch, used, cost in zip(stretches, uses, split(cents, uses) if units else [0] * len(uses)):
+        inside = [(at, kind, own & set(stretch)) for at, (kind, _, own) in enumerate(flat["stays"])]
+        payers = [(at, own) for at, kind, own in inside if own and kind == "tenant_id"]
+        payers = payers or [(at, own) for at, kind, own in inside if kind == "owner_id"]
+        for (at, own), paid in zip(payers, split(cost, [weigh(own, bill) for _, own in payers])):
+            shares[at].append({
+                "first_day": str(stretch[0]), "last_day": str(stretch[-1]), "units": used,
+                "is_estimated": flat["reading"] is None and stretch is stretches[-1],
+                "stretch_cents": cost, "days": len(own), "variable_cents": paid,
+            })
+    return shares
+
+
 def explanation(reason, unread, area, cap):
     cause = {
         "estimates_over_cap": f"Estimates would cover {float(unread):.2f} of {float(area):.2f} m², "
@@ -76,15 +125,16 @@ def model(bill, days, flats):
     """Returns a statement's summary, apartments and charges."""
     for flat in flats:
         stays = [
-            ("tenant_id", tenant, sum(first <= day <= (last or day) for day in days))
+            ("tenant_id", tenant, {day for day in days if first <= day <= (last or day)})
             for first, last, tenant in sorted(flat["tenancies"])
         ]
-        flat["lived"] = sum(count for _, _, count in stays)
-        stays.append(("owner_id", flat["owner_id"], len(days) - flat["lived"]))
-        flat["stays"] = [stay for stay in stays if stay[2] > 0]
+        flat["lived"] = sum(len(own) for _, _, own in stays)
+        stays.append(("owner_id", flat["owner_id"], set(days).difference(*(own for _, _, own in stays))))
+        flat["stays"] = [stay for stay in stays if stay[2]]
 
     areas = [flat["area"] for flat in flats]
     used, compared = zip(*(units_used(flat, flats) for flat in flats))
+    used = [with_interim(units, flat, days, bill) for units, flat in zip(used, flats)]
     unread = sum(flat["area"] for flat in flats if flat["reading"] is None)
     if 100 * unread / sum(areas) > bill["estimate_cap_percent"]:
         reason = "estimates_over_cap"
@@ -105,12 +155,12 @@ def model(bill, days, flats):
             "is_estimated": flat["reading"] is None, "compared_with": others,
             "fixed_cents": fixed, "variable_cents": variable,
         })
-        all_days = [count for _, _, count in flat["stays"]]
-        lived_days = [count * (kind == "tenant_id") for kind, _, count in flat["stays"]]
-        parts = zip(split(fixed, all_days), split(variable, lived_days if flat["lived"] else all_days))
-        for (kind, payer, count), (by_area, by_use) in zip(flat["stays"], parts):
+        fixed_parts = split(fixed, [len(own) for _, _, own in flat["stays"]])
+        shares = [[] for _ in fixed_parts] if reason else share_stretches(flat, units, variable, days, bill)
+        for (kind, payer, own), by_area, stretches in zip(flat["stays"], fixed_parts, shares):
+            by_use = sum(stretch["variable_cents"] for stretch in stretches)
             charges.append({
-                "apartment_id": flat["id"], kind: payer, "days": count,
+                "apartment_id": flat["id"], kind: payer, "days": len(own), "stretches": stretches,
                 "fixed_cents": by_area, "variable_cents": by_use, "total_cents": by_area + by_use,
             })
 
@@ -136,7 +186,8 @@ def own_charges(tenant, statements):
         if statement["is_in_force"]:
             listed.insert(0, {
                 "number": number, "building": statement["building"]["name"],
-                **pick(statement, "issued_at", "year", "summary"), **pick(charge, "days", *AMOUNTS),
+                **pick(statement, "issued_at", "year", "summary"),
+                **pick(charge, "days", "stretches", *AMOUNTS),
                 "apartment": pick(
                     line, "label", "area", "units", "is_estimated", "fixed_cents", "variable_cents"),
             })
@@ -188,13 +239,36 @@ def add_flat(building, label, periods, owners, tenants):
     return flat
 
 
-def read_meters(flats, year):
+def random_interim(flat, days):
+    """Returns readings by day: at moves, on and around the period's ends, and anywhere in it."""
+    near = {days[0] + timedelta(at) for at in (-1, 0, len(days) - 2, len(days) - 1, len(days))}
+    for first, last, _ in flat["tenancies"]:
+        near |= {first - timedelta(1), last or first}
+    chance, year = random.choice([0, 0.3, 0.9]), days[-1].year
+    chosen = [
+        day for day in sorted(near | set(random.choices(days, k=2)))
+        if day.year in (year - 1, year) and random.random() < chance
+    ]
+    most = Fraction(random.choice([0, 3000])) if flat["reading"] is None else flat["reading"]
+    amounts = [random.choice([0, most, Fraction(random.randint(0, int(100 * most)), 100)]) for _ in chosen]
+    return dict(zip(chosen, sorted(amounts)))
+
+
+def read_meters(flats, days):
+    year = days[-1].year
     for flat in flats:
         path = f"/apartments/{flat['id']}/readings/{year}"
+        for day in flat.setdefault("interim_by_year", {}).get(year, []):
+            call("DELETE", f"{path}/{day}")
+
         flat["reading"] = random.choice([None, Fraction(0), Fraction(100), hundredths(0, 10_000_000)])
         call("PUT", path, {"units": flat["reading"] or 0})
         if flat["reading"] is None:
             call("DELETE", path)
+
+        flat["interim"] = flat["interim_by_year"][year] = random_interim(flat, days)
+        for day in random.sample(list(flat["interim"]), len(flat["interim"])):
+            call("PUT", f"{path}/{day}", {"units": flat["interim"][day]})
 
 
 def sell_one(flats, owners):
@@ -211,6 +285,9 @@ def random_bill(days):
         "total_cents": random.choice([0, 1, 7, random.randrange(10**7), 10**11]),
         "fixed_percent": random.choice([0, 30, 100, hundredths(0, 100)]),
         "estimate_cap_percent": random.choice([0, 25, 50, 100, 100]),
+        "month_weights": random.choice([
+            None, [7] * 12, random.choices([1, 1000], k=12), random.choices(range(1, 1001), k=12),
+        ]),
     }
 
 
@@ -235,7 +312,7 @@ def bill_building(name, owners, tenants):
         for is_in_force in random.choice([[True], [True], [False], [False, True], [False, False, True]]):
             bill = random_bill(days)
             call("PUT", f"/bills/{bill_id}", bill)
-            read_meters(flats, days[-1].year)
+            read_meters(flats, days)
             expected = model(bill, days, flats)
             expect_equal(call("GET", f"/bills/{bill_id}/preview"), expected)
 
@@ -302,3 +379,10 @@ with server():
         for statement in statements for line in statement["apartments"] if line["is_estimated"]
     )
     assert len(sources) == 8, f"let and empty apartments should each have 0 to 3 comparables: {sources}"
+
+    shares = Counter(
+        ("tenant_id" in charge, stretch["is_estimated"], stretch["variable_cents"] > 0)
+        for statement in statements for charge in statement["charges"] if len(charge["stretches"]) > 1
+        for stretch in charge["stretches"]
+    )
+    assert len(shares) == 8, f"tenants and owners should have read and estimated stretches, free and not: {shares}"
