@@ -9,7 +9,7 @@ APARTMENTS = 1000
 TOTAL = 100_000_000_000
 BILL = {
     "first_day": "2024-01-01", "last_day": "2024-12-31", "total_cents": TOTAL,
-    "fixed_percent": 30, "estimate_cap_percent": 100,
+    "fixed_percent": 30, "estimate_cap_percent": 100, "month_weights": [1000] * 11 + [1],
 }
 
 
@@ -26,7 +26,9 @@ with server():
     tenant = call("POST", "/accounts", {"name": "Ann", "role": "tenant"})["id"]
 
     # Half of the apartments are estimated. Each has a new tenancy every day, and one vacant day.
-    # They don't overlap, and checking that for each would take longer than all the rest.
+    # Each is also read every day, and those on the first page for the year before too.
+    # The tenancies don't overlap and the readings don't fall, and
+    # checking that for each would take longer than all the rest.
     sql(f"""
         alter table tenancy drop constraint tenancies_never_overlap;
         insert into apartment (building_id, owner_id, label, area)
@@ -37,6 +39,14 @@ with server():
         insert into tenancy (apartment_id, tenant_id, first_day, last_day)
         select id, {tenant}, date '2024-01-01' + n, date '2024-01-01' + n
         from apartment, generate_series(1, 365) n;
+        alter table interim_reading disable trigger user;
+        insert into interim_reading (apartment_id, year, day, units)
+        select id, 2024, date '2023-12-31' + n, 27000 * n
+        from apartment, generate_series(1, 366) n;
+        insert into interim_reading (apartment_id, year, day, units)
+        select id, 2024, date '2024-01-01' - n, 0
+        from apartment, generate_series(1, 365) n where id <= 200;
+        alter table interim_reading enable trigger user;
         """)
 
     try:
@@ -45,9 +55,14 @@ with server():
     except urllib.error.HTTPError as refusal:
         assert b"building_full" in refusal.read()
 
+    timed("PUT", "/apartments/2/readings/2024/2024-12-31", body={"units": 10_000_000})
+    entries = timed("GET", "/buildings/1/readings/2024?limit=200")["items"]
+    assert [len(entry["interim"]) for entry in entries] == [731] * 200
+
     call("POST", "/buildings/1/bills", BILL)
     charges = timed("GET", "/bills/1/preview")["charges"]
     assert len(charges) == APARTMENTS * 366
+    assert all(len(charge["stretches"]) == 1 for charge in charges)
     assert sum(charge["total_cents"] for charge in charges) == TOTAL
 
     issued = timed("POST", "/bills/1/statements")
