@@ -63,3 +63,51 @@ test "an empty apartment's fixed charge goes to its owner" {
     (Stay { payer: :owner(2), days: 365 }, 200, 0),
   ]
 }
+
+type SpellDays = Int where 1 <= it <= 30
+
+// Some days in an apartment: a tenancy or a gap, what was used, and whether it ended with a
+// reading.
+data Spell { days: SpellDays, used: u16, is_let: Bool, is_read: Bool }
+
+test "a tenant who was read in and out pays for just that use, and nobody else does" (
+  spells: [Spell; 6],
+  total: Cents,
+  month_weights: MonthWeights?,
+) {
+  var flat = empty(1, 50, none), last_day = Date { year: 2025, month: 12, day: 31 }, used = 0
+  for at, spell in spells {
+    first_day = Date.from_day_number(last_day.day_number() + 1)
+    last_day = Date.from_day_number(last_day.day_number() + spell.days)
+    used += spell.used
+    if spell.is_let {
+      flat.tenancies.push(Tenancy { tenant_id: at, first_day, last_day })
+    }
+
+    if spell.is_read {
+      flat.interim.push(Interim { day: last_day, units: Reading.units(used) })
+    }
+  }
+
+  if spells[5].is_read { flat.reading = Reading.units(used) }
+  bill = Terms { ..terms(total, 30, 100), period: Period { ..year, last_day }, month_weights }
+  divided = apportion(bill, [flat, let(2, 50, 100)])
+  line = divided.lines[0]
+  for at, spell in spells {
+    if not (spell.is_let and spell.is_read and (at == 0 or spells[at - 1].is_read)) { continue }
+    own = line.charges.first_where(charge => charge.stay.payer == :tenant(at))
+      else panic("it was let")
+    [share] = own.shares else panic("it's one stretch")
+    expect share.units.units == spell.used and share.days == spell.days and not share.is_estimated
+    expect own.variable == share.stretch_cents
+
+    // It's within a cent of that use's part of the apartment's share.
+    whole = weight(line.units)
+    error = own.variable * whole - line.variable * Int(spell.used)
+    expect if whole > 0 { error.abs() < whole } else { own.variable == 0 }
+    expect line.charges
+        .flat_map(charge => charge.shares)
+        .count(other => other.first_day <= share.last_day and share.first_day <= other.last_day)
+      == 1
+  }
+}
