@@ -189,7 +189,11 @@ pub fn apartments(_: Manager) -> All<Apartments> { Apartments.rows() }
 pub fn tenancies(_: Manager) -> All<Tenancies> { Tenancies.rows() }
 pub fn bills(_: Manager) -> All<Bills> { Bills.rows() }
 pub fn readings_for_billing(_: Manager) -> sql.Rows<Readings> { Readings.rows().read_only() }
-pub fn interim_for_billing(_: Manager) -> sql.Rows<InterimReadings> { InterimReadings.rows().read_only() }
+
+pub fn interim_for_billing(_: Manager) -> sql.Rows<InterimReadings> {
+  InterimReadings.rows().read_only()
+}
+
 pub fn statements(_: Manager) -> All<Statements> { Statements.rows() }
 pub fn lines(_: Manager) -> All<Lines> { Lines.rows() }
 pub fn all_charges(_: Manager) -> All<Charges> { Charges.rows() }

@@ -1,6 +1,8 @@
 // Divides an apartment's two shares among its tenants and its owner. A payer goes by their position
 // among its stays: first the tenancies that touch the period, which are called `let`, and then the
 // owner.
+part proofs/settlement
+
 import json { Json }
 import time { Date }
 import ./estimates { Units }
@@ -59,7 +61,8 @@ pub spec fn StretchShare.is_of(self, stretch: Stretch) -> Bool {
 }
 
 pub spec fn StretchShare.is_apart_from(self, tenancy: Tenancy) -> Bool {
-  every day in @first_day.day_number()..@last_day.day_number() + 1 { not tenancy.covers(day) }
+  range_list(@first_day.day_number(), @last_day.day_number() + 1).count(day => tenancy.covers(day))
+    == 0
 }
 
 // True if the shares are of just the stretches that the payer shares in, in order.
@@ -120,16 +123,39 @@ pub spec fn is_use_shared(
 // since an apartment can have 366 stretches and as many tenancies.
 data Division { first: Size, cents: List<Cents> }
 
+spec fn Division.owed_by(self, payer: Int) -> Cents { @cents.get(payer - @first) else 0 }
+
+// True if the payer is listed when they share in the stretch, and otherwise owes nothing for it.
+spec fn Division.suits(self, payer: Int, stretch: Stretch, let: [Tenancy]) -> Bool {
+  is_listed = @first <= payer < @first + @cents.size
+  if days_shared(payer, stretch, let) > 0 {
+    is_listed
+  } else {
+    @owed_by(payer) == 0 and (payer < let.size or not is_listed)
+  }
+}
+
 fn divide(stretch: Stretch, let: [Tenancy], payers: Size, weights: MonthWeights?) -> Division {
+  proved require let.size <= payers <= let.size + 1
+  claim is_divided(range_list(0, payers).map(payer => result.owed_by(payer)), stretch, let, weights)
+  claim every payer in 0..payers { result.suits(payer, stretch, let) }
+
   first = let.find_where(tenancy => tenancy.touches(stretch.period)) else {
     if payers == let.size { panic("the database refuses tenancies that overlap") }
-    return Division { first: let.size, cents: [stretch.cents] }
+    owners = Division { first: let.size, cents: [stretch.cents] }
+    prove is_vacant(stretch, let)
+    proof covers_all_payers(owners, [1], stretch, let, payers, weights)
+    return owners
   }
 
   last =
     let.find_last_where(tenancy => tenancy.touches(stretch.period)) else panic("one was just found")
   lived = let[first..last + 1].map(tenancy => tenancy.weight_in(stretch.period, weights))
-  Division { first, cents: money.split(stretch.cents, lived) }
+  prove lived[0] > 0
+  tenants = Division { first, cents: money.split(stretch.cents, lived) }
+  prove not is_vacant(stretch, let)
+  proof covers_all_payers(tenants, lived, stretch, let, payers, weights)
+  tenants
 }
 
 fn shares_of(
@@ -138,8 +164,29 @@ fn shares_of(
   divisions: [Division],
   let: [Tenancy],
 ) -> List<StretchShare> {
+  proved require divisions.size == stretches.size and are_in_order(stretches)
+  proved require every at, stretch in stretches { divisions[at].suits(payer, stretch, let) }
+  claim are_shares_for(result, payer, stretches, let)
+  claim every at, stretch in stretches { paid_for(stretch, result) == divisions[at].owed_by(payer) }
+  claim result.sum(share => share.variable_cents) == divisions.sum(each => each.owed_by(payer))
+
   var shares = List<StretchShare>()
   for at, stretch in stretches {
+    invariant are_shares_for(shares, payer, stretches[..at], let)
+    invariant shares.sum(share => share.variable_cents)
+      == divisions[..at].sum(each => each.owed_by(payer))
+    invariant every i, other in stretches {
+      every share in shares {
+        if share.is_of(other) {
+          i < at and share.variable_cents == divisions[i].owed_by(payer)
+        }
+      }
+    }
+
+    invariant every i in 0..at {
+      divisions[i].owed_by(payer) == 0 or shares.any(share => share.is_of(stretches[i]))
+    }
+
     cents = divisions[at].cents.get(payer - divisions[at].first) else continue
     days = if payer < let.size { let[payer].days_in(stretch.period) } else { stretch.period.days() }
     if days == 0 { continue }
@@ -171,9 +218,18 @@ pub fn charges_for(
 
   fixed_shares = money.split(fixed, stays.map(stay => Int(stay.days)))
   divisions = stretches.map(stretch => divide(stretch, let, stays.size, weights))
-  List.filled_by(stays.size, payer => {
+  charges = List.filled_by(stays.size, payer => {
     shares = shares_of(payer, stretches, divisions, let)
     variable = Cents(shares.sum(share => share.variable_cents))
     Charge { stay: stays[payer], fixed: fixed_shares[payer], variable, shares }
   })
+
+  prove charges.map(charge => charge.fixed) == fixed_shares
+  prove every at, stretch in stretches {
+    charges.map(charge => paid_for(stretch, charge.shares))
+      == range_list(0, stays.size).map(payer => divisions[at].owed_by(payer))
+  }
+
+  proof charges_add_up(charges, stretches, divisions)
+  charges
 }

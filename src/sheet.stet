@@ -7,11 +7,10 @@ import time { Date }
 import ./apportion { Apartment, AreaOnlyReason, Line, Terms }
 import ./estimates { Area, Meter, Units }
 import ./money { Cents, Percent }
-import ./occupancy {
-  Days, Payer, Period, Stay, are_stays_for, days_covered, days_let,
-}
+import ./occupancy { Days, Payer, Period, Stay, are_stays_for, days_covered, days_let }
 import ./seasons { MonthWeights }
-import ./settlement { Charge, StretchShare, are_charges_for }
+import ./settlement { Charge, StretchShare, are_charges_for, is_use_shared }
+import ./stretches { Stretch, are_stretches_for }
 
 pub type TotalArea = Decimal(2)
 
@@ -84,36 +83,77 @@ spec fn ApartmentLine.used(self) -> Int {
 
 // True if this is the right estimate for the whole period. A short stay next door is never scaled
 // up to a long one, and an empty apartment doesn't get off more lightly because nobody read it.
-spec fn is_fair_estimate(units: Units, compared_with: [Int], meter: Meter, building: [Meter]) -> Bool {
+spec fn is_fair_estimate(
+  units: Units,
+  compared_with: [Int],
+  meter: Meter,
+  building: [Meter],
+) -> Bool {
   estimates.is_estimate_for(units, compared_with, meter, building)
     and estimates.is_not_blown_up(units, compared_with, meter, building)
-    and if meter.lived_days == 0 { estimates.is_like_other_empty_ones(units, compared_with, meter, building) }
+    and if meter.lived_days == 0 {
+      estimates.is_like_other_empty_ones(units, compared_with, meter, building)
+    }
 }
 
 // True if the line has the meter's reading, or else rests on its estimate if one can be made.
-spec fn ApartmentLine.shows_use_of(self, apartment: Apartment, terms: Terms, meter: Meter, building: [Meter]) -> Bool {
+spec fn ApartmentLine.shows_use_of(
+  self,
+  apartment: Apartment,
+  terms: Terms,
+  meter: Meter,
+  building: [Meter],
+) -> Bool {
   if meter.reading is some(reading) {
     not @is_estimated and @units == reading and @compared_with.size == 0
   } else if estimates.has_nothing_to_compare(meter, building) {
     @is_estimated and @units is none and @compared_with.size == 0
   } else {
-    @is_estimated
-      and @units is some(units)
-      and any estimate: Units {
-        is_fair_estimate(estimate, @compared_with, meter, building)
-          and apportion.rests_on(units, estimate, apartment, terms)
-      }
+    @is_estimated and @units is some(units) and any estimate: Units {
+      is_fair_estimate(estimate, @compared_with, meter, building)
+        and apportion.rests_on(units, estimate, apartment, terms)
+    }
   }
 }
 
 // What a charge means to someone who reads the statement.
 spec fn ChargeLine.as_read(self) -> Charge {
   payer: Payer = if @tenant_id is some(id) { :tenant(id) } else { :owner(@owner_id else 0) }
-  Charge { stay: Stay { payer, days: @days }, fixed: @fixed_cents, variable: @variable_cents, shares: @stretches.value }
+  Charge {
+    stay: Stay { payer, days: @days },
+    fixed: @fixed_cents,
+    variable: @variable_cents,
+    shares: @stretches.value,
+  }
 }
 
 spec fn charges_on(apartment: Apartment, charges: [ChargeLine]) -> [ChargeLine] {
   charges.filter(charge => charge.apartment_id == apartment.id)
+}
+
+// True if these are the apartment's stretches, and its charges share them.
+spec fn ApartmentLine.is_shared_by(
+  self,
+  charges: [Charge],
+  cut: [Stretch],
+  apartment: Apartment,
+  terms: Terms,
+) -> Bool {
+  @units is some(units)
+    and are_stretches_for(
+      cut,
+      terms.period,
+      apartment.interim,
+      units,
+      apartment.reading is none,
+      @variable_cents,
+    )
+    and is_use_shared(
+      charges,
+      cut,
+      occupancy.let_during(terms.period, apartment.tenancies),
+      terms.month_weights,
+    )
 }
 
 // Nobody pays for a day that wasn't theirs, no day is charged twice or left out, an owner never
@@ -133,7 +173,8 @@ spec fn is_nobody_wronged(charges: [ChargeLine], apartment: Apartment, period: P
         id == apartment.owner_id
           and charge.variable_cents == charge.stretches.value.sum(share => share.variable_cents)
           and every share in charge.stretches.value {
-            apartment.tenancies.all(tenancy => share.is_apart_from(tenancy))
+            occupancy.let_during(period, apartment.tenancies)
+              .all(tenancy => share.is_apart_from(tenancy))
           }
       } else {
         days_let(apartment.tenancies, period) > 0
@@ -293,13 +334,25 @@ pub fn draw_up(terms: Terms, apartments: [Apartment]) -> Sheet {
       and charge.total_cents == charge.fixed_cents + charge.variable_cents
   }
 
-  // An apartment's charges go to its own tenants and owner, and divide its own line by their days.
+  // An apartment's charges go to its own tenants and owner, and add up to its own line.
   claim every at, apartment in apartments {
     line = result.apartments[at]
     charges = charges_on(apartment, result.charges).map(charge => charge.as_read())
     stays = charges.map(charge => charge.stay)
     are_stays_for(stays, terms.period, apartment.owner_id, apartment.tenancies)
       and are_charges_for(charges, stays, line.fixed_cents, line.variable_cents)
+  }
+
+  // They pay for use stretch by stretch, and have no stretches if the bill goes by area.
+  claim every at, apartment in apartments {
+    charges = charges_on(apartment, result.charges).map(charge => charge.as_read())
+    if result.summary.area_only_reason is none {
+      any cut: List<Stretch> {
+        result.apartments[at].is_shared_by(charges, cut, apartment, terms)
+      }
+    } else {
+      charges.all(charge => charge.shares.size == 0)
+    }
   }
 
   claim every apartment in apartments {
@@ -348,8 +401,15 @@ pub fn draw_up(terms: Terms, apartments: [Apartment]) -> Sheet {
       charges_on(apartment, charges),
       apartment,
       terms.period,
+      terms.month_weights,
       divided.lines[at],
     )
+  }
+
+  prove every at, line in divided.lines {
+    if reason is none {
+      lines[at].is_shared_by(line.charges, line.stretches, apartments[at], terms)
+    }
   }
 
   Sheet { summary, apartments: lines, charges }

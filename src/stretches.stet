@@ -1,5 +1,7 @@
 // Cuts an apartment's billing period into stretches at its interim readings, and says what each
 // stretch used and costs.
+part proofs/stretches
+
 import json { Json }
 import sql { Row }
 import time { Date }
@@ -162,8 +164,9 @@ pub fn cut_up(
     after.units - before.units
   })
 
+  proof uses_add_up(uses, cuts, units)
   shares: List<Cents> = if units > 0 { money.split(cents, uses) } else { List.filled(uses.size, 0) }
-  List.filled_by(uses.size, at => Stretch {
+  stretches = List.filled_by(uses.size, at => Stretch {
     period: Period {
       first_day: if at > 0 { cuts[at - 1].next_day() } else { period.first_day },
       last_day: if at < cuts.size { cuts[at].day } else { period.last_day },
@@ -172,4 +175,9 @@ pub fn cut_up(
     is_estimated: is_estimated and at == cuts.size,
     cents: shares[at],
   })
+
+  prove stretches.map(stretch => stretch.units.units) == uses
+  prove stretches.map(stretch => stretch.cents) == shares
+  proof adjoining_are_in_order(stretches)
+  stretches
 }

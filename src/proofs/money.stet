@@ -34,3 +34,29 @@ proof fn exact_shares_get_nothing(rounded: [Rounded], cut: Rounded, leftover: In
     )
   }
 }
+
+// Shares of no weight can be added at both ends of a split.
+pub proof fn zeros_change_no_split(
+  shares: [Cents],
+  amount: Int,
+  weights: [Int],
+  from: Int,
+  to: Int,
+) {
+  require shares.size == weights.size and 0 <= from < to <= shares.size
+  require is_split(shares[from..to], amount, weights[from..to])
+  require every at in 0..shares.size { from <= at < to or (shares[at] == 0 and weights[at] == 0) }
+  claim is_split(shares, amount, weights)
+
+  prove weights[..from].sum() == 0 and weights[to..].sum() == 0
+  prove shares[..from].sum() == 0 and shares[to..].sum() == 0
+  prove weights.sum() == weights[from..to].sum()
+  prove shares.sum() == amount
+  prove is_share_of(shares[from..to][0], amount, weights[from..to][0], weights.sum())
+  prove weights.sum() > 0
+  prove every at in from..to {
+    shares[at] == shares[from..to][at - from] and weights[at] == weights[from..to][at - from]
+  }
+
+  prove every at, share in shares { is_share_of(share, amount, weights[at], weights.sum()) }
+}
