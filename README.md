@@ -25,6 +25,23 @@ It listens on HOST and PORT, which default to 127.0.0.1 and 8080. On an empty da
     api GET /vacancy-charges/2026
     api POST /accounts/2/token      # Ann's token, for GET /my/charges
 
+### A move, from start to end
+Going on from there, Ann leaves on 30 April 2027, and Bob comes on 1 October. The meter is read on her last day, on the day before his first, and for the year. Each reading counts from the start of the billing period.
+
+    api PUT /tenancies/1 '{"tenant_id": 2, "first_day": "2026-03-15", "last_day": "2027-04-30"}'
+    api PUT /apartments/1/readings/2027/2027-04-30 '{"units": 600}'
+    api POST /accounts '{"name": "Bob", "role": "tenant"}'
+    api POST /apartments/1/tenancies '{"tenant_id": 3, "first_day": "2027-10-01"}'
+    api PUT /apartments/1/readings/2027/2027-09-30 '{"units": 640}'
+    api PUT /apartments/1/readings/2027 '{"units": 1000}'
+    api POST /buildings/1/bills '{"first_day": "2027-01-01", "last_day": "2027-12-31",
+      "total_cents": 100000, "fixed_percent": 30, "estimate_cap_percent": 25,
+      "month_weights": [170, 150, 130, 80, 40, 14, 13, 13, 30, 80, 120, 160]}'
+    api POST /bills/2/statements
+    api GET /statements/2           # For use, Ann owes 420.00, Bob 252.00 and Olga 28.00
+
+The weights matter where a reading is missing. With neither interim reading, Ann would owe 416.85 for use and Bob 283.15.
+
 ## How a bill is divided
 1. `fixed_percent` of the bill, to the nearest cent, is divided by floor area. The rest is divided by use.
 2. A missing reading is estimated from up to three apartments in the building that were read. A year's reading can't tell on which days the heat was used, so only some apartments are comparable:
@@ -32,9 +49,16 @@ It listens on HOST and PORT, which default to 127.0.0.1 and 8080. On an empty da
    - If it had no tenant on any day, it's those that had none either. The nearest in floor area are taken, then the lowest id. The estimate is their combined use for each square meter, times this apartment's area. If there's none, the estimate is zero, and the bill can still go by use.
 
    An estimate is to the nearest hundredth, with a half rounded up, and `compared_with` names its apartments, nearest first. Both kinds count toward the cap.
+
+   If the apartment has interim readings, only its last stretch (step 5) is estimated. That's the estimate above, times the weight of its lived days in that stretch, over the weight of all its lived days, rounded in the same way. If it had no tenant, every day counts. Its `units` is that plus the use of its earlier stretches. It still counts wholly toward the cap, and is nobody's comparable.
+
+   **A limit:** an apartment that had a tenant is estimated only for its lived days, so one that was let briefly can come out below an empty one, and the others then carry its heating. Beside two that were let all year and read 1,000 and 1,200, and an empty one that read 300, all of one size, it's 300 if it stood empty and 3.01 if it was let for a day. Reading its meter avoids that.
 3. The whole bill is divided by area if the unread apartments have more than `estimate_cap_percent` of it (`estimates_over_cap`), if one that had a tenant has nothing to estimate from (`nothing_to_compare`), or if all use is zero (`no_use`). The statement has that `area_only_reason`, and an `explanation` in words.
-4. An apartment's fixed share is divided by days, with the vacant days going to its owner. Its tenants divide its variable share by their days, and the owner pays that only if it had no tenant.
-5. In each division, shares are rounded down, and the leftover cents go to the largest remainders. A tie goes to the lower apartment id, or within an apartment to the earlier tenancy, with the owner last.
+4. An apartment's fixed share is divided by days, with the vacant days going to its owner.
+5. Interim readings cut an apartment's period into stretches. Those outside the period, or on its last day, are ignored. Its variable share is divided among its stretches by their use. A stretch's tenants divide its cents by the weight of their days in it, and the owner pays only for a stretch that had no tenant on any day. A day weighs its month's weight divided by that month's days, and without `month_weights` all days weigh the same.
+6. In each division, shares are rounded down, and the leftover cents go to the largest remainders. A tie goes to the lower apartment id, or within an apartment to the earlier stretch or tenancy, with the owner last.
+
+There's one charge for each tenancy, and one for an apartment's vacant days. Each lists the `stretches` that it shares in, even for nothing, in order of date. An entry has the stretch's `first_day`, `last_day`, `units`, `is_estimated` and `stretch_cents`, and this charge's own `days` and `variable_cents` in it. The list is empty if the bill went by area, and on statements from before there were stretches.
 
 ## Routes
 Send `Authorization: Bearer TOKEN`. Money is in whole cents. Areas (m²), units and percentages have up to two decimals, and a first and a last day are both included. A list has `items`, and a `next` to pass as `?after=`. A write that's repeated with the same `Idempotency-Key` header is done once, apart from making a token. A failure has an `error`, and often a `code` or a `field`.
@@ -47,8 +71,9 @@ Send `Authorization: Bearer TOKEN`. Money is in whole cents. Areas (m²), units 
 | Manager | `POST`, `GET /buildings/:id/apartments`; `PUT`, `DELETE /apartments/:id` | `owner_id`, `label`, `area` |
 | Manager | `POST`, `GET /apartments/:id/tenancies`; `PUT`, `DELETE /tenancies/:id` | `tenant_id`, `first_day`, and `last_day` once it's known |
 | Reader, manager | `PUT`, `DELETE /apartments/:id/readings/:year` | `units`: how much was used in that year's billing period, and not a running count |
-| Reader, manager | `GET /buildings/:id/readings/:year` | Each apartment, with its reading or null. A manager also gets `read_by` |
-| Manager | `POST`, `GET /buildings/:id/bills`; `PUT`, `DELETE /bills/:id` | `first_day`, `last_day`, `total_cents`, `fixed_percent`, `estimate_cap_percent`. A bill's year is that of its last day |
+| Reader, manager | `PUT`, `DELETE /apartments/:id/readings/:year/:day` | `units`: the use from the start of that year's billing period to the end of `day`, which is in that year or the one before. A write of either kind that would make the year's readings fall gets 409, `readings_out_of_order` |
+| Reader, manager | `GET /buildings/:id/readings/:year` | Each apartment, with its reading or null, and its `interim` readings in order of date. A manager also gets `read_by` |
+| Manager | `POST`, `GET /buildings/:id/bills`; `PUT`, `DELETE /bills/:id` | `first_day`, `last_day`, `total_cents`, `fixed_percent`, `estimate_cap_percent`, and optionally `month_weights`: twelve whole numbers from 1 to 1,000, January first. A bill's year is that of its last day |
 | Manager | `GET /bills/:id/preview` | What the statement would say now |
 | Manager | `POST`, `GET /bills/:id/statements` | Issues the statement, or lists those issued |
 | Manager | `GET /statements/:id` | Its summary, apartments and charges |
@@ -62,22 +87,25 @@ Send `Authorization: Bearer TOKEN`. Money is in whole cents. Areas (m²), units 
 - The fixed and variable parts, the apartments' shares and the charges each add up to the bill exactly, and none is negative.
 - The summary repeats the bill. The fixed part is the manager's percentage, unless the bill goes by area. It does so exactly when one of the three reasons applies, and then gives the first that does, with an explanation.
 - Each apartment has one line, with its own area and reading. An estimate is just what step 2 says, to the nearest hundredth, and names the apartments that it came from, nearest first.
-- None of those was lived in for less than half as many days. For each square meter, an estimate is never more than twice the highest of their readings, apart from rounding.
-- An apartment that stood empty throughout is estimated only from others that did, and only its owner is charged for it. If any of them was read, then for each square meter its estimate is between their lowest and highest readings, apart from rounding.
-- An apartment's charges go to its own tenants, each for exactly the days of their tenancy, and to its own owner for all the others. An owner pays for no use in an apartment that had a tenant.
-- In each division, every share is within a cent of its exact proportion, and each leftover cent goes where step 5 says. A charge comes out of several divisions, so its total can be a few cents from exact.
+- None of those was lived in for less than half as many days. For each square meter, the whole period's estimate, before interim readings replace any of it, is never more than twice the highest of their readings, apart from rounding.
+- An apartment that stood empty throughout is estimated only from others that did, and only its owner is charged for it. If any of them was read, then for each square meter that estimate is between their lowest and highest readings, apart from rounding.
+- An apartment's charges go to its own tenants, each for exactly the days of their tenancy, and to its own owner for all the others. An owner pays for use only in stretches that had no tenant.
+- If the bill goes by use, an apartment's stretches are just those of step 5. They add up to its use and its variable share, and none is negative. Each charge lists exactly those that it shares in, and pays for use through them alone. If the bill goes by area, it lists none.
+- In each division, every share is within a cent of its exact proportion, and each leftover cent goes where step 6 says. A charge comes out of several divisions, so its total can be a few cents from exact.
 
-Those proofs start from the records that `draw_up` is given, and end at what it returns. That the apartments come in order of id is checked on every call, and that tenancies don't overlap is left to the database.
+Those proofs start from the records that `draw_up` is given, and end at what it returns. That the apartments come in order of id is checked on every call, and that tenancies don't overlap and readings don't fall is left to the database.
 
 **Checked by the database at every write,** whichever route makes it:
 - A statement's lines add up to its amounts, areas and units. Each line's charges add up to that line, and their days to the period.
 - A statement that's over the cap has no variable part, and says why.
 - A statement can only be withdrawn. No line or charge can be changed, deleted or added later.
-- While it's in force, its bill and its building's readings for that year can't change. A reading that's saved just as the statement is issued is either on it or refused, even if another program saves it.
+- While it's in force, its bill, with its weights, and its building's readings of both kinds for that year can't change. A reading that's saved just as the statement is issued is either on it or refused, even if another program saves it.
+- An apartment's readings for a year never fall, even if two arrive at once.
 - A bill has one statement in force, and neither a building's bills nor an apartment's tenancies overlap.
 
 **Only tested:**
-- Loading the right records, with the tenancies in order of date, saving and showing what `draw_up` returns, the explanation's words, a tenant's own list and the vacancy totals. test/model.py compares all of those with a slow model, on random buildings over three years, with sales and withdrawals.
-- Who may see and do what. src/privacy.tests also runs the server twice, with different hidden data, and compares what a tenant or a meter reader gets back from each route. It doesn't compare how long a reply takes. NOTES.md says what each of them is allowed to learn.
+- Loading the right records, with the tenancies and interim readings in order of date, saving and showing what `draw_up` returns, the explanation's words, a tenant's own list and the vacancy totals. test/model.py compares all of those with a slow model, on random buildings over three years, with sales and withdrawals.
+- That a tenant who was read just before their first day and on their last pays for that use alone, and that nobody else pays for it. It follows from what's proved of stretches, but has no claim of its own. src/apportion.tests tries it on drawn moves.
+- Who may see and do what. src/privacy.tests also runs the server twice, with different hidden data, and compares what a tenant or a meter reader gets back from each route. It tries the two routes for interim readings only in a few forms, and doesn't compare how long a reply takes. NOTES.md says what each of them is allowed to learn.
 - Races, retries and crashes. That includes a statement showing its records as they were at one moment, a tenant's numbers staying the same, and a token ending for requests that are under way. test/busy.py issues a large statement while another building is being read.
-- The largest statement. test/largest.py issues one of 366,000 charges, which takes about 15 seconds. Changes that wait for a statement each hold a database connection, so 13 or more of them at once hold up other callers until it's saved, unless SQL_POOL is raised from 16.
+- The largest statement. test/largest.py issues one of 366,000 charges and as many stretches, which takes about 25 seconds. Changes that wait for a statement each hold a database connection, so 13 or more of them at once hold up other callers until it's saved, unless SQL_POOL is raised from 16.
