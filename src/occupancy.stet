@@ -91,7 +91,6 @@ pub fn Tenancy.weight_in(self, period: Period, weights: MonthWeights?) -> Int {
     == weight_covered(self, period.first_day.day_number(), period.last_day.day_number(), weights)
   claim if days_covered(self, period) > 0 { result > 0 } else { result == 0 }
 
-  proof count_covered(self, period.first_day.day_number(), period.last_day.day_number() + 1)
   proof weigh_covered(self, period.first_day.day_number(), period.last_day.day_number(), weights)
   (first, last) = @ends_in(period)
   seasons.weigh(first, last, weights)

@@ -143,7 +143,6 @@ fn divide(stretch: Stretch, let: [Tenancy], payers: Size, weights: MonthWeights?
   first = let.find_where(tenancy => tenancy.touches(stretch.period)) else {
     if payers == let.size { panic("the database refuses tenancies that overlap") }
     owners = Division { first: let.size, cents: [stretch.cents] }
-    prove is_vacant(stretch, let)
     proof covers_all_payers(owners, [1], stretch, let, payers, weights)
     return owners
   }
@@ -151,9 +150,7 @@ fn divide(stretch: Stretch, let: [Tenancy], payers: Size, weights: MonthWeights?
   last =
     let.find_last_where(tenancy => tenancy.touches(stretch.period)) else panic("one was just found")
   lived = let[first..last + 1].map(tenancy => tenancy.weight_in(stretch.period, weights))
-  prove lived[0] > 0
   tenants = Division { first, cents: money.split(stretch.cents, lived) }
-  prove not is_vacant(stretch, let)
   proof covers_all_payers(tenants, lived, stretch, let, payers, weights)
   tenants
 }
@@ -181,10 +178,6 @@ fn shares_of(
           i < at and share.variable_cents == divisions[i].owed_by(payer)
         }
       }
-    }
-
-    invariant every i in 0..at {
-      divisions[i].owed_by(payer) == 0 or shares.any(share => share.is_of(stretches[i]))
     }
 
     cents = divisions[at].cents.get(payer - divisions[at].first) else continue

@@ -18,8 +18,6 @@ proof fn nearest_come_first(meter: Meter, building: [Meter], ranked: [Meter]) {
     prove every at, other in ranked { rank(meter, other, building) == at } by {
       prove ranked[..at].count(each => is_nearer(meter, each, other)) == at
       prove ranked[at..].count(each => is_nearer(meter, each, other)) == 0
-      prove building.count(each => each.can_stand_for(meter) and is_nearer(meter, each, other))
-        == at
     }
 
     filter_none(ranked[size..], other => is_among_nearest(meter, other, building))

@@ -51,12 +51,4 @@ pub proof fn zeros_change_no_split(
   prove weights[..from].sum() == 0 and weights[to..].sum() == 0
   prove shares[..from].sum() == 0 and shares[to..].sum() == 0
   prove weights.sum() == weights[from..to].sum()
-  prove shares.sum() == amount
-  prove is_share_of(shares[from..to][0], amount, weights[from..to][0], weights.sum())
-  prove weights.sum() > 0
-  prove every at in from..to {
-    shares[at] == shares[from..to][at - from] and weights[at] == weights[from..to][at - from]
-  }
-
-  prove every at, share in shares { is_share_of(share, amount, weights[at], weights.sum()) }
 }

@@ -1,12 +1,6 @@
 // Lemmas for the claims in settlement.stet.
 part of settlement
 
-proof fn no_days_no_weight(payer: Int, stretch: Stretch, let: [Tenancy], weights: MonthWeights?) {
-  claim if days_shared(payer, stretch, let) <= 0 {
-    weight_shared(payer, stretch, let, weights) == 0
-  }
-}
-
 // A split among a run of payers is one among them all, if the others have no days in the stretch.
 proof fn covers_all_payers(
   division: Division,
@@ -40,12 +34,8 @@ proof fn covers_all_payers(
   all = range_list(0, payers).map(payer => weight_shared(payer, stretch, let, weights))
   prove every payer in 0..payers {
     if days_shared(payer, stretch, let) <= 0 { all[payer] == 0 }
-  } by {
-    no_days_no_weight(payer, stretch, let, weights)
   }
 
-  prove paid[division.first..end] == division.cents
-  prove all[division.first..end] == listed
   money.zeros_change_no_split(paid, stretch.cents, all, division.first, end)
   prove every payer in 0..payers {
     if all[payer] == 0 { paid[payer] == 0 }
@@ -72,10 +62,6 @@ proof fn charges_add_up(charges: [Charge], stretches: [Stretch], divisions: [Div
     payer => divisions.sum(each => each.owed_by(payer)),
     each => payers.sum(payer => each.owed_by(payer)),
   )
-  prove charges.map(charge => Int(charge.variable))
-    == payers.map(payer => divisions.sum(each => each.owed_by(payer)))
-  prove stretches.map(stretch => Int(stretch.cents))
-    == divisions.map(each => payers.sum(payer => each.owed_by(payer)))
 }
 
 pub proof fn owner_shares_no_tenants_day(
@@ -85,7 +71,4 @@ pub proof fn owner_shares_no_tenants_day(
 ) {
   require are_shares_for(shares, let.size, stretches, let)
   claim every share in shares { let.all(tenancy => share.is_apart_from(tenancy)) }
-
-  own = stretches.filter(stretch => days_shared(let.size, stretch, let) > 0)
-  prove every at, share in shares { share.is_of(own[at]) and is_vacant(own[at], let) }
 }
