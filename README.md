@@ -91,6 +91,7 @@ Send `Authorization: Bearer TOKEN`. Money is in whole cents. Areas (m²), units 
 - An apartment that stood empty throughout is estimated only from others that did, and only its owner is charged for it. If any of them was read, then for each square meter that estimate is between their lowest and highest readings, apart from rounding.
 - An apartment's charges go to its own tenants, each for exactly the days of their tenancy, and to its own owner for all the others. An owner pays for use only in stretches that had no tenant.
 - If the bill goes by use, an apartment's stretches are just those of step 5. They add up to its use and its variable share, and none is negative. Each charge lists exactly those that it shares in, and pays for use through them alone. If the bill goes by area, it lists none.
+- If the bill goes by use and the meter was read just before a tenant's first day and on their last, their stretches add up to the use between those readings, none is estimated, and they pay for each in full and for no other use. Nobody else is charged for a stretch with any of their days. Before the period the meter counts as zero, and from its last day on only the year's own reading counts. This supposes that the apartment's tenancies don't overlap.
 - In each division, every share is within a cent of its exact proportion, and each leftover cent goes where step 6 says. A charge comes out of several divisions, so its total can be a few cents from exact.
 
 Those proofs start from the records that `draw_up` is given, and end at what it returns. That the apartments come in order of id is checked on every call, and that tenancies don't overlap and readings don't fall is left to the database.
@@ -105,7 +106,6 @@ Those proofs start from the records that `draw_up` is given, and end at what it 
 
 **Only tested:**
 - Loading the right records, with the tenancies and interim readings in order of date, saving and showing what `draw_up` returns, the explanation's words, a tenant's own list and the vacancy totals. test/model.py compares all of those with a slow model, on random buildings over three years, with sales and withdrawals.
-- That a tenant who was read just before their first day and on their last pays for that use alone, and that nobody else pays for it. It follows from what's proved of stretches, but has no claim of its own. src/apportion.tests tries it on drawn moves.
 - Who may see and do what. src/privacy.tests also runs the server twice, with different hidden data, and compares what a tenant or a meter reader gets back from each route. It tries the two routes for interim readings only in a few forms, and doesn't compare how long a reply takes. NOTES.md says what each of them is allowed to learn.
 - Races, retries and crashes. That includes a statement showing its records as they were at one moment, a tenant's numbers staying the same, and a token ending for requests that are under way. test/busy.py issues a large statement while another building is being read.
 - The largest statement. test/largest.py issues one of 366,000 charges and as many stretches, which takes about 25 seconds. Changes that wait for a statement each hold a database connection, so 13 or more of them at once hold up other callers until it's saved, unless SQL_POOL is raised from 16.

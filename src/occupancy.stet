@@ -38,11 +38,21 @@ pub spec fn let_during(period: Period, tenancies: [Tenancy]) -> [Tenancy] {
   tenancies.filter(tenancy => days_covered(tenancy, period) > 0)
 }
 
+// True if no two of the tenancies that touch the period have a day in common.
+pub spec fn never_overlap(tenancies: [Tenancy], period: Period) -> Bool {
+  let = let_during(period, tenancies)
+  every i, one in let {
+    every j, other in let {
+      every day: Int { i == j or not (one.covers(day) and other.covers(day)) }
+    }
+  }
+}
+
 pub spec fn days_let(tenancies: [Tenancy], period: Period) -> Int {
   tenancies.sum(tenancy => days_covered(tenancy, period))
 }
 
-proof fn count_covered(tenancy: Tenancy, from: Int, to: Int) {
+pub proof fn count_covered(tenancy: Tenancy, from: Int, to: Int) {
   require from <= to
   decreases to - from
 

@@ -7,7 +7,7 @@ import json { Json }
 import time { Date }
 import ./estimates { Units }
 import ./money { Cents, is_split }
-import ./occupancy { Days, Stay, Tenancy, days_covered, weight_covered }
+import ./occupancy { Days, Period, Stay, Tenancy, days_covered, weight_covered }
 import ./seasons { MonthWeights }
 import ./stretches { Stretch, are_in_order }
 

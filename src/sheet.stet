@@ -7,7 +7,7 @@ import time { Date }
 import ./apportion { Apartment, AreaOnlyReason, Line, Terms }
 import ./estimates { Area, Meter, Units }
 import ./money { Cents, Percent }
-import ./occupancy { Days, Payer, Period, Stay, are_stays_for, days_covered, days_let }
+import ./occupancy { Days, Payer, Period, Stay, Tenancy, are_stays_for, days_covered, days_let }
 import ./seasons { MonthWeights }
 import ./settlement { Charge, StretchShare, are_charges_for, is_use_shared }
 import ./stretches { Stretch, are_stretches_for }
@@ -180,6 +180,50 @@ spec fn is_nobody_wronged(charges: [ChargeLine], apartment: Apartment, period: P
         days_let(apartment.tenancies, period) > 0
       }
     }
+}
+
+// True if a reading says what the apartment had used by the end of that day, in hundredths. That's
+// nothing before the period, and the year's own reading from its last day on.
+spec fn was_read(apartment: Apartment, period: Period, day: Int, units: Int) -> Bool {
+  if day < period.first_day.day_number() { return units == 0 }
+  if day >= period.last_day.day_number() {
+    return apartment.reading is some(reading) and reading.units == units
+  }
+
+  apartment.interim.any(each => each.day.day_number() == day and each.units.units == units)
+}
+
+// True if the payer is charged in full for just that much metered use, and no other charge has a
+// stretch with any of the tenancy's days.
+spec fn pays_alone_for(used: Int, payer: Int, tenancy: Tenancy, charges: [Charge]) -> Bool {
+  charges.get(payer) is some(own)
+    and own.shares.sum(share => share.units.units) == used
+    and own.variable == own.shares.sum(share => share.stretch_cents)
+    and own.shares.all(share => not share.is_estimated)
+    and every other, charge in charges {
+      other == payer or charge.shares.all(share => share.is_apart_from(tenancy))
+    }
+}
+
+// If the meter was read just before my first day and on my last, I pay for the use between those
+// readings alone, and nobody else pays for it.
+spec fn is_meter_honored(charges: [Charge], apartment: Apartment, period: Period) -> Bool {
+  let = occupancy.let_during(period, apartment.tenancies)
+  every payer, tenancy in let {
+    every before: Int {
+      every after: Int {
+        if was_read(apartment, period, tenancy.first_day.day_number() - 1, before)
+            and was_read(
+              apartment,
+              period,
+              (tenancy.last_day else period.last_day).day_number(),
+              after,
+            ) {
+          pays_alone_for(after - before, payer, tenancy, charges)
+        }
+      }
+    }
+  }
 }
 
 // ## Drawing one up
@@ -359,6 +403,15 @@ pub fn draw_up(terms: Terms, apartments: [Apartment]) -> Sheet {
     is_nobody_wronged(charges_on(apartment, result.charges), apartment, terms.period)
   }
 
+  // That tenancies don't overlap is left to the database.
+  claim every apartment in apartments {
+    charges = charges_on(apartment, result.charges).map(charge => charge.as_read())
+    if result.summary.area_only_reason is none
+        and occupancy.never_overlap(apartment.tenancies, terms.period) {
+      is_meter_honored(charges, apartment, terms.period)
+    }
+  }
+
   divided = apportion.apportion(terms, apartments)
   reason = divided.area_only_reason
   total_area = TotalArea.units(apportion.total_area(apartments))
@@ -410,6 +463,14 @@ pub fn draw_up(terms: Terms, apartments: [Apartment]) -> Sheet {
     if reason is none {
       lines[at].is_shared_by(line.charges, line.stretches, apartments[at], terms)
     }
+  }
+
+  prove every at, line in divided.lines {
+    if reason is none and occupancy.never_overlap(apartments[at].tenancies, terms.period) {
+      is_meter_honored(line.charges, apartments[at], terms.period)
+    }
+  } by {
+    settled_line_honors_meter(line, apartments[at], terms)
   }
 
   Sheet { summary, apartments: lines, charges }

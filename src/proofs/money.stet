@@ -52,3 +52,13 @@ pub proof fn zeros_change_no_split(
   prove shares[..from].sum() == 0 and shares[to..].sum() == 0
   prove weights.sum() == weights[from..to].sum()
 }
+
+// Whoever has all of the weight pays all of the amount.
+pub proof fn only_weight_pays_all(shares: [Cents], amount: Int, weights: [Int], only: Int) {
+  require is_split(shares, amount, weights) and 0 <= only < shares.size
+  require every at, weight in weights { at == only or weight == 0 }
+  claim shares[only] == amount
+
+  prove weights[..only].sum() == 0 and weights[only + 1..].sum() == 0
+  prove weights.sum() == weights[only]
+}

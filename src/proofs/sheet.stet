@@ -47,3 +47,143 @@ proof fn right_charges_wrong_nobody(
     settlement.owner_shares_no_tenants_day(line.charges[at].shares, line.stretches, let)
   }
 }
+
+// How many stretches are over once that reading has been taken.
+spec fn ended_by(day: Int, apartment: Apartment, period: Period, units: Int) -> Int {
+  cuts = stretches.cuts_of(apartment.interim, period)
+  if day < period.first_day.day_number() { return 0 }
+  at = cuts.find_where(each => each.day.day_number() == day and each.units.units == units)
+  (at else cuts.size) + 1
+}
+
+proof fn reading_ends_a_stretch(
+  apartment: Apartment,
+  period: Period,
+  day: Int,
+  used: Int,
+  units: Units,
+) {
+  spec cuts = stretches.cuts_of(apartment.interim, period)
+  spec count = ended_by(day, apartment, period, used)
+
+  require was_read(apartment, period, day, used)
+  require if apartment.reading is some(reading) { reading == units }
+
+  claim 0 <= count <= cuts.size + 1
+  claim stretches.end_after(count, cuts, period)
+    == min(max(day, period.first_day.day_number() - 1), period.last_day.day_number())
+  claim stretches.used_after(count, cuts, units) == used
+  claim count <= cuts.size or apartment.reading is not none
+}
+
+proof fn read_tenant_pays_alone(
+  line: Line,
+  apartment: Apartment,
+  terms: Terms,
+  units: Units,
+  payer: Int,
+  before: Int,
+  after: Int,
+) {
+  spec period = terms.period
+  spec let = occupancy.let_during(period, apartment.tenancies)
+
+  require 0 <= payer < let.size <= line.charges.size <= let.size + 1
+  require are_stretches_for(
+    line.stretches,
+    period,
+    apartment.interim,
+    units,
+    apartment.reading is none,
+    line.variable,
+  )
+  require is_use_shared(line.charges, line.stretches, let, terms.month_weights)
+  require if apartment.reading is some(reading) { reading == units }
+  require occupancy.never_overlap(apartment.tenancies, period)
+  require was_read(apartment, period, let[payer].first_day.day_number() - 1, before)
+  require was_read(
+    apartment,
+    period,
+    (let[payer].last_day else period.last_day).day_number(),
+    after,
+  )
+
+  claim pays_alone_for(after - before, payer, let[payer], line.charges)
+
+  (tenancy, cut, shares) = (let[payer], line.stretches, line.charges[payer].shares)
+  eve = tenancy.first_day.day_number() - 1
+  last = (tenancy.last_day else period.last_day).day_number()
+  from = ended_by(eve, apartment, period, before)
+  to = ended_by(last, apartment, period, after)
+  reading_ends_a_stretch(apartment, period, eve, before, units)
+  reading_ends_a_stretch(apartment, period, last, after, units)
+  stretches.adjoining_are_in_order(cut)
+  prove days_covered(tenancy, period) > 0
+  occupancy.count_covered(tenancy, period.first_day.day_number(), period.last_day.day_number() + 1)
+  prove from < cut.size and to > 0
+  prove cut[from].period.first_day.day_number() == max(eve + 1, period.first_day.day_number())
+  prove cut[to - 1].period.last_day.day_number() == min(last, period.last_day.day_number())
+  prove from < to
+  prove every at in from..to { settlement.has_alone(payer, cut[at], let) } by {
+    settlement.inside_is_had_alone(cut[at], period, apartment.tenancies, payer)
+  }
+
+  prove every at, stretch in cut {
+    from <= at < to or days_covered(tenancy, stretch.period) == 0
+  } by {
+    occupancy.count_covered(
+      tenancy,
+      stretch.period.first_day.day_number(),
+      stretch.period.last_day.day_number() + 1,
+    )
+  }
+
+  settlement.own_run_is_paid_in_full(line.charges, cut, let, terms.month_weights, payer, from, to)
+  stretches.run_is_between_readings(
+    cut,
+    period,
+    apartment.interim,
+    units,
+    apartment.reading is none,
+    line.variable,
+    from,
+    to,
+  )
+  prove shares.map(share => share.units.units) == cut[from..to].map(stretch => stretch.units.units)
+  prove shares.sum(share => share.units.units) == after - before
+  sum_same(shares, share => share.variable_cents, share => share.stretch_cents)
+  prove shares.all(share => not share.is_estimated)
+  prove every other, charge in line.charges {
+    if other != payer { charge.shares.all(share => share.is_apart_from(tenancy)) }
+  } by {
+    settlement.others_keep_apart(charge.shares, other, cut, let, payer)
+  }
+}
+
+proof fn settled_line_honors_meter(line: Line, apartment: Apartment, terms: Terms) {
+  spec period = terms.period
+
+  require line.is_settled(apartment, terms, is_by_use: true)
+  require if apartment.reading is some(reading) { line.units == reading }
+  require occupancy.never_overlap(apartment.tenancies, period)
+
+  claim is_meter_honored(line.charges, apartment, period)
+
+  prove every payer, tenancy in occupancy.let_during(period, apartment.tenancies) {
+    every before: Int {
+      every after: Int {
+        if was_read(apartment, period, tenancy.first_day.day_number() - 1, before)
+            and was_read(
+              apartment,
+              period,
+              (tenancy.last_day else period.last_day).day_number(),
+              after,
+            ) {
+          pays_alone_for(after - before, payer, tenancy, line.charges)
+        }
+      }
+    }
+  } by {
+    read_tenant_pays_alone(line, apartment, terms, line.units else 0, payer, before, after)
+  }
+}
