@@ -58,7 +58,4 @@ pub proof fn only_weight_pays_all(shares: [Cents], amount: Int, weights: [Int], 
   require is_split(shares, amount, weights) and 0 <= only < shares.size
   require every at, weight in weights { at == only or weight == 0 }
   claim shares[only] == amount
-
-  prove weights[..only].sum() == 0 and weights[only + 1..].sum() == 0
-  prove weights.sum() == weights[only]
 }

@@ -93,10 +93,6 @@ pub proof fn sole_payer_pays_all(
   claim paid_for(stretch, charges[payer].shares) == stretch.cents
 
   all = range_list(0, paid.size).map(other => weight_shared(other, stretch, let, weights))
-  prove every other in 0..paid.size {
-    if days_shared(other, stretch, let) <= 0 { all[other] == 0 }
-  }
-
   money.only_weight_pays_all(paid, stretch.cents, all, payer)
 }
 
@@ -128,10 +124,10 @@ pub proof fn own_run_is_paid_in_full(
   shares = charges[payer].shares
   filter_none(stretches[..from], stretch => days_shared(payer, stretch, let) > 0)
   filter_all(stretches[from..to], stretch => days_shared(payer, stretch, let) > 0)
+
+  // Nor do they share in any after the run, so their charge lists just the run.
   filter_none(stretches[to..], stretch => days_shared(payer, stretch, let) > 0)
-  prove stretches == stretches[..from] + stretches[from..to] + stretches[to..]
   prove stretches.filter(stretch => days_shared(payer, stretch, let) > 0) == stretches[from..to]
-  prove shares.size == to - from
   prove every at, share in shares { share.is_of(stretches[from + at]) }
   prove every at, share in shares { share.variable_cents == share.stretch_cents } by {
     sole_payer_pays_all(charges, stretches[from + at], let, weights, payer)
@@ -172,11 +168,5 @@ pub proof fn inside_is_had_alone(
 
   prove every other, tenancy in let {
     (days_covered(tenancy, stretch.period) > 0) == (other == payer)
-  } by {
-    occupancy.count_covered(tenancy, first, last + 1)
-    day = max(first, tenancy.first_day.day_number())
-    prove if days_covered(tenancy, stretch.period) > 0 {
-      tenancy.covers(day) and let[payer].covers(day)
-    }
   }
 }

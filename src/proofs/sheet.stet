@@ -115,12 +115,12 @@ proof fn read_tenant_pays_alone(
   last = (tenancy.last_day else period.last_day).day_number()
   from = ended_by(eve, apartment, period, before)
   to = ended_by(last, apartment, period, after)
+
+  // Each reading is at an end of a stretch, so the tenancy is just those from `from` up to `to`.
   reading_ends_a_stretch(apartment, period, eve, before, units)
   reading_ends_a_stretch(apartment, period, last, after, units)
   stretches.adjoining_are_in_order(cut)
-  prove days_covered(tenancy, period) > 0
   occupancy.count_covered(tenancy, period.first_day.day_number(), period.last_day.day_number() + 1)
-  prove from < cut.size and to > 0
   prove cut[from].period.first_day.day_number() == max(eve + 1, period.first_day.day_number())
   prove cut[to - 1].period.last_day.day_number() == min(last, period.last_day.day_number())
   prove from < to
@@ -130,12 +130,6 @@ proof fn read_tenant_pays_alone(
 
   prove every at, stretch in cut {
     from <= at < to or days_covered(tenancy, stretch.period) == 0
-  } by {
-    occupancy.count_covered(
-      tenancy,
-      stretch.period.first_day.day_number(),
-      stretch.period.last_day.day_number() + 1,
-    )
   }
 
   settlement.own_run_is_paid_in_full(line.charges, cut, let, terms.month_weights, payer, from, to)
@@ -150,7 +144,6 @@ proof fn read_tenant_pays_alone(
     to,
   )
   prove shares.map(share => share.units.units) == cut[from..to].map(stretch => stretch.units.units)
-  prove shares.sum(share => share.units.units) == after - before
   sum_same(shares, share => share.variable_cents, share => share.stretch_cents)
   prove shares.all(share => not share.is_estimated)
   prove every other, charge in line.charges {
