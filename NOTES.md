@@ -3,14 +3,11 @@
 ## Open questions about the spec
 Each has the answer that the program gives today.
 
-1. **Should an interim reading on the period's last day stand in for a missing year's reading?**
-   It's ignored, as the ticket says, so the last stretch is estimated. A tenant who leaves on that
-   day gets rule 9 only from the year's own reading.
-2. **Should a vacant last stretch be estimated at zero?** It is, if the apartment had a tenant
-   earlier in the period, since the estimate covers only lived days. So once the last tenant has
-   left with a reading, the owner pays for later heating only if the year's reading is taken.
-3. **Should such an apartment still need comparables?** With none, its `units` is null and the bill
-   goes by area, although any comparables would have given zero for that stretch.
+1. **May the seasons take an estimate above twice the highest reading that it came from?** They
+   could, where the comparables were lived in during warmer months. Beside neighbors who came for
+   May to September and read 110, a tenant from January to April would be estimated at 530. Rule 7
+   forbids that, and the ticket on seasonal estimates doesn't lift it, so the estimate stops at 220.
+   The others then carry the rest of that apartment's heating.
 
 ## Rules that must always hold
 1. The charges on a statement add up to the bill, to the cent, and none is negative.
@@ -32,6 +29,8 @@ Each has the answer that the program gives today.
 10. An apartment's stretches add up to its use and its variable share, and none is negative.
 11. An apartment's readings for a year never fall, with the year's own reading last, even when two
     arrive at once.
+12. Month weights never change which apartments mine is compared with.
+13. If my meter was read on the period's last day, my use isn't estimated.
 
 ## Other rules
 - A building has one bill for each year. Its period is 1 to 366 days, and it may be issued before
@@ -40,8 +39,15 @@ Each has the answer that the program gives today.
   counts as vacant.
 - A stretch's tenants share all of its use, so they also pay for any heating on its vacant days,
   even if they only had its last day. A reading at the move prevents that.
-- An unread apartment that had a tenant is estimated only for its lived days, even if that's less
-  than it would get for standing empty. The others then carry the rest of its heating.
+- An unread apartment that had a tenant is estimated only for its lived days, by their weight if the
+  bill has month weights, even if that's less than it would get for standing empty. The others then
+  carry the rest of its heating.
+- So its last stretch is estimated at zero if that was vacant. Once the last tenant has left with a
+  reading, the owner pays for later heating only if the meter is read again.
+- Such an apartment still needs comparables. With none, its `units` is null and the bill goes by
+  area, although any comparables would have given zero for that stretch.
+- If the year's reading is missing, an interim reading on the period's last day stands in for it,
+  and the apartment counts as read. The list of readings still shows just what was submitted.
 - When a bill is divided by area, all of it counts as fixed. So an owner pays the vacant days' part
   of the apartment's whole share.
 - An apartment's owner and floor area are those on record when the statement is issued, even for an
@@ -67,8 +73,9 @@ Each has the answer that the program gives today.
   part. A tenant who has moved out keeps seeing their charges until their token is revoked.
 - A tenant sees the building's totals, and why a bill went by area, so that they can check their
   charge. That's so even where it gives away a neighbor's reading, as in a building of two, what an
-  estimate's comparables used together, that no read apartment was lived in for long enough, or what
-  was charged for their own apartment's other days.
+  estimate's comparables used together, the highest of their readings if rule 7 held it back, that
+  no read apartment was lived in for long enough, or what was charged for their own apartment's
+  other days.
 - A tenant sees the dates, use and cents of each stretch that they share in, even where it reaches
   beyond their tenancy, and sees no other stretch.
 - A tenant's charges are numbered from 1, and a withdrawn one leaves a gap. A number never changes.
