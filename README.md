@@ -44,7 +44,7 @@ The weights matter where a reading is missing. With neither interim reading, Ann
 
 ## How a bill is divided
 1. `fixed_percent` of the bill, to the nearest cent, is divided by floor area. The rest is divided by use.
-2. A missing reading is estimated from up to three apartments in the building that were read. A year's reading can't tell on which days the heat was used, so only some apartments are comparable:
+2. If the year's reading is missing, an interim reading on the period's last day stands in for it, and the apartment counts as read in every step. Otherwise a missing reading is estimated from up to three apartments in the building that were read. A year's reading can't tell on which days the heat was used, so only some apartments are comparable:
    - If the apartment had a tenant in the period, it's those that were lived in for at least half as many days. Exactly half is enough. The nearest in days lived in are taken, then in floor area, then the lowest id. The estimate is their combined use for each square meter and lived day, times this apartment's area and lived days. If there's none, it has no estimate.
    - If it had no tenant on any day, it's those that had none either. The nearest in floor area are taken, then the lowest id. The estimate is their combined use for each square meter, times this apartment's area. If there's none, the estimate is zero, and the bill can still go by use.
 
@@ -55,7 +55,7 @@ The weights matter where a reading is missing. With neither interim reading, Ann
    **A limit:** an apartment that had a tenant is estimated only for its lived days, so one that was let briefly can come out below an empty one, and the others then carry its heating. Beside two that were let all year and read 1,000 and 1,200, and an empty one that read 300, all of one size, it's 300 if it stood empty and 3.01 if it was let for a day. Reading its meter avoids that.
 3. The whole bill is divided by area if the unread apartments have more than `estimate_cap_percent` of it (`estimates_over_cap`), if one that had a tenant has nothing to estimate from (`nothing_to_compare`), or if all use is zero (`no_use`). The statement has that `area_only_reason`, and an `explanation` in words.
 4. An apartment's fixed share is divided by days, with the vacant days going to its owner.
-5. Interim readings cut an apartment's period into stretches. Those outside the period, or on its last day, are ignored. Its variable share is divided among its stretches by their use. A stretch's tenants divide its cents by the weight of their days in it, and the owner pays only for a stretch that had no tenant on any day. A day weighs its month's weight divided by that month's days, and without `month_weights` all days weigh the same.
+5. Interim readings cut an apartment's period into stretches. Those outside the period are ignored, and one on its last day makes no cut. Its variable share is divided among its stretches by their use. A stretch's tenants divide its cents by the weight of their days in it, and the owner pays only for a stretch that had no tenant on any day. A day weighs its month's weight divided by that month's days, and without `month_weights` all days weigh the same.
 6. In each division, shares are rounded down, and the leftover cents go to the largest remainders. A tie goes to the lower apartment id, or within an apartment to the earlier stretch or tenancy, with the owner last.
 
 There's one charge for each tenancy, and one for an apartment's vacant days. Each lists the `stretches` that it shares in, even for nothing, in order of date. An entry has the stretch's `first_day`, `last_day`, `units`, `is_estimated` and `stretch_cents`, and this charge's own `days` and `variable_cents` in it. The list is empty if the bill went by area, and on statements from before there were stretches.
@@ -91,7 +91,7 @@ Send `Authorization: Bearer TOKEN`. Money is in whole cents. Areas (m²), units 
 - An apartment that stood empty throughout is estimated only from others that did, and only its owner is charged for it. If any of them was read, then for each square meter that estimate is between their lowest and highest readings, apart from rounding.
 - An apartment's charges go to its own tenants, each for exactly the days of their tenancy, and to its own owner for all the others. An owner pays for use only in stretches that had no tenant.
 - If the bill goes by use, an apartment's stretches are just those of step 5. They add up to its use and its variable share, and none is negative. Each charge lists exactly those that it shares in, and pays for use through them alone. If the bill goes by area, it lists none.
-- If the bill goes by use and the meter was read just before a tenant's first day and on their last, their stretches add up to the use between those readings, none is estimated, and they pay for each in full and for no other use. Nobody else is charged for a stretch with any of their days. Before the period the meter counts as zero, and from its last day on only the year's own reading counts. This supposes that the apartment's tenancies don't overlap.
+- If the bill goes by use and the meter was read just before a tenant's first day and on their last, their stretches add up to the use between those readings, none is estimated, and they pay for each in full and for no other use. Nobody else is charged for a stretch with any of their days. Before the period the meter counts as zero, and from its last day on only the year's own reading counts, or the one that stands in for it. This supposes that the apartment's tenancies don't overlap.
 - In each division, every share is within a cent of its exact proportion, and each leftover cent goes where step 6 says. A charge comes out of several divisions, so its total can be a few cents from exact.
 
 Those proofs start from the records that `draw_up` is given, and end at what it returns. That the apartments come in order of id is checked on every call, and that tenancies don't overlap and readings don't fall is left to the database.

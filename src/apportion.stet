@@ -27,6 +27,22 @@ pub data Apartment {
   tenancies: List<Tenancy>,
 }
 
+// What the meter says for the whole period. If the year's reading is missing, an interim reading on
+// the period's last day stands in for it.
+pub fn Apartment.final_reading(self, period: Period) -> Reading? {
+  claim if @reading is not none {
+    result == @reading
+  } else if result is some(units) {
+    @interim.any(each => each.day == period.last_day and each.units == units)
+  } else {
+    @interim.all(each => each.day != period.last_day)
+  }
+
+  @reading else @interim.last_where(each => each.day == period.last_day)?.units
+}
+
+pub fn Apartment.is_unread(self, period: Period) -> Bool { @final_reading(period) is none }
+
 // Why a whole bill is divided by floor area.
 pub type AreaOnlyReason = estimates_over_cap | nothing_to_compare | no_use
 pub AreaOnlyReason is Json
@@ -64,7 +80,7 @@ pub spec fn Line.is_settled(self, apartment: Apartment, terms: Terms, is_by_use:
           terms.period,
           apartment.interim,
           units,
-          apartment.reading is none,
+          apartment.is_unread(terms.period),
           @variable,
         )
     } else {
@@ -80,16 +96,16 @@ pub data Apportionment {
   lines: List<Line>,
 }
 
-pub spec fn is_over_cap(apartments: [Apartment], cap: Percent) -> Bool {
-  unread = apartments.sum(each => if each.reading is none { each.area.units } else { 0 })
-  unread * 10_000 > cap.units * apartments.sum(each => each.area.units)
+pub spec fn is_over_cap(apartments: [Apartment], terms: Terms) -> Bool {
+  unread = apartments.sum(each => if each.is_unread(terms.period) { each.area.units } else { 0 })
+  unread * 10_000 > terms.estimate_cap.units * apartments.sum(each => each.area.units)
 }
 
 // The next two are in hundredths of a square meter.
 pub fn total_area(apartments: [Apartment]) -> Int { apartments.sum(each => each.area.units) }
 
-pub fn unread_area(apartments: [Apartment]) -> Int {
-  apartments.sum(each => if each.reading is none { each.area.units } else { 0 })
+pub fn unread_area(apartments: [Apartment], period: Period) -> Int {
+  apartments.sum(each => if each.is_unread(period) { each.area.units } else { 0 })
 }
 
 // An unknown usage has no weight, but then the bill isn't divided by use.
@@ -122,8 +138,9 @@ fn use_from(usage: Usage, apartment: Apartment, terms: Terms) -> Units? {
   )
 }
 
-fn area_only_reason(apartments: [Apartment], uses: [Units?], cap: Percent) -> AreaOnlyReason? {
-  if unread_area(apartments) * 10_000 > cap.units * total_area(apartments) {
+fn area_only_reason(apartments: [Apartment], uses: [Units?], terms: Terms) -> AreaOnlyReason? {
+  unread = unread_area(apartments, terms.period)
+  if unread * 10_000 > terms.estimate_cap.units * total_area(apartments) {
     :estimates_over_cap
   } else if uses.any(used => used is none) {
     :nothing_to_compare
@@ -136,12 +153,13 @@ fn area_only_reason(apartments: [Apartment], uses: [Units?], cap: Percent) -> Ar
 
 pub fn meter_of(apartment: Apartment, period: Period) -> Meter {
   claim result.apartment_id == apartment.id and result.area == apartment.area
-  claim result.reading == apartment.reading
+  claim result.reading == apartment.final_reading(period)
   claim result.lived_days == occupancy.days_let(apartment.tenancies, period)
 
   stays = stays_in(period, apartment.owner_id, apartment.tenancies)
   lived_days = LivedDays(stays.sum(stay => stay.lived_days()))
-  Meter { apartment_id: apartment.id, area: apartment.area, lived_days, reading: apartment.reading }
+  reading = apartment.final_reading(period)
+  Meter { apartment_id: apartment.id, area: apartment.area, lived_days, reading }
 }
 
 pub fn apportion(terms: Terms, apartments: [Apartment]) -> Apportionment {
@@ -162,17 +180,15 @@ pub fn apportion(terms: Terms, apartments: [Apartment]) -> Apportionment {
       terms.total
     }
 
-  claim (result.area_only_reason == :estimates_over_cap)
-    == is_over_cap(apartments, terms.estimate_cap)
+  claim (result.area_only_reason == :estimates_over_cap) == is_over_cap(apartments, terms)
 
   claim (result.area_only_reason is none)
-    == (not is_over_cap(apartments, terms.estimate_cap)
+    == (not is_over_cap(apartments, terms)
       and result.lines.all(line => line.usage is not :unknown)
       and result.lines.any(line => weight(line.units) > 0))
 
   claim (result.area_only_reason == :nothing_to_compare)
-    == (not is_over_cap(apartments, terms.estimate_cap)
-      and result.lines.any(line => line.usage is :unknown))
+    == (not is_over_cap(apartments, terms) and result.lines.any(line => line.usage is :unknown))
 
   // The fixed part follows floor area, and the rest follows use.
   claim result.lines.size == apartments.size
@@ -190,12 +206,14 @@ pub fn apportion(terms: Terms, apartments: [Apartment]) -> Apportionment {
   }
 
   claim every at, line in result.lines {
-    if apartments[at].reading is some(reading) { line.usage == :metered(reading) }
+    if apartments[at].final_reading(terms.period) is some(reading) {
+      line.usage == :metered(reading)
+    }
   }
 
   claim every at, line in result.lines {
     building = apartments.map(apartment => meter_of(apartment, terms.period))
-    (line.usage is :metered(_)) == (apartments[at].reading is not none)
+    (line.usage is :metered(_)) != apartments[at].is_unread(terms.period)
       and (line.usage is :unknown) == estimates.has_nothing_to_compare(building[at], building)
       and if line.usage is :estimated(estimate) {
         estimates.is_estimate_for(estimate.units, estimate.compared_with, building[at], building)
@@ -230,7 +248,7 @@ pub fn apportion(terms: Terms, apartments: [Apartment]) -> Apportionment {
   prove meters.all_distinct(meter => meter.apartment_id)
   usages = meters.map(meter => estimates.usage_of(meter, meters))
   uses = List.filled_by(apartments.size, at => use_from(usages[at], apartments[at], terms))
-  reason = area_only_reason(apartments, uses, terms.estimate_cap)
+  reason = area_only_reason(apartments, uses, terms)
 
   fixed = if reason is none {
     money.percent_of(terms.total, terms.fixed_percent)
@@ -276,7 +294,13 @@ fn line_for(
   claim result.is_settled(apartment, terms, is_by_use: by_use is not none)
 
   cut: List<Stretch> = if by_use is some(cents) and units is some(used) {
-    stretches.cut_up(terms.period, apartment.interim, used, apartment.reading is none, cents)
+    stretches.cut_up(
+      terms.period,
+      apartment.interim,
+      used,
+      apartment.is_unread(terms.period),
+      cents,
+    )
   } else {
     []
   }

@@ -64,6 +64,14 @@ test "an empty apartment's fixed charge goes to its owner" {
   ]
 }
 
+test "only an interim reading on the period's very last day stands in for the year's" {
+  (day, expected) = each(("2026-12-30", none), ("2026-12-31", some(700)), ("2027-01-01", none))
+  interim = Interim { day: Date.parse(day) else panic("that's a date"), units: 700 }
+  flat = Apartment { ..let(1, 50, none), interim: [interim] }
+  expect flat.final_reading(year).map(units => units.units / 100) == expected
+  expect Apartment { ..flat, reading: 800 }.final_reading(year) == 800
+}
+
 type SpellDays = Int where 1 <= it <= 30
 
 // Some days in an apartment: a tenancy or a gap, what was used, and whether it ended with a
@@ -74,6 +82,7 @@ test "a tenant who was read in and out pays for just that use, and nobody else d
   spells: [Spell; 6],
   total: Cents,
   month_weights: MonthWeights?,
+  has_years_reading: Bool,
 ) {
   var flat = empty(1, 50, none), last_day = Date { year: 2025, month: 12, day: 31 }, used = 0
   for at, spell in spells {
@@ -89,7 +98,7 @@ test "a tenant who was read in and out pays for just that use, and nobody else d
     }
   }
 
-  if spells[5].is_read { flat.reading = Reading.units(used) }
+  if spells[5].is_read and has_years_reading { flat.reading = Reading.units(used) }
   bill = Terms { ..terms(total, 30, 100), period: Period { ..year, last_day }, month_weights }
   divided = apportion(bill, [flat, let(2, 50, 100)])
   line = divided.lines[0]

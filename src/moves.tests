@@ -193,6 +193,48 @@ test "an apartment that has only interim readings is nobody's comparable, and ne
   })
 }
 
+const read_at_the_end = Move {
+  ann_leaves: none,
+  bob_comes: "2026-01-01",
+  interim: [("2026-12-31", 2000)],
+  reading: none,
+}
+
+test "an interim reading on the last day stands in for the year's, until that's submitted" {
+  with_server(() => {
+    issued = settle(TestBill { ..each(plain, weighted), estimate_cap_percent: 0 }, read_at_the_end)
+    expect issued.summary.area_only_reason is none and issued.summary.estimated_area == 0
+    line = issued.apartments[0]
+    expect line.units == 2000 and line.variable_cents == 280_000
+    expect not line.is_estimated and line.compared_with.is_empty()
+    expect stretches_of(issued.charges[0])
+      == ["2026-01-01 to 2026-12-31, 2000.00 read: 280000 of 280000 for 365 days"]
+
+    own = scenes.sign_in(bob).get("/my/charges")
+    expect own.json_at("items.0.apartment.units") == "2000.00"
+    expect own.json_at("items.0.apartment.is_estimated") == "false"
+    expect own.json_at("items.0.stretches.0.is_estimated") == "false"
+
+    listed = manager().get("/buildings/1/readings/2026")
+    expect listed.json_at("items.0.units") == "null"
+    expect listed.json_at("items.0.interim") == `[{"day":"2026-12-31","units":2000.00}]`
+
+    scenes.withdraw(1)
+    expect scenes.put_reading(manager(), 1, "2100").status() == 204
+    expect shown(added(post_statement(1))).apartments[0].variable_cents == 288_235
+    expect shown(1) == issued
+  })
+}
+
+test "a reading on the last day that's filed under the next year stands in for nothing" {
+  with_server(() => {
+    set_up(weighted, Move { reading: none })
+    expect scenes.put_interim(manager(), 1, "2026-12-31", "5", year: 2027).status() == 204
+    line = shown(added(post_statement(1))).apartments[0]
+    expect line.is_estimated and line.units == 1000
+  })
+}
+
 test "a tenant sees their own stretches, and no others" {
   with_server(() => {
     _ = settle(weighted, with_gap)

@@ -74,7 +74,7 @@ spec fn Summary.repeats(self, terms: Terms, apartments: [Apartment]) -> Bool {
     and @month_weights == terms.month_weights
     and @total_area.units == apartments.sum(each => each.area.units)
     and @estimated_area.units
-      == apartments.sum(each => if each.reading is none { each.area.units } else { 0 })
+      == apartments.sum(each => if each.is_unread(terms.period) { each.area.units } else { 0 })
 }
 
 spec fn ApartmentLine.used(self) -> Int {
@@ -145,7 +145,7 @@ spec fn ApartmentLine.is_shared_by(
       terms.period,
       apartment.interim,
       units,
-      apartment.reading is none,
+      apartment.is_unread(terms.period),
       @variable_cents,
     )
     and is_use_shared(
@@ -183,11 +183,11 @@ spec fn is_nobody_wronged(charges: [ChargeLine], apartment: Apartment, period: P
 }
 
 // True if a reading says what the apartment had used by the end of that day, in hundredths. That's
-// nothing before the period, and the year's own reading from its last day on.
+// nothing before the period, and the final reading from its last day on.
 spec fn was_read(apartment: Apartment, period: Period, day: Int, units: Int) -> Bool {
   if day < period.first_day.day_number() { return units == 0 }
   if day >= period.last_day.day_number() {
-    return apartment.reading is some(reading) and reading.units == units
+    return apartment.final_reading(period) is some(reading) and reading.units == units
   }
 
   apartment.interim.any(each => each.day.day_number() == day and each.units.units == units)
@@ -312,7 +312,7 @@ pub fn draw_up(terms: Terms, apartments: [Apartment]) -> Sheet {
   claim result.charges.sum(charge => charge.total_cents) == terms.total
 
   // Over the cap, the statement has no variable part, and says why.
-  claim if apportion.is_over_cap(apartments, terms.estimate_cap) {
+  claim if apportion.is_over_cap(apartments, terms) {
     result.summary.variable_cents == 0
       and result.summary.area_only_reason == :estimates_over_cap
       and result.summary.explanation is not none
@@ -323,7 +323,7 @@ pub fn draw_up(terms: Terms, apartments: [Apartment]) -> Sheet {
   // It gives a reason whenever it goes by area, and only one that's true.
   claim (result.summary.explanation is none) == (result.summary.area_only_reason is none)
   claim result.summary.area_only_reason
-    == if apportion.is_over_cap(apartments, terms.estimate_cap) {
+    == if apportion.is_over_cap(apartments, terms) {
       :estimates_over_cap
     } else if result.apartments.any(line => line.units is none) {
       :nothing_to_compare
@@ -350,6 +350,19 @@ pub fn draw_up(terms: Terms, apartments: [Apartment]) -> Sheet {
   claim every at, line in result.apartments {
     building = apartments.map(apartment => apportion.meter_of(apartment, terms.period))
     line.shows_use_of(apartments[at], terms, building[at], building)
+  }
+
+  // If my meter was read on the period's last day, my use isn't estimated.
+  claim every at, apartment in apartments {
+    line = result.apartments[at]
+    if apartment.reading is not none
+        or apartment.interim.any(each => each.day == terms.period.last_day) {
+      not line.is_estimated
+        and line.compared_with.size == 0
+        and every charge in charges_on(apartment, result.charges) {
+          charge.stretches.value.all(share => not share.is_estimated)
+        }
+    }
   }
 
   // The lines divide the fixed part by area, and the rest by use.
@@ -415,7 +428,7 @@ pub fn draw_up(terms: Terms, apartments: [Apartment]) -> Sheet {
   divided = apportion.apportion(terms, apartments)
   reason = divided.area_only_reason
   total_area = TotalArea.units(apportion.total_area(apartments))
-  estimated_area = TotalArea.units(apportion.unread_area(apartments))
+  estimated_area = TotalArea.units(apportion.unread_area(apartments, terms.period))
   total_units = Units.units(divided.lines.sum(line => apportion.weight(line.units)))
   summary = Summary {
     first_day: terms.period.first_day,

@@ -60,7 +60,7 @@ pub spec fn is_completed_by(
   -whole < 2 * error <= whole
 }
 
-// Returns the use of an apartment that has no reading for the year, given an estimate for the whole
+// Returns the use of an apartment that has no final reading, given an estimate for the whole
 // period. Only the days after its last interim reading are estimated.
 pub fn complete(
   estimate: Units,

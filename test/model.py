@@ -35,6 +35,10 @@ def split(cents, weights):
     return shares
 
 
+def final_reading(flat, days):
+    return flat["interim"].get(days[-1]) if flat["reading"] is None else flat["reading"]
+
+
 def units_used_empty(flat, flats):
     alike = sorted(
         (o for o in flats if o["reading"] is not None and o["lived"] == 0),
@@ -123,6 +127,7 @@ def explanation(reason, unread, area, cap):
 
 def model(bill, days, flats):
     """Returns a statement's summary, apartments and charges."""
+    flats = [{**flat, "reading": final_reading(flat, days)} for flat in flats]
     for flat in flats:
         stays = [
             ("tenant_id", tenant, {day for day in days if first <= day <= (last or day)})

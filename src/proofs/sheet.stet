@@ -67,13 +67,13 @@ proof fn reading_ends_a_stretch(
   spec count = ended_by(day, apartment, period, used)
 
   require was_read(apartment, period, day, used)
-  require if apartment.reading is some(reading) { reading == units }
+  require if apartment.final_reading(period) is some(reading) { reading == units }
 
   claim 0 <= count <= cuts.size + 1
   claim stretches.end_after(count, cuts, period)
     == min(max(day, period.first_day.day_number() - 1), period.last_day.day_number())
   claim stretches.used_after(count, cuts, units) == used
-  claim count <= cuts.size or apartment.reading is not none
+  claim count <= cuts.size or not apartment.is_unread(period)
 }
 
 proof fn read_tenant_pays_alone(
@@ -94,11 +94,11 @@ proof fn read_tenant_pays_alone(
     period,
     apartment.interim,
     units,
-    apartment.reading is none,
+    apartment.is_unread(period),
     line.variable,
   )
   require is_use_shared(line.charges, line.stretches, let, terms.month_weights)
-  require if apartment.reading is some(reading) { reading == units }
+  require if apartment.final_reading(period) is some(reading) { reading == units }
   require occupancy.never_overlap(apartment.tenancies, period)
   require was_read(apartment, period, let[payer].first_day.day_number() - 1, before)
   require was_read(
@@ -138,7 +138,7 @@ proof fn read_tenant_pays_alone(
     period,
     apartment.interim,
     units,
-    apartment.reading is none,
+    apartment.is_unread(period),
     line.variable,
     from,
     to,
@@ -157,7 +157,7 @@ proof fn settled_line_honors_meter(line: Line, apartment: Apartment, terms: Term
   spec period = terms.period
 
   require line.is_settled(apartment, terms, is_by_use: true)
-  require if apartment.reading is some(reading) { line.units == reading }
+  require if apartment.final_reading(period) is some(reading) { line.units == reading }
   require occupancy.never_overlap(apartment.tenancies, period)
 
   claim is_meter_honored(line.charges, apartment, period)
