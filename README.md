@@ -45,14 +45,16 @@ The weights matter where a reading is missing. With neither interim reading, Ann
 ## How a bill is divided
 1. `fixed_percent` of the bill, to the nearest cent, is divided by floor area. The rest is divided by use.
 2. If the year's reading is missing, an interim reading on the period's last day stands in for it, and the apartment counts as read in every step. Otherwise a missing reading is estimated from up to three apartments in the building that were read. A year's reading can't tell on which days the heat was used, so only some apartments are comparable:
-   - If the apartment had a tenant in the period, it's those that were lived in for at least half as many days. Exactly half is enough. The nearest in days lived in are taken, then in floor area, then the lowest id. The estimate is their combined use for each square meter and lived day, times this apartment's area and lived days. If there's none, it has no estimate.
+   - If the apartment had a tenant in the period, it's those that were lived in for at least half as many days. Exactly half is enough. The nearest in days lived in are taken, then in floor area, then the lowest id. Month weights play no part in that choice. The estimate is their combined use for each square meter and unit of lived weight, times this apartment's area and lived weight. An apartment's lived weight is what its lived days weigh together (step 5), so without `month_weights` it's their number. For each square meter, the estimate stops at twice the highest of their readings, which it could only pass if they were lived in during warmer months. If there's none, it has no estimate.
    - If it had no tenant on any day, it's those that had none either. The nearest in floor area are taken, then the lowest id. The estimate is their combined use for each square meter, times this apartment's area. If there's none, the estimate is zero, and the bill can still go by use.
+
+   For example, beside neighbors of the same size who were let all year and read 1,000, the weights in the move above give 530 for a tenant from January to April, and 110 for one from May to September. Without weights, those are 328.77 and 419.18.
 
    An estimate is to the nearest hundredth, with a half rounded up, and `compared_with` names its apartments, nearest first. Both kinds count toward the cap.
 
    If the apartment has interim readings, only its last stretch (step 5) is estimated. That's the estimate above, times the weight of its lived days in that stretch, over the weight of all its lived days, rounded in the same way. If it had no tenant, every day counts. Its `units` is that plus the use of its earlier stretches. It still counts wholly toward the cap, and is nobody's comparable.
 
-   **A limit:** an apartment that had a tenant is estimated only for its lived days, so one that was let briefly can come out below an empty one, and the others then carry its heating. Beside two that were let all year and read 1,000 and 1,200, and an empty one that read 300, all of one size, it's 300 if it stood empty and 3.01 if it was let for a day. Reading its meter avoids that.
+   **A limit:** an apartment that had a tenant is estimated only for its lived days, so one that was let briefly can come out below an empty one, and the others then carry its heating. Beside two that were let all year and read 1,000 and 1,200, and an empty one that read 300, all of one size, it's 300 if it stood empty and 3.01 if it was let for a day, on a bill without weights. Reading its meter avoids that.
 3. The whole bill is divided by area if the unread apartments have more than `estimate_cap_percent` of it (`estimates_over_cap`), if one that had a tenant has nothing to estimate from (`nothing_to_compare`), or if all use is zero (`no_use`). The statement has that `area_only_reason`, and an `explanation` in words.
 4. An apartment's fixed share is divided by days, with the vacant days going to its owner.
 5. Interim readings cut an apartment's period into stretches. Those outside the period are ignored, and one on its last day makes no cut. Its variable share is divided among its stretches by their use. A stretch's tenants divide its cents by the weight of their days in it, and the owner pays only for a stretch that had no tenant on any day. A day weighs its month's weight divided by that month's days, and without `month_weights` all days weigh the same.

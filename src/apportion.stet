@@ -1,7 +1,7 @@
 // Divides a building's bill among its apartments, and then among their tenants and owners.
 import json { Json }
 import sql { Row }
-import ./estimates { Area, LivedDays, Meter, Reading, Units, Usage }
+import ./estimates { Area, LivedDays, LivedWeight, Meter, Reading, Units, Usage }
 import ./money { Cents, Percent, is_split }
 import ./occupancy { Period, Stay, Tenancy, are_stays_for, let_during, stays_in }
 import ./seasons { MonthWeights }
@@ -151,15 +151,21 @@ fn area_only_reason(apartments: [Apartment], uses: [Units?], terms: Terms) -> Ar
   }
 }
 
-pub fn meter_of(apartment: Apartment, period: Period) -> Meter {
+pub fn meter_of(apartment: Apartment, period: Period, weights: MonthWeights?) -> Meter {
   claim result.apartment_id == apartment.id and result.area == apartment.area
   claim result.reading == apartment.final_reading(period)
   claim result.lived_days == occupancy.days_let(apartment.tenancies, period)
+  claim result.lived_weight == occupancy.weight_let(apartment.tenancies, period, weights)
+  claim if weights is none { result.lived_weight == result.lived_days }
 
   stays = stays_in(period, apartment.owner_id, apartment.tenancies)
-  lived_days = LivedDays(stays.sum(stay => stay.lived_days()))
-  reading = apartment.final_reading(period)
-  Meter { apartment_id: apartment.id, area: apartment.area, lived_days, reading }
+  Meter {
+    apartment_id: apartment.id,
+    area: apartment.area,
+    lived_days: LivedDays(stays.sum(stay => stay.lived_days())),
+    lived_weight: LivedWeight(occupancy.lived_weight(apartment.tenancies, period, weights)),
+    reading: apartment.final_reading(period),
+  }
 }
 
 pub fn apportion(terms: Terms, apartments: [Apartment]) -> Apportionment {
@@ -212,7 +218,7 @@ pub fn apportion(terms: Terms, apartments: [Apartment]) -> Apportionment {
   }
 
   claim every at, line in result.lines {
-    building = apartments.map(apartment => meter_of(apartment, terms.period))
+    building = apartments.map(apartment => meter_of(apartment, terms.period, terms.month_weights))
     (line.usage is :metered(_)) != apartments[at].is_unread(terms.period)
       and (line.usage is :unknown) == estimates.has_nothing_to_compare(building[at], building)
       and if line.usage is :estimated(estimate) {
@@ -221,7 +227,7 @@ pub fn apportion(terms: Terms, apartments: [Apartment]) -> Apportionment {
   }
 
   claim every at, line in result.lines {
-    building = apartments.map(apartment => meter_of(apartment, terms.period))
+    building = apartments.map(apartment => meter_of(apartment, terms.period, terms.month_weights))
     if line.usage is :estimated(estimate) {
       estimates.is_not_blown_up(estimate.units, estimate.compared_with, building[at], building)
         and if building[at].lived_days == 0 {
@@ -244,7 +250,7 @@ pub fn apportion(terms: Terms, apartments: [Apartment]) -> Apportionment {
     line.is_settled(apartments[at], terms, is_by_use: result.area_only_reason is none)
   }
 
-  meters = apartments.map(apartment => meter_of(apartment, terms.period))
+  meters = apartments.map(apartment => meter_of(apartment, terms.period, terms.month_weights))
   prove meters.all_distinct(meter => meter.apartment_id)
   usages = meters.map(meter => estimates.usage_of(meter, meters))
   uses = List.filled_by(apartments.size, at => use_from(usages[at], apartments[at], terms))

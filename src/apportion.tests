@@ -65,10 +65,11 @@ test "an empty apartment's fixed charge goes to its owner" {
 }
 
 test "only an interim reading on the period's very last day stands in for the year's" {
-  (day, expected) = each(("2026-12-30", none), ("2026-12-31", some(700)), ("2027-01-01", none))
+  (day, expected) =
+    each<(Str, Reading?)>(("2026-12-30", none), ("2026-12-31", 700), ("2027-01-01", none))
   interim = Interim { day: Date.parse(day) else panic("that's a date"), units: 700 }
   flat = Apartment { ..let(1, 50, none), interim: [interim] }
-  expect flat.final_reading(year).map(units => units.units / 100) == expected
+  expect flat.final_reading(year) == expected
   expect Apartment { ..flat, reading: 800 }.final_reading(year) == 800
 }
 

@@ -1,12 +1,11 @@
 // Whole bills with a missing reading, through the server. Each is for 2026, and is 10,000.00 with
 // 30% fixed.
-import json
 import keys { KeyChecks }
 import time { Date }
 import server/db
 import server/scenarios { TestClient }
 import server/test_db
-import ./scenes { TestBill, added, manager, post_bill, post_statement, with_server }
+import ./scenes { TestBill, added, issue, manager, post_bill, shown, with_server }
 import ./estimates { Units }
 import ./sheet { Sheet }
 
@@ -43,17 +42,6 @@ fn set_up(flats: [Flat], cap: Int = 25) -> Int {
   }
 
   added(post_bill(building, TestBill { total_cents: 1_000_000, estimate_cap_percent: cap }))
-}
-
-fn shown(statement: Int) -> Sheet {
-  json.decode<Sheet>(manager().get("/statements/{statement}").body)
-}
-
-// Issues the bill's statement, which has to say what its preview did.
-fn issue(bill: Int) -> Sheet {
-  previewed = json.decode<Sheet>(manager().get("/bills/{bill}/preview").body)
-  expect shown(added(post_statement(bill))) == previewed
-  previewed
 }
 
 fn shares(sheet: Sheet) -> List<(Int, Int)> {

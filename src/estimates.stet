@@ -1,6 +1,8 @@
 // Says how much heat each apartment used, by estimating the readings that are missing.
 part proofs/estimates
 
+import ./seasons
+
 // In square meters. With the limit on a reading, this range keeps every estimate within an Int.
 pub type Area = Decimal(2) where 1 <= it <= 10_000
 
@@ -9,8 +11,16 @@ pub type Units = Decimal(2) where it >= 0
 pub type Reading = Units where it <= 10_000_000
 
 pub type LivedDays = Int where 0 <= it <= 366
+pub type LivedWeight = Int where 0 <= it <= 366 * seasons.heaviest_day
 
-pub data Meter { apartment_id: Int, area: Area, lived_days: LivedDays, reading: Reading? }
+// `lived_weight` is what the lived days weigh together. Without month weights, that's their number.
+pub data Meter {
+  apartment_id: Int,
+  area: Area,
+  lived_days: LivedDays,
+  lived_weight: LivedWeight,
+  reading: Reading?,
+} where lived_days <= lived_weight
 
 // `compared_with` has the ids of the apartments that it's based on.
 pub data Estimate { units: Units, compared_with: List<Int> }
@@ -32,8 +42,12 @@ spec fn Meter.used(self) -> Int {
   if @reading is some(reading) { reading.units } else { 0 }
 }
 
-// Square meters times lived days, or just square meters if it stood empty.
-spec fn Meter.heated(self) -> Int { @area.units * max(@lived_days, 1) }
+spec fn Meter.season(self) -> Int {
+  if @lived_days > 0 { @lived_weight } else { 1 }
+}
+
+// Square meters times lived weight, or just square meters if it stood empty.
+spec fn Meter.heated(self) -> Int { @area.units * @season() }
 
 // True if `meter` may be estimated from this apartment.
 spec fn Meter.can_stand_for(self, meter: Meter) -> Bool {
@@ -66,9 +80,17 @@ spec fn is_among_nearest(meter: Meter, other: Meter, building: [Meter]) -> Bool 
   other.can_stand_for(meter) and rank(meter, other, building) < 3
 }
 
-// True if `units` is what the three nearest apartments used for each square meter and lived day,
-// times this one's area and lived days, to the nearest hundredth. `compared_with` names just those,
-// nearest first. For an empty apartment the days are left out, and with none to go by it's zero.
+// True if `units` is more than twice this apartment's reading for each square meter, once that's
+// been scaled to `meter` and rounded.
+spec fn Meter.is_more_than_doubled_by(self, units: Int, meter: Meter) -> Bool {
+  (2 * units - 1) * @area.units > 4 * @used() * meter.area.units
+}
+
+// True if `units` is what the three nearest apartments used for each square meter and unit of lived
+// weight, times this one's area and lived weight, to the nearest hundredth. It stops at twice their
+// highest reading for each square meter, which only matters if one has under half its lived weight.
+// `compared_with` names just those, nearest first. For an empty apartment the weights are left out,
+// and with none to go by it's zero.
 pub spec fn is_estimate_for(
   units: Units,
   compared_with: [Int],
@@ -83,9 +105,13 @@ pub spec fn is_estimate_for(
   used = nearest.sum(other => other.used())
   heated = nearest.sum(other => other.heated())
   error = units.units * heated - used * meter.heated()
+  is_held_back = nearest.all(other => other.is_more_than_doubled_by(units.units + 1, meter))
+    and nearest.any(other => 2 * other.season() < meter.season())
   is_permutation(compared_with, nearest.map(other => other.apartment_id))
     and nearest.all(other => compared_with.get(rank(meter, other, building)) == other.apartment_id)
-    and -heated < 2 * error <= heated
+    and nearest.any(other => not other.is_more_than_doubled_by(units.units, meter))
+    and 2 * error <= heated
+    and (-heated < 2 * error or is_held_back)
 }
 
 pub spec fn has_nothing_to_compare(meter: Meter, building: [Meter]) -> Bool {
@@ -149,7 +175,14 @@ fn Meter.is_comparable_with(self, meter: Meter) -> Bool {
 // What use is taken to be in proportion to. Empty apartments are only compared with each other, so
 // the two kinds of weight are never mixed.
 fn Meter.weight(self) -> Int {
-  if @lived_days == 0 { @area.units } else { @area.units * @lived_days }
+  if @lived_days == 0 { @area.units } else { @area.units * @lived_weight }
+}
+
+// Twice this apartment's reading for each square meter, over that area, in hundredths.
+fn Meter.doubled_over(self, area: Area) -> Int {
+  reading = @reading else panic("a comparable was read")
+  reading.units.mul_div(2 * area.units, @area.units, :half_up)
+    else panic("the limits on areas and readings keep this in range")
 }
 
 // Returns the comparable apartments that are most like this one: first in how many days they were
@@ -173,8 +206,8 @@ fn comparables(meter: Meter, building: [Meter]) -> List<Meter> {
   others
 }
 
-// An apartment with no reading is taken to have used as much, for each square meter and each day
-// that it was lived in, as its comparables did together. One that stood empty goes by area alone.
+// An apartment with no reading is taken to have used as much, for each square meter and each unit
+// of lived weight, as its comparables did together. One that stood empty goes by area alone.
 pub fn usage_of(meter: Meter, building: [Meter]) -> Usage {
   // A reading is never replaced by an estimate, and an estimate never passes for a reading.
   claim if meter.reading is some(reading) {
@@ -215,8 +248,16 @@ pub fn usage_of(meter: Meter, building: [Meter]) -> Usage {
   proof permutation_has_same_items(others, nearest)
   proof permutation_map(others, nearest, other => other.apartment_id)
   used = others.sum(other => (other.reading else panic("a comparable was read")).units)
-  units = used.mul_div(meter.weight(), others.sum(other => other.weight()), :half_up)
-    else panic("the limits on areas and readings keep an estimate in range")
+  in_proportion = (i128(used) * meter.weight()).div_round(
+    others.sum(other => other.weight()),
+    :half_up,
+  ) else panic("a comparable has some weight")
+
+  // Comparables are chosen by plain days, so the seasons could scale a summer's reading up to many
+  // times itself. Rule 7 in NOTES.md allows only twice.
+  most =
+    others.map(other => other.doubled_over(meter.area)).max() else panic("there's a comparable")
+  units = Int(min(in_proportion, i128(most)))
   :estimated(Estimate {
     units: Units.units(units),
     compared_with: others.map(other => other.apartment_id),

@@ -1,6 +1,8 @@
 fn meter(apartment_id: Int, area: Area, reading: Reading?, lived_days: LivedDays = 365) -> Meter {
-  Meter { apartment_id, area, lived_days, reading }
+  Meter { apartment_id, area, lived_days, lived_weight: lived_days, reading }
 }
+
+fn Meter.weighing(self, lived_weight: LivedWeight) -> Meter { Meter { ..self, lived_weight } }
 
 fn estimated(units: Units, take compared_with: List<Int>) -> Usage {
   :estimated(Estimate { units, compared_with })
@@ -60,9 +62,27 @@ test "an empty apartment isn't estimated from another estimate" {
   expect usage_of(building[1], building) == estimated(200, [3])
 }
 
+test "an estimate goes by lived weight, and is to the nearest hundredth with a half rounded up" {
+  building = [meter(1, 50, 0.01).weighing(1000)]
+  expect usage_of(meter(2, 50, none, 1).weighing(500), building) == estimated(0.01, [1])
+  expect usage_of(meter(2, 50, none, 365).weighing(499), building) == estimated(0, [1])
+}
+
+test "the seasons take an estimate up to twice the highest reading for each m², and no further" {
+  // The highest reading is the second's, but for each square meter it's the first's.
+  building = [meter(1, 30, 100, 100).weighing(1000), meter(2, 90, 140, 100).weighing(1000)]
+  own = meter(3, 50, none, 100)
+  expect usage_of(own.weighing(3333), building) == estimated(333.30, [1, 2])
+  expect usage_of(own.weighing(each(3334, 1_000_000)), building) == estimated(333.33, [1, 2])
+  expect usage_of(meter(3, 40, none, 100).weighing(9999), building) == estimated(266.67, [1, 2])
+}
+
 test "the largest estimate fits" {
   building = List.filled_by(3, at => meter(at + 1, 1, 10_000_000, 183))
   expect usage_of(meter(4, 10_000, none, 366), building).units() == 200_000_000_000
+
+  heaviest = meter(4, 10_000, none, 366).weighing(366 * seasons.heaviest_day)
+  expect usage_of(heaviest, building).units() == 200_000_000_000
 
   empty = List.filled_by(3, at => meter(at + 1, 1, 10_000_000, 0))
   expect usage_of(meter(4, 10_000, none, 0), empty).units() == 100_000_000_000
@@ -73,21 +93,33 @@ test "a huge estimate is still right to the hundredth" {
   expect usage_of(meter(2, 9834.75, none), building).units() == 192311354485.19
 }
 
-// Compares use for each square meter and lived day, exactly. Each use is in hundredths.
+// Compares use for each square meter and unit of lived weight, exactly. Each use is in hundredths.
 fn is_no_warmer(a: Meter, a_used: Int, b: Meter, b_used: Int) -> Bool {
-  i128(a_used) * (b.area.units * b.lived_days) <= i128(b_used) * (a.area.units * a.lived_days)
+  i128(a_used) * (b.area.units * b.lived_weight) <= i128(b_used) * (a.area.units * a.lived_weight)
 }
 
-test "nobody is estimated to use more than every neighbor, or less" (own: Meter, others: [Meter]) {
+test "nobody is estimated to use more than every neighbor, or less unless they're held back" (
+  drawn: Meter,
+  neighbors: [Meter],
+  has_seasons: Bool,
+) {
+  weighed = numbered(neighbors)
+  own = if has_seasons { drawn } else { drawn.weighing(drawn.lived_days) }
+  others = weighed.map(other => if has_seasons { other } else { other.weighing(other.lived_days) })
   :estimated(estimate) = usage_of(own, others) else return
   if own.lived_days == 0 { return }
 
   // Rounding may move the estimate by a hundredth.
   (least, most) = (estimate.units.units - 1, estimate.units.units + 1)
   lived_in = others.filter(other => other.lived_days > 0)
-  expect lived_in.any(
-    other => other.reading is some(used) and is_no_warmer(other, used.units, own, most)
-  )
+  is_held_back = has_seasons and estimate.compared_with.all(id => {
+    others[id].reading is some(used) and is_no_more_by_area(others[id], 2 * used.units, own, most)
+  })
+
+  expect is_held_back
+    or lived_in.any(
+      other => other.reading is some(used) and is_no_warmer(other, used.units, own, most)
+    )
   expect lived_in.any(
     other => other.reading is some(used) and is_no_warmer(own, least, other, used.units)
   )

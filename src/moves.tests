@@ -3,7 +3,7 @@
 import json
 import keys { KeyChecks }
 import server/scenarios
-import ./scenes { TestBill, added, manager, post_statement, with_server }
+import ./scenes { TestBill, added, manager, post_statement, shown, with_server }
 import ./sheet { ChargeLine, Sheet }
 
 with scenarios
@@ -48,16 +48,9 @@ fn set_up(bill: TestBill, move: Move) {
   _ = added(scenes.post_bill(1, bill))
 }
 
-fn shown(statement: Int) -> Sheet {
-  json.decode<Sheet>(manager().get("/statements/{statement}").body)
-}
-
-// Issues the first statement, which has to say what its preview did.
 fn settle(bill: TestBill, move: Move) -> Sheet {
   set_up(bill, move)
-  previewed = json.decode<Sheet>(manager().get("/bills/1/preview").body)
-  expect shown(added(post_statement(1))) == previewed
-  previewed
+  scenes.issue(1)
 }
 
 // What each of A's charges pays for use.

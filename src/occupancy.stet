@@ -96,6 +96,11 @@ pub spec fn weight_covered(tenancy: Tenancy, first: Int, last: Int, weights: Mon
     .sum(day => if tenancy.covers(day) { weight_of_day(day, weights) } else { 0 })
 }
 
+pub spec fn weight_let(tenancies: [Tenancy], period: Period, weights: MonthWeights?) -> Int {
+  (first, last) = (period.first_day.day_number(), period.last_day.day_number())
+  tenancies.sum(each => weight_covered(each, first, last, weights))
+}
+
 pub fn Tenancy.weight_in(self, period: Period, weights: MonthWeights?) -> Int {
   claim result
     == weight_covered(self, period.first_day.day_number(), period.last_day.day_number(), weights)
@@ -107,14 +112,7 @@ pub fn Tenancy.weight_in(self, period: Period, weights: MonthWeights?) -> Int {
 }
 
 pub fn lived_weight(tenancies: [Tenancy], period: Period, weights: MonthWeights?) -> Int {
-  claim result == tenancies.sum(
-    each => weight_covered(
-      each,
-      period.first_day.day_number(),
-      period.last_day.day_number(),
-      weights,
-    )
-  )
+  claim result == weight_let(tenancies, period, weights)
   claim if tenancies.any(each => days_covered(each, period) > 0) { result > 0 }
 
   tenancies.sum(each => each.weight_in(period, weights))

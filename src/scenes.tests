@@ -7,6 +7,7 @@ import server/scenarios { Reply, TestClient, as_user }
 import server/test_db
 import ./database
 import ./main
+import ./sheet { Sheet }
 
 const admin_token: Str = "the admin's token for tests"
 
@@ -129,6 +130,17 @@ pub fn set_up_elm() -> Int {
 
 pub fn post_statement(bill: Int, client: TestClient = manager()) -> Reply {
   client.post("/bills/{bill}/statements", "")
+}
+
+pub fn shown(statement: Int) -> Sheet {
+  json.decode<Sheet>(manager().get("/statements/{statement}").body)
+}
+
+// Issues the bill's statement, which has to say what its preview did.
+pub fn issue(bill: Int) -> Sheet {
+  previewed = json.decode<Sheet>(manager().get("/bills/{bill}/preview").body)
+  expect shown(added(post_statement(bill))) == previewed
+  previewed
 }
 
 pub fn withdraw(statement: Int) {

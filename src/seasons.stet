@@ -9,7 +9,9 @@ pub type MonthWeights = [MonthWeight; 12]
 // 28, 29, 30 and 31 all divide this, so no day's weight is rounded.
 const parts_in_month = 377_580
 
-pub type DayWeight = Int where 1 <= it <= 1000 * parts_in_month / 28
+pub const heaviest_day = 1000 * parts_in_month / 28
+
+pub type DayWeight = Int where 1 <= it <= heaviest_day
 
 // Only the ratios between days matter.
 pub fn day_weight(day: Date, weights: MonthWeights?) -> DayWeight {

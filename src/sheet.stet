@@ -348,7 +348,8 @@ pub fn draw_up(terms: Terms, apartments: [Apartment]) -> Sheet {
   }
 
   claim every at, line in result.apartments {
-    building = apartments.map(apartment => apportion.meter_of(apartment, terms.period))
+    building =
+      apartments.map(apartment => apportion.meter_of(apartment, terms.period, terms.month_weights))
     line.shows_use_of(apartments[at], terms, building[at], building)
   }
 

@@ -16,6 +16,7 @@ from support import call, server
 
 YEARS = [2023, 2024, 2025]
 AMOUNTS = ["fixed_cents", "variable_cents", "total_cents"]
+SEEN = Counter()
 
 
 def pick(record, *names):
@@ -36,7 +37,10 @@ def split(cents, weights):
 
 
 def final_reading(flat, days):
-    return flat["interim"].get(days[-1]) if flat["reading"] is None else flat["reading"]
+    if flat["reading"] is None and days[-1] in flat["interim"]:
+        SEEN["stood in"] += 1
+        return flat["interim"][days[-1]]
+    return flat["reading"]
 
 
 def units_used_empty(flat, flats):
@@ -62,8 +66,10 @@ def units_used(flat, flats):
     )[:3]
     if not alike:
         return None, []
-    rate = sum(o["reading"] for o in alike) / sum(o["area"] * o["lived"] for o in alike)
-    return Fraction(nearest(100 * rate * flat["area"] * flat["lived"]), 100), [o["id"] for o in alike]
+    rate = sum(o["reading"] for o in alike) / sum(o["area"] * o["lived_weight"] for o in alike)
+    by_area, most = rate * flat["lived_weight"], 2 * max(o["reading"] / o["area"] for o in alike)
+    SEEN["held back" if by_area > most else "in proportion"] += 1
+    return Fraction(nearest(100 * min(by_area, most) * flat["area"]), 100), [o["id"] for o in alike]
 
 
 def day_weight(day, bill):
@@ -134,6 +140,7 @@ def model(bill, days, flats):
             for first, last, tenant in sorted(flat["tenancies"])
         ]
         flat["lived"] = sum(len(own) for _, _, own in stays)
+        flat["lived_weight"] = sum(weigh(own, bill) for _, _, own in stays)
         stays.append(("owner_id", flat["owner_id"], set(days).difference(*(own for _, _, own in stays))))
         flat["stays"] = [stay for stay in stays if stay[2]]
 
@@ -222,21 +229,28 @@ def hundredths(low, high):
     return Fraction(random.randint(100 * low, 100 * high), 100)
 
 
-def add_flat(building, label, periods, owners, tenants):
-    area = random.choice([Fraction(50), Fraction(60), hundredths(20, 200), hundredths(1, 10_000)])
-    flat = call("POST", f"/buildings/{building['id']}/apartments",
-                {"owner_id": random.choice(owners)["id"], "label": label, "area": area})
-
-    # Moves fall on and around the ends of each period, as well as inside it.
+def long_lets(periods, tenants):
+    """Moves fall on and around the ends of each period, as well as inside it."""
     moves = set()
     for days in periods:
         edges = {days[0] + timedelta(at) for at in (-400, -1, 0, 1, len(days) - 1, len(days))}
         moves.update(random.sample(sorted(edges | set(random.choices(days, k=4))), random.randint(1, 4)))
     moves = sorted(moves)
     lasts = [move - timedelta(1) for move in moves[1:]] + [None]
-    flat["tenancies"] = [
-        (first, last, random.choice(tenants)) for first, last in zip(moves, lasts) if random.random() < 0.7
-    ]
+    return [(first, last, random.choice(tenants)) for first, last in zip(moves, lasts) if random.random() < 0.7]
+
+
+def brief_lets(periods, tenants):
+    """Stays of a few weeks are comparable by their days, however different their seasons are."""
+    stays = [days[random.randrange(len(days)):][:random.randint(15, 30)] for days in periods]
+    return [(stay[0], stay[-1], random.choice(tenants)) for stay in stays]
+
+
+def add_flat(building, label, periods, owners, tenants, lets):
+    area = random.choice([Fraction(50), Fraction(60), hundredths(20, 200), hundredths(1, 10_000)])
+    flat = call("POST", f"/buildings/{building['id']}/apartments",
+                {"owner_id": random.choice(owners)["id"], "label": label, "area": area})
+    flat["tenancies"] = lets(periods, tenants)
     random.shuffle(flat["tenancies"])
     for first, last, tenant in flat["tenancies"]:
         call("POST", f"/apartments/{flat['id']}/tenancies",
@@ -306,11 +320,11 @@ def random_periods():
     return periods
 
 
-def bill_building(name, owners, tenants):
+def bill_building(name, owners, tenants, lets):
     """Returns the model of each statement that was issued, in order."""
     building = call("POST", "/buildings", {"name": name})
     periods = random_periods()
-    flats = [add_flat(building, str(at), periods, owners, tenants) for at in range(random.randint(1, 8))]
+    flats = [add_flat(building, str(at), periods, owners, tenants, lets) for at in range(random.randint(1, 8))]
     statements = []
     for days in random.sample(periods, len(periods)):
         bill_id = call("POST", f"/buildings/{building['id']}/bills", random_bill(days))["id"]
@@ -365,8 +379,9 @@ with server():
     tokens = {tenant: call("POST", f"/accounts/{tenant}/token")["token"] for tenant in tenants}
 
     statements = []
-    for at in range(150):
-        statements += bill_building(f"House {at % 100}", owners[:-1], tenants[:-1])
+    for at in range(190):
+        lets = long_lets if at < 150 else brief_lets
+        statements += bill_building(f"House {at % 100}", owners[:-1], tenants[:-1], lets)
         if at % 25 == 0:
             check_lists(owners, tokens, statements)
 
@@ -375,6 +390,8 @@ with server():
         shown, parts = call("GET", f"/statements/{statement['id']}"), ["summary", "apartments", "charges"]
         expect_equal(pick(shown, *parts), pick(statement, *parts))
         expect_equal(shown["withdrawn_at"] is None, statement["is_in_force"])
+
+    assert len(SEEN) == 3, f"readings should stand in, and estimates be held back and not: {SEEN}"
 
     kinds = Counter((each["summary"]["area_only_reason"], each["is_in_force"]) for each in statements)
     assert len(kinds) == 8, f"each way of dividing a bill should come up, in force and not: {kinds}"
