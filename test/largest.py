@@ -26,7 +26,8 @@ with server():
     tenant = call("POST", "/accounts", {"name": "Ann", "role": "tenant"})["id"]
 
     # Half of the apartments are estimated. Each has a new tenancy every day, and one vacant day.
-    # Each is also read every day, and those on the first page for the year before too.
+    # Each is also read every day, and those on the first page for the year before too. The estimated
+    # ones miss the last day, and for half of the others that reading stands in for the year's.
     # The tenancies don't overlap and the readings don't fall, and
     # checking that for each would take longer than all the rest.
     sql(f"""
@@ -35,14 +36,14 @@ with server():
         select 1, 1, rpad(n::text, 200, 'x'), 10000 - n * 7919 % 9999
         from generate_series(1, {APARTMENTS}) n;
         insert into reading (apartment_id, year, units, read_by)
-        select id, 2024, 10000000, 1 from apartment where id % 2 = 0;
+        select id, 2024, 10000000, 1 from apartment where id % 4 = 0;
         insert into tenancy (apartment_id, tenant_id, first_day, last_day)
         select id, {tenant}, date '2024-01-01' + n, date '2024-01-01' + n
         from apartment, generate_series(1, 365) n;
         alter table interim_reading disable trigger user;
         insert into interim_reading (apartment_id, year, day, units)
         select id, 2024, date '2023-12-31' + n, 27000 * n
-        from apartment, generate_series(1, 366) n;
+        from apartment, generate_series(1, 366) n where n < 366 or id % 2 = 0;
         insert into interim_reading (apartment_id, year, day, units)
         select id, 2024, date '2024-01-01' - n, 0
         from apartment, generate_series(1, 365) n where id <= 200;
@@ -57,10 +58,12 @@ with server():
 
     timed("PUT", "/apartments/2/readings/2024/2024-12-31", body={"units": 10_000_000})
     entries = timed("GET", "/buildings/1/readings/2024?limit=200")["items"]
-    assert [len(entry["interim"]) for entry in entries] == [731] * 200
+    assert [len(entry["interim"]) for entry in entries] == [730, 731] * 100
 
     call("POST", "/buildings/1/bills", BILL)
-    charges = timed("GET", "/bills/1/preview")["charges"]
+    preview = timed("GET", "/bills/1/preview")
+    assert [line["is_estimated"] for line in preview["apartments"]] == [True, False] * (APARTMENTS // 2)
+    charges = preview["charges"]
     assert len(charges) == APARTMENTS * 366
     assert all(len(charge["stretches"]) == 1 for charge in charges)
     assert sum(charge["total_cents"] for charge in charges) == TOTAL
