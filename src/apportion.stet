@@ -4,7 +4,7 @@ import sql { Row }
 import ./estimates { Area, LivedDays, LivedWeight, Meter, Reading, Units, Usage }
 import ./money { Cents, Percent, is_split }
 import ./occupancy { Period, Stay, Tenancy, are_stays_for, let_during, stays_in }
-import ./seasons { MonthWeights }
+import ./seasons { MonthWeights, is_weight_for }
 import ./settlement { Charge, are_charges_for, is_use_shared }
 import ./stretches { Interim, Stretch, are_stretches_for }
 
@@ -41,7 +41,11 @@ pub fn Apartment.final_reading(self, period: Period) -> Reading? {
   @reading else @interim.last_where(each => each.day == period.last_day)?.units
 }
 
-pub fn Apartment.is_unread(self, period: Period) -> Bool { @final_reading(period) is none }
+pub fn Apartment.is_unread(self, period: Period) -> Bool {
+  claim result == (@reading is none and @interim.all(each => each.day != period.last_day))
+
+  @final_reading(period) is none
+}
 
 // Why a whole bill is divided by floor area.
 pub type AreaOnlyReason = estimates_over_cap | nothing_to_compare | no_use
@@ -156,7 +160,7 @@ pub fn meter_of(apartment: Apartment, period: Period, weights: MonthWeights?) ->
   claim result.reading == apartment.final_reading(period)
   claim result.lived_days == occupancy.days_let(apartment.tenancies, period)
   claim result.lived_weight == occupancy.weight_let(apartment.tenancies, period, weights)
-  claim if weights is none { result.lived_weight == result.lived_days }
+  claim is_weight_for(result.lived_weight, result.lived_days, weights)
 
   stays = stays_in(period, apartment.owner_id, apartment.tenancies)
   Meter {

@@ -20,7 +20,7 @@ pub data Meter {
   lived_days: LivedDays,
   lived_weight: LivedWeight,
   reading: Reading?,
-} where lived_days <= lived_weight
+}
 
 // `compared_with` has the ids of the apartments that it's based on.
 pub data Estimate { units: Units, compared_with: List<Int> }
@@ -86,11 +86,22 @@ spec fn Meter.is_more_than_doubled_by(self, units: Int, meter: Meter) -> Bool {
   (2 * units - 1) * @area.units > 4 * @used() * meter.area.units
 }
 
-// True if `units` is what the three nearest apartments used for each square meter and unit of lived
-// weight, times this one's area and lived weight, to the nearest hundredth. It stops at twice their
-// highest reading for each square meter, which only matters if one has under half its lived weight.
-// `compared_with` names just those, nearest first. For an empty apartment the weights are left out,
-// and with none to go by it's zero.
+// True if `units` is what the sources used for each square meter and unit of lived weight, times
+// this one's area and lived weight, to the nearest hundredth. It stops at twice their highest
+// reading for each square meter, which only matters if one has under half of its lived weight.
+spec fn is_scaled_from(units: Int, meter: Meter, sources: [Meter]) -> Bool {
+  heated = sources.sum(other => other.heated())
+  error = units * heated - sources.sum(other => other.used()) * meter.heated()
+  is_held_back = sources.all(other => other.is_more_than_doubled_by(units + 1, meter))
+    and sources.any(other => 2 * other.season() < meter.season())
+  sources.any(other => not other.is_more_than_doubled_by(units, meter))
+    and 2 * error <= heated
+    and (-heated < 2 * error or is_held_back)
+}
+
+// True if `units` is scaled from the three nearest apartments, and `compared_with` names just
+// those, nearest first. For an empty apartment the weights are left out, and with none to go by
+// it's zero.
 pub spec fn is_estimate_for(
   units: Units,
   compared_with: [Int],
@@ -102,16 +113,9 @@ pub spec fn is_estimate_for(
   }
 
   nearest = building.filter(other => is_among_nearest(meter, other, building))
-  used = nearest.sum(other => other.used())
-  heated = nearest.sum(other => other.heated())
-  error = units.units * heated - used * meter.heated()
-  is_held_back = nearest.all(other => other.is_more_than_doubled_by(units.units + 1, meter))
-    and nearest.any(other => 2 * other.season() < meter.season())
   is_permutation(compared_with, nearest.map(other => other.apartment_id))
     and nearest.all(other => compared_with.get(rank(meter, other, building)) == other.apartment_id)
-    and nearest.any(other => not other.is_more_than_doubled_by(units.units, meter))
-    and 2 * error <= heated
-    and (-heated < 2 * error or is_held_back)
+    and is_scaled_from(units.units, meter, nearest)
 }
 
 pub spec fn has_nothing_to_compare(meter: Meter, building: [Meter]) -> Bool {
@@ -178,10 +182,12 @@ fn Meter.weight(self) -> Int {
   if @lived_days == 0 { @area.units } else { @area.units * @lived_weight }
 }
 
-// Twice this apartment's reading for each square meter, over that area, in hundredths.
-fn Meter.doubled_over(self, area: Area) -> Int {
+// Twice this apartment's reading for each square meter, over `meter`'s area, in hundredths.
+fn Meter.doubled_for(self, meter: Meter) -> Int {
+  claim not @is_more_than_doubled_by(result, meter) and @is_more_than_doubled_by(result + 1, meter)
+
   reading = @reading else panic("a comparable was read")
-  reading.units.mul_div(2 * area.units, @area.units, :half_up)
+  reading.units.mul_div(2 * meter.area.units, @area.units, :half_up)
     else panic("the limits on areas and readings keep this in range")
 }
 
@@ -204,6 +210,22 @@ fn comparables(meter: Meter, building: [Meter]) -> List<Meter> {
   proof nearest_come_first(meter, building, others)
   others.truncate(most_comparables)
   others
+}
+
+// Comparables are chosen by plain days, so the seasons could scale a summer's reading up to many
+// times itself. Rule 7 in NOTES.md allows only twice.
+fn scale(meter: Meter, others: [Meter]) -> Units {
+  proved require not others.is_empty() and every other in others { other.can_stand_for(meter) }
+  claim is_scaled_from(result.units, meter, others)
+
+  proof sum_same(others, other => other.weight(), other => other.heated())
+  used = others.sum(other => (other.reading else panic("a comparable was read")).units)
+  weight = others.sum(other => other.weight())
+  in_proportion =
+    (i128(used) * meter.weight()).div_round(weight, :half_up) else panic("every day has weight")
+  proof sources_bound_it(in_proportion, meter, others)
+  most = others.map(other => other.doubled_for(meter)).max() else panic("there's a comparable")
+  Units.units(Int(min(in_proportion, i128(most))))
 }
 
 // An apartment with no reading is taken to have used as much, for each square meter and each unit
@@ -242,24 +264,9 @@ pub fn usage_of(meter: Meter, building: [Meter]) -> Usage {
   }
 
   spec nearest = building.filter(other => is_among_nearest(meter, other, building))
-  proof permutation_sum(others, nearest, other => other.used())
-  proof permutation_sum(others, nearest, other => other.heated())
-  proof sum_same(others, other => other.weight(), other => other.heated())
   proof permutation_has_same_items(others, nearest)
   proof permutation_map(others, nearest, other => other.apartment_id)
-  used = others.sum(other => (other.reading else panic("a comparable was read")).units)
-  in_proportion = (i128(used) * meter.weight()).div_round(
-    others.sum(other => other.weight()),
-    :half_up,
-  ) else panic("a comparable has some weight")
-
-  // Comparables are chosen by plain days, so the seasons could scale a summer's reading up to many
-  // times itself. Rule 7 in NOTES.md allows only twice.
-  most =
-    others.map(other => other.doubled_over(meter.area)).max() else panic("there's a comparable")
-  units = Int(min(in_proportion, i128(most)))
-  :estimated(Estimate {
-    units: Units.units(units),
-    compared_with: others.map(other => other.apartment_id),
-  })
+  units = scale(meter, others)
+  proof order_changes_no_estimate(units.units, meter, others, nearest)
+  :estimated(Estimate { units, compared_with: others.map(other => other.apartment_id) })
 }

@@ -93,14 +93,17 @@ test "a huge estimate is still right to the hundredth" {
   expect usage_of(meter(2, 9834.75, none), building).units() == 192311354485.19
 }
 
+// Every day weighs at least 1, and `apportion.meter_of` is proved to keep to that.
+type RealMeter = Meter where it.lived_days <= it.lived_weight
+
 // Compares use for each square meter and unit of lived weight, exactly. Each use is in hundredths.
 fn is_no_warmer(a: Meter, a_used: Int, b: Meter, b_used: Int) -> Bool {
   i128(a_used) * (b.area.units * b.lived_weight) <= i128(b_used) * (a.area.units * a.lived_weight)
 }
 
 test "nobody is estimated to use more than every neighbor, or less unless they're held back" (
-  drawn: Meter,
-  neighbors: [Meter],
+  drawn: RealMeter,
+  neighbors: [RealMeter],
   has_seasons: Bool,
 ) {
   weighed = numbered(neighbors)
@@ -126,7 +129,7 @@ test "nobody is estimated to use more than every neighbor, or less unless they'r
 }
 
 // Gives each apartment its position as its id.
-fn numbered(drawn: [Meter]) -> List<Meter> {
+fn numbered(drawn: [RealMeter]) -> List<Meter> {
   List.filled_by(drawn.size, at => Meter { ..drawn[at], apartment_id: at })
 }
 
@@ -135,7 +138,7 @@ fn is_no_more_by_area(a: Meter, a_used: Int, b: Meter, b_used: Int) -> Bool {
   i128(a_used) * b.area.units <= i128(b_used) * a.area.units
 }
 
-test "a short stay is never scaled up to a long one" (own: Meter, others: [Meter]) {
+test "a short stay is never scaled up to a long one" (own: RealMeter, others: [RealMeter]) {
   building = numbered(others)
   :estimated(estimate) = usage_of(Meter { ..own, reading: none }, building) else return
   sources = estimate.compared_with.map(id => building[id])
@@ -150,7 +153,7 @@ test "a short stay is never scaled up to a long one" (own: Meter, others: [Meter
 
 test "an empty apartment is estimated to use as much as the empty ones that were read" (
   area: Area,
-  others: [Meter],
+  others: [RealMeter],
 ) {
   (own, building) = (meter(-1, area, none, 0), numbered(others))
   :estimated(estimate) = usage_of(own, building) else panic("an empty apartment has an estimate")

@@ -3,7 +3,7 @@ part proofs/occupancy
 
 import sql { Row }
 import time { Date, DayNumber }
-import ./seasons { MonthWeights, weight_of_day, weight_of_days }
+import ./seasons { MonthWeights, is_weight_for, weight_of_day, weight_of_days }
 
 // Here and in a tenancy, both the first day and the last are included.
 pub data Period { first_day: Date, last_day: Date }
@@ -105,7 +105,9 @@ pub fn Tenancy.weight_in(self, period: Period, weights: MonthWeights?) -> Int {
   claim result
     == weight_covered(self, period.first_day.day_number(), period.last_day.day_number(), weights)
   claim if days_covered(self, period) > 0 { result > 0 } else { result == 0 }
+  claim is_weight_for(result, days_covered(self, period), weights)
 
+  proof count_covered(self, period.first_day.day_number(), period.last_day.day_number() + 1)
   proof weigh_covered(self, period.first_day.day_number(), period.last_day.day_number(), weights)
   (first, last) = @ends_in(period)
   seasons.weigh(first, last, weights)
@@ -114,6 +116,7 @@ pub fn Tenancy.weight_in(self, period: Period, weights: MonthWeights?) -> Int {
 pub fn lived_weight(tenancies: [Tenancy], period: Period, weights: MonthWeights?) -> Int {
   claim result == weight_let(tenancies, period, weights)
   claim if tenancies.any(each => days_covered(each, period) > 0) { result > 0 }
+  claim is_weight_for(result, days_let(tenancies, period), weights)
 
   tenancies.sum(each => each.weight_in(period, weights))
 }

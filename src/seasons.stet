@@ -37,13 +37,20 @@ pub spec fn weight_of_days(first: Int, last: Int, weights: MonthWeights?) -> Int
   range_list(first, last + 1).sum(day => weight_of_day(day, weights))
 }
 
+// True if that many days can weigh that much. Without month weights, it's just their number.
+pub spec fn is_weight_for(weight: Int, days: Int, weights: MonthWeights?) -> Bool {
+  days <= weight <= days * heaviest_day and (weights is not none or weight == days)
+}
+
 pub fn weigh(first: DayNumber, last: DayNumber, weights: MonthWeights?) -> Int {
   claim result == weight_of_days(first, last, weights)
   claim if first <= last { result > 0 } else { result == 0 }
+  claim is_weight_for(result, max(last + 1 - first, 0), weights)
 
   var total = 0
   for day in first..last + 1 {
-    invariant total == weight_of_days(first, day - 1, weights) and total >= day - first
+    invariant total == weight_of_days(first, day - 1, weights)
+    invariant is_weight_for(total, max(day - first, 0), weights)
 
     total += day_weight(Date.from_day_number(day), weights)
   }

@@ -226,6 +226,10 @@ spec fn is_meter_honored(charges: [Charge], apartment: Apartment, period: Period
   }
 }
 
+spec fn are_all_read(charges: [ChargeLine]) -> Bool {
+  every charge in charges { charge.stretches.value.all(share => not share.is_estimated) }
+}
+
 // ## Drawing one up
 
 fn explain(reason: AreaOnlyReason, estimated: TotalArea, total: TotalArea, cap: Percent) -> Text {
@@ -360,9 +364,7 @@ pub fn draw_up(terms: Terms, apartments: [Apartment]) -> Sheet {
         or apartment.interim.any(each => each.day == terms.period.last_day) {
       not line.is_estimated
         and line.compared_with.size == 0
-        and every charge in charges_on(apartment, result.charges) {
-          charge.stretches.value.all(share => not share.is_estimated)
-        }
+        and are_all_read(charges_on(apartment, result.charges))
     }
   }
 
@@ -485,6 +487,18 @@ pub fn draw_up(terms: Terms, apartments: [Apartment]) -> Sheet {
     }
   } by {
     settled_line_honors_meter(line, apartments[at], terms)
+  }
+
+  prove every at, apartment in apartments {
+    if not apartment.is_unread(terms.period) { are_all_read(charges_on(apartment, charges)) }
+  } by {
+    read_line_has_no_estimate(
+      charges_on(apartment, charges),
+      divided.lines[at],
+      apartment,
+      terms,
+      reason is none,
+    )
   }
 
   Sheet { summary, apartments: lines, charges }

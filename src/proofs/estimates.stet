@@ -24,6 +24,17 @@ proof fn nearest_come_first(meter: Meter, building: [Meter], ranked: [Meter]) {
   }
 }
 
+proof fn order_changes_no_estimate(units: Int, meter: Meter, a: [Meter], b: [Meter]) {
+  require is_scaled_from(units, meter, a)
+  claim if is_permutation(a, b) { is_scaled_from(units, meter, b) }
+
+  if is_permutation(a, b) {
+    permutation_sum(a, b, other => other.used())
+    permutation_sum(a, b, other => other.heated())
+    permutation_has_same_items(a, b)
+  }
+}
+
 proof fn right_estimate_wrongs_nobody(
   units: Units,
   compared_with: [Int],
@@ -40,7 +51,7 @@ proof fn right_estimate_wrongs_nobody(
   if building.any(other => other.can_stand_for(meter)) {
     nearest = building.filter(other => is_among_nearest(meter, other, building))
     names_just_the_nearest(compared_with, meter, building)
-    sources_bound_it(units.units, meter, nearest)
+    if meter.lived_days == 0 { sources_bound_it(units.units, meter, nearest) }
   }
 }
 
@@ -67,10 +78,10 @@ proof fn sources_bound_it(units: Int, meter: Meter, sources: [Meter]) {
   require -heated < 2 * error <= heated
   require every other in sources { other.can_stand_for(meter) }
 
-  claim units <= 0
-    or sources.any(
-      other => (2 * units - 1) * other.area.units <= 4 * other.used() * meter.area.units
-    )
+  claim if sources.all(other => 2 * other.season() >= meter.season()) {
+    sources.any(other => not other.is_more_than_doubled_by(units, meter))
+  }
+
   claim if meter.lived_days == 0 {
     sources.any(other => (2 * units + 1) * other.area.units > 2 * other.used() * meter.area.units)
       and sources.any(
@@ -81,15 +92,16 @@ proof fn sources_bound_it(units: Int, meter: Meter, sources: [Meter]) {
   one_is_on_the_same_side(sources, 2 * units - 1, 2 * meter.heated())
   one_is_on_the_same_side(sources, 2 * units + 1, 2 * meter.heated())
   prove every other in sources {
-    if units > 0 and (2 * units - 1) * other.heated() <= 2 * meter.heated() * other.used() {
+    if 0 < meter.season() <= 2 * other.season()
+        and (2 * units - 1) * other.heated() <= 2 * meter.heated() * other.used() {
       (2 * units - 1) * other.area.units <= 4 * other.used() * meter.area.units
     }
   } by {
     at_most_doubled(
       (2 * units - 1) * other.area.units,
       2 * other.used() * meter.area.units,
-      max(other.lived_days, 1),
-      max(meter.lived_days, 1),
+      other.season(),
+      meter.season(),
     )
   }
 }

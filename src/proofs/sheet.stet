@@ -48,6 +48,25 @@ proof fn right_charges_wrong_nobody(
   }
 }
 
+proof fn read_line_has_no_estimate(
+  charges: [ChargeLine],
+  line: Line,
+  apartment: Apartment,
+  terms: Terms,
+  is_by_use: Bool,
+) {
+  require charges.map(charge => charge.as_read()) == line.charges
+  require line.is_settled(apartment, terms, is_by_use) and not apartment.is_unread(terms.period)
+  claim are_all_read(charges)
+
+  prove every stretch in line.stretches { not stretch.is_estimated }
+  prove every at, charge in charges {
+    charge.stretches.value.all(share => not share.is_estimated)
+  } by {
+    prove charge.stretches.value == line.charges[at].shares
+  }
+}
+
 // How many stretches are over once that reading has been taken.
 spec fn ended_by(day: Int, apartment: Apartment, period: Period, units: Int) -> Int {
   cuts = stretches.cuts_of(apartment.interim, period)
