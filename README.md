@@ -88,7 +88,9 @@ Send `Authorization: Bearer TOKEN`. Money is in whole cents. Areas (m²), units 
 **Proved,** of the summary, apartment lines and charges that `sheet.draw_up` makes for a preview or a statement, whenever it finishes:
 - The fixed and variable parts, the apartments' shares and the charges each add up to the bill exactly, and none is negative.
 - The summary repeats the bill. The fixed part is the manager's percentage, unless the bill goes by area. It does so exactly when one of the three reasons applies, and then gives the first that does, with an explanation.
-- Each apartment has one line, with its own area and reading. An estimate is just what step 2 says, to the nearest hundredth, and names the apartments that it came from, nearest first.
+- Each apartment has one line, with its own area and reading. An estimate is just what step 2 says, to the nearest hundredth, and names the apartments that it came from, nearest first. Without month weights it goes by plain days, and is never held back.
+- If an apartment has the year's reading, or an interim reading on the period's last day, its line has that use, and neither the line nor any of its stretches is estimated. It doesn't count toward the cap.
+- Month weights never change which apartments an estimate names, or their order.
 - None of those was lived in for less than half as many days. For each square meter, the whole period's estimate, before interim readings replace any of it, is never more than twice the highest of their readings, apart from rounding.
 - An apartment that stood empty throughout is estimated only from others that did, and only its owner is charged for it. If any of them was read, then for each square meter that estimate is between their lowest and highest readings, apart from rounding.
 - An apartment's charges go to its own tenants, each for exactly the days of their tenancy, and to its own owner for all the others. An owner pays for use only in stretches that had no tenant.

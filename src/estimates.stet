@@ -80,6 +80,12 @@ spec fn is_among_nearest(meter: Meter, other: Meter, building: [Meter]) -> Bool 
   other.can_stand_for(meter) and rank(meter, other, building) < 3
 }
 
+pub spec fn names_the_nearest(compared_with: [Int], meter: Meter, building: [Meter]) -> Bool {
+  nearest = building.filter(other => is_among_nearest(meter, other, building))
+  is_permutation(compared_with, nearest.map(other => other.apartment_id))
+    and nearest.all(other => compared_with.get(rank(meter, other, building)) == other.apartment_id)
+}
+
 // True if `units` is more than twice this apartment's reading for each square meter, once that's
 // been scaled to `meter` and rounded.
 spec fn Meter.is_more_than_doubled_by(self, units: Int, meter: Meter) -> Bool {
@@ -113,9 +119,7 @@ pub spec fn is_estimate_for(
   }
 
   nearest = building.filter(other => is_among_nearest(meter, other, building))
-  is_permutation(compared_with, nearest.map(other => other.apartment_id))
-    and nearest.all(other => compared_with.get(rank(meter, other, building)) == other.apartment_id)
-    and is_scaled_from(units.units, meter, nearest)
+  names_the_nearest(compared_with, meter, building) and is_scaled_from(units.units, meter, nearest)
 }
 
 pub spec fn has_nothing_to_compare(meter: Meter, building: [Meter]) -> Bool {

@@ -124,3 +124,52 @@ proof fn one_is_on_the_same_side(sources: [Meter], used: Int, heated: Int) {
     one_is_on_the_same_side(sources[..sources.size - 1], used, heated)
   }
 }
+
+pub spec fn Meter.is_same_but_for_weight(self, other: Meter) -> Bool {
+  (@apartment_id, @area, @lived_days, @reading)
+    == (other.apartment_id, other.area, other.lived_days, other.reading)
+}
+
+pub spec fn are_same_but_for_weights(a: [Meter], b: [Meter]) -> Bool {
+  a.size == b.size and every at, meter in a { meter.is_same_but_for_weight(b[at]) }
+}
+
+// Two right estimates for the same apartment name the same others, whatever the days weigh.
+pub proof fn weights_change_no_names(
+  at: Int,
+  a: [Meter],
+  b: [Meter],
+  from_a: [Int],
+  from_b: [Int],
+) {
+  require are_same_but_for_weights(a, b) and 0 <= at < a.size
+  require a.all_distinct(other => other.apartment_id)
+  require names_the_nearest(from_a, a[at], a)
+  require names_the_nearest(from_b, b[at], b)
+  claim from_a == from_b
+
+  prove every i in 0..a.size { rank(a[at], a[i], a) == rank(b[at], b[i], b) } by {
+    prove a.map(each => each.can_stand_for(a[at]) and is_nearer(a[at], each, a[i]))
+      == b.map(each => each.can_stand_for(b[at]) and is_nearer(b[at], each, b[i]))
+  }
+
+  prove a.map(other => is_among_nearest(a[at], other, a))
+    == b.map(other => is_among_nearest(b[at], other, b))
+  prove a.map(other => Int(is_among_nearest(a[at], other, a)))
+    == b.map(other => Int(is_among_nearest(b[at], other, b)))
+  prove a.count(other => is_among_nearest(a[at], other, a))
+    == b.count(other => is_among_nearest(b[at], other, b))
+  prove from_a.size == a.count(other => is_among_nearest(a[at], other, a))
+  prove from_b.size == b.count(other => is_among_nearest(b[at], other, b))
+
+  if a.any(other => other.can_stand_for(a[at])) {
+    nearest = a.filter(other => is_among_nearest(a[at], other, a))
+    prove nearest.map(other => other.apartment_id).all_distinct(id => id)
+    permutation_distinct(from_a, nearest.map(other => other.apartment_id), id => id)
+    prove every other in nearest { from_b.get(rank(a[at], other, a)) == other.apartment_id }
+
+    prove every place, id in from_a { from_b[place] == id } by {
+      prove nearest.any(other => other.apartment_id == id)
+    }
+  }
+}

@@ -1,4 +1,4 @@
-// Lemmas for the claims in sheet.stet.
+// Lemmas for the claims in sheet.stet, and a rule that compares two statements.
 part of sheet
 
 proof fn right_charges_wrong_nobody(
@@ -198,4 +198,32 @@ proof fn settled_line_honors_meter(line: Line, apartment: Apartment, terms: Term
   } by {
     read_tenant_pays_alone(line, apartment, terms, line.units else 0, payer, before, after)
   }
+}
+
+// Month weights never change which apartments mine is compared with, or their order. Nothing calls
+// this. It isn't a lemma, since one couldn't suppose that its calls of `meter_of` return.
+pub fn weights_change_no_comparables(
+  terms: Terms,
+  month_weights: MonthWeights?,
+  apartments: [Apartment],
+) -> Bool {
+  proved require not apartments.is_empty() and apartments.strictly_sorted((a, b) => a.id < b.id)
+  claim result
+
+  reweighed = Terms { ..terms, month_weights }
+  lines = draw_up(terms, apartments).apartments
+  others = draw_up(reweighed, apartments).apartments
+  a = apartments.map(each => apportion.meter_of(each, terms.period, terms.month_weights))
+  b = apartments.map(each => apportion.meter_of(each, reweighed.period, reweighed.month_weights))
+  prove estimates.are_same_but_for_weights(a, b)
+  prove a.all_distinct(meter => meter.apartment_id)
+  prove every at, line in lines { line.compared_with == others[at].compared_with } by {
+    prove line.shows_use_of(apartments[at], terms, a[at], a)
+    prove others[at].shows_use_of(apartments[at], reweighed, b[at], b)
+    if a[at].reading is none {
+      estimates.weights_change_no_names(at, a, b, line.compared_with, others[at].compared_with)
+    }
+  }
+
+  lines.map(line => line.compared_with) == others.map(line => line.compared_with)
 }
