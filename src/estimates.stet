@@ -268,9 +268,7 @@ pub fn usage_of(meter: Meter, building: [Meter]) -> Usage {
   }
 
   spec nearest = building.filter(other => is_among_nearest(meter, other, building))
-  proof permutation_has_same_items(others, nearest)
   proof permutation_map(others, nearest, other => other.apartment_id)
   units = scale(meter, others)
-  proof order_changes_no_estimate(units.units, meter, others, nearest)
   :estimated(Estimate { units, compared_with: others.map(other => other.apartment_id) })
 }

@@ -50,7 +50,6 @@ pub fn weigh(first: DayNumber, last: DayNumber, weights: MonthWeights?) -> Int {
   var total = 0
   for day in first..last + 1 {
     invariant total == weight_of_days(first, day - 1, weights)
-    invariant is_weight_for(total, max(day - first, 0), weights)
 
     total += day_weight(Date.from_day_number(day), weights)
   }

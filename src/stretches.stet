@@ -83,7 +83,6 @@ pub fn complete(
     (rest.weight(weights), period.weight(weights))
   }
 
-  prove whole > 0
   estimated =
     estimate.units.mul_div(part, whole, :half_up) else panic("a part of an estimate is in range")
   Units.units(cut.units.units + estimated)

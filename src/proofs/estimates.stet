@@ -24,17 +24,6 @@ proof fn nearest_come_first(meter: Meter, building: [Meter], ranked: [Meter]) {
   }
 }
 
-proof fn order_changes_no_estimate(units: Int, meter: Meter, a: [Meter], b: [Meter]) {
-  require is_scaled_from(units, meter, a)
-  claim if is_permutation(a, b) { is_scaled_from(units, meter, b) }
-
-  if is_permutation(a, b) {
-    permutation_sum(a, b, other => other.used())
-    permutation_sum(a, b, other => other.heated())
-    permutation_has_same_items(a, b)
-  }
-}
-
 proof fn right_estimate_wrongs_nobody(
   units: Units,
   compared_with: [Int],

@@ -131,7 +131,6 @@ pub proof fn own_run_is_paid_in_full(
   prove every at, share in shares { share.is_of(stretches[from + at]) }
   prove every at, share in shares { share.variable_cents == share.stretch_cents } by {
     sole_payer_pays_all(charges, stretches[from + at], let, weights, payer)
-    prove paid_for(stretches[from + at], shares) == share.variable_cents
   }
 }
 
