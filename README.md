@@ -45,7 +45,7 @@ The weights matter where a reading is missing. With neither interim reading, Ann
 ## How a bill is divided
 1. `fixed_percent` of the bill, to the nearest cent, is divided by floor area. The rest is divided by use.
 2. If the year's reading is missing, an interim reading on the period's last day stands in for it, and the apartment counts as read in every step. Otherwise a missing reading is estimated from up to three apartments in the building that were read. A year's reading can't tell on which days the heat was used, so only some apartments are comparable:
-   - If the apartment had a tenant in the period, it's those that were lived in for at least half as many days. Exactly half is enough. The nearest in days lived in are taken, then in floor area, then the lowest id. Month weights play no part in that choice. The estimate is their combined use for each square meter and unit of lived weight, times this apartment's area and lived weight. An apartment's lived weight is what its lived days weigh together (step 5), so without `month_weights` it's their number. For each square meter, the estimate stops at twice the highest of their readings, which it could only pass if they were lived in during warmer months. If there's none, it has no estimate.
+   - If the apartment had a tenant in the period, it's those that were lived in for at least half as many days. Exactly half is enough. The nearest in days lived in are taken, then in floor area, then the lowest id. Month weights play no part in that choice. The estimate is their combined use for each square meter and unit of lived weight, times this apartment's area and lived weight. An apartment's lived weight is what its lived days weigh together (step 5), so without `month_weights` it's their number. For each square meter, the estimate stops at twice the highest of their readings, which it could only pass if they were lived in during warmer months. If no apartment is comparable, it has no estimate.
    - If it had no tenant on any day, it's those that had none either. The nearest in floor area are taken, then the lowest id. The estimate is their combined use for each square meter, times this apartment's area. If there's none, the estimate is zero, and the bill can still go by use.
 
    For example, beside neighbors of the same size who were let all year and read 1,000, the weights in the move above give 530 for a tenant from January to April, and 110 for one from May to September. Without weights, those are 328.77 and 419.18.
@@ -89,9 +89,9 @@ Send `Authorization: Bearer TOKEN`. Money is in whole cents. Areas (m²), units 
 - The fixed and variable parts, the apartments' shares and the charges each add up to the bill exactly, and none is negative.
 - The summary repeats the bill. The fixed part is the manager's percentage, unless the bill goes by area. It does so exactly when one of the three reasons applies, and then gives the first that does, with an explanation.
 - Each apartment has one line, with its own area and reading. An estimate is just what step 2 says, to the nearest hundredth, and names the apartments that it came from, nearest first. Without month weights it goes by plain days, and is never held back.
-- If an apartment has the year's reading, or an interim reading on the period's last day, its line has that use, and neither the line nor any of its stretches is estimated. It doesn't count toward the cap.
+- If an apartment has the year's reading, or an interim reading on the period's last day, its line has that use (the year's, if it has both), and neither the line nor any of its stretches is estimated. It doesn't count toward the cap.
 - Month weights never change which apartments an estimate names, or their order.
-- None of those was lived in for less than half as many days. For each square meter, the whole period's estimate, before interim readings replace any of it, is never more than twice the highest of their readings, apart from rounding.
+- None of those apartments was lived in for less than half as many days. For each square meter, the whole period's estimate, before interim readings replace any of it, is never more than twice the highest of their readings, apart from rounding.
 - An apartment that stood empty throughout is estimated only from others that did, and only its owner is charged for it. If any of them was read, then for each square meter that estimate is between their lowest and highest readings, apart from rounding.
 - An apartment's charges go to its own tenants, each for exactly the days of their tenancy, and to its own owner for all the others. An owner pays for use only in stretches that had no tenant.
 - If the bill goes by use, an apartment's stretches are just those of step 5. They add up to its use and its variable share, and none is negative. Each charge lists exactly those that it shares in, and pays for use through them alone. If the bill goes by area, it lists none.
