@@ -85,20 +85,30 @@ Send `Authorization: Bearer TOKEN`. Money is in whole cents. Areas (m²), units 
 | Anyone | `GET /healthz` | Whether the server is up |
 
 ## What's proved, and what isn't
-**Proved,** of the summary, apartment lines and charges that `sheet.draw_up` makes for a preview or a statement, whenever it finishes:
+**Proved,** of the figures that `sheet.draw_up` works out for a preview or a statement, whenever it finishes.
+
+The bill:
 - The fixed and variable parts, the apartments' shares and the charges each add up to the bill exactly, and none is negative.
-- The summary repeats the bill. The fixed part is the manager's percentage, unless the bill goes by area. It does so exactly when one of the three reasons applies, and then gives the first that does, with an explanation.
-- Each apartment has one line, with its own area and reading. An estimate is just what step 2 says, to the nearest hundredth, and names the apartments that it came from, nearest first. Without month weights it goes by plain days, and is never held back.
-- If an apartment has the year's reading, or an interim reading on the period's last day, its line has that use (the year's, if it has both), and neither the line nor any of its stretches is estimated. It doesn't count toward the cap.
-- Month weights never change which apartments an estimate names, or their order.
-- None of those apartments was lived in for less than half as many days. For each square meter, the whole period's estimate, before interim readings replace any of it, is never more than twice the highest of their readings, apart from rounding.
-- An apartment that stood empty throughout is estimated only from others that did, and only its owner is charged for it. If any of them was read, then for each square meter that estimate is between their lowest and highest readings, apart from rounding.
-- An apartment's charges go to its own tenants, each for exactly the days of their tenancy, and to its own owner for all the others. An owner pays for use only in stretches that had no tenant.
-- If the bill goes by use, an apartment's stretches are just those of step 5. They add up to its use and its variable share, and none is negative. Each charge lists exactly those that it shares in, and pays for use through them alone. If the bill goes by area, it lists none.
-- If the bill goes by use and the meter was read just before a tenant's first day and on their last, their stretches add up to the use between those readings, none is estimated, and they pay for each in full and for no other use. Nobody else is charged for a stretch with any of their days. Before the period the meter counts as zero, and from its last day on only the year's own reading counts, or the one that stands in for it. This supposes that the apartment's tenancies don't overlap.
+- The bill goes by area exactly when one of step 3's reasons applies, and the summary then gives the first that does, with an explanation. Otherwise the fixed part is the manager's percentage. The summary repeats the bill's own figures.
 - In each division, every share is within a cent of its exact proportion, and each leftover cent goes where step 6 says. A charge comes out of several divisions, so its total can be a few cents from exact.
 
-Those proofs start from the records that `draw_up` is given, and end at what it returns. That the apartments come in order of id is checked on every call, and that tenancies don't overlap and readings don't fall is left to the database.
+Readings and estimates:
+- Each apartment has one line, with its own area.
+- If an apartment has the year's reading, or an interim reading on the period's last day, its line has that use (the year's, if it has both). None of it is estimated, and it doesn't count toward the cap.
+- An estimate is just what step 2 says, to the nearest hundredth, and names its comparables, nearest first. Month weights never change which those are, or their order.
+- No comparable was lived in for less than half as many days as the apartment itself.
+- For each square meter, an estimate is never more than twice its comparables' highest reading. Without month weights it goes by plain days, and this limit never lowers it.
+- An apartment that stood empty throughout is estimated only from others that did. If any of those was read, then for each square meter the estimate is between their lowest and highest readings.
+
+The limits in those last two rules allow for rounding, and are on the estimate for the whole period. Interim readings then replace part of that, so the `units` on a statement can be outside them.
+
+Who pays:
+- An apartment's charges go to its own tenants, each for exactly the days of their tenancy, and to its own owner for all the other days. If it stood empty throughout, only its owner is charged.
+- An owner pays for use only in stretches that had no tenant on any day. So a stretch's tenants also pay for the heating on its vacant days.
+- If the bill goes by use, an apartment's stretches are just those of step 5. They add up to its use and its variable share, and none is negative. Each charge lists exactly those that it shares in, and pays for use through them alone. If the bill goes by area, it lists none.
+- If the bill goes by use, and the meter was read on the day before a tenant's first and on their last, they pay for all the use between those readings and for no other. None of it is estimated, and nobody else is charged for a stretch with any of their days. For a tenant who was there when the period began, the first reading is zero. For one who was there on its last day, the second is the year's reading, or the one that stands in for it.
+
+Those proofs start from the records that `draw_up` is given, and end at what it returns. They rely on the database to keep tenancies from overlapping and readings from falling. That the apartments come in order of id is checked on every call.
 
 **Checked by the database at every write,** whichever route makes it:
 - A statement's lines add up to its amounts, areas and units. Each line's charges add up to that line, and their days to the period.
@@ -111,6 +121,6 @@ Those proofs start from the records that `draw_up` is given, and end at what it 
 **Only tested:**
 - Loading the right records, with the tenancies and interim readings in order of date, saving and showing what `draw_up` returns, the explanation's words, a tenant's own list and the vacancy totals. test/model.py compares all of those with a slow model, on random buildings over three years, with sales and withdrawals.
 - Who may see and do what. src/privacy.tests also runs the server twice, with different hidden data, and compares what a tenant or a meter reader gets back from each route. It tries the two routes for interim readings only in a few forms, and doesn't compare how long a reply takes. NOTES.md says what each of them is allowed to learn.
-- Races, retries and crashes. That includes a statement showing its records as they were at one moment, a tenant's numbers staying the same, and a token ending for requests that are under way. test/busy.py issues a large statement while another building is being read.
+- Races, retries and crashes. That includes a statement showing its records as they were at one moment, a tenant's numbers staying the same, and a token ending for requests that are under way, apart from a read that's sent while the revocation is waiting (see REVIEWS.md). test/busy.py issues a large statement while another building is being read.
 - The largest statement. test/largest.py issues one of 366,000 charges and as many stretches, which takes about 25 seconds. Changes that wait for a statement each hold a database connection, so 13 or more of them at once hold up other callers until it's saved, unless SQL_POOL is raised from 16.
 - The largest page of a tenant's charges. test/stretches.py reads one of 200 charges with 366 stretches each, which takes about a second.
