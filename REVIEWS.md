@@ -40,3 +40,41 @@ All of it was on the built server, with Postgres.
 - Twelve callers for 40 s, changing readings, tenancies, apartments and bills while previewing, issuing and withdrawing. There was no 500, and the statements left in force matched their bills and readings.
 - One `Idempotency-Key` from eight callers at once, from another account, and with another body. Ten lists, read in small pages.
 - The largest statement, with other writes during it. I killed the server halfway through: nothing was saved, and after a restart the same key issued it once.
+
+## 2027-01-07, a second review, at 3d53285
+The code hasn't changed since the review above, so its bug is still open. I found one more small bug in ending a token, and no wrong amount.
+
+### Bug: ending a token doesn't wait for some reads that are under way
+In the bug above, the read is sent after the revocation. Here it's sent before, and the token has no other work.
+
+**Input.** Ann is the tenant of a statement as large as test/largest.py's, so her list takes a second or two.
+
+| Sent at | Token | Request | What the program did |
+|-|-|-|-|
+| 0 s | Ann's | `GET /my/charges` | **200 at 1.9 s,** with her charges |
+| 0.3 s | The admin's | `DELETE /accounts/ANN/token` | **204 at once** |
+
+Any slow read of that kind will do, even on a tiny database. In psql, run `begin; lock table owner; select pg_sleep(2); insert into owner (name) values ('after'); commit`. Send `GET /owners` with the token of Max, a manager, at 0.4 s, and revoke that at 0.8 s. The admin gets 204 at once. Max gets 200 at 2.1 s, and his list has the owner "after", who was saved more than a second after his token had ended.
+
+**The right answer** is that the 204 waits for the read, or else that the read gets 401. NOTES.md says: "Revoking or replacing a token waits for what's being done with it. Any other request gets 401." README.md lists "a token ending for requests that are under way" as tested, and excepts only the bug above.
+
+With a table locked in that way, it happened every time for `GET /owners`, `/buildings`, `/my/charges` and `/vacancy-charges/2026`, whether the token was revoked or replaced. A revocation did wait for a list of apartments, a preview and a statement. The harm is small: only a request that had already begun is answered, and nothing is saved.
+
+### For the owner to decide
+No rule forbids these, but someone could be hurt. The bill is as in the list above, and there are four apartments of 50 m² that were let all year and read 1,000.
+
+9. **A manager can keep access after being shut out, and act in a colleague's name.** Max made a token for Mia, another manager, and then his own was revoked. With hers he issued a statement, whose `issued_by` is Mia, and withdrew it. The list of accounts doesn't show who has a token or who made it, and a withdrawal names nobody.
+10. **A meter reader can change a charge without being named.** One deleted A's reading for the year, and sent an interim reading of 100 for 31 December. A's share for use fell from 1,750.00 to 225.81, and counts as read. The manager's list has null for `read_by` and `submitted_at`, and nothing of the earlier reading.
+11. **An apartment has no dates, so it's on every year's bill.** With A at 200, I added an attic of 70 m², as if built in 2027, and previewed 2026 again after a withdrawal. The unread attic put it over the cap. A's share rose from 1,187.50 to 1,851.85, and the attic's was 2,592.60. Nor can an apartment be retired once it has been charged, as when two are merged.
+12. **A building can't move its billing year from July–June to the calendar year without leaving days unbilled.** After a bill that ends on 30 June 2026, one for July to December 2026 gets 409 `year_billed`, and one to the end of 2027 gets 400. Ending it on 1 January 2027 only moves the 409 to the rest of 2027.
+13. **A reading or a statement for the future is accepted with no warning.** On 7 January 2027, a reading of 300 for 31 December 2027, an easy slip for 2026, got 204. It then made a true reading of 530 on 30 April get 409, and stood in for 2027's own. I could also issue 2027's statement that day, which charged every tenant for 365 days and froze the year's readings.
+
+### What I tried
+All of it was on the built server, with Postgres 15. Apart from the above, nothing went wrong.
+- Upgrading databases that were filled by the builds at 8f0120b and 83f7925, with two copies starting at once. Statements by use, and by area for each reason, kept their figures, stayed frozen, and could be withdrawn and issued again. Then a dump and a restore, and a database with another date style, time zone and default isolation.
+- While a statement was being issued: cutting the database's connections, hanging up and sending the same key again, SIGTERM, and issuing it four times across two copies. It was saved whole and once, or not at all. A preview that was held up while its readings changed showed one moment.
+- Two managers revoking each other, one replacing their own token eight times at once, and up to twelve overlapping tenancies or bills at once. Just one won each time.
+- Sixty random buildings, each entered twice: once in order, and once shuffled, by way of edits, and beside other years' readings. The two statements always matched.
+- A firm of 1,000 buildings and 20,000 apartments, over five years. No statement took over 0.2 s. A tenant's 4,233 charges paged in order, and 2023's vacancy totals and tenants' charges added up to its bills.
+- The largest statement beside eight previews of it. Its one tenant, with 366,000 charges, once waited 25 s for a page soon after it was issued, and later 1 to 4 s. I don't count that, since no real tenant has so many.
+- Labels of 200 four-byte characters, with combining marks or with a NUL, and HEAD, OPTIONS and PATCH on a statement as each role.
