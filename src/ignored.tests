@@ -1,0 +1,149 @@
+// The interim readings that a preview lists as ignored. The bill is 10,000.00 with 30% fixed, for
+// apartments A to D of 50 m² each. B, C and D were let throughout and read 1,000.
+import json
+import keys { KeyChecks }
+import time { Date }
+import server/scenarios { Reply }
+import ./scenes { TestBill, added, manager, post_tenancy, with_server }
+
+with scenarios
+with Keys, KeyChecks = scenes.secrets()
+
+const july_to_june = TestBill {
+  first_day: "2026-07-01",
+  last_day: "2027-06-30",
+  total_cents: 1_000_000,
+  month_weights: scenes.month_weights,
+}
+
+// Their accounts.
+const ann = 2
+const bob = 3
+
+fn date(text: Str) -> Date { Date.parse(text) else panic("that's a date") }
+
+// Ann had A throughout, and it's unread.
+fn set_up(bill: TestBill = july_to_june) {
+  scenes.add_first_apartment()
+  expect (scenes.add_account("Ann", "tenant"), scenes.add_account("Bob", "tenant")) == (ann, bob)
+  _ = added(post_tenancy(1, ann, bill.first_day))
+  for label in ["B", "C", "D"] {
+    id = added(scenes.post_apartment(1, 1, label, "50"))
+    _ = added(post_tenancy(id, bob, bill.first_day))
+    expect scenes.put_reading(manager(), id, "1000", date(bill.last_day).year).status() == 204
+  }
+
+  _ = added(scenes.post_bill(1, bill))
+}
+
+fn read_for_year(units: Int) {
+  expect scenes.put_reading(manager(), 1, "{units}", year: 2027).status() == 204
+}
+
+fn read_on(day: Str, year: Int, units: Int = 0, apartment: Int = 1) {
+  expect scenes.put_interim(manager(), apartment, day, "{units}", year).status() == 204
+}
+
+fn preview() -> Reply { manager().get("/bills/1/preview") }
+
+fn ignored_in(previewed: Reply) -> List<Text> {
+  List.filled_by(Size(previewed.int_at("ignored_readings.size")), at => {
+    entry = "ignored_readings.{at}"
+    (apartment, year) = (previewed.int_at("{entry}.apartment_id"), previewed.int_at("{entry}.year"))
+    "{apartment}: {previewed.text_at("{entry}.day")} under {year}"
+  })
+}
+
+test "a move's reading under the wrong year is listed until it's deleted" {
+  with_server(() => {
+    set_up()
+    left = scenes.tenancy_json(ann, "2026-07-01", "2026-10-31")
+    expect manager().put("/tenancies/1", left).status() == 200
+    _ = added(post_tenancy(1, bob, "2026-11-01"))
+    read_for_year(1000)
+
+    for (year, cents) in [(2026, 23_800), (2027, 3500)] {
+      read_on("2026-10-31", year, 20)
+      previewed = preview()
+      expect previewed.int_at("charges.0.variable_cents") == cents
+      expect previewed.json_at("ignored_readings")
+        == `[{"apartment_id":1,"year":2026,"day":"2026-10-31","units":20.00}]`
+      expect previewed.int_at("ignored_count") == 1
+    }
+
+    expect manager().delete("/apartments/1/readings/2026/2026-10-31").status() == 204
+    expect preview().json_at("ignored_readings") == "[]" and preview().int_at("ignored_count") == 0
+  })
+}
+
+test "a reading that's a day late is listed in the preview, and nowhere on the statement" {
+  with_server(() => {
+    set_up()
+    read_on("2027-07-01", 2027, 400)
+    estimated = preview()
+    expect estimated.json_at("apartments.0.units") == "1000.00"
+    expect estimated.int_at("apartments.0.variable_cents") == 175_000
+    expect ignored_in(estimated) == ["1: 2027-07-01 under 2027"]
+
+    read_for_year(400)
+    expect preview().int_at("apartments.0.variable_cents") == 82_353
+    expect ignored_in(preview()) == ["1: 2027-07-01 under 2027"]
+
+    issued = scenes.post_statement(1)
+    own = scenes.sign_in(ann).get("/my/charges")
+    expect own.int_at("items.0.variable_cents") == 82_353
+    for reply in [manager().get("/statements/{added(issued)}"), issued, own] {
+      expect not reply.contains("ignored")
+    }
+  })
+}
+
+test "just the building's readings that have the bill's year or its days, but not both, are listed" {
+  with_server(() => {
+    set_up()
+    read_for_year(1000)
+    elsewhere = added(scenes.post_apartment(scenes.add_building("Oak"), 1, "A", "50"))
+    for (day, year) in [
+      ("2026-06-30", 2026),
+      ("2026-07-01", 2026),
+      ("2026-06-30", 2027),
+      ("2026-07-01", 2027),
+      ("2027-06-30", 2027),
+      ("2027-06-30", 2028),
+      ("2027-07-01", 2028),
+    ] {
+      for apartment in [1, elsewhere] { read_on(day, year, apartment: apartment) }
+    }
+
+    expect preview().int_at("ignored_count") == 3
+    expect ignored_in(preview())
+      == ["1: 2026-06-30 under 2027", "1: 2026-07-01 under 2026", "1: 2027-06-30 under 2028"]
+  })
+}
+
+test "a preview lists the first 200 ignored readings, and counts them all" {
+  with_server(() => {
+    set_up()
+    read_for_year(1000)
+    for day in date("2027-01-01").through(date("2027-06-30")) { read_on("{day}", 2028) }
+    for day in date("2027-07-01").through(date("2027-07-20")) { read_on("{day}", 2027) }
+
+    listed = ignored_in(preview())
+    expect preview().int_at("ignored_count") == 201
+    expect listed.size == 200 and listed[199] == "1: 2027-07-19 under 2027"
+  })
+}
+
+test "ignored readings are listed by apartment and then by day, even if the bill goes by area" {
+  with_server(() => {
+    set_up(TestBill { ..july_to_june, estimate_cap_percent: 0 })
+    expect preview().text_at("summary.area_only_reason") == "estimates_over_cap"
+    expect preview().json_at("ignored_readings") == "[]" and preview().int_at("ignored_count") == 0
+
+    read_on("2026-01-01", 2027, apartment: 2)
+    read_on("2027-07-01", 2027)
+    read_on("2027-03-01", 2028)
+    expect ignored_in(preview())
+      == ["1: 2027-03-01 under 2028", "1: 2027-07-01 under 2027", "2: 2026-01-01 under 2027"]
+  })
+}
