@@ -4,7 +4,9 @@ import json
 import keys { KeyChecks }
 import time { Date }
 import server/scenarios { Reply }
+import ./estimates { Units }
 import ./scenes { TestBill, added, manager, post_tenancy, with_server }
+import ./sheet { Sheet }
 
 with scenarios
 with Keys, KeyChecks = scenes.secrets()
@@ -145,5 +147,55 @@ test "ignored readings are listed by apartment and then by day, even if the bill
     read_on("2027-03-01", 2028)
     expect ignored_in(preview())
       == ["1: 2027-03-01 under 2028", "1: 2027-07-01 under 2027", "2: 2026-01-01 under 2027"]
+  })
+}
+
+// True if one of A's stretches ends at this reading.
+fn goes_by(sheet: Sheet, day: Date, units: Int) -> Bool {
+  var used: Units = 0
+  for stretch in sheet.charges[0].stretches.value {
+    used += stretch.units
+    if stretch.last_day == day { return not stretch.is_estimated and used == Units(units) }
+  }
+
+  false
+}
+
+// This asks the bill itself which readings it went by, so it knows no rule for ignoring one.
+test "a reading that has the bill's year or one of its days is either used or listed" {
+  with_server(() => {
+    (first_day, last_day) = each(
+      ("2026-01-01", "2026-12-31"),
+      ("2026-07-01", "2027-06-30"),
+      ("2026-01-01", "2027-01-01"),
+      ("2028-02-29", "2028-02-29"),
+      ("0001-01-01", "0001-12-31"),
+      ("9999-01-01", "9999-12-31"),
+    )
+
+    set_up(TestBill { ..july_to_june, first_day, last_day })
+    (first, last) = (date(first_day), date(last_day))
+    near_ends = [first, last].flat_map(end => [-1, 0, 1].filter_map(days => end.plus_days(days)))
+
+    // Each reading has its own units. The days and years that can't be filed are refused.
+    var filed = List<(Date, Int, Int)>()
+    for day in Set.of(near_ends).keys().sorted() {
+      for year in day.year..=day.year + 1 {
+        units = filed.size + 1
+        if scenes.put_interim(manager(), 1, "{day}", "{units}", year).status() == 204 {
+          filed.push((day, year, units))
+        }
+      }
+    }
+
+    previewed = preview()
+    sheet = json.decode<Sheet>(previewed.body)
+    unused = filed.filter(((day, year, units)) => {
+      (year == last.year or (first <= day and day <= last)) and not goes_by(sheet, day, units)
+    })
+
+    expect not unused.is_empty() and unused.size < filed.size
+    expect ignored_in(previewed) == unused.map(((day, year, _)) => "1: {day} under {year}")
+    expect previewed.int_at("ignored_count") == unused.size
   })
 }

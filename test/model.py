@@ -2,8 +2,8 @@
 """Compares the built server with a slow model, on random buildings over several years.
 
 The model follows README.md's words, walks through each day, and uses exact fractions. It covers
-each statement, each tenant's own list and the vacancy totals, as statements are issued, withdrawn
-and issued again, and as apartments are sold.
+each preview and statement, each tenant's own list and the vacancy totals, as statements are issued,
+withdrawn and issued again, and as apartments are sold.
 """
 import random
 from calendar import monthrange
@@ -185,6 +185,23 @@ def model(bill, days, flats):
     return {"summary": summary, "apartments": lines, "charges": charges}
 
 
+def ignored_readings(days, flats):
+    """Returns what a preview adds to the statement."""
+    ignored = []
+    for flat in flats:
+        for year, interim in flat["interim_by_year"].items():
+            for day, units in interim.items():
+                if year == days[-1].year and day not in days:
+                    SEEN["outside the period"] += 1
+                elif year != days[-1].year and day in days:
+                    SEEN["under an earlier year" if year < days[-1].year else "under a later year"] += 1
+                else:
+                    continue
+                ignored.append({"apartment_id": flat["id"], "year": year, "day": str(day), "units": units})
+    ignored.sort(key=lambda entry: (entry["apartment_id"], entry["day"], entry["year"]))
+    return {"ignored_readings": ignored[:200], "ignored_count": len(ignored)}
+
+
 def own_charges(tenant, statements):
     """Returns what GET /my/charges should list."""
     own = [
@@ -333,7 +350,7 @@ def bill_building(name, owners, tenants, lets):
             call("PUT", f"/bills/{bill_id}", bill)
             read_meters(flats, days)
             expected = model(bill, days, flats)
-            expect_equal(call("GET", f"/bills/{bill_id}/preview"), expected)
+            expect_equal(call("GET", f"/bills/{bill_id}/preview"), {**expected, **ignored_readings(days, flats)})
 
             issued = call("POST", f"/bills/{bill_id}/statements")
             statements.append({
@@ -391,7 +408,7 @@ with server():
         expect_equal(pick(shown, *parts), pick(statement, *parts))
         expect_equal(shown["withdrawn_at"] is None, statement["is_in_force"])
 
-    assert len(SEEN) == 3, f"readings should stand in, and estimates be held back and not: {SEEN}"
+    assert len(SEEN) == 6, f"readings should stand in and be ignored each way, and estimates be held back and not: {SEEN}"
 
     kinds = Counter((each["summary"]["area_only_reason"], each["is_in_force"]) for each in statements)
     assert len(kinds) == 8, f"each way of dividing a bill should come up, in force and not: {kinds}"
