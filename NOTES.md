@@ -31,6 +31,8 @@ Each has the answer that the program gives today.
     arrive at once.
 12. Month weights never change which apartments mine is compared with.
 13. If my meter was read on the period's last day, my use isn't estimated.
+14. A preview counts every interim reading that its bill ignores, if it's filed under that year or
+    dated in that period.
 
 ## Other rules
 - A building has one bill for each year. Its period is 1 to 366 days, and it may be issued before
@@ -58,6 +60,8 @@ Each has the answer that the program gives today.
   interim reading that's dated in it gets 400. A path whose year or day isn't one gets 404.
 - An interim reading that a bill ignores is still listed, kept in order and frozen. A write that's
   both frozen and out of order gets `already_issued`.
+- An interim reading that has the bill's year and one of its days is never among `ignored_readings`,
+  even if the bill goes by area, or it's on the last day and the year's reading is used instead.
 - Replacing a bill without `month_weights` removes its weights.
 - While a statement is in force, changes to its bill and to that year's readings get 409. Tenancies
   and apartments can still be changed, but that only affects statements that are issued afterward.

@@ -42,6 +42,11 @@ Going on from there, Ann leaves on 30 April 2027, and Bob comes on 1 October. Th
 
 The weights matter where a reading is missing. With neither interim reading, Ann would owe 416.85 for use and Bob 283.15.
 
+### Before you issue a statement
+**Check the preview's `ignored_readings`.** A meter reader can't see a bill's period, so an interim reading with the wrong year or day is accepted, and the bill then ignores it. For a bill from July 2026 to June 2027, a move on 31 October 2026 has to be filed under 2027.
+
+The list has each interim reading of the building that's filed under the bill's year and dated outside its period, or filed under another year and dated inside it. An entry has `apartment_id`, `year`, `day` and `units`. It gives the first 200, by apartment id, then day, then year, and `ignored_count` says how many there are in all. Both are there even if the bill goes by area. If one was a mistake, send it again with the right year and day, or as the year's reading, and delete the wrong one.
+
 ## How a bill is divided
 1. `fixed_percent` of the bill, to the nearest cent, is divided by floor area. The rest is divided by use.
 2. If the year's reading is missing, an interim reading on the period's last day stands in for it, and the apartment counts as read in every step. Otherwise a missing reading is estimated from up to three apartments in the building that were read. A year's reading can't tell on which days the heat was used, so only some apartments are comparable:
@@ -76,7 +81,7 @@ Send `Authorization: Bearer TOKEN`. Money is in whole cents. Areas (m²), units 
 | Reader, manager | `PUT`, `DELETE /apartments/:id/readings/:year/:day` | `units`: the use from the start of that year's billing period to the end of `day`, which is in that year or the one before. A write of either kind that would make the year's readings fall gets 409, `readings_out_of_order` |
 | Reader, manager | `GET /buildings/:id/readings/:year` | Each apartment, with its reading or null, and its `interim` readings in order of date. A manager also gets `read_by` |
 | Manager | `POST`, `GET /buildings/:id/bills`; `PUT`, `DELETE /bills/:id` | `first_day`, `last_day`, `total_cents`, `fixed_percent`, `estimate_cap_percent`, and optionally `month_weights`: twelve whole numbers from 1 to 1,000, January first. A bill's year is that of its last day |
-| Manager | `GET /bills/:id/preview` | What the statement would say now |
+| Manager | `GET /bills/:id/preview` | What the statement would say now, with `ignored_readings` and `ignored_count` |
 | Manager | `POST`, `GET /bills/:id/statements` | Issues the statement, or lists those issued |
 | Manager | `GET /statements/:id` | Its summary, apartments and charges |
 | Manager | `POST /statements/:id/withdraw` | Cancels its charges, so that the bill can be corrected and issued again |
@@ -119,7 +124,7 @@ Those proofs start from the records that `draw_up` is given, and end at what it 
 - A bill has one statement in force, and neither a building's bills nor an apartment's tenancies overlap.
 
 **Only tested:**
-- Loading the right records, with the tenancies and interim readings in order of date, saving and showing what `draw_up` returns, the explanation's words, a tenant's own list and the vacancy totals. test/model.py compares all of those with a slow model, on random buildings over three years, with sales and withdrawals.
+- Loading the right records, with the tenancies and interim readings in order of date, saving and showing what `draw_up` returns, the explanation's words, a preview's ignored readings, a tenant's own list and the vacancy totals. test/model.py compares all of those with a slow model, on random buildings over three years, with sales and withdrawals.
 - Who may see and do what. src/privacy.tests also runs the server twice, with different hidden data, and compares what a tenant or a meter reader gets back from each route. It tries the two routes for interim readings only in a few forms, and doesn't compare how long a reply takes. NOTES.md says what each of them is allowed to learn.
 - Races, retries and crashes. That includes a statement showing its records as they were at one moment, a tenant's numbers staying the same, and a token ending for requests that are under way, apart from a read that's sent while the revocation is waiting (see REVIEWS.md). test/busy.py issues a large statement while another building is being read.
 - The largest statement. test/largest.py issues one of 366,000 charges and as many stretches, which takes about 25 seconds. Changes that wait for a statement each hold a database connection, so 13 or more of them at once hold up other callers until it's saved, unless SQL_POOL is raised from 16.

@@ -3,6 +3,7 @@ import error
 import format
 import json { Json }
 import sql { Row }
+import time { Date }
 import server/db { Page, Tx }
 import server/http { Created }
 import server/row
@@ -74,8 +75,7 @@ fn load_apartments(manager: Manager, edit tx: Tx, bill: Bill) -> List<Apartment>
   })
 }
 
-fn sheet_for(manager: Manager, edit tx: Tx, bill_id: Int) -> Sheet {
-  bill = error.found(tx.find<Bill>(access.bills(manager), bill_id))
+fn sheet_for(manager: Manager, edit tx: Tx, bill: Bill) -> Sheet {
   apartments = load_apartments(manager, edit tx, bill)
   if apartments.is_empty() {
     fail error.conflict("The building has no apartments to charge.", code: "no_apartments")
@@ -92,8 +92,36 @@ fn sheet_for(manager: Manager, edit tx: Tx, bill_id: Int) -> Sheet {
   sheet.draw_up(terms, apartments)
 }
 
-// Shows what a statement would say if it were issued now.
-fn preview(manager: Manager, edit tx: Tx, id: Int) -> Sheet { sheet_for(manager, edit tx, id) }
+data IgnoredReading is Json, Row { apartment_id: Int, year: Int, day: Date, units: Reading }
+
+// The interim readings that may have been meant for the bill, but have the wrong year or day for
+// it. One is dated in its own year or the one before, so only three years need to be searched.
+fn ignored_by(manager: Manager, bill: Bill) -> sql.Rows<IgnoredReading> {
+  """
+    select apartment_id, year, day, units from {access.interim_for_billing(manager)}
+    join {access.apartments(manager)} on apartment.id = interim_reading.apartment_id
+    where building_id = {bill.building_id} and year between {bill.year - 1} and {bill.year + 1}
+      and (year = {bill.year}) <> (day between {bill.first_day} and {bill.last_day})
+    """
+}
+
+data Preview is Json {
+  sheet: format.Flat<Sheet>,
+  ignored_readings: List<IgnoredReading>,
+  ignored_count: Int,
+}
+
+// Shows what a statement would say if it were issued now, and the readings that it would ignore.
+fn preview(manager: Manager, edit tx: Tx, id: Int) -> Preview {
+  bill = error.found(tx.find<Bill>(access.bills(manager), id))
+  ignored = ignored_by(manager, bill)
+  ignored_count = row.required(tx.one<Int>("select count(*) from {ignored} ignored"))
+  ignored_readings = tx.all<IgnoredReading>(
+    "select * from {ignored} ignored order by apartment_id, day, year limit 200"
+  )
+
+  Preview { sheet: format.Flat(sheet_for(manager, edit tx, bill)), ignored_readings, ignored_count }
+}
 
 data Heading is Row {
   id: Id<Statements>,
@@ -113,7 +141,7 @@ data NewCharge is Row { statement_id: Int, charge: ChargeLine }
 
 // Holds the bill, its building's readings and its apartments still until the commit. The tenancies
 // are then read by one query, so a statement shows all of the records as they were at one moment.
-fn lock_records(manager: Manager, edit tx: Tx, bill_id: Int) {
+fn lock_records(manager: Manager, edit tx: Tx, bill_id: Int) -> Bill {
   bill = error.found(tx.find_for_update<Bill>(access.bills(manager), bill_id))
 
   // Whoever changes a reading or adds an apartment takes this lock too.
@@ -121,6 +149,7 @@ fn lock_records(manager: Manager, edit tx: Tx, bill_id: Int) {
   _ = tx.all<Int>(
     "select id from {access.apartments(manager)} where building_id = {bill.building_id} for share"
   )
+  bill
 }
 
 // A tenant's charges are numbered in order of id, so they have to be committed in that order.
@@ -133,8 +162,8 @@ fn lock_tenants(manager: Manager, edit tx: Tx, charges: [ChargeLine]) {
 }
 
 fn issue(manager: Manager, edit tx: Tx, id: Int) -> Created<Heading> {
-  lock_records(manager, edit tx, id)
-  Sheet { summary, apartments, charges } = take sheet_for(manager, edit tx, id)
+  bill = lock_records(manager, edit tx, id)
+  Sheet { summary, apartments, charges } = take sheet_for(manager, edit tx, bill)
   lock_tenants(manager, edit tx, charges)
 
   statements = access.statements(manager)

@@ -63,6 +63,7 @@ with server():
     call("POST", "/buildings/1/bills", BILL)
     preview = timed("GET", "/bills/1/preview")
     assert [line["is_estimated"] for line in preview["apartments"]] == [True, False] * (APARTMENTS // 2)
+    assert (len(preview["ignored_readings"]), preview["ignored_count"]) == (200, 200 * 365)
     charges = preview["charges"]
     assert len(charges) == APARTMENTS * 366
     assert all(len(charge["stretches"]) == 1 for charge in charges)
