@@ -308,3 +308,22 @@ test "once a token is said to have ended, nothing more is saved with it" {
     })
   })
 }
+
+test "a read that's sent while its token's end is waiting for a statement gets 401" {
+  with_server(() => {
+    (bill, max) = (scenes.set_up_elm(), scenes.add_account("Max", "manager"))
+    last_year = added(post_bill(1, TestBill { first_day: "2025-01-01", last_day: "2025-12-31" }))
+    reads = ["/statements/{added(post_statement(last_year))}", "/buildings/1/apartments", "/owners"]
+    (holder, is_replaced) = (scenes.sign_in(max), each(false, true))
+    pause_first_bill(:drawn_up)
+    one_after_another(5, at => match at {
+      0 => _ = added(post_statement(bill, holder))
+      1 => if is_replaced {
+        expect scenes.sign_in(max).get("/owners").status() == 200
+      } else {
+        expect manager().delete("/accounts/{max}/token").status() == 204
+      }
+      else => expect holder.get(reads[at - 2]).status() == 401
+    })
+  })
+}
