@@ -327,3 +327,26 @@ test "a read that's sent while its token's end is waiting for a statement gets 4
     })
   })
 }
+
+// A request to each route that takes a token, including any that's added later.
+fn requests_with_token() -> List<(Text, Text)> {
+  scenarios.served_routes()
+    .filter(((_, pattern)) => pattern != "/healthz")
+    .map(((method, pattern)) => (method, scenarios.fill_in_path(pattern, ["1"])[0]))
+}
+
+test "no route serves a request that was sent after its token began to end" {
+  set_time_limit(120s)
+  with_server(() => {
+    _ = added(post_statement(scenes.set_up_elm()))
+    (max, ending) = (scenes.add_account("Max", "manager"), each("POST", "DELETE"))
+    for (method, path) in requests_with_token() {
+      holder = scenes.sign_in(max)
+      one_after_another(3, at => match at {
+        0 => save_slowly("update account set name = name where id = {max}")
+        1 => expect manager().call(ending, "/accounts/{max}/token", "").status() < 300
+        else => expect (method, path, holder.call(method, path, "").status()) == (method, path, 401)
+      })
+    }
+  })
+}
