@@ -350,3 +350,37 @@ test "no route serves a request that was sent after its token began to end" {
     }
   })
 }
+
+// Ends the account's token while a request that has it is held up in the database for two seconds.
+// Either the request gets 401, or the admin isn't answered until it has been worked out.
+fn end_token_during(request: (Text, Text), account: Int, ending: Str, hold_up: sql.Statement) {
+  (method, path) = request
+  holder = scenes.sign_in(account)
+  (_, (status, answered_at), ended_at) = tasks.all(
+    () => one_after_another(1, extra_pause: 2s, _ => save_slowly(hold_up)),
+    () => {
+      _ = tasks.sleep(400ms)
+      (holder.call(method, path, "").status(), Clock.monotonic())
+    },
+    () => {
+      _ = tasks.sleep(600ms)
+      expect manager().call(ending, "/accounts/{account}/token", "").status() < 300
+      Clock.monotonic()
+    },
+  )
+
+  // A reply may still be on its way.
+  if answered_at > ended_at + 100ms { expect (method, path, status) == (method, path, 401) }
+}
+
+test "a read that's held up in the database gets 401, unless its token's end waits for it" {
+  with_server(() => {
+    _ = added(post_statement(scenes.set_up_elm()))
+    (max, ann, ending) = (scenes.add_account("Max", "manager"), 2, each("POST", "DELETE"))
+    end_token_during(("GET", "/owners"), max, ending, "lock table owner")
+    end_token_during(("GET", "/accounts"), max, ending, "lock table account")
+    end_token_during(("GET", "/buildings"), max, ending, "lock table building")
+    end_token_during(("GET", "/vacancy-charges/2026"), max, ending, "lock table charge")
+    end_token_during(("GET", "/my/charges"), ann, ending, "lock table charge")
+  })
+}
