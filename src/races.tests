@@ -328,11 +328,13 @@ test "a read that's sent while its token's end is waiting for a statement gets 4
   })
 }
 
-// A request to each route that takes a token, including any that's added later.
+// A request to each route that takes a token, including any that's added later. Even a 404
+// tells the caller something, so they name either rows that exist or ones that don't.
 fn requests_with_token() -> List<(Text, Text)> {
+  id: Text = each("1", "99")
   scenarios.served_routes()
     .filter(((_, pattern)) => pattern != "/healthz")
-    .map(((method, pattern)) => (method, scenarios.fill_in_path(pattern, ["1"])[0]))
+    .map(((method, pattern)) => (method, scenarios.fill_in_path(pattern, [id])[0]))
 }
 
 test "no route serves a request that was sent after its token began to end" {
@@ -382,5 +384,20 @@ test "a read that's held up in the database gets 401, unless its token's end wai
     end_token_during(("GET", "/buildings"), max, ending, "lock table building")
     end_token_during(("GET", "/vacancy-charges/2026"), max, ending, "lock table charge")
     end_token_during(("GET", "/my/charges"), ann, ending, "lock table charge")
+  })
+}
+
+test "no route that's held up in the database answers once its token is said to have ended" {
+  set_time_limit(120s)
+  with_server(() => {
+    _ = added(post_statement(scenes.set_up_elm()))
+    (max, ending) = (scenes.add_account("Max", "manager"), each("POST", "DELETE"))
+
+    // Locking the accounts would hold up the admin too.
+    hold_up: sql.Statement = """
+      lock table owner, building, apartment, tenancy, reading, interim_reading, bill, statement,
+        statement_line, charge
+      """
+    for request in requests_with_token() { end_token_during(request, max, ending, hold_up) }
   })
 }
