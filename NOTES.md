@@ -33,6 +33,8 @@ Each has the answer that the program gives today.
 13. If my meter was read on the period's last day, my use isn't estimated.
 14. A preview counts every interim reading that its bill ignores, if it's filed under that year or
     dated in that period.
+15. Once I'm told that a token has ended, nothing more is read or saved with it. A reply that's
+    already worked out may still be on its way.
 
 ## Other rules
 - A building has one bill for each year. Its period is 1 to 366 days, and it may be issued before
@@ -83,7 +85,9 @@ Each has the answer that the program gives today.
 - A tenant sees the dates, use and cents of each stretch that they share in, even where it reaches
   beyond their tenancy, and sees no other stretch.
 - A tenant's charges are numbered from 1, and a withdrawn one leaves a gap. A number never changes.
-- Revoking or replacing a token waits for what's being done with it. Any other request gets 401.
+- Revoking or replacing a token waits for the changes that are being made with it, and for some
+  reads. A read that's under way gets 401 if the token has ended by the time that its reply is
+  worked out, and so does any later request.
 - A meter reader can tell that a year's statement is in force, since its readings are then refused.
 - The limits are 1,000 apartments in a building, an area of 1 to 10,000 m², a reading of 10,000,000
   units, a bill of 1,000,000,000.00, a name or a label of 200 characters, and 200 items on a page.

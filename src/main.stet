@@ -63,6 +63,7 @@ fn main() {
         request => access.sign_in(request, admin_token),
         refusals.respond,
         add_routes,
+        order: access.RecheckAfterRead {},
       )
     }
   })

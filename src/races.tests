@@ -401,3 +401,14 @@ test "no route that's held up in the database answers once its token is said to 
     for request in requests_with_token() { end_token_during(request, max, ending, hold_up) }
   })
 }
+
+test "a preview that takes minutes is answered if its token is still in force" {
+  with_server(() => {
+    (bill, max) = (scenes.set_up_elm(), scenes.add_account("Max", "manager"))
+    holder = scenes.sign_in(max).with_timeout(5m)
+    one_after_another(2, extra_pause: 2m, at => match at {
+      0 => save_slowly("lock table tenancy")
+      else => expect holder.get("/bills/{bill}/preview").status() == 200
+    })
+  })
+}

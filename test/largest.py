@@ -61,7 +61,8 @@ with server():
     assert [len(entry["interim"]) for entry in entries] == [730, 731] * 100
 
     call("POST", "/buildings/1/bills", BILL)
-    preview = timed("GET", "/bills/1/preview")
+    manager = call("POST", "/accounts", {"name": "Max", "role": "manager"})["id"]
+    preview = timed("GET", "/bills/1/preview", token=call("POST", f"/accounts/{manager}/token")["token"])
     assert [line["is_estimated"] for line in preview["apartments"]] == [True, False] * (APARTMENTS // 2)
     assert (len(preview["ignored_readings"]), preview["ignored_count"]) == (200, 200 * 365)
     charges = preview["charges"]
