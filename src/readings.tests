@@ -153,3 +153,23 @@ test "a statement freezes its building's interim readings for that year" {
     expect put_interim(manager(), elsewhere, "2026-04-30", "5").status() == 204
   })
 }
+
+test "a manager sees who sent an interim reading and when, and a reader only when" {
+  with_server(() => {
+    scenes.add_first_apartment()
+    (rex, max) = (scenes.add_account("Rex", "reader"), scenes.add_account("Max", "manager"))
+    reader = sign_in(rex)
+    for (account, client) in [(rex, reader), (max, sign_in(max))] {
+      scenarios.wait(1h)
+      expect put_interim(client, 1, "2026-12-31", "100").status() == 204
+
+      audited = manager().get("/buildings/1/readings/2026")
+      expect audited.int_at("items.0.interim.0.read_by") == account
+      expect audited.is_time_near("items.0.interim.0.submitted_at", 0s)
+
+      at = audited.json_at("items.0.interim.0.submitted_at")
+      expect reader.get("/buildings/1/readings/2026").json_at("items.0.interim")
+        == "[\{\"day\":\"2026-12-31\",\"units\":100.00,\"submitted_at\":{at}\}]"
+    }
+  })
+}
