@@ -42,6 +42,11 @@ test "a tenant can't tell anything about other tenants, owners, apartments' read
       expect_done(scenes.put_interim(manager(), 2, "2026-01-31", "100"))
       expect_done(scenes.put_interim(manager(), 1, "2026-06-30", "200"))
 
+      // Someone else read Cy's meter.
+      rex = sign_in(scenes.add_account("Rex", "reader"))
+      expect_done(scenes.put_interim(rex, 2, "2026-05-26", "400"))
+      expect_done(scenes.put_reading(rex, 2, "1000"))
+
       // Next door has another owner and no tenant, and the neighbors used each other's heat.
       expect_done(manager().put("/apartments/1", scenes.apartment_json(2, "Z", "50")))
       expect_done(manager().delete("/tenancies/1"))
@@ -109,6 +114,7 @@ test "a meter reader can't tell anything about tenants, owners or money" {
     token =
       manager().post("/accounts/{scenes.add_account("Ria", "reader")}/token", "").text_at("token")
     expect_done(scenes.put_reading(scenes.with_token("Ria", token), 1, "310"))
+    expect_done(scenes.put_interim(scenes.with_token("Ria", token), 1, "2026-04-30", "110"))
 
     // In one world, these days are outside the bill's period and the apartment has no tenant.
     expect_done(scenes.put_interim(rex, 3, "2026-01-15", "20"))

@@ -1,5 +1,5 @@
 import keys { KeyChecks }
-import server/scenarios
+import server/scenarios { Reply }
 import ./scenes { manager, put_interim, put_reading, sign_in, with_server }
 
 with scenarios
@@ -170,6 +170,56 @@ test "a manager sees who sent an interim reading and when, and a reader only whe
       at = audited.json_at("items.0.interim.0.submitted_at")
       expect reader.get("/buildings/1/readings/2026").json_at("items.0.interim")
         == "[\{\"day\":\"2026-12-31\",\"units\":100.00,\"submitted_at\":{at}\}]"
+    }
+  })
+}
+
+table Slot | path: Str {
+  for_year | "2026"
+  at_move  | "2026/2026-04-30"
+  at_end   | "2026/2026-12-31"
+}
+
+data Write { slot: Slot, is_by_reader: Bool, is_deletion: Bool }
+
+// Returns where the first apartment's list shows this reading, if it does.
+fn Slot.place_in(self, listed: Reply) -> Text? {
+  if self == :for_year {
+    return if listed.json_at("items.0.units") == "null" { none } else { "items.0" }
+  }
+
+  List
+    .filled_by(Size(listed.int_at("items.0.interim.size")), at => "items.0.interim.{at}")
+    .first_where(place => @path.ends_with(listed.text_at("{place}.day")))
+}
+
+test "every reading on record names whoever last sent it, and when" (writes: List<Write>) {
+  set_time_limit(120s)
+  with_server(() => {
+    scenes.add_first_apartment()
+    (rex, max) = (scenes.add_account("Rex", "reader"), scenes.add_account("Max", "manager"))
+    (reader, colleague) = (sign_in(rex), sign_in(max))
+    var sent = Map<Slot, (Int, Moment)>()
+    for write in writes {
+      scenarios.wait(1m)
+      (account, client) = if write.is_by_reader { (rex, reader) } else { (max, colleague) }
+      path = "/apartments/1/readings/{write.slot.path}"
+      if write.is_deletion {
+        expect (client.delete(path).status() == 204) == (sent.swap_remove(write.slot) is not none)
+      } else {
+        expect client.put(path, `{"units":100}`).status() == 204
+        sent[write.slot] = (account, Clock.now())
+      }
+
+      listed = manager().get("/buildings/1/readings/2026")
+      expect Slot.all.count(slot => slot.place_in(listed) is not none) == sent.size
+      for slot, (sender, at) in sent {
+        place = slot.place_in(listed) else panic("a reading that was sent is listed")
+        expect listed.int_at("{place}.read_by") == sender
+        expect listed.is_time_near("{place}.submitted_at", at - Clock.now())
+      }
+
+      expect not reader.get("/buildings/1/readings/2026").contains("read_by")
     }
   })
 }
