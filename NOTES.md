@@ -35,6 +35,7 @@ Each has the answer that the program gives today.
     dated in that period.
 15. Once I'm told that a token has ended, nothing more is read or saved with it. A reply that's
     already worked out may still be on its way.
+16. A meter reader never learns an account's id, and a tenant never learns who read a meter.
 
 ## Other rules
 - A building has one bill for each year. Its period is 1 to 366 days, and it may be issued before

@@ -361,5 +361,13 @@ pub Migrations is db.Schema {
       "add_charge_stretches",
       "alter table charge add column stretches jsonb not null default '[]'",
     ),
+    // Both are null for the readings from before this step, so neither has a default.
+    db.step(
+      "add_interim_sender",
+      """
+        alter table interim_reading
+          add column read_by bigint references account, add column submitted_at timestamptz
+        """,
+    ),
   ]
 }

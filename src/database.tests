@@ -208,3 +208,32 @@ test "an upgrade ends a token that was stored for the admin, and no other" {
       .contains("admin_has_no_stored_token")
   })
 }
+
+test "an upgrade names nobody for an old interim reading, and leaves its statement as it was" {
+  before = database.Migrations.steps[..30]  // up to add_charge_stretches
+  records: Sql = """
+    insert into owner (name) values ('Olga');
+    insert into building (name) values ('Elm');
+    insert into apartment (building_id, owner_id, label, area) values (1, 1, 'A', 50);
+    insert into interim_reading values (1, 2026, '2026-12-31', 100);
+    insert into bill
+      (building_id, first_day, last_day, total_cents, fixed_percent, estimate_cap_percent)
+    values (1, '2026-01-01', '2026-12-31', 1000, 30, 25);
+    with saved as (
+      insert into statement (bill_id, issued_by, first_day, last_day, total_cents, fixed_percent,
+        estimate_cap_percent, fixed_cents, variable_cents, total_area, estimated_area, total_units)
+      values (1, 1, '2026-01-01', '2026-12-31', 1000, 30, 25, 300, 700, 50, 0, 100)
+    ), line as (insert into statement_line values (1, 1, 'A', 50, 100, false, '\{}', 300, 700))
+    insert into charge (statement_id, apartment_id, owner_id, days, fixed_cents, variable_cents,
+      total_cents, stretches)
+    values (1, 1, 1, 365, 300, 700, 1000, '[\{"first_day": "2026-01-01", "last_day": "2026-12-31",
+      "units": 100, "is_estimated": false, "stretch_cents": 700, "days": 365,
+      "variable_cents": 700}]')
+    """
+  test_db.run(main.main, before, inserts: [records], () => {
+    expect scenes.shown(1) == json.decode<Sheet>(manager().get("/bills/1/preview").body)
+    expect manager().get("/buildings/1/readings/2026").json_at("items.0.interim")
+      == `[{"day":"2026-12-31","units":100.00,"read_by":null,"submitted_at":null}]`
+    expect scenes.put_interim(manager(), 1, "2026-12-31", "99").text_at("code") == "already_issued"
+  })
+}

@@ -210,7 +210,7 @@ test "an interim reading on the last day stands in for the year's, until that's 
 
     listed = manager().get("/buildings/1/readings/2026")
     expect listed.json_at("items.0.units") == "null"
-    expect listed.json_at("items.0.interim") == `[{"day":"2026-12-31","units":2000.00}]`
+    expect scenes.first_interim(listed) == `[{"day":"2026-12-31","units":2000.00}]`
 
     scenes.withdraw(1)
     expect scenes.put_reading(manager(), 1, "2100").status() == 204

@@ -11,10 +11,13 @@ import ./access { Bearer, Door, Reader }
 import ./estimates { Reading }
 import ./inputs { Day, Paging, Year }
 import ./property { Building }
-import ./stretches { Interim }
 
 pub fn add_routes(edit router: http.Router<Bearer>) {
-  router.query("GET /buildings/:id/readings/:year", list_readings)
+  // The largest page has two years of daily readings for each of 200 apartments.
+  router.with(http.Options { cpu: 2s }, group => {
+    group.query("GET /buildings/:id/readings/:year", list_readings)
+  })
+
   router.change("PUT /apartments/:id/readings/:year", submit_reading)
   router.change("DELETE /apartments/:id/readings/:year", delete_reading)
   router.change("PUT /apartments/:id/readings/:year/:day", submit_interim)
@@ -29,38 +32,47 @@ data EntryRow is Row {
   submitted_at: Moment?,
 }
 
-// `read_by` is left out for a meter reader, since an account's id counts the tenants' accounts too.
+data InterimRow is Row {
+  apartment_id: Int,
+  day: Date,
+  units: Reading,
+  read_by: Int?,
+  submitted_at: Moment?,
+}
+
 data Entry {
   apartment_id: Int,
   label: Text,
   units: Reading?,
   read_by: Int??,
   submitted_at: Moment?,
-  interim: List<Interim>,
+  interim: List<InterimEntry>,
 }
 
-Entry is Json { writes_null = true }
+data InterimEntry { day: Date, units: Reading, read_by: Int??, submitted_at: Moment? }
 
-fn EntryRow.shown_to(self, reader: Reader, take interim: List<Interim>) -> Entry {
+Entry is Json { writes_null = true }
+InterimEntry is Json { writes_null = true }
+
+// `read_by` is left out for a meter reader, since an account's id counts the tenants' accounts too.
+fn sender_shown_to(reader: Reader, read_by: Int?) -> Int?? {
+  if reader.is_manager { some(read_by) } else { none }
+}
+
+fn EntryRow.shown_to(self, reader: Reader, interim: [InterimRow]) -> Entry {
   Entry {
     apartment_id: @apartment_id,
     label: @label,
     units: @units,
-    read_by: if reader.is_manager { some(@read_by) } else { none },
+    read_by: sender_shown_to(reader, @read_by),
     submitted_at: @submitted_at,
-    interim,
+    interim: interim.map(row => InterimEntry {
+      day: row.day,
+      units: row.units,
+      read_by: sender_shown_to(reader, row.read_by),
+      submitted_at: row.submitted_at,
+    }),
   }
-}
-
-pub data InterimRow is Row { apartment_id: Int, interim: Interim }
-
-pub fn by_apartment(rows: [InterimRow]) -> Map<Int, List<Interim>> {
-  var grouped = Map<Int, List<Interim>>()
-  for row in rows {
-    grouped.get_or_insert(row.apartment_id, []).push(row.interim)
-  }
-
-  grouped
 }
 
 // Lists every apartment, so that a reader sees which are still to be read.
@@ -74,10 +86,11 @@ fn list_readings(reader: Reader, edit tx: Tx, id: Int, year: Year, paging: Pagin
     """
   page = tx.page<EntryRow>(entries, "apartment_id", paging.page())
   ids = page.items.map(entry => entry.apartment_id)
-  var interim = by_apartment(tx.all<InterimRow>("""
+  var interim = tx.all<InterimRow>("""
     select * from {access.interim_readings(reader)}
     where apartment_id = any({ids}) and year = {year} order by apartment_id, day
-    """))
+    """)
+    .group_by(row => row.apartment_id)
 
   items = page.items.map(entry => {
     entry.shown_to(reader, interim.swap_remove(entry.apartment_id) else [])
@@ -115,9 +128,11 @@ fn interim_day(day: Date, year: Year) -> Day {
 fn submit_interim(reader: Reader, edit tx: Tx, id: Int, year: Year, day: Date, new: NewReading) {
   _ = error.found(tx.find<Door>(access.doors(reader), id))
   tx.execute("""
-    insert into {access.interim_readings(reader)} (apartment_id, year, day, units)
-    values ({id}, {year}, {interim_day(day, year)}, {new.units})
-    on conflict (apartment_id, year, day) do update set units = excluded.units
+    insert into {access.interim_readings(reader)}
+      (apartment_id, year, day, units, read_by, submitted_at)
+    values ({id}, {year}, {interim_day(day, year)}, {new.units}, {reader.account_id}, now())
+    on conflict (apartment_id, year, day) do update
+    set units = excluded.units, read_by = excluded.read_by, submitted_at = now()
     """)
 }
 

@@ -59,7 +59,7 @@ test "a reader submits, corrects and removes interim readings, which are listed 
 
     listed = reader.get("/buildings/1/readings/2026?limit=1")
     expect listed.json_at("items.0.units") == "null"
-    expect listed.json_at("items.0.interim")
+    expect scenes.first_interim(listed)
       == `[{"day":"2026-04-30","units":600.00},{"day":"2026-09-30","units":640.50}]`
 
     expect reader.delete("/apartments/1/readings/2026/2026-04-30").status() == 204
@@ -68,11 +68,11 @@ test "a reader submits, corrects and removes interim readings, which are listed 
       ("2026", `[{"day":"2026-09-30","units":640.50}]`),
       ("2027", `[{"day":"2026-04-30","units":7000.00}]`),
     ] {
-      expect reader.get("/buildings/1/readings/{list}").json_at("items.0.interim") == interim
+      expect scenes.first_interim(reader.get("/buildings/1/readings/{list}")) == interim
     }
 
     next_page = reader.get("/buildings/1/readings/2026?after={listed.text_at("next")}")
-    expect next_page.json_at("items.0.interim") == `[{"day":"2026-04-30","units":9000.00}]`
+    expect scenes.first_interim(next_page) == `[{"day":"2026-04-30","units":9000.00}]`
     expect manager().delete("/apartments/2").status() == 409
   })
 }

@@ -6,6 +6,7 @@ import server/db { Schema }
 import server/scenarios { Reply, TestClient, as_user }
 import server/test_db
 import ./database
+import ./estimates { Reading }
 import ./main
 import ./sheet { Sheet }
 
@@ -89,6 +90,13 @@ pub fn put_interim(
 ) -> Reply {
   client.put("/apartments/{apartment}/readings/{year}/{day}", "\{\"units\":{units}\}")
 }
+
+// The first apartment's interim readings in a list, as JSON with just their days and units.
+pub fn first_interim(listed: Reply) -> Text {
+  json.encode(json.decode<List<DayAndUnits>>(listed.json_at("items.0.interim")))
+}
+
+data DayAndUnits is Json { day: Text, units: Reading }
 
 // ## Bills
 

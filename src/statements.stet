@@ -16,8 +16,8 @@ import ./estimates { Area, Reading }
 import ./inputs { Paging }
 import ./occupancy { Period, Tenancy }
 import ./property { Building }
-import ./readings { InterimRow }
 import ./sheet { ApartmentLine, ChargeLine, Sheet, Summary }
+import ./stretches { Interim }
 
 // The largest statement has a charge for each day of each of a thousand apartments.
 const whole_statement = http.Options { cpu: 10s, time_limit: 3m }
@@ -34,6 +34,7 @@ pub fn add_routes(edit router: http.Router<Bearer>) {
 }
 
 data ApartmentRow is Row { id: Int, owner_id: Int, label: Text, area: Area, units: Reading? }
+data InterimRow is Row { apartment_id: Int, interim: Interim }
 data TenancyRow is Row { apartment_id: Int, tenancy: Tenancy }
 
 // Ties for a leftover cent go by these three orders, so a bill always divides the same way.
@@ -46,12 +47,15 @@ fn load_apartments(manager: Manager, edit tx: Tx, bill: Bill) -> List<Apartment>
     order by apartment.id
     """)
 
-  var interim = readings.by_apartment(tx.all<InterimRow>("""
+  var interim = Map<Int, List<Interim>>()
+  for found in tx.all<InterimRow>("""
     select interim_reading.* from {access.interim_for_billing(manager)}
     join {apartments} on apartment.id = interim_reading.apartment_id
     where interim_reading.year = {bill.year}
     order by interim_reading.apartment_id, interim_reading.day
-    """))
+    """) {
+    interim.get_or_insert(found.apartment_id, []).push(found.interim)
+  }
 
   var tenancies = Map<Int, List<Tenancy>>()
   for found in tx.all<TenancyRow>("""

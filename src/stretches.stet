@@ -2,7 +2,6 @@
 // stretch used and costs.
 part proofs/stretches
 
-import json { Json }
 import sql { Row }
 import time { Date }
 import ./estimates { Reading, Units }
@@ -11,7 +10,7 @@ import ./occupancy { Period, Tenancy, days_covered, weight_covered }
 import ./seasons { MonthWeights, weight_of_days }
 
 // `units` is the use from the start of the billing period to the end of `day`.
-pub data Interim is Json, Row { day: Date, units: Reading }
+pub data Interim is Row { day: Date, units: Reading }
 
 // The readings that end a stretch. One outside the period, or on its last day, doesn't.
 pub spec fn cuts_of(interim: [Interim], period: Period) -> [Interim] {

@@ -41,11 +41,11 @@ with server():
         select id, {tenant}, date '2024-01-01' + n, date '2024-01-01' + n
         from apartment, generate_series(1, 365) n;
         alter table interim_reading disable trigger user;
-        insert into interim_reading (apartment_id, year, day, units)
-        select id, 2024, date '2023-12-31' + n, 27000 * n
+        insert into interim_reading (apartment_id, year, day, units, read_by, submitted_at)
+        select id, 2024, date '2023-12-31' + n, 27000 * n, case when id <= 200 then 1 end, now()
         from apartment, generate_series(1, 366) n where n < 366 or id % 2 = 0;
-        insert into interim_reading (apartment_id, year, day, units)
-        select id, 2024, date '2024-01-01' - n, 0
+        insert into interim_reading (apartment_id, year, day, units, read_by, submitted_at)
+        select id, 2024, date '2024-01-01' - n, 0, 1, now()
         from apartment, generate_series(1, 365) n where id <= 200;
         alter table interim_reading enable trigger user;
         """)
@@ -59,6 +59,7 @@ with server():
     timed("PUT", "/apartments/2/readings/2024/2024-12-31", body={"units": 10_000_000})
     entries = timed("GET", "/buildings/1/readings/2024?limit=200")["items"]
     assert [len(entry["interim"]) for entry in entries] == [730, 731] * 100
+    assert all(each["read_by"] and each["submitted_at"] for entry in entries for each in entry["interim"])
 
     call("POST", "/buildings/1/bills", BILL)
     manager = call("POST", "/accounts", {"name": "Max", "role": "manager"})["id"]
