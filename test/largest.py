@@ -28,10 +28,13 @@ with server():
     # Half of the apartments are estimated. Each has a new tenancy every day, and one vacant day.
     # Each is also read every day, and those on the first page for the year before too. The estimated
     # ones miss the last day, and for half of the others that reading stands in for the year's.
-    # The tenancies don't overlap and the readings don't fall, and
+    # The tenancies don't overlap, the readings don't fall and every id exists, and
     # checking that for each would take longer than all the rest.
     sql(f"""
-        alter table tenancy drop constraint tenancies_never_overlap;
+        alter table tenancy drop constraint tenancies_never_overlap,
+          drop constraint tenancy_apartment_id_fkey, drop constraint tenancy_tenant_id_fkey;
+        alter table interim_reading drop constraint interim_reading_apartment_id_fkey,
+          drop constraint interim_reading_read_by_fkey;
         insert into apartment (building_id, owner_id, label, area)
         select 1, 1, rpad(n::text, 200, 'x'), 10000 - n * 7919 % 9999
         from generate_series(1, {APARTMENTS}) n;
@@ -42,7 +45,7 @@ with server():
         from apartment, generate_series(1, 365) n;
         alter table interim_reading disable trigger user;
         insert into interim_reading (apartment_id, year, day, units, read_by, submitted_at)
-        select id, 2024, date '2023-12-31' + n, 27000 * n, case when id <= 200 then 1 end, now()
+        select id, 2024, date '2023-12-31' + n, 27000 * n, 1, now()
         from apartment, generate_series(1, 366) n where n < 366 or id % 2 = 0;
         insert into interim_reading (apartment_id, year, day, units, read_by, submitted_at)
         select id, 2024, date '2024-01-01' - n, 0, 1, now()
