@@ -37,7 +37,7 @@ def server():
                 call("GET", "/owners")
                 break
             time.sleep(0.1)
-        yield
+        yield process
     except BaseException:
         print("".join(open("log").readlines()[-20:]))
         raise
