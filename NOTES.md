@@ -1,13 +1,7 @@
 # Notes
 
 ## Open questions about the spec
-Each has the answer that the program gives today.
-
-1. **May the seasons take an estimate above twice the highest reading that it came from?** They
-   could, where the comparables were lived in during warmer months. Beside neighbors who came for
-   May to September and read 110, a tenant from January to April would be estimated at 530. Rule 7
-   forbids that, and the ticket on seasonal estimates doesn't lift it, so the estimate stops at 220.
-   The others then carry the rest of that apartment's heating.
+None.
 
 ## Rules that must always hold
 1. The charges on a statement add up to the bill, to the cent, and none is negative.

@@ -60,6 +60,8 @@ The list has each interim reading of the building that's filed under the bill's 
    If the apartment has interim readings, only its last stretch (step 5) is estimated. That's the estimate above, times the weight of its lived days in that stretch, over the weight of all its lived days, rounded in the same way. If it had no tenant, every day counts. Its `units` is that plus the use of its earlier stretches. It still counts wholly toward the cap, and is nobody's comparable.
 
    **A limit:** an apartment that had a tenant is estimated only for its lived days, so one that was let briefly can come out below an empty one, and the others then carry its heating. Beside two that were let all year and read 1,000 and 1,200, and an empty one that read 300, all of one size, it's 300 if it stood empty and 3.01 if it was let for a day, on a bill without weights. Reading its meter avoids that.
+
+   **Another limit:** comparables are chosen by their number of days, whatever the season, so a winter tenant can be estimated from summer lets, even at zero. Beside neighbors who came for May to September and read 110, a tenant from January to April stops at 220, where the weights alone would give 530. If those read 0, the estimate is 0. The others then carry that apartment's heating. Reading its meter avoids that too.
 3. The whole bill is divided by area if the unread apartments have more than `estimate_cap_percent` of it (`estimates_over_cap`), if one that had a tenant has nothing to estimate from (`nothing_to_compare`), or if all use is zero (`no_use`). The statement has that `area_only_reason`, and an `explanation` in words.
 4. An apartment's fixed share is divided by days, with the vacant days going to its owner.
 5. Interim readings cut an apartment's period into stretches. Those outside the period are ignored, and one on its last day makes no cut. Its variable share is divided among its stretches by their use. A stretch's tenants divide its cents by the weight of their days in it, and the owner pays only for a stretch that had no tenant on any day. A day weighs its month's weight divided by that month's days, and without `month_weights` all days weigh the same.

@@ -1,5 +1,5 @@
 // Whole bills whose estimates follow the seasons, through the server. Each is 10,000.00 with 30%
-// fixed, for apartments A to D. A has no reading for the year.
+// fixed, for apartments A to D, or to E. A has no reading for the year.
 import keys { KeyChecks }
 import server/scenarios
 import ./estimates { Units }
@@ -33,7 +33,7 @@ const summer = let("2026-05-01", "2026-09-30")
 fn settle(bill: TestBill, flats: [Flat], year: Int = 2026) -> Sheet {
   (building, owner) = (scenes.add_building("Elm"), scenes.add_owner("Olga"))
   for at, flat in flats {
-    id = added(scenes.post_apartment(building, owner, "ABCD"[at..at + 1], "{flat.area}"))
+    id = added(scenes.post_apartment(building, owner, "ABCDE"[at..at + 1], "{flat.area}"))
     for (first_day, last_day) in flat.lets {
       _ = added(scenes.post_tenancy(id, scenes.add_account("Ann", "tenant"), first_day, last_day))
     }
@@ -169,5 +169,13 @@ test "a vacant last stretch is estimated at zero, but still needs comparables" {
     expect issued.apartments[0].units == units
     expect issued.summary.area_only_reason == if units is none { :nothing_to_compare } else { none }
     expect issued.charges[1].owner_id == 1 and issued.charges[1].variable_cents == 0
+  })
+}
+
+test "a winter tenant is estimated at zero from summer lets that used nothing" {
+  with_server(() => {
+    neighbor = Flat { ..summer, reading: 0 }
+    expect estimate(settle(weighted, [winter, neighbor, neighbor, neighbor, usual]))
+      == (0, [2, 3, 4])
   })
 }
