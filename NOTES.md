@@ -64,7 +64,8 @@ None.
   and apartments can still be changed, but that only affects statements that are issued afterward.
 - While a statement is being issued, changes to its bill and to its building's readings and
   apartments wait for it. So does another statement that charges one of the same tenants.
-- If a copy of the server freezes during a request, others may wait 30 seconds for what it locked.
+- If the server freezes or loses its connection while issuing a statement of over 100 apartments, a
+  retry or a change to that building may be held up or get 503 for 30 seconds.
 - A withdrawn statement stays on record for managers. Tenants no longer see it, and vacancy totals
   leave it out.
 - A bill that has had a statement can't be deleted, and nor can an apartment that has a tenancy, a

@@ -49,10 +49,6 @@ fn main() {
   // A large statement takes seconds, and a serializable transaction that long loses to every other
   // write. So a change has to lock the rows that it relies on, unless a constraint covers them.
   var opened = db.open_from_settings(db.all_read_committed())
-
-  // The largest statement is worked out between two SQL statements, which on a busy machine takes
-  // longer than the default of 3 s.
-  opened.idle_transaction_timeout = 30s
   opened.migrate<database.Migrations>()
 
   // Up to four cores serve requests. They share what's created above, and the database's

@@ -37,6 +37,15 @@ data ApartmentRow is Row { id: Int, owner_id: Int, label: Text, area: Area, unit
 data InterimRow is Row { apartment_id: Int, interim: Interim }
 data TenancyRow is Row { apartment_id: Int, tenancy: Tenancy }
 
+// The database ends a transaction that's idle for 3 s, and a busy machine can take longer than that
+// to work out a large statement. Small ones keep that limit, since it's also how soon a lost
+// connection lets go of its locks.
+fn allow_time_for(edit tx: Tx, apartments: Int) {
+  if apartments > 100 {
+    _ = tx.one<Text>("select set_config('idle_in_transaction_session_timeout', '30s', true)")
+  }
+}
+
 // Ties for a leftover cent go by these three orders, so a bill always divides the same way.
 fn load_apartments(manager: Manager, edit tx: Tx, bill: Bill) -> List<Apartment> {
   apartments = access.apartments(manager).where("building_id = {bill.building_id}")
@@ -46,6 +55,7 @@ fn load_apartments(manager: Manager, edit tx: Tx, bill: Bill) -> List<Apartment>
       on reading.apartment_id = apartment.id and reading.year = {bill.year}
     order by apartment.id
     """)
+  allow_time_for(edit tx, rows.size)
 
   var interim = Map<Int, List<Interim>>()
   for found in tx.all<InterimRow>("""

@@ -1,5 +1,5 @@
 #!/usr/bin/env python3
-"""Issues a statement while the server stands still for five seconds between two SQL statements.
+"""Issues a full building's statement while the server stands still for five seconds in the middle.
 
 That's how the database sees a slow or busy machine that's working out the largest statement.
 """
@@ -12,7 +12,10 @@ from support import call, server, sql
 with server() as process, ThreadPoolExecutor() as pool:
     call("POST", "/owners", {"name": "Olga"})
     call("POST", "/buildings", {"name": "Elm"})
-    call("POST", "/buildings/1/apartments", {"owner_id": 1, "label": "A", "area": 50})
+    sql("""
+        insert into apartment (building_id, owner_id, label, area)
+        select 1, 1, n::text, 50 from generate_series(1, 1000) n
+        """)
     call("POST", "/buildings/1/bills", {
         "first_day": "2026-01-01", "last_day": "2026-12-31", "total_cents": 100_000,
         "fixed_percent": 30, "estimate_cap_percent": 25,
