@@ -217,7 +217,7 @@ fn comparables(meter: Meter, building: [Meter]) -> List<Meter> {
 }
 
 // Comparables are chosen by plain days, so the seasons could scale a summer's reading up to many
-// times itself. Rule 7 in NOTES.md allows only twice.
+// times itself. Rule 6 in NOTES.md allows only twice.
 fn scale(meter: Meter, others: [Meter]) -> Units {
   proved require not others.is_empty() and every other in others { other.can_stand_for(meter) }
   claim is_scaled_from(result.units, meter, others)

@@ -156,7 +156,7 @@ test "a summer's readings are never more than doubled for a winter tenant" {
   with_server(() => {
     neighbor = Flat { ..summer, reading: 110 }
 
-    // By weight alone it would be 530, but rule 7 in NOTES.md has to hold.
+    // By weight alone it would be 530, but rule 6 in NOTES.md has to hold.
     expect estimate(settle(weighted, [winter, neighbor, neighbor, neighbor])) == (220, [2, 3, 4])
   })
 }
