@@ -1,4 +1,5 @@
 import time { Date }
+import ./dates { date }
 
 const year = Period {
   first_day: Date { year: 2026, month: 1, day: 1 },
@@ -67,7 +68,7 @@ test "an empty apartment's fixed charge goes to its owner" {
 test "only an interim reading on the period's very last day stands in for the year's" {
   (day, expected) =
     each<(Str, Reading?)>(("2026-12-30", none), ("2026-12-31", 700), ("2027-01-01", none))
-  interim = Interim { day: Date.parse(day) else panic("that's a date"), units: 700 }
+  interim = Interim { day: date(day), units: 700 }
   flat = Apartment { ..let(1, 50, none), interim: [interim] }
   expect flat.final_reading(year) == expected
   expect Apartment { ..flat, reading: 800 }.final_reading(year) == 800

@@ -4,6 +4,7 @@ import json
 import keys { KeyChecks }
 import time { Date }
 import server/scenarios { Reply }
+import ./dates { date }
 import ./estimates { Units }
 import ./scenes { TestBill, added, manager, post_tenancy, with_server }
 import ./sheet { Sheet }
@@ -21,8 +22,6 @@ const july_to_june = TestBill {
 // Their accounts.
 const ann = 2
 const bob = 3
-
-fn date(text: Str) -> Date { Date.parse(text) else panic("that's a date") }
 
 // Ann had A throughout, and it's unread.
 fn set_up(bill: TestBill = july_to_june) {

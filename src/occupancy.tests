@@ -1,4 +1,4 @@
-fn date(text: Str) -> Date { Date.parse(text) else panic("that's a date") }
+import ./dates { date }
 
 fn year(number: Int) -> Period {
   Period { first_day: date("{number}-01-01"), last_day: date("{number}-12-31") }
