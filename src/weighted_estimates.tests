@@ -1,68 +1,23 @@
-// Whole bills whose estimates follow the seasons, through the server. Each is 10,000.00 with 30%
-// fixed, for apartments A to D, or to E. A has no reading for the year.
+// Whole bills whose estimates follow the month weights, through the server. A has no reading for
+// the year.
 import keys { KeyChecks }
 import server/scenarios
 import ./estimates { Units }
-import ./scenes { TestBill, added, issue, manager, with_server }
-import ./sheet { Sheet }
+import ./flats { Flat, beside_usual, empty, estimate_for, let, plain, settle, usual, weighted }
+import ./scenes { TestBill, with_server }
 
 with scenarios
 with Keys, KeyChecks = scenes.secrets()
 
-const plain = TestBill { total_cents: 1_000_000 }
-const weighted = TestBill { ..plain, month_weights: scenes.month_weights }
-
-// Each tenancy is a first and a last day, and each interim reading is a day and its units.
-data Flat {
-  area: Int = 50,
-  lets: List<(Text, Text)> = [("2020-01-01", "2030-12-31")],
-  interim: List<(Text, Int)> = [],
-  reading: Int? = 1000,
-}
-
-const usual = Flat {}
-
-fn let(first_day: Str, last_day: Str, reading: Int? = none) -> Flat {
-  Flat { lets: [(first_day, last_day)], reading }
-}
-
-const winter = let("2020-01-01", "2026-04-30")
-const summer = let("2026-05-01", "2026-09-30")
-
-// Adds the apartments, with ids from 1, and issues their bill.
-fn settle(bill: TestBill, flats: [Flat], year: Int = 2026) -> Sheet {
-  (building, owner) = (scenes.add_building("Elm"), scenes.add_owner("Olga"))
-  for at, flat in flats {
-    id = added(scenes.post_apartment(building, owner, "ABCDE"[at..at + 1], "{flat.area}"))
-    for (first_day, last_day) in flat.lets {
-      _ = added(scenes.post_tenancy(id, scenes.add_account("Ann", "tenant"), first_day, last_day))
-    }
-
-    for (day, units) in flat.interim {
-      expect scenes.put_interim(manager(), id, day, "{units}", year).status() == 204
-    }
-
-    if flat.reading is some(units) {
-      expect scenes.put_reading(manager(), id, "{units}", year).status() == 204
-    }
-  }
-
-  issue(added(scenes.post_bill(building, bill)))
-}
-
-// Returns A's estimate, and the ids of those that it came from.
-fn estimate(sheet: Sheet) -> (Units?, List<Int>) {
-  line = sheet.apartments[0]
-  expect line.is_estimated and sheet.summary.area_only_reason is none
-  (line.units, line.compared_with)
-}
+const winter = let("2020-01-01", "2026-04-30", reading: none)
+const summer = let("2026-05-01", "2026-09-30", reading: none)
 
 test "a winter tenant is estimated by the weight of their days, if the bill has weights" {
   with_server(() => {
     (bill, units, cents) =
       each<(TestBill, Units, Int)>((weighted, 530, 105_099), (plain, 328.77, 69_136))
-    issued = settle(bill, [winter, usual, usual, usual])
-    expect estimate(issued) == (units, [2, 3, 4])
+    issued = settle(bill, beside_usual(winter))
+    expect estimate_for("A", issued) == (units, [2, 3, 4])
     expect issued.charges[..2].map(charge => (Int(charge.fixed_cents), Int(charge.variable_cents)))
       == [(24_658, cents), (50_342, 0)]
   })
@@ -70,8 +25,8 @@ test "a winter tenant is estimated by the weight of their days, if the bill has 
 
 test "a summer tenant is estimated at less, although they stayed for longer" {
   with_server(() => {
-    issued = settle(weighted, [summer, usual, usual, usual])
-    expect estimate(issued) == (110, [2, 3, 4])
+    issued = settle(weighted, beside_usual(summer))
+    expect estimate_for("A", issued) == (110, [2, 3, 4])
     expect issued.charges[0].variable_cents == 24_759
   })
 }
@@ -79,13 +34,13 @@ test "a summer tenant is estimated at less, although they stayed for longer" {
 test "each comparable counts by its own area and lived weight" {
   with_server(() => {
     issued = settle(weighted, [
-      Flat { ..let("2026-10-15", "2030-12-31"), area: 60 },
+      let("2026-10-15", "2030-12-31", reading: none, area: 60),
       let("2026-09-01", "2030-12-31", reading: 420),
       Flat { area: 80, reading: 1500 },
       Flat { area: 70, reading: 1100 },
     ])
 
-    expect estimate(issued) == (346.23, [2, 4, 3])
+    expect estimate_for("A", issued) == (346.23, [2, 4, 3])
     expect issued.apartments[0].variable_cents == 71_998
   })
 }
@@ -93,13 +48,13 @@ test "each comparable counts by its own area and lived weight" {
 test "an interim reading replaces part of a seasonal estimate" {
   with_server(() => {
     moved = Flat {
-      lets: [("2020-01-01", "2026-04-30"), ("2026-10-01", "2030-12-31")],
+      tenancies: [("2020-01-01", "2026-04-30"), ("2026-10-01", "2030-12-31")],
       interim: [("2026-04-30", 600)],
       reading: none,
     }
 
-    issued = settle(weighted, [moved, usual, usual, usual])
-    expect estimate(issued) == (960, [2, 3, 4])
+    issued = settle(weighted, beside_usual(moved))
+    expect estimate_for("A", issued) == (960, [2, 3, 4])
     expect issued.charges[..2].map(charge => Int(charge.variable_cents)) == [106_061, 63_636]
     expect issued.charges[1].stretches.value.map(share => (share.units.units, share.is_estimated))
       == [(36_000, true)]
@@ -108,23 +63,23 @@ test "an interim reading replaces part of a seasonal estimate" {
 
 test "the seasons make no difference to an apartment that was let all year" {
   with_server(() => {
-    issued = settle(each(plain, weighted), [Flat { reading: none }, usual, usual, usual])
-    expect estimate(issued) == (1000, [2, 3, 4])
+    issued = settle(each(plain, weighted), beside_usual(Flat { reading: none }))
+    expect estimate_for("A", issued) == (1000, [2, 3, 4])
   })
 }
 
 test "nor do they to one that stood empty" {
   with_server(() => {
-    (unread, other) = (Flat { lets: [], reading: none }, Flat { lets: [], reading: 300 })
-    expect estimate(settle(each(plain, weighted), [unread, other, usual, usual])) == (300, [2])
+    issued = settle(each(plain, weighted), [empty(none), empty(300), usual, usual])
+    expect estimate_for("A", issued) == (300, [2])
   })
 }
 
 test "lived days are weighed by the calendar, in a period that spans a leap February" {
   with_server(() => {
     bill = TestBill { ..weighted, first_day: "2027-07-01", last_day: "2028-06-30" }
-    issued = settle(bill, [let("2020-01-01", "2028-02-14"), usual, usual, usual], year: 2028)
-    expect estimate(issued) == (658.41, [2, 3, 4])
+    issued = settle(bill, beside_usual(let("2020-01-01", "2028-02-14", reading: none)))
+    expect estimate_for("A", issued) == (658.41, [2, 3, 4])
     expect issued.charges[0].variable_cents == 125_980
   })
 }
@@ -133,7 +88,7 @@ test "an apartment that was read on the last day is a comparable, and isn't coun
   with_server(() => {
     read_at_the_end = Flat { interim: [("2026-12-31", 1600)], reading: none }
     issued = settle(weighted, [winter, read_at_the_end, usual, usual])
-    expect estimate(issued) == (636, [2, 3, 4])
+    expect estimate_for("A", issued) == (636, [2, 3, 4])
     expect issued.summary.estimated_area == 50
   })
 }
@@ -148,7 +103,7 @@ test "month weights never change which apartments are compared, or their order" 
       Flat { ..summer, reading: 110 },
     ])
 
-    expect estimate(issued).1 == [4, 3]
+    expect estimate_for("A", issued).1 == [4, 3]
   })
 }
 
@@ -157,14 +112,15 @@ test "a summer's readings are never more than doubled for a winter tenant" {
     neighbor = Flat { ..summer, reading: 110 }
 
     // By weight alone it would be 530, but rule 6 in NOTES.md has to hold.
-    expect estimate(settle(weighted, [winter, neighbor, neighbor, neighbor])) == (220, [2, 3, 4])
+    issued = settle(weighted, [winter, neighbor, neighbor, neighbor])
+    expect estimate_for("A", issued) == (220, [2, 3, 4])
   })
 }
 
 test "a vacant last stretch is estimated at zero, but still needs comparables" {
   with_server(() => {
     left = Flat { ..winter, interim: [("2026-04-30", 600)] }
-    (neighbor, units) = each<(Flat, Units?)>((usual, 600), (Flat { lets: [] }, none))
+    (neighbor, units) = each<(Flat, Units?)>((usual, 600), (empty(1000), none))
     issued = settle(weighted, [left, neighbor, neighbor, neighbor])
     expect issued.apartments[0].units == units
     expect issued.summary.area_only_reason == if units is none { :nothing_to_compare } else { none }
@@ -175,7 +131,7 @@ test "a vacant last stretch is estimated at zero, but still needs comparables" {
 test "a winter tenant is estimated at zero from summer lets that used nothing" {
   with_server(() => {
     neighbor = Flat { ..summer, reading: 0 }
-    expect estimate(settle(weighted, [winter, neighbor, neighbor, neighbor, usual]))
-      == (0, [2, 3, 4])
+    issued = settle(weighted, [winter, neighbor, neighbor, neighbor, usual])
+    expect estimate_for("A", issued) == (0, [2, 3, 4])
   })
 }
