@@ -1,45 +1,23 @@
-// The interim readings that a preview lists as ignored. The bill is 10,000.00 with 30% fixed, for
-// apartments A to D of 50 m² each. B, C and D were let throughout and read 1,000.
+// The interim readings that a preview lists as ignored.
 import json
 import keys { KeyChecks }
 import time { Date }
 import server/scenarios { Reply }
 import ./dates { date }
 import ./estimates { Units }
-import ./scenes { TestBill, added, manager, post_tenancy, with_server }
+import ./flats { Flat, ann, beside_usual, let, set_up, usual, weighted }
+import ./scenes { TestBill, added, manager, with_server }
 import ./sheet { Sheet }
 
 with scenarios
 with Keys, KeyChecks = scenes.secrets()
 
-const july_to_june = TestBill {
-  first_day: "2026-07-01",
-  last_day: "2027-06-30",
-  total_cents: 1_000_000,
-  month_weights: scenes.month_weights,
-}
+const july_to_june = TestBill { ..weighted, first_day: "2026-07-01", last_day: "2027-06-30" }
 
-// Their accounts.
-const ann = 2
-const bob = 3
+// Ann had A throughout, and it has no reading for the year.
+const a_is_unread = beside_usual(let("2026-07-01", none, reading: none))
 
-// Ann had A throughout, and it's unread.
-fn set_up(bill: TestBill = july_to_june) {
-  scenes.add_first_apartment()
-  expect (scenes.add_account("Ann", "tenant"), scenes.add_account("Bob", "tenant")) == (ann, bob)
-  _ = added(post_tenancy(1, ann, bill.first_day))
-  for label in ["B", "C", "D"] {
-    id = added(scenes.post_apartment(1, 1, label, "50"))
-    _ = added(post_tenancy(id, bob, bill.first_day))
-    expect scenes.put_reading(manager(), id, "1000", date(bill.last_day).year).status() == 204
-  }
-
-  _ = added(scenes.post_bill(1, bill))
-}
-
-fn read_for_year(units: Int) {
-  expect scenes.put_reading(manager(), 1, "{units}", year: 2027).status() == 204
-}
+const all_are_read = beside_usual(usual)
 
 fn read_on(day: Str, year: Int, units: Int = 0, apartment: Int = 1) {
   expect scenes.put_interim(manager(), apartment, day, "{units}", year).status() == 204
@@ -57,11 +35,8 @@ fn ignored_in(previewed: Reply) -> List<Text> {
 
 test "a move's reading under the wrong year is listed until it's deleted" {
   with_server(() => {
-    set_up()
-    left = scenes.tenancy_json(ann, "2026-07-01", "2026-10-31")
-    expect manager().put("/tenancies/1", left).status() == 200
-    _ = added(post_tenancy(1, bob, "2026-11-01"))
-    read_for_year(1000)
+    handed_over = Flat { tenancies: [("2026-07-01", "2026-10-31"), ("2026-11-01", none)] }
+    _ = set_up(july_to_june, beside_usual(handed_over))
 
     for (year, cents) in [(2026, 23_800), (2027, 3500)] {
       read_on("2026-10-31", year, 20)
@@ -79,14 +54,14 @@ test "a move's reading under the wrong year is listed until it's deleted" {
 
 test "a reading that's a day late is listed in the preview, and nowhere on the statement" {
   with_server(() => {
-    set_up()
+    _ = set_up(july_to_june, a_is_unread)
     read_on("2027-07-01", 2027, 400)
     estimated = preview()
     expect estimated.json_at("apartments.0.units") == "1000.00"
     expect estimated.int_at("apartments.0.variable_cents") == 175_000
     expect ignored_in(estimated) == ["1: 2027-07-01 under 2027"]
 
-    read_for_year(400)
+    expect scenes.put_reading(manager(), 1, "400", year: 2027).status() == 204
     expect preview().int_at("apartments.0.variable_cents") == 82_353
     expect ignored_in(preview()) == ["1: 2027-07-01 under 2027"]
 
@@ -101,8 +76,7 @@ test "a reading that's a day late is listed in the preview, and nowhere on the s
 
 test "just the building's readings that have the bill's year or its days, but not both, are listed" {
   with_server(() => {
-    set_up()
-    read_for_year(1000)
+    _ = set_up(july_to_june, all_are_read)
     elsewhere = added(scenes.post_apartment(scenes.add_building("Oak"), 1, "A", "50"))
     for (day, year) in [
       ("2026-06-30", 2026),
@@ -124,8 +98,7 @@ test "just the building's readings that have the bill's year or its days, but no
 
 test "a preview lists the first 200 ignored readings, and counts them all" {
   with_server(() => {
-    set_up()
-    read_for_year(1000)
+    _ = set_up(july_to_june, all_are_read)
     for day in date("2027-01-01").through(date("2027-06-30")) { read_on("{day}", 2028) }
     for day in date("2027-07-01").through(date("2027-07-20")) { read_on("{day}", 2027) }
 
@@ -137,7 +110,7 @@ test "a preview lists the first 200 ignored readings, and counts them all" {
 
 test "ignored readings are listed by apartment and then by day, even if the bill goes by area" {
   with_server(() => {
-    set_up(TestBill { ..july_to_june, estimate_cap_percent: 0 })
+    _ = set_up(TestBill { ..july_to_june, estimate_cap_percent: 0 }, a_is_unread)
     expect preview().text_at("summary.area_only_reason") == "estimates_over_cap"
     expect preview().json_at("ignored_readings") == "[]" and preview().int_at("ignored_count") == 0
 
@@ -172,7 +145,8 @@ test "a reading that has the bill's year or one of its days is either used or li
       ("9999-01-01", "9999-12-31"),
     )
 
-    set_up(TestBill { ..july_to_june, first_day, last_day })
+    (unread, read) = (let(first_day, none, reading: none), let(first_day, none, reading: 1000))
+    _ = set_up(TestBill { ..weighted, first_day, last_day }, [unread, read, read, read])
     (first, last) = (date(first_day), date(last_day))
     near_ends = [first, last].flat_map(end => [-1, 0, 1].filter_map(days => end.plus_days(days)))
 

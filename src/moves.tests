@@ -1,57 +1,16 @@
-// Whole bills with a move, through the server. Each is 10,000.00 with 30% fixed, for apartments A
-// to D of 50 m² each. B, C and D were let throughout and read 1,000, and the moves are in A.
+// Whole bills with a move in apartment A, through the server.
 import json
 import keys { KeyChecks }
 import server/scenarios
+import ./flats { Flat, ann, beside_usual, bob, plain, set_up, settle, weighted }
 import ./scenes { TestBill, added, manager, post_statement, shown, with_server }
 import ./sheet { ChargeLine, Sheet }
 
 with scenarios
 with Keys, KeyChecks = scenes.secrets()
 
-const plain = TestBill { total_cents: 1_000_000 }
-const weighted = TestBill { ..plain, month_weights: scenes.month_weights }
-
-// Their accounts.
-const ann = 2
-const bob = 3
-
-// What happened in A. Each interim reading is a day and its units.
-data Move {
-  ann_leaves: Text? = "2026-04-30",
-  bob_comes: Text = "2026-05-01",
-  interim: List<(Text, Int)> = [],
-  reading: Int? = 1000,
-  year: Int = 2026,
-}
-
-fn set_up(bill: TestBill, move: Move) {
-  scenes.add_first_apartment()
-  expect (scenes.add_account("Ann", "tenant"), scenes.add_account("Bob", "tenant")) == (ann, bob)
-  if move.ann_leaves is some(day) { _ = added(scenes.post_tenancy(1, ann, "2020-01-01", day)) }
-  _ = added(scenes.post_tenancy(1, bob, move.bob_comes))
-  for (day, units) in move.interim {
-    expect scenes.put_interim(manager(), 1, day, "{units}", move.year).status() == 204
-  }
-
-  if move.reading is some(units) {
-    expect scenes.put_reading(manager(), 1, "{units}", move.year).status() == 204
-  }
-
-  neighbor = scenes.add_account("Cy", "tenant")
-  for label in ["B", "C", "D"] {
-    id = added(scenes.post_apartment(1, 1, label, "50"))
-    _ = added(scenes.post_tenancy(id, neighbor, "2020-01-01"))
-    expect scenes.put_reading(manager(), id, "1000", move.year).status() == 204
-  }
-
-  _ = added(scenes.post_bill(1, bill))
-}
-
-fn settle(bill: TestBill, move: Move) -> Sheet {
-  set_up(bill, move)
-  scenes.issue(1)
-}
+// Ann left on 30 April, and Bob came the next day.
+const handed_over = Flat { tenancies: [("2020-01-01", "2026-04-30"), ("2026-05-01", none)] }
 
 // What each of A's charges pays for use.
 fn for_use(sheet: Sheet) -> List<Int> {
@@ -69,7 +28,7 @@ fn stretches_of(charge: ChargeLine) -> List<Text> {
 test "with no interim reading, tenants share the year by their days, or by the seasons" {
   with_server(() => {
     (bill, anns, bobs) = each((plain, 57_534, 117_466), (weighted, 92_750, 82_250))
-    issued = settle(bill, Move {})
+    issued = settle(bill, beside_usual(handed_over))
     expect for_use(issued) == [anns, bobs]
     expect issued.charges[..2].map(charge => Int(charge.fixed_cents)) == [24_658, 50_342]
 
@@ -79,14 +38,14 @@ test "with no interim reading, tenants share the year by their days, or by the s
   })
 }
 
-const with_gap = Move {
-  bob_comes: "2026-10-01",
+const with_gap = Flat {
+  tenancies: [("2020-01-01", "2026-04-30"), ("2026-10-01", none)],
   interim: [("2026-04-30", 600), ("2026-09-30", 640)],
 }
 
 test "with a reading at each move, tenants pay for their own use and the owner for the gap" {
   with_server(() => {
-    issued = settle(weighted, with_gap)
+    issued = settle(weighted, beside_usual(with_gap))
     expect for_use(issued) == [105_000, 63_000, 7000]
     expect stretches_of(issued.charges[2])
       == ["2026-05-01 to 2026-09-30, 40.00 read: 7000 of 7000 for 153 days"]
@@ -99,7 +58,7 @@ test "with a reading at each move, tenants pay for their own use and the owner f
 
 test "a gap that wasn't read at its end is part of the next tenant's stretch" {
   with_server(() => {
-    issued = settle(weighted, Move { ..with_gap, interim: [("2026-04-30", 600)] })
+    issued = settle(weighted, beside_usual(Flat { ..with_gap, interim: [("2026-04-30", 600)] }))
     expect for_use(issued) == [105_000, 70_000, 0]
     expect stretches_of(issued.charges[2]).is_empty()
   })
@@ -107,14 +66,13 @@ test "a gap that wasn't read at its end is part of the next tenant's stretch" {
 
 test "a tenant of one day pays only for that day, if the meter was read before it" {
   with_server(() => {
-    move = Move {
-      ann_leaves: none,
-      bob_comes: "2026-12-31",
+    one_day = Flat {
+      tenancies: [("2026-12-31", none)],
       interim: [("2026-12-30", 396)],
       reading: 400,
     }
 
-    issued = settle(plain, move)
+    issued = settle(plain, beside_usual(one_day))
     expect issued.apartments[0].variable_cents == 82_353
     expect for_use(issued) == [824, 81_529]
   })
@@ -122,7 +80,7 @@ test "a tenant of one day pays only for that day, if the meter was read before i
 
 test "if the meter was read late, both tenants share the first stretch" {
   with_server(() => {
-    issued = settle(weighted, Move { interim: [("2026-05-10", 600)] })
+    issued = settle(weighted, beside_usual(Flat { ..handed_over, interim: [("2026-05-10", 600)] }))
     expect for_use(issued) == [102_504, 72_496]
     expect stretches_of(issued.charges[1]) == [
       "2026-01-01 to 2026-05-10, 600.00 read: 2496 of 105000 for 10 days",
@@ -131,25 +89,23 @@ test "if the meter was read late, both tenants share the first stretch" {
   })
 }
 
-test "the seasons follow the calendar, and a reading outside the period or on its last day is ignored" {
+test "the seasons follow the calendar, and a reading outside the period or on its last day makes no cut" {
   with_server(() => {
     bill = TestBill { ..weighted, first_day: "2027-07-01", last_day: "2028-06-30" }
-    issued = settle(bill, Move {
-      ann_leaves: "2028-02-14",
-      bob_comes: "2028-02-15",
+    issued = settle(bill, beside_usual(Flat {
+      tenancies: [("2020-01-01", "2028-02-14"), ("2028-02-15", none)],
       interim: [("2027-06-30", 5), ("2028-06-30", 990)],
-      year: 2028,
-    })
+    }))
 
     expect for_use(issued) == [115_222, 59_778]
   })
 }
 
-const unread = Move { interim: [("2026-04-30", 2500)], reading: none }
+const unread = Flat { ..handed_over, interim: [("2026-04-30", 2500)], reading: none }
 
 test "with no reading for the year, only the last stretch is estimated" {
   with_server(() => {
-    issued = settle(weighted, unread)
+    issued = settle(weighted, beside_usual(unread))
     line = issued.apartments[0]
     expect line.units == 2970 and line.is_estimated and line.variable_cents == 348_241
     expect line.compared_with == [2, 3, 4]
@@ -161,12 +117,14 @@ test "with no reading for the year, only the last stretch is estimated" {
 }
 
 test "without weights, the last stretch is estimated by its days" {
-  with_server(() => { expect settle(plain, unread).apartments[0].units == 3171.23 })
+  with_server(() => {
+    expect settle(plain, beside_usual(unread)).apartments[0].units == 3171.23
+  })
 }
 
 test "an apartment that has only interim readings counts wholly toward the cap" {
   with_server(() => {
-    issued = settle(TestBill { ..weighted, estimate_cap_percent: 24 }, unread)
+    issued = settle(TestBill { ..weighted, estimate_cap_percent: 24 }, beside_usual(unread))
     expect issued.summary.area_only_reason == :estimates_over_cap
     expect issued.charges[..2].map(charge => charge.total_cents) == [82_192, 167_808]
     expect issued.charges.all(charge => stretches_of(charge).is_empty())
@@ -175,7 +133,7 @@ test "an apartment that has only interim readings counts wholly toward the cap" 
 
 test "an apartment that has only interim readings is nobody's comparable, and needs its own" {
   with_server(() => {
-    set_up(TestBill { ..weighted, estimate_cap_percent: 100 }, unread)
+    _ = set_up(TestBill { ..weighted, estimate_cap_percent: 100 }, beside_usual(unread))
     for id in 2..=4 {
       expect manager().delete("/apartments/{id}/readings/2026").status() == 204
     }
@@ -186,16 +144,16 @@ test "an apartment that has only interim readings is nobody's comparable, and ne
   })
 }
 
-const read_at_the_end = Move {
-  ann_leaves: none,
-  bob_comes: "2026-01-01",
+const read_at_the_end = Flat {
+  tenancies: [("2026-01-01", none)],
   interim: [("2026-12-31", 2000)],
   reading: none,
 }
 
 test "an interim reading on the last day stands in for the year's, until that's submitted" {
   with_server(() => {
-    issued = settle(TestBill { ..each(plain, weighted), estimate_cap_percent: 0 }, read_at_the_end)
+    bill = TestBill { ..each(plain, weighted), estimate_cap_percent: 0 }
+    issued = settle(bill, beside_usual(read_at_the_end))
     expect issued.summary.area_only_reason is none and issued.summary.estimated_area == 0
     line = issued.apartments[0]
     expect line.units == 2000 and line.variable_cents == 280_000
@@ -203,7 +161,7 @@ test "an interim reading on the last day stands in for the year's, until that's 
     expect stretches_of(issued.charges[0])
       == ["2026-01-01 to 2026-12-31, 2000.00 read: 280000 of 280000 for 365 days"]
 
-    own = scenes.sign_in(bob).get("/my/charges")
+    own = scenes.sign_in(ann).get("/my/charges")
     expect own.json_at("items.0.apartment.units") == "2000.00"
     expect own.json_at("items.0.apartment.is_estimated") == "false"
     expect own.json_at("items.0.stretches.0.is_estimated") == "false"
@@ -221,7 +179,7 @@ test "an interim reading on the last day stands in for the year's, until that's 
 
 test "a reading on the last day that's filed under the next year stands in for nothing" {
   with_server(() => {
-    set_up(weighted, Move { reading: none })
+    _ = set_up(weighted, beside_usual(Flat { ..handed_over, reading: none }))
     expect scenes.put_interim(manager(), 1, "2026-12-31", "5", year: 2027).status() == 204
     line = shown(added(post_statement(1))).apartments[0]
     expect line.is_estimated and line.units == 1000
@@ -230,7 +188,7 @@ test "a reading on the last day that's filed under the next year stands in for n
 
 test "a tenant sees their own stretches, and no others" {
   with_server(() => {
-    _ = settle(weighted, with_gap)
+    _ = settle(weighted, beside_usual(with_gap))
     own = scenes.sign_in(bob).get("/my/charges")
     expect own.json_at("items.0.stretches")
       == `[{"first_day":"2026-10-01","last_day":"2026-12-31","units":360.00,"is_estimated":false,"stretch_cents":63000,"days":92,"variable_cents":63000}]`
@@ -240,7 +198,7 @@ test "a tenant sees their own stretches, and no others" {
 
 test "a withdrawn statement keeps its own weights and stretches when the records are corrected" {
   with_server(() => {
-    issued = settle(weighted, with_gap)
+    issued = settle(weighted, beside_usual(with_gap))
     for statuses in [[409, 409, 409, 409], [204, 204, 204, 200]] {
       corrected = TestBill { ..plain, month_weights: List.filled(12, 1) }
       expect statuses == [
