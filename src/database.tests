@@ -129,6 +129,40 @@ test "nothing can be added to a statement later, even if it costs nothing" {
   })
 }
 
+test "the database itself refuses to alter a statement" {
+  with_server(() => {
+    _ = added(post_statement(scenes.set_up_elm()))
+    free = scenes.TestBill { first_day: "2025-01-01", last_day: "2025-12-31", total_cents: 0 }
+    _ = added(post_statement(added(scenes.post_bill(1, free))))
+
+    expect outcome("update charge set tenant_id = 3 where tenant_id = 2")
+      .contains("charge_is_final")
+    expect outcome("delete from charge").contains("charge_is_kept")
+    expect outcome("update statement_line set units = 1").contains("line_is_final")
+    expect outcome("update statement set explanation = 'none'")
+      .contains("statement_is_only_withdrawn")
+    expect outcome("""
+      update statement set withdrawn_at = now(), month_weights = array_fill(1, array[12])
+      """)
+      .contains("statement_weights_are_final")
+    expect outcome("""
+      insert into charge
+        (statement_id, apartment_id, owner_id, days, fixed_cents, variable_cents, total_cents)
+      values (1, 1, 1, 1, 1, 0, 1)
+      """)
+      .contains("charges_make_up_lines")
+
+    // The second statement's charges are all zero, so it would add up without one of them.
+    expect outcome("delete from charge where statement_id = 2 and tenant_id = 2")
+      .contains("charge_is_kept")
+
+    expect outcome("update statement set withdrawn_at = now()") == "it was saved"
+    expect test_db.rows("select id from statement where withdrawn_at is not null").size == 2
+    expect outcome("update statement set withdrawn_at = null")
+      .contains("statement_is_only_withdrawn")
+  })
+}
+
 fn add_reading(apartment: Int, year: Int) -> Text {
   outcome("insert into reading values ({apartment}, {year}, 5, 1)")
 }

@@ -197,43 +197,3 @@ test "a reading or a correction that races the statement is either on it or refu
     expect (statuses[2], shown.int_at("summary.total_cents")) is (200, 5) | (409, 100_000)
   })
 }
-
-// Returns what the log would say about a write that the database refuses.
-fn refusal(write: sql.Statement) -> Text {
-  _ = db.execute(write) catch e { return e.operator_message() }
-  "it was saved"
-}
-
-test "the database itself refuses to alter a statement" {
-  with_server(() => {
-    _ = added(post_statement(scenes.set_up_elm()))
-    free = TestBill { first_day: "2025-01-01", last_day: "2025-12-31", total_cents: 0 }
-    _ = added(post_statement(added(post_bill(1, free))))
-    with db.Pool = db.new_pool(), db.Db = test_db.of_scene() {
-      expect refusal("update charge set tenant_id = 3 where tenant_id = 2")
-        .contains("charge_is_final")
-      expect refusal("delete from charge").contains("charge_is_kept")
-      expect refusal("update statement_line set units = 1").contains("line_is_final")
-      expect refusal("update statement set explanation = 'none'")
-        .contains("statement_is_only_withdrawn")
-      expect refusal("""
-        update statement set withdrawn_at = now(), month_weights = array_fill(1, array[12])
-        """)
-        .contains("statement_weights_are_final")
-      expect refusal("""
-        insert into charge
-          (statement_id, apartment_id, owner_id, days, fixed_cents, variable_cents, total_cents)
-        values (1, 1, 1, 1, 1, 0, 1)
-        """)
-        .contains("charges_make_up_lines")
-
-      // The second statement's charges are all zero, so it would add up without one of them.
-      expect refusal("delete from charge where statement_id = 2 and tenant_id = 2")
-        .contains("charge_is_kept")
-
-      expect db.execute("update statement set withdrawn_at = now()") == 2
-      expect refusal("update statement set withdrawn_at = null")
-        .contains("statement_is_only_withdrawn")
-    }
-  })
-}
