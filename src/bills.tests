@@ -1,5 +1,6 @@
 import keys { KeyChecks }
 import server/scenarios
+import ./flats
 import ./scenes { TestBill, added, manager, post_bill, with_server }
 
 with scenarios
@@ -31,6 +32,18 @@ test "a building has one bill a year, and no day is on two of them" {
     expect post_bill(elm, bill_for("2026-06-30", "2027-06-29")).text_at("code") == "bill_overlaps"
     expect post_bill(elm, bill_for("2026-07-01", "2027-06-30")).status() == 201
     expect post_bill(oak).status() == 201
+  })
+}
+
+test "a correction can't make two bills overlap" {
+  with_server(() => {
+    _ = added(post_bill(scenes.add_building("Elm")))
+    id = added(post_bill(1, bill_for("2027-01-01", "2027-12-31")))
+    before = manager().get("/buildings/1/bills").body
+
+    refusal = manager().put("/bills/{id}", json.encode(bill_for("2026-12-31", "2027-12-30")))
+    expect refusal.status() == 409 and refusal.text_at("code") == "bill_overlaps"
+    expect manager().get("/buildings/1/bills").body == before
   })
 }
 
@@ -101,5 +114,18 @@ test "only a manager enters or deletes a bill" {
       expect client.post("/buildings/1/bills", next).status() == 403
       expect client.delete("/bills/{id}").status() == 403
     }
+  })
+}
+
+test "only a manager changes a bill's month weights" {
+  with_server(() => {
+    id = added(post_bill(scenes.add_building("Elm"), flats.weighted))
+    before = manager().get("/buildings/1/bills").body
+
+    level = json.encode(TestBill { ..flats.weighted, month_weights: List.filled(12, 1) })
+    client = scenes.sign_in(scenes.add_account("Ann", each("tenant", "reader")))
+    expect client.put("/bills/{id}", level).status() == 403
+    expect manager().get("/buildings/1/bills").body == before
+    expect manager().put("/bills/{id}", level).status() == 200
   })
 }

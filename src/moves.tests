@@ -56,6 +56,16 @@ test "with a reading at each move, tenants pay for their own use and the owner f
   })
 }
 
+test "a reading on the day of moving in gives the new tenant all of the vacancy's heating" {
+  with_server(() => {
+    read_late = Flat { ..with_gap, interim: [("2026-04-30", 600), ("2026-10-01", 640)] }
+    issued = settle(weighted, beside_usual(read_late))
+    expect for_use(issued) == [105_000, 70_000, 0]
+    expect stretches_of(issued.charges[1])[0]
+      == "2026-05-01 to 2026-10-01, 40.00 read: 7000 of 7000 for 1 days"
+  })
+}
+
 test "a gap that wasn't read at its end is part of the next tenant's stretch" {
   with_server(() => {
     issued = settle(weighted, beside_usual(Flat { ..with_gap, interim: [("2026-04-30", 600)] }))

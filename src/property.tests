@@ -33,3 +33,31 @@ test "an apartment needs a building, an owner, a label of its own and a possible
     }
   })
 }
+
+test "an apartment's correction is checked as a new one is" {
+  with_server(() => {
+    scenes.add_first_apartment()
+    _ = scenes.added(post_apartment(1, 1, "B", "50"))
+    before = manager().get("/buildings/1/apartments").body
+
+    taken = manager().put("/apartments/1", apartment_json(1, "B", "50"))
+    expect taken.status() == 409 and taken.text_at("code") == "label_taken"
+    unowned = manager().put("/apartments/1", apartment_json(99, "A", "50"))
+    expect unowned.status() == 400 and unowned.text_at("field") == "owner_id"
+    expect manager().get("/buildings/1/apartments").body == before
+  })
+}
+
+test "a name or a label has up to 200 characters, however many bytes they take" {
+  with_server(() => {
+    (longest, too_long) = ("é".repeat(200), "é".repeat(201))
+    _ = scenes.added(
+      post_apartment(scenes.add_building("Elm"), scenes.add_owner(longest), longest, "50")
+    )
+
+    owner = manager().post("/owners", json.object().put("name", too_long).finish())
+    expect owner.status() == 400 and owner.text_at("field") == "name"
+    apartment = post_apartment(1, 1, too_long, "50")
+    expect apartment.status() == 400 and apartment.text_at("field") == "label"
+  })
+}

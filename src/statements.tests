@@ -3,6 +3,7 @@ import keys { KeyChecks }
 import tasks
 import server/scenarios { Reply, kill, start, wait }
 import server/test_db
+import ./flats { Flat, beside_usual, weighted }
 import ./scenes { TestBill, added, post_statement, manager, post_bill, with_server }
 import ./sheet { ChargeLine }
 
@@ -149,6 +150,51 @@ test "a withdrawn statement stays on record, and its bill can be corrected and i
     expect listed.json_at("items.1.withdrawn_at") == "null"
     expect post_statement(bill).text_at("code") == "already_issued"
     expect manager().post("/statements/99/withdraw", "").status() == 404
+  })
+}
+
+test "an apartment that's added later is on an earlier year's bill, once that's issued again" {
+  with_server(() => {
+    first = flats.settle(weighted, beside_usual(Flat { reading: 200 }))
+    expect first.charges[0].total_cents == 118_750
+
+    owner = scenes.add_owner("E's owner")
+    _ = added(scenes.post_apartment(1, owner, "E", "70"))
+    expect scenes.shown(1) == first
+
+    scenes.withdraw(1)
+    second = scenes.issue(1)
+    expect second.summary.area_only_reason == :estimates_over_cap
+    expect second.charges.map(charge => charge.total_cents)
+      == [185_185, 185_185, 185_185, 185_185, 259_260]
+    expect second.charges[4].owner_id == owner
+  })
+}
+
+test "an apartment or a bill that has been on a statement can't be deleted, even once it's withdrawn" {
+  with_server(() => {
+    bill = flats.set_up(weighted, beside_usual(flats.empty(1000)))
+    expect manager().delete("/apartments/1").status() == 409  // It has a reading.
+
+    scenes.withdraw(added(post_statement(bill)))
+    expect manager().delete("/apartments/1/readings/2026").status() == 204
+    expect manager().delete("/apartments/1").status() == 409
+    expect manager().delete("/bills/{bill}").status() == 409
+  })
+}
+
+test "a manager can make a colleague's token, and issue in that name after being shut out" {
+  with_server(() => {
+    bill = flats.set_up(weighted, beside_usual(flats.usual))
+    (max, mia) = (scenes.add_account("Max", "manager"), scenes.add_account("Mia", "manager"))
+    (as_max, mias_own) = (scenes.sign_in(max), scenes.sign_in(mia))
+    as_mia = scenes.with_token("Mia", as_max.post("/accounts/{mia}/token", "").text_at("token"))
+    expect mias_own.get("/owners").status() == 401
+    expect post_statement(bill, as_max).int_at("issued_by") == max
+
+    scenes.withdraw(1)
+    expect manager().delete("/accounts/{max}/token").status() == 204
+    expect post_statement(bill, as_mia).int_at("issued_by") == mia
   })
 }
 

@@ -39,6 +39,19 @@ test "a tenancy needs an apartment, a tenant and possible dates" {
   })
 }
 
+test "a tenancy's correction needs a tenant too" {
+  with_server(() => {
+    scenes.add_first_apartment()
+    (ann, reader) = (scenes.add_account("Ann", "tenant"), scenes.add_account("Rex", "reader"))
+    id = added(post_tenancy(1, ann, "2026-01-01"))
+    before = manager().get("/apartments/1/tenancies").body
+
+    refusal = manager().put("/tenancies/{id}", tenancy_json(reader, "2026-01-01"))
+    expect refusal.status() == 400 and refusal.text_at("field") == "tenant_id"
+    expect manager().get("/apartments/1/tenancies").body == before
+  })
+}
+
 test "when an apartment is let twice at once, only one tenancy is saved" {
   with_server(() => {
     scenes.add_first_apartment()

@@ -27,14 +27,14 @@ def sql(statement):
 
 
 @contextlib.contextmanager
-def server():
+def server(token=TOKEN):
     process = subprocess.Popen(
-        [os.environ["PROGRAM"]], env={**os.environ, "ADMIN_TOKEN": TOKEN}, stderr=open("log", "w")
+        [os.environ["PROGRAM"]], env={**os.environ, "ADMIN_TOKEN": token}, stderr=open("log", "w")
     )
     try:
         for _ in range(600):
             with contextlib.suppress(OSError):
-                call("GET", "/owners")
+                call("GET", "/owners", token=token)
                 break
             time.sleep(0.1)
         yield process
