@@ -1,4 +1,5 @@
-// Scenes in which something happens while a statement is being issued.
+// Scenes in which changes to the records race with a statement, or with each other. Those in which
+// a token ends are in ended_tokens.tests.
 import json
 import keys { KeyChecks }
 import sql
@@ -6,41 +7,11 @@ import tasks
 import server/db { Tx }
 import server/scenarios { TestClient }
 import server/test_db
+import ./pauses { Stage, one_after_another, pause, pause_first_bill, save_slowly }
 import ./scenes { TestBill, added, manager, post_apartment, post_bill, post_statement, with_server }
 
 with scenarios
 with Keys, KeyChecks = scenes.secrets()
-
-// Starts each of the actors a little after the last. A pause ends a while after all have begun.
-fn one_after_another(actors: Int, extra_pause: Duration = 0s, act: concurrent fn(Int)) {
-  tasks.each_index(actors + 1, at => {
-    _ = tasks.sleep(200ms * at)
-    if at > 0 { return act(at - 1) }
-
-    var nothing = ()
-    with db.Pool = db.new_pool(), db.Db = test_db.of_scene() {
-      db.long_snapshot(edit nothing, (tx, _) => {
-        _ = tx.one<Text>("select pg_advisory_xact_lock(0)::text")
-        _ = tasks.sleep(200ms * (actors + 1) + extra_pause)
-      })
-    }
-  })
-}
-
-// A transaction can't sleep, so it waits for the lock above.
-fn pause(edit tx: Tx) {
-  _ = tx.one<Text>("select pg_advisory_xact_lock_shared(0)::text")
-}
-
-// Saves a write as psql would, and pauses before its commit.
-fn save_slowly(write: sql.Statement) {
-  with db.Pool = db.new_pool(), db.Db = test_db.of_scene() {
-    db.read_committed(tx => {
-      tx.execute(write)
-      pause(edit tx)
-    })
-  }
-}
 
 test "a reading that another program is saving doesn't slip past a statement" {
   with_server(() => {
@@ -53,28 +24,6 @@ test "a reading that another program is saving doesn't slip past a statement" {
     id = manager().get("/bills/{bill}/statements").int_at("items.0.id")
     expect manager().get("/statements/{id}").json_at("apartments.2.units") == "700.00"
   })
-}
-
-// Where issuing the first bill's statement pauses: once it has read the records, or saved it all.
-type Stage = drawn_up | saved
-
-fn pause_first_bill(stage: Stage) {
-  with db.Pool = db.new_pool(), db.Db = test_db.of_scene() {
-    _ = db.execute("""
-      create function pause() returns trigger language plpgsql
-      as 'begin perform pg_advisory_xact_lock_shared(0); return new; end'
-      """)
-    _ = db.execute(match stage {
-      :drawn_up => """
-        create trigger pause before insert on statement
-        for each row when (new.bill_id = 1) execute function pause()
-        """
-      :saved => """
-        create constraint trigger pause after insert on statement initially deferred
-        for each row when (new.bill_id = 1) execute function pause()
-        """
-    })
-  }
 }
 
 type Level = read_committed | serializable
@@ -290,125 +239,5 @@ test "a tenant's number never comes to mean another charge, however statements o
     })
 
     expect ann.get("/my/charges").int_at("items.size") == 2
-  })
-}
-
-test "once a token is said to have ended, nothing more is saved with it" {
-  with_server(() => {
-    (bill, max) = (scenes.set_up_elm(), scenes.add_account("Max", "manager"))
-    (holder, method) = (scenes.sign_in(max).with_timeout(5m), each("POST", "DELETE"))
-    pause_first_bill(each(Stage.all))
-    one_after_another(2, extra_pause: each(0s, 2m), at => if at == 0 {
-      _ = post_statement(bill, holder)
-    } else {
-      expect manager().with_timeout(5m).call(method, "/accounts/{max}/token", "").status() < 300
-      statements = test_db.rows("select id from statement")
-      _ = tasks.sleep(5s)
-      expect test_db.rows("select id from statement") == statements
-    })
-  })
-}
-
-test "a read that's sent while its token's end is waiting for a statement gets 401" {
-  with_server(() => {
-    (bill, max) = (scenes.set_up_elm(), scenes.add_account("Max", "manager"))
-    last_year = added(post_bill(1, TestBill { first_day: "2025-01-01", last_day: "2025-12-31" }))
-    reads = ["/statements/{added(post_statement(last_year))}", "/buildings/1/apartments", "/owners"]
-    (holder, is_replaced) = (scenes.sign_in(max), each(false, true))
-    pause_first_bill(:drawn_up)
-    one_after_another(5, at => match at {
-      0 => _ = added(post_statement(bill, holder))
-      1 => if is_replaced {
-        expect scenes.sign_in(max).get("/owners").status() == 200
-      } else {
-        expect manager().delete("/accounts/{max}/token").status() == 204
-      }
-      else => expect holder.get(reads[at - 2]).status() == 401
-    })
-  })
-}
-
-// A request to each route that takes a token, including any that's added later. Even a 404
-// tells the caller something, so they name either rows that exist or ones that don't.
-fn requests_with_token() -> List<(Text, Text)> {
-  id: Text = each("1", "99")
-  scenarios.served_routes()
-    .filter(((_, pattern)) => pattern != "/healthz")
-    .map(((method, pattern)) => (method, scenarios.fill_in_path(pattern, [id])[0]))
-}
-
-test "no route serves a request that was sent after its token began to end" {
-  set_time_limit(120s)
-  with_server(() => {
-    _ = added(post_statement(scenes.set_up_elm()))
-    (max, ending) = (scenes.add_account("Max", "manager"), each("POST", "DELETE"))
-    for (method, path) in requests_with_token() {
-      holder = scenes.sign_in(max)
-      one_after_another(3, at => match at {
-        0 => save_slowly("update account set name = name where id = {max}")
-        1 => expect manager().call(ending, "/accounts/{max}/token", "").status() < 300
-        else => expect (method, path, holder.call(method, path, "").status()) == (method, path, 401)
-      })
-    }
-  })
-}
-
-// Ends the account's token while a request that has it is held up in the database for two seconds.
-// Either the request gets 401, or the admin isn't answered until it has been worked out.
-fn end_token_during(request: (Text, Text), account: Int, ending: Str, hold_up: sql.Statement) {
-  (method, path) = request
-  holder = scenes.sign_in(account)
-  (_, (status, answered_at), ended_at) = tasks.all(
-    () => one_after_another(1, extra_pause: 2s, _ => save_slowly(hold_up)),
-    () => {
-      _ = tasks.sleep(400ms)
-      (holder.call(method, path, "").status(), Clock.monotonic())
-    },
-    () => {
-      _ = tasks.sleep(600ms)
-      expect manager().call(ending, "/accounts/{account}/token", "").status() < 300
-      Clock.monotonic()
-    },
-  )
-
-  // A reply may still be on its way.
-  if answered_at > ended_at + 100ms { expect (method, path, status) == (method, path, 401) }
-}
-
-test "a read that's held up in the database gets 401, unless its token's end waits for it" {
-  with_server(() => {
-    _ = added(post_statement(scenes.set_up_elm()))
-    (max, ann, ending) = (scenes.add_account("Max", "manager"), 2, each("POST", "DELETE"))
-    end_token_during(("GET", "/owners"), max, ending, "lock table owner")
-    end_token_during(("GET", "/accounts"), max, ending, "lock table account")
-    end_token_during(("GET", "/buildings"), max, ending, "lock table building")
-    end_token_during(("GET", "/vacancy-charges/2026"), max, ending, "lock table charge")
-    end_token_during(("GET", "/my/charges"), ann, ending, "lock table charge")
-  })
-}
-
-test "no route that's held up in the database answers once its token is said to have ended" {
-  set_time_limit(120s)
-  with_server(() => {
-    _ = added(post_statement(scenes.set_up_elm()))
-    (max, ending) = (scenes.add_account("Max", "manager"), each("POST", "DELETE"))
-
-    // Locking the accounts would hold up the admin too.
-    hold_up: sql.Statement = """
-      lock table owner, building, apartment, tenancy, reading, interim_reading, bill, statement,
-        statement_line, charge
-      """
-    for request in requests_with_token() { end_token_during(request, max, ending, hold_up) }
-  })
-}
-
-test "a preview that takes minutes is answered if its token is still in force" {
-  with_server(() => {
-    (bill, max) = (scenes.set_up_elm(), scenes.add_account("Max", "manager"))
-    holder = scenes.sign_in(max).with_timeout(5m)
-    one_after_another(2, extra_pause: 2m, at => match at {
-      0 => save_slowly("lock table tenancy")
-      else => expect holder.get("/bills/{bill}/preview").status() == 200
-    })
   })
 }
