@@ -1,5 +1,6 @@
 // Who is calling, and which rows they may reach. A SQL statement takes each table from one of these
 // functions, and each of them asks for a caller who may use those rows.
+part ended_tokens
 
 import error
 import json { Json }
@@ -24,7 +25,7 @@ pub Role is Row
 pub type Bearer { account_id: Int, token_hash: [u8; 32]? }
 
 // The first migration adds this account, which is a manager.
-pub const admin_id = 1
+const admin_id = 1
 
 data TokenOwner is Row { id: Int, role: Role }
 
@@ -51,14 +52,7 @@ pub fn sign_in(request: http.SignInRequest, admin_token: keys.Key) -> auth.SignI
   )
 }
 
-fn account_with_token(hash: [u8; 32]) -> sql.Statement<Int> {
-  "select id from {Accounts.rows()} where token_hash = {hash}"
-}
-
-fn token_ended() -> error.Error { error.new(401, code: "token_ended") }
-
-// Someone whose role is at least `least`. In a change, their token can't end before the commit.
-// That isn't enough for a read, which `RecheckAfterRead` covers.
+// Someone whose role is at least `least`, and whose token is still in force.
 pub check Caller<least> { pub account_id: Int, pub is_manager: Bool }
 
 pub type AccountHolder = Caller<0>
@@ -70,60 +64,10 @@ pub Caller<least> is verbs.Caller<Bearer> {
   role = least
   checks = ["token in force"]
 
-  // `sign_in` ran when the headers arrived, so the token may have ended since.
   fn admit(take by: SignedIn<Bearer>, _given: (), edit tx: Tx) -> Caller<least> {
-    Bearer { account_id, token_hash } = by.id
-    if token_hash is some(hash) {
-      _ = tx.one<Text>("select pg_advisory_xact_lock_shared({token_lock(account_id)})::text")
-      _ = tx.one<Int>(account_with_token(hash)) else fail token_ended()
-    }
-
-    Caller { account_id, is_manager: by.role == Int(Role.manager) }
+    hold_token(edit tx, by.id)
+    Caller { account_id: by.id.account_id, is_manager: by.role == Int(Role.manager) }
   }
-}
-
-// The usual order of a request's steps, but a read is only answered if its token is still in force
-// afterward. `admit` can't see to that. A `query`'s snapshot is from before its wait for the
-// token's lock, so it misses a token that ended meanwhile, and a `read` lets go of the lock before
-// it reads.
-pub data RecheckAfterRead {}
-
-pub RecheckAfterRead is http.Order<Bearer> {
-  fn answer(
-    self,
-    edit arrived: http.Arrived<Bearer>,
-    steps: http.OrderSteps<Bearer>,
-  ) -> http.Response {
-    arrived.require_path()
-    route = arrived.require_route()
-    if route.writes { return arrived.run(steps, route) }
-
-    hash = arrived.caller()?.token_hash else return arrived.run(steps, route)
-    reply = arrived.run(steps, route) catch e {
-      check_in_force(hash)  // Even a 404 says something about the records.
-      fail e
-    }
-
-    check_in_force(hash)
-    reply
-  }
-}
-
-fn check_in_force(hash: [u8; 32]) {
-  _ = db.one<Int>(account_with_token(hash)) else fail token_ended()
-}
-
-// Waits for the transactions that have the account's token, and holds off any more until the
-// commit.
-pub fn lock_token(_: Manager, edit tx: Tx, account_id: Int) {
-  _ = tx.one<Text>("select pg_advisory_xact_lock({token_lock(account_id)})::text")
-}
-
-type LockKey {}
-
-// It's an advisory lock, since a stream of shared locks on a row could keep a revocation waiting.
-fn token_lock(account_id: Int) -> sql.Fragment<LockKey> {
-  "hashtextextended(current_schema() || ' token', {account_id})"
 }
 
 // ## Tables

@@ -1,6 +1,5 @@
 // Managers add the accounts of tenants, meter readers and other managers, and hand out their
 // tokens.
-import error
 import json { Json }
 import sql { Row }
 import server/auth
@@ -38,23 +37,12 @@ fn list_accounts(manager: Manager, paging: Paging) -> Page<Account> {
   db.page<Account>(access.accounts(manager), "id", paging.page())
 }
 
-// The account's last token stops working.
-fn set_token(manager: Manager, edit tx: Tx, id: Int, hash: [u8; 32]?) {
-  if id == access.admin_id {
-    fail error.conflict(
-      "The admin's token is the setting ADMIN_TOKEN. Change that instead.",
-      code: "token_is_a_setting",
-    )
-  }
-
-  access.lock_token(manager, edit tx, id)
-  tx.must_change("update {access.accounts(manager)} set token_hash = {hash} where id = {id}")
-}
-
 fn replace_token(manager: Manager, edit tx: Tx, id: Int) -> http.Response {
   token = auth.new_token()
-  set_token(manager, edit tx, id, token.hash)
+  access.change_token(manager, edit tx, id, token.hash)
   http.json_with_token(201, "token", token)
 }
 
-fn revoke_token(manager: Manager, edit tx: Tx, id: Int) { set_token(manager, edit tx, id, none) }
+fn revoke_token(manager: Manager, edit tx: Tx, id: Int) {
+  access.change_token(manager, edit tx, id, none)
+}

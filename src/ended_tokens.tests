@@ -5,7 +5,7 @@ import tasks
 import server/scenarios { Reply }
 import server/test_db
 import ./pauses { Stage, hold_pause, one_after_another, pause_first_bill, save_slowly }
-import ./scenes { TestBill, added, manager, post_bill, post_statement, sign_in, with_server }
+import ./scenes { TestBill, added, manager, post_bill, post_statement, with_server }
 
 with scenarios
 with Keys, KeyChecks = scenes.secrets()
@@ -24,10 +24,10 @@ fn requests_with_token() -> List<(Text, Text)> {
 test "a token ends when it's replaced or revoked" {
   with_server(() => {
     id = scenes.add_account("Ann", "manager")
-    first = sign_in(id)
+    first = scenes.sign_in(id)
     expect first.get("/accounts").status() == 200
 
-    second = sign_in(id)
+    second = scenes.sign_in(id)
     expect first.get("/accounts").status() == 401 and second.get("/accounts").status() == 200
 
     expect manager().delete("/accounts/{id}/token").status() == 204
@@ -40,7 +40,7 @@ test "whoever a token belongs to, it stops working exactly when a route says tha
   with_server(() => {
     role = each("admin", "manager", "reader", "tenant")
     id = if role == "admin" { 1 } else { scenes.add_account("Ann", role) }
-    holder = if role == "admin" { manager() } else { sign_in(id) }
+    holder = if role == "admin" { manager() } else { scenes.sign_in(id) }
 
     has_ended = manager().call(each("POST", "DELETE"), "/accounts/{id}/token", "").status() < 300
     expect holder.get("/my/charges").status() == if has_ended { 401 } else { 200 }
@@ -51,7 +51,7 @@ test "whoever a token belongs to, it stops working exactly when a route says tha
 
 // Sends a request whose body is still arriving when its account's token is revoked.
 fn call_across_revocation(account: Int, method: Str, path: Str) -> Reply {
-  holder = sign_in(account).with_slow_body(2s)
+  holder = scenes.sign_in(account).with_slow_body(2s)
   (reply, _) = tasks.all(
     () => holder.call(method, path, "\{  \}"),
     () => {
@@ -86,7 +86,7 @@ test "no route serves a request whose token was revoked while it was arriving" {
 test "once a token is said to have ended, nothing more is saved with it" {
   with_server(() => {
     (bill, max) = (scenes.set_up_elm(), scenes.add_account("Max", "manager"))
-    (holder, method) = (sign_in(max).with_timeout(5m), each("POST", "DELETE"))
+    (holder, method) = (scenes.sign_in(max).with_timeout(5m), each("POST", "DELETE"))
     pause_first_bill(each(Stage.all))
     one_after_another(2, extra_pause: each(0s, 2m), at => if at == 0 {
       _ = post_statement(bill, holder)
@@ -104,12 +104,12 @@ test "a read that's sent while its token's end is waiting for a statement gets 4
     (bill, max) = (scenes.set_up_elm(), scenes.add_account("Max", "manager"))
     last_year = added(post_bill(1, TestBill { first_day: "2025-01-01", last_day: "2025-12-31" }))
     reads = ["/statements/{added(post_statement(last_year))}", "/buildings/1/apartments", "/owners"]
-    (holder, is_replaced) = (sign_in(max), each(false, true))
+    (holder, is_replaced) = (scenes.sign_in(max), each(false, true))
     pause_first_bill(:drawn_up)
     one_after_another(5, at => match at {
       0 => _ = added(post_statement(bill, holder))
       1 => if is_replaced {
-        expect sign_in(max).get("/owners").status() == 200
+        expect scenes.sign_in(max).get("/owners").status() == 200
       } else {
         expect manager().delete("/accounts/{max}/token").status() == 204
       }
@@ -124,7 +124,7 @@ test "no route serves a request that was sent after its token began to end" {
     _ = added(post_statement(scenes.set_up_elm()))
     (max, ending) = (scenes.add_account("Max", "manager"), each("POST", "DELETE"))
     for (method, path) in requests_with_token() {
-      holder = sign_in(max)
+      holder = scenes.sign_in(max)
       one_after_another(3, at => match at {
         0 => save_slowly("update account set name = name where id = {max}")
         1 => expect manager().call(ending, "/accounts/{max}/token", "").status() < 300
@@ -140,7 +140,7 @@ test "no route serves a request that was sent after its token began to end" {
 // Either the request gets 401, or the admin isn't answered until it has been worked out.
 fn end_token_during(request: (Text, Text), account: Int, ending: Str, hold_up: sql.Statement) {
   (method, path) = request
-  holder = sign_in(account)
+  holder = scenes.sign_in(account)
   (_, _, (status, answered_at), ended_at) = tasks.all(
     () => hold_pause(2400ms),
     () => {
@@ -192,7 +192,7 @@ test "no route that's held up in the database answers once its token is said to 
 test "a preview that takes minutes is answered if its token is still in force" {
   with_server(() => {
     (bill, max) = (scenes.set_up_elm(), scenes.add_account("Max", "manager"))
-    holder = sign_in(max).with_timeout(5m)
+    holder = scenes.sign_in(max).with_timeout(5m)
     one_after_another(2, extra_pause: 2m, at => match at {
       0 => save_slowly("lock table tenancy")
       else => expect holder.get("/bills/{bill}/preview").status() == 200
