@@ -1,7 +1,8 @@
 // Divides a building's bill among its apartments, and then among their tenants and owners.
 import json { Json }
 import sql { Row }
-import ./estimates { Area, LivedDays, LivedWeight, Meter, Reading, Units, Usage }
+import ./estimates { LivedDays, LivedWeight, Meter, Usage }
+import ./measures { Area, Reading, Units }
 import ./money { Cents, Percent, is_split }
 import ./occupancy { Period, Stay, Tenancy, are_stays_for, let_during, stays_in }
 import ./seasons { MonthWeights, is_weight_for }

@@ -5,8 +5,8 @@ import server/db { Page }
 import server/http
 import server/verbs { Verbs }
 import ./access { AccountHolder, Bearer, Manager }
-import ./estimates { Area, Units }
 import ./inputs { Paging, Year }
+import ./measures { Area, Units }
 import ./settlement { StretchShare }
 import ./sheet { Summary }
 

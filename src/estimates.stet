@@ -1,14 +1,8 @@
 // Says how much heat each apartment used, by estimating the readings that are missing.
 part proofs/estimates
 
+import ./measures { Area, Reading, Units }
 import ./seasons
-
-// In square meters. With the limit on a reading, this range keeps every estimate within an Int.
-pub type Area = Decimal(2) where 1 <= it <= 10_000
-
-// In whatever unit a building's meters count, such as kWh.
-pub type Units = Decimal(2) where it >= 0
-pub type Reading = Units where it <= 10_000_000
 
 pub type LivedDays = Int where 0 <= it <= 366
 pub type LivedWeight = Int where 0 <= it <= 366 * seasons.heaviest_day

@@ -1,7 +1,7 @@
 // How a test describes a whole building: as a list of flats, which `set_up` enters through the
 // server.
 import ./dates { date }
-import ./estimates { Units }
+import ./measures { Units }
 import ./scenes { TestBill, added, manager }
 import ./sheet { Sheet }
 

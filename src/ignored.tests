@@ -4,8 +4,8 @@ import keys { KeyChecks }
 import time { Date }
 import server/scenarios { Reply }
 import ./dates { date }
-import ./estimates { Units }
 import ./flats { Flat, ann, beside_usual, let, set_up, usual, weighted }
+import ./measures { Units }
 import ./scenes { TestBill, added, manager, with_server }
 import ./sheet { Sheet }
 

@@ -8,8 +8,8 @@ import server/row
 import server/row_ids { Id }
 import server/verbs { Verbs }
 import ./access { Apartments, Bearer, Buildings, Manager, Owners, Reader }
-import ./estimates { Area }
 import ./inputs { Name, Paging }
+import ./measures { Area }
 
 pub fn add_routes(edit router: http.Router<Bearer>) {
   router.change("POST /owners", add_owner)

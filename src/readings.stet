@@ -8,8 +8,8 @@ import server/db { Page, Tx }
 import server/http
 import server/verbs { Verbs }
 import ./access { Bearer, Door, Reader }
-import ./estimates { Reading }
 import ./inputs { Day, Paging, Year }
+import ./measures { Reading }
 import ./property { Building }
 
 pub fn add_routes(edit router: http.Router<Bearer>) {

@@ -6,8 +6,8 @@ import server/db { Schema }
 import server/scenarios { Reply, TestClient, as_user }
 import server/test_db
 import ./database
-import ./estimates { Reading }
 import ./main
+import ./measures { Reading }
 import ./sheet { Sheet }
 
 const admin_token: Str = "the admin's token for tests"

@@ -5,7 +5,7 @@ part proofs/settlement
 
 import json { Json }
 import time { Date }
-import ./estimates { Units }
+import ./measures { Units }
 import ./money { Cents, is_split }
 import ./occupancy { Days, Period, Stay, Tenancy, days_covered, weight_covered }
 import ./seasons { MonthWeights }

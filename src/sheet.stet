@@ -5,7 +5,8 @@ import json { Json }
 import sql { Row }
 import time { Date }
 import ./apportion { Apartment, AreaOnlyReason, Line, Terms }
-import ./estimates { Area, Meter, Units }
+import ./estimates { Meter }
+import ./measures { Area, Units }
 import ./money { Cents, Percent }
 import ./occupancy { Days, Payer, Period, Stay, Tenancy, are_stays_for, days_covered, days_let }
 import ./seasons { MonthWeights }

@@ -12,8 +12,8 @@ import server/verbs { Verbs }
 import ./access { Bearer, Manager, Statements }
 import ./apportion { Apartment, Terms }
 import ./bills { Bill }
-import ./estimates { Area, Reading }
 import ./inputs { Paging }
+import ./measures { Area, Reading }
 import ./occupancy { Period, Tenancy }
 import ./property { Building }
 import ./sheet { ApartmentLine, ChargeLine, Sheet, Summary }

@@ -4,7 +4,7 @@ part proofs/stretches
 
 import sql { Row }
 import time { Date }
-import ./estimates { Reading, Units }
+import ./measures { Reading, Units }
 import ./money { Cents, is_split }
 import ./occupancy { Period, Tenancy, days_covered, weight_covered }
 import ./seasons { MonthWeights, weight_of_days }

@@ -2,8 +2,8 @@
 // the year.
 import keys { KeyChecks }
 import server/scenarios
-import ./estimates { Units }
 import ./flats { Flat, beside_usual, empty, estimate_for, let, plain, settle, usual, weighted }
+import ./measures { Units }
 import ./scenes { TestBill, with_server }
 
 with scenarios
