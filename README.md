@@ -130,4 +130,4 @@ Those proofs start from the records that `draw_up` is given, and end at what it 
 - Who is named for a reading, and who may see and do what. src/privacy.tests also runs the server twice, with different hidden data, and compares what a tenant or a meter reader gets back from each route. It tries the two routes for interim readings only in a few forms, and doesn't compare how long a reply takes. NOTES.md says what each of them is allowed to learn.
 - Races, retries and crashes. That includes a statement showing its records as they were at one moment, a tenant's numbers staying the same, and a token ending for requests that are under way, which is tried on every route. test/busy.py issues a large statement while another building is being read.
 - The largest statement. test/largest.py issues one of 366,000 charges and as many stretches, which takes about 25 seconds, and test/stalled.py issues one on a server that stalls. Changes that wait for a statement each hold a database connection, so 13 or more of them at once hold up other callers until it's saved, unless SQL_POOL is raised from 16.
-- The largest page of a tenant's charges. test/stretches.py reads one of 200 charges with 366 stretches each, which takes about a second.
+- The largest page of a tenant's charges. test/largest_tenant_page.py reads one of 200 charges with 366 stretches each, which takes about a second.

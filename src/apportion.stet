@@ -1,7 +1,7 @@
 // Divides a building's bill among its apartments, and then among their tenants and owners.
 import json { Json }
 import sql { Row }
-import ./estimates { LivedDays, LivedWeight, Meter, Usage }
+import ./estimates { LivedDays, LivedWeight, Meter, Basis }
 import ./measures { Area, Reading, Units }
 import ./money { Cents, Percent, is_split }
 import ./occupancy { Period, Stay, Tenancy, are_stays_for, let_during, stays_in }
@@ -53,10 +53,10 @@ pub type AreaOnlyReason = estimates_over_cap | nothing_to_compare | no_use
 pub AreaOnlyReason is Json
 pub AreaOnlyReason is Row
 
-// One apartment's share. An estimate in `usage` is for the whole period, and `units` is the use
-// once interim readings have replaced some of that.
+// One apartment's share. `units` is its use, and `basis` is what that was worked out from. They
+// differ where interim readings have replaced some of an estimate.
 pub data Line {
-  usage: Usage,
+  basis: Basis,
   units: Units?,
   fixed: Cents,
   variable: Cents,
@@ -113,8 +113,8 @@ pub fn unread_area(apartments: [Apartment], period: Period) -> Int {
   apartments.sum(each => if each.is_unread(period) { each.area.units } else { 0 })
 }
 
-// An unknown usage has no weight, but then the bill isn't divided by use.
-pub fn weight(used: Units?) -> Int {
+// An unknown use counts as nothing, but then the bill isn't divided by use.
+pub fn hundredths_of(used: Units?) -> Int {
   if used is some(units) { units.units } else { 0 }
 }
 
@@ -125,8 +125,8 @@ pub spec fn rests_on(units: Units, estimate: Units, apartment: Apartment, terms:
   )
 }
 
-pub spec fn is_use_from(used: Units?, usage: Usage, apartment: Apartment, terms: Terms) -> Bool {
-  match usage {
+pub spec fn is_use_from(used: Units?, basis: Basis, apartment: Apartment, terms: Terms) -> Bool {
+  match basis {
     :metered(reading) => used == reading
     :estimated(estimate) =>
       used is some(units) and rests_on(units, estimate.units, apartment, terms)
@@ -134,10 +134,10 @@ pub spec fn is_use_from(used: Units?, usage: Usage, apartment: Apartment, terms:
   }
 }
 
-fn use_from(usage: Usage, apartment: Apartment, terms: Terms) -> Units? {
-  claim is_use_from(result, usage, apartment, terms)
+fn use_from(basis: Basis, apartment: Apartment, terms: Terms) -> Units? {
+  claim is_use_from(result, basis, apartment, terms)
 
-  :estimated(estimate) = usage else return usage.units()
+  :estimated(estimate) = basis else return basis.units()
   stretches.complete(
     estimate.units, terms.period, apartment.interim, apartment.tenancies, terms.month_weights,
   )
@@ -149,7 +149,7 @@ fn area_only_reason(apartments: [Apartment], uses: [Units?], terms: Terms) -> Ar
     :estimates_over_cap
   } else if uses.any(used => used is none) {
     :nothing_to_compare
-  } else if uses.all(used => weight(used) == 0) {
+  } else if uses.all(used => hundredths_of(used) == 0) {
     :no_use
   } else {
     none
@@ -195,11 +195,11 @@ pub fn apportion(terms: Terms, apartments: [Apartment]) -> Apportionment {
 
   claim (result.area_only_reason is none)
     == (not is_over_cap(apartments, terms)
-      and result.lines.all(line => line.usage is not :unknown)
-      and result.lines.any(line => weight(line.units) > 0))
+      and result.lines.all(line => line.basis is not :unknown)
+      and result.lines.any(line => hundredths_of(line.units) > 0))
 
   claim (result.area_only_reason == :nothing_to_compare)
-    == (not is_over_cap(apartments, terms) and result.lines.any(line => line.usage is :unknown))
+    == (not is_over_cap(apartments, terms) and result.lines.any(line => line.basis is :unknown))
 
   // The fixed part follows floor area, and the rest follows use.
   claim result.lines.size == apartments.size
@@ -210,30 +210,30 @@ pub fn apportion(terms: Terms, apartments: [Apartment]) -> Apportionment {
   )
 
   claim if result.area_only_reason is none {
-    weights = result.lines.map(line => weight(line.units))
-    is_split(result.lines.map(line => line.variable), result.variable, weights)
+    used = result.lines.map(line => hundredths_of(line.units))
+    is_split(result.lines.map(line => line.variable), result.variable, used)
   } else {
     result.lines.all(line => line.variable == 0)
   }
 
   claim every at, line in result.lines {
     if apartments[at].final_reading(terms.period) is some(reading) {
-      line.usage == :metered(reading)
+      line.basis == :metered(reading)
     }
   }
 
   claim every at, line in result.lines {
     building = apartments.map(apartment => meter_of(apartment, terms.period, terms.month_weights))
-    (line.usage is :metered(_)) != apartments[at].is_unread(terms.period)
-      and (line.usage is :unknown) == estimates.has_nothing_to_compare(building[at], building)
-      and if line.usage is :estimated(estimate) {
+    (line.basis is :metered(_)) != apartments[at].is_unread(terms.period)
+      and (line.basis is :unknown) == estimates.has_nothing_to_compare(building[at], building)
+      and if line.basis is :estimated(estimate) {
         estimates.is_estimate_for(estimate.units, estimate.compared_with, building[at], building)
       }
   }
 
   claim every at, line in result.lines {
     building = apartments.map(apartment => meter_of(apartment, terms.period, terms.month_weights))
-    if line.usage is :estimated(estimate) {
+    if line.basis is :estimated(estimate) {
       estimates.is_not_blown_up(estimate.units, estimate.compared_with, building[at], building)
         and if building[at].lived_days == 0 {
           estimates.is_like_other_empty_ones(
@@ -247,7 +247,7 @@ pub fn apportion(terms: Terms, apartments: [Apartment]) -> Apportionment {
   }
 
   claim every at, line in result.lines {
-    is_use_from(line.units, line.usage, apartments[at], terms)
+    is_use_from(line.units, line.basis, apartments[at], terms)
   }
 
   // Each share goes to that apartment's own tenants and owner.
@@ -257,8 +257,8 @@ pub fn apportion(terms: Terms, apartments: [Apartment]) -> Apportionment {
 
   meters = apartments.map(apartment => meter_of(apartment, terms.period, terms.month_weights))
   prove meters.all_distinct(meter => meter.apartment_id)
-  usages = meters.map(meter => estimates.usage_of(meter, meters))
-  uses = List.filled_by(apartments.size, at => use_from(usages[at], apartments[at], terms))
+  bases = meters.map(meter => estimates.basis_for(meter, meters))
+  uses = List.filled_by(apartments.size, at => use_from(bases[at], apartments[at], terms))
   reason = area_only_reason(apartments, uses, terms)
 
   fixed = if reason is none {
@@ -269,22 +269,22 @@ pub fn apportion(terms: Terms, apartments: [Apartment]) -> Apportionment {
 
   variable = terms.total - fixed
   fixed_shares = money.split(fixed, apartments.map(apartment => apartment.area.units))
-  weights = uses.map(used => weight(used))
+  hundredths = uses.map(used => hundredths_of(used))
   variable_shares: List<Cents> = if reason is none {
-    money.split(variable, weights)
+    money.split(variable, hundredths)
   } else {
     List.filled(apartments.size, 0)
   }
 
   lines = List.filled_by(apartments.size, at => {
     by_use: Cents? = if reason is none { variable_shares[at] } else { none }
-    line_for(apartments[at], terms, usages[at], uses[at], fixed_shares[at], by_use)
+    line_for(apartments[at], terms, bases[at], uses[at], fixed_shares[at], by_use)
   })
 
   prove lines.map(line => line.fixed) == fixed_shares
   prove lines.map(line => line.variable) == variable_shares
-  prove lines.map(line => weight(line.units)) == weights
-  prove lines.sum(line => weight(line.units)) == weights.sum()
+  prove lines.map(line => hundredths_of(line.units)) == hundredths
+  prove lines.sum(line => hundredths_of(line.units)) == hundredths.sum()
   proof sum_same(lines, line => line.charged(), line => line.fixed + line.variable)
   Apportionment { fixed, variable, area_only_reason: reason, lines }
 }
@@ -293,13 +293,13 @@ pub fn apportion(terms: Terms, apartments: [Apartment]) -> Apportionment {
 fn line_for(
   apartment: Apartment,
   terms: Terms,
-  take usage: Usage,
+  take basis: Basis,
   units: Units?,
   fixed: Cents,
   by_use: Cents?,
 ) -> Line {
   proved require if by_use is some(cents) { units is some(used) and (used > 0 or cents == 0) }
-  claim result.usage == usage and result.units == units
+  claim result.basis == basis and result.units == units
   claim result.fixed == fixed and result.variable == (by_use else 0)
   claim result.charged() == result.fixed + result.variable
   claim result.is_settled(apartment, terms, is_by_use: by_use is not none)
@@ -319,5 +319,5 @@ fn line_for(
   stays = stays_in(terms.period, apartment.owner_id, apartment.tenancies)
   let = apartment.tenancies.filter(tenancy => tenancy.touches(terms.period))
   charges = settlement.charges_for(stays, let, fixed, cut, terms.month_weights)
-  Line { usage, units, fixed, variable: by_use else 0, stretches: cut, charges }
+  Line { basis, units, fixed, variable: by_use else 0, stretches: cut, charges }
 }

@@ -113,7 +113,7 @@ test "a tenant who was read in and out pays for just that use, and nobody else d
     expect own.variable == share.stretch_cents
 
     // It's within a cent of that use's part of the apartment's share.
-    whole = weight(line.units)
+    whole = hundredths_of(line.units)
     error = own.variable * whole - line.variable * Int(spell.used)
     expect if whole > 0 { error.abs() < whole } else { own.variable == 0 }
     expect line.charges

@@ -19,9 +19,10 @@ pub data Meter {
 // `compared_with` has the ids of the apartments that it's based on.
 pub data Estimate { units: Units, compared_with: List<Int> }
 
-pub type Usage = metered(Reading) | estimated(Estimate) | unknown
+// What an apartment's use goes by. An estimate is for the whole period.
+pub type Basis = metered(Reading) | estimated(Estimate) | unknown
 
-pub fn Usage.units(self) -> Units? {
+pub fn Basis.units(self) -> Units? {
   match self {
     :metered(reading) => reading
     :estimated(estimate) => estimate.units
@@ -36,12 +37,13 @@ spec fn Meter.used(self) -> Int {
   if @reading is some(reading) { reading.units } else { 0 }
 }
 
-spec fn Meter.season(self) -> Int {
+// An apartment that stood empty has no lived weight, so it goes by its area alone.
+spec fn Meter.lived_weight_or_one(self) -> Int {
   if @lived_days > 0 { @lived_weight } else { 1 }
 }
 
 // Square meters times lived weight, or just square meters if it stood empty.
-spec fn Meter.heated(self) -> Int { @area.units * @season() }
+spec fn Meter.heated(self) -> Int { @area.units * @lived_weight_or_one() }
 
 // True if `meter` may be estimated from this apartment.
 spec fn Meter.can_stand_for(self, meter: Meter) -> Bool {
@@ -93,7 +95,7 @@ spec fn is_scaled_from(units: Int, meter: Meter, sources: [Meter]) -> Bool {
   heated = sources.sum(other => other.heated())
   error = units * heated - sources.sum(other => other.used()) * meter.heated()
   is_held_back = sources.all(other => other.is_more_than_doubled_by(units + 1, meter))
-    and sources.any(other => 2 * other.season() < meter.season())
+    and sources.any(other => 2 * other.lived_weight_or_one() < meter.lived_weight_or_one())
   sources.any(other => not other.is_more_than_doubled_by(units, meter))
     and 2 * error <= heated
     and (-heated < 2 * error or is_held_back)
@@ -175,8 +177,8 @@ fn Meter.is_comparable_with(self, meter: Meter) -> Bool {
 }
 
 // What use is taken to be in proportion to. Empty apartments are only compared with each other, so
-// the two kinds of weight are never mixed.
-fn Meter.weight(self) -> Int {
+// a plain area is never mixed with a weighted one.
+fn Meter.weighted_area(self) -> Int {
   if @lived_days == 0 { @area.units } else { @area.units * @lived_weight }
 }
 
@@ -216,11 +218,11 @@ fn scale(meter: Meter, others: [Meter]) -> Units {
   proved require not others.is_empty() and every other in others { other.can_stand_for(meter) }
   claim is_scaled_from(result.units, meter, others)
 
-  proof sum_same(others, other => other.weight(), other => other.heated())
+  proof sum_same(others, other => other.weighted_area(), other => other.heated())
   used = others.sum(other => (other.reading else panic("a comparable was read")).units)
-  weight = others.sum(other => other.weight())
-  in_proportion =
-    (i128(used) * meter.weight()).div_round(weight, :half_up) else panic("every day has weight")
+  their_area = others.sum(other => other.weighted_area())
+  in_proportion = (i128(used) * meter.weighted_area()).div_round(their_area, :half_up)
+    else panic("every day has weight")
   proof sources_bound_it(in_proportion, meter, others)
   most = others.map(other => other.doubled_for(meter)).max() else panic("there's a comparable")
   Units.units(Int(min(in_proportion, i128(most))))
@@ -228,7 +230,7 @@ fn scale(meter: Meter, others: [Meter]) -> Units {
 
 // An apartment with no reading is taken to have used as much, for each square meter and each unit
 // of lived weight, as its comparables did together. One that stood empty goes by area alone.
-pub fn usage_of(meter: Meter, building: [Meter]) -> Usage {
+pub fn basis_for(meter: Meter, building: [Meter]) -> Basis {
   // A reading is never replaced by an estimate, and an estimate never passes for a reading.
   claim if meter.reading is some(reading) {
     result == :metered(reading)

@@ -4,7 +4,7 @@ fn meter(apartment_id: Int, area: Area, reading: Reading?, lived_days: LivedDays
 
 fn Meter.weighing(self, lived_weight: LivedWeight) -> Meter { Meter { ..self, lived_weight } }
 
-fn estimated(units: Units, take compared_with: List<Int>) -> Usage {
+fn estimated(units: Units, take compared_with: List<Int>) -> Basis {
   :estimated(Estimate { units, compared_with })
 }
 
@@ -19,78 +19,78 @@ test "an estimate comes from the three nearest in floor area, and a tie goes to 
   ]
 
   // 1,600 units on 160 square meters is 10 on each.
-  expect usage_of(building[5], building) == estimated(600, [3, 2, 4])
-  expect usage_of(building[2], building) == :metered(400)
+  expect basis_for(building[5], building) == estimated(600, [3, 2, 4])
+  expect basis_for(building[2], building) == :metered(400)
 }
 
 test "an estimate covers only the days that the apartment was lived in" {
   building = [meter(1, 50, 730)]
-  expect usage_of(meter(2, 50, none, 100), building) == estimated(200, [1])
-  expect usage_of(meter(2, 50, none, 0), building) == estimated(0, [])
+  expect basis_for(meter(2, 50, none, 100), building) == estimated(200, [1])
+  expect basis_for(meter(2, 50, none, 0), building) == estimated(0, [])
 }
 
 test "an apartment that was lived in for as long is a better match than one of the same size" {
   building = [meter(1, 50, 300, 364), meter(2, 80, 800), meter(3, 80, 800), meter(4, 80, 800)]
-  expect usage_of(meter(5, 50, none), building) == estimated(500, [2, 3, 4])
+  expect basis_for(meter(5, 50, none), building) == estimated(500, [2, 3, 4])
 }
 
 test "a comparable was lived in for at least half as many days" {
-  expect usage_of(meter(2, 50, none, 366), [meter(1, 50, 100, 183)]) == estimated(200, [1])
-  expect usage_of(meter(2, 50, none, 365), [meter(1, 50, 100, 182)]) == :unknown
-  expect usage_of(meter(2, 50, none, 2), [meter(1, 50, 100, 1)]) == estimated(200, [1])
-  expect usage_of(meter(2, 50, none, 1), [meter(1, 50, 100, 0)]) == :unknown
-  expect usage_of(meter(2, 50, none, 1), [meter(1, 50, 365, 365)]) == estimated(1, [1])
+  expect basis_for(meter(2, 50, none, 366), [meter(1, 50, 100, 183)]) == estimated(200, [1])
+  expect basis_for(meter(2, 50, none, 365), [meter(1, 50, 100, 182)]) == :unknown
+  expect basis_for(meter(2, 50, none, 2), [meter(1, 50, 100, 1)]) == estimated(200, [1])
+  expect basis_for(meter(2, 50, none, 1), [meter(1, 50, 100, 0)]) == :unknown
+  expect basis_for(meter(2, 50, none, 1), [meter(1, 50, 365, 365)]) == estimated(1, [1])
 }
 
 test "a stay that's too short takes no place among the three, however near it is" {
   building = [meter(1, 50, 9999, 49), meter(2, 50, 365), meter(3, 50, 365), meter(4, 50, 365)]
-  expect usage_of(meter(5, 50, none, 100), building) == estimated(100, [2, 3, 4])
+  expect basis_for(meter(5, 50, none, 100), building) == estimated(100, [2, 3, 4])
 }
 
 test "empty and unread apartments aren't comparable with one that was lived in" {
   building = [meter(1, 50, 20, 0), meter(2, 50, none), meter(3, 50, none)]
-  expect usage_of(building[1], building) == :unknown
+  expect basis_for(building[1], building) == :unknown
 }
 
 test "an empty apartment's estimate is to the nearest hundredth, with a half rounded up" {
-  expect usage_of(meter(2, 50, none, 0), [meter(1, 100, 0.01, 0)]) == estimated(0.01, [1])
-  expect usage_of(meter(2, 49.99, none, 0), [meter(1, 100, 0.01, 0)]) == estimated(0, [1])
+  expect basis_for(meter(2, 50, none, 0), [meter(1, 100, 0.01, 0)]) == estimated(0.01, [1])
+  expect basis_for(meter(2, 49.99, none, 0), [meter(1, 100, 0.01, 0)]) == estimated(0, [1])
 }
 
 test "an empty apartment isn't estimated from another estimate" {
   building = [meter(1, 50, none, 0), meter(2, 50, none, 0), meter(3, 100, 400, 0)]
-  expect usage_of(building[1], building) == estimated(200, [3])
+  expect basis_for(building[1], building) == estimated(200, [3])
 }
 
 test "an estimate goes by lived weight, and is to the nearest hundredth with a half rounded up" {
   building = [meter(1, 50, 0.01).weighing(1000)]
-  expect usage_of(meter(2, 50, none, 1).weighing(500), building) == estimated(0.01, [1])
-  expect usage_of(meter(2, 50, none, 365).weighing(499), building) == estimated(0, [1])
+  expect basis_for(meter(2, 50, none, 1).weighing(500), building) == estimated(0.01, [1])
+  expect basis_for(meter(2, 50, none, 365).weighing(499), building) == estimated(0, [1])
 }
 
 test "the seasons take an estimate up to twice the highest reading for each m², and no further" {
   // The highest reading is the second's, but for each square meter it's the first's.
   building = [meter(1, 30, 100, 100).weighing(1000), meter(2, 90, 140, 100).weighing(1000)]
   own = meter(3, 50, none, 100)
-  expect usage_of(own.weighing(3333), building) == estimated(333.30, [1, 2])
-  expect usage_of(own.weighing(each(3334, 1_000_000)), building) == estimated(333.33, [1, 2])
-  expect usage_of(meter(3, 40, none, 100).weighing(9999), building) == estimated(266.67, [1, 2])
+  expect basis_for(own.weighing(3333), building) == estimated(333.30, [1, 2])
+  expect basis_for(own.weighing(each(3334, 1_000_000)), building) == estimated(333.33, [1, 2])
+  expect basis_for(meter(3, 40, none, 100).weighing(9999), building) == estimated(266.67, [1, 2])
 }
 
 test "the largest estimate fits" {
   building = List.filled_by(3, at => meter(at + 1, 1, 10_000_000, 183))
-  expect usage_of(meter(4, 10_000, none, 366), building).units() == 200_000_000_000
+  expect basis_for(meter(4, 10_000, none, 366), building).units() == 200_000_000_000
 
   heaviest = meter(4, 10_000, none, 366).weighing(366 * seasons.heaviest_day)
-  expect usage_of(heaviest, building).units() == 200_000_000_000
+  expect basis_for(heaviest, building).units() == 200_000_000_000
 
   empty = List.filled_by(3, at => meter(at + 1, 1, 10_000_000, 0))
-  expect usage_of(meter(4, 10_000, none, 0), empty).units() == 100_000_000_000
+  expect basis_for(meter(4, 10_000, none, 0), empty).units() == 100_000_000_000
 }
 
 test "a huge estimate is still right to the hundredth" {
   building = [meter(1, 1.02, 9_999_999.98, 183)]
-  expect usage_of(meter(2, 9834.75, none), building).units() == 192311354485.19
+  expect basis_for(meter(2, 9834.75, none), building).units() == 192311354485.19
 }
 
 // Every day weighs at least 1, and `apportion.meter_of` is proved to keep to that.
@@ -109,7 +109,7 @@ test "nobody is estimated to use more than every neighbor, or less unless they'r
   weighed = numbered(neighbors)
   own = if has_seasons { drawn } else { drawn.weighing(drawn.lived_days) }
   others = weighed.map(other => if has_seasons { other } else { other.weighing(other.lived_days) })
-  :estimated(estimate) = usage_of(own, others) else return
+  :estimated(estimate) = basis_for(own, others) else return
   if own.lived_days == 0 { return }
 
   // Rounding may move the estimate by a hundredth.
@@ -140,7 +140,7 @@ fn is_no_more_by_area(a: Meter, a_used: Int, b: Meter, b_used: Int) -> Bool {
 
 test "a short stay is never scaled up to a long one" (own: RealMeter, others: [RealMeter]) {
   building = numbered(others)
-  :estimated(estimate) = usage_of(Meter { ..own, reading: none }, building) else return
+  :estimated(estimate) = basis_for(Meter { ..own, reading: none }, building) else return
   sources = estimate.compared_with.map(id => building[id])
   expect sources.all(other => 2 * other.lived_days >= own.lived_days)
 
@@ -156,7 +156,7 @@ test "an empty apartment is estimated to use as much as the empty ones that were
   others: [RealMeter],
 ) {
   (own, building) = (meter(-1, area, none, 0), numbered(others))
-  :estimated(estimate) = usage_of(own, building) else panic("an empty apartment has an estimate")
+  :estimated(estimate) = basis_for(own, building) else panic("an empty apartment has an estimate")
   expect estimate.compared_with.all(id => building[id].lived_days == 0)
 
   empty = building.filter(other => other.reading is not none and other.lived_days == 0)

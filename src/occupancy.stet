@@ -17,7 +17,7 @@ pub fn Period.days(self) -> Days {
   @last_day.day_number() - @first_day.day_number() + 1
 }
 
-pub fn Period.weight(self, weights: MonthWeights?) -> Int {
+pub fn Period.weigh_days(self, weights: MonthWeights?) -> Int {
   seasons.weigh(@first_day.day_number(), @last_day.day_number(), weights)
 }
 

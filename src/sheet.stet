@@ -252,8 +252,8 @@ fn apartment_line(apartment: Apartment, line: Line) -> ApartmentLine {
     label: apartment.label,
     area: apartment.area,
     units: line.units,
-    is_estimated: line.usage is not :metered(_),
-    compared_with: if line.usage is :estimated(estimate) { estimate.compared_with } else { [] },
+    is_estimated: line.basis is not :metered(_),
+    compared_with: if line.basis is :estimated(estimate) { estimate.compared_with } else { [] },
     fixed_cents: line.fixed,
     variable_cents: line.variable,
   }
@@ -433,7 +433,7 @@ pub fn draw_up(terms: Terms, apartments: [Apartment]) -> Sheet {
   reason = divided.area_only_reason
   total_area = TotalArea.units(apportion.total_area(apartments))
   estimated_area = TotalArea.units(apportion.unread_area(apartments, terms.period))
-  total_units = Units.units(divided.lines.sum(line => apportion.weight(line.units)))
+  total_units = Units.units(divided.lines.sum(line => apportion.hundredths_of(line.units)))
   summary = Summary {
     first_day: terms.period.first_day,
     last_day: terms.period.last_day,
@@ -454,8 +454,8 @@ pub fn draw_up(terms: Terms, apartments: [Apartment]) -> Sheet {
   prove lines.map(line => line.fixed_cents) == divided.lines.map(line => line.fixed)
   prove lines.map(line => line.variable_cents) == divided.lines.map(line => line.variable)
   prove every at, line in lines {
-    (line.units is none) == (divided.lines[at].usage is :unknown)
-      and line.used() == apportion.weight(divided.lines[at].units)
+    (line.units is none) == (divided.lines[at].basis is :unknown)
+      and line.used() == apportion.hundredths_of(divided.lines[at].units)
   }
 
   charges = charge_lines(apartments, divided.lines)

@@ -79,7 +79,7 @@ pub fn complete(
       occupancy.lived_weight(tenancies, period, weights),
     )
   } else {
-    (rest.weight(weights), period.weight(weights))
+    (rest.weigh_days(weights), period.weigh_days(weights))
   }
 
   estimated =

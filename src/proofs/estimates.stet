@@ -67,7 +67,7 @@ proof fn sources_bound_it(units: Int, meter: Meter, sources: [Meter]) {
   require -heated < 2 * error <= heated
   require every other in sources { other.can_stand_for(meter) }
 
-  claim if sources.all(other => 2 * other.season() >= meter.season()) {
+  claim if sources.all(other => 2 * other.lived_weight_or_one() >= meter.lived_weight_or_one()) {
     sources.any(other => not other.is_more_than_doubled_by(units, meter))
   }
 
@@ -81,7 +81,7 @@ proof fn sources_bound_it(units: Int, meter: Meter, sources: [Meter]) {
   one_is_on_the_same_side(sources, 2 * units - 1, 2 * meter.heated())
   one_is_on_the_same_side(sources, 2 * units + 1, 2 * meter.heated())
   prove every other in sources {
-    if 0 < meter.season() <= 2 * other.season()
+    if 0 < meter.lived_weight_or_one() <= 2 * other.lived_weight_or_one()
         and (2 * units - 1) * other.heated() <= 2 * meter.heated() * other.used() {
       (2 * units - 1) * other.area.units <= 4 * other.used() * meter.area.units
     }
@@ -89,8 +89,8 @@ proof fn sources_bound_it(units: Int, meter: Meter, sources: [Meter]) {
     at_most_doubled(
       (2 * units - 1) * other.area.units,
       2 * other.used() * meter.area.units,
-      other.season(),
-      meter.season(),
+      other.lived_weight_or_one(),
+      meter.lived_weight_or_one(),
     )
   }
 }
