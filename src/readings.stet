@@ -1,6 +1,7 @@
 // The routes for meter readers. A reading is how much an apartment used in one billing year, and
 // an interim reading is how much of that it had used by the end of some day.
 import error
+import format
 import json { Json }
 import sql { Row }
 import time { Date }
@@ -24,53 +25,39 @@ pub fn add_routes(edit router: http.Router<Bearer>) {
   router.change("DELETE /apartments/:id/readings/:year/:day", delete_interim)
 }
 
-data EntryRow is Row {
-  apartment_id: Int,
-  label: Text,
-  units: Reading?,
-  read_by: Int?,
-  submitted_at: Moment?,
+// A reading of either kind, with who sent it and when. All three are none if it's missing, and the
+// last two for an interim reading from before they were recorded.
+data Submission is Row { units: Reading?, read_by: Int?, submitted_at: Moment? }
+
+data SubmissionView { units: Reading?, read_by: Int??, submitted_at: Moment? }
+SubmissionView is Json { writes_null = true }
+
+// `read_by` is left out for a meter reader, since an account's id counts the tenants' accounts too.
+fn Submission.shown_to(self, reader: Reader) -> format.Flat<SubmissionView> {
+  read_by: Int?? = if reader.is_manager { some(@read_by) } else { none }
+  format.Flat(SubmissionView { units: @units, read_by, submitted_at: @submitted_at })
 }
 
-data InterimRow is Row {
-  apartment_id: Int,
-  day: Date,
-  units: Reading,
-  read_by: Int?,
-  submitted_at: Moment?,
-}
+data EntryRow is Row { apartment_id: Int, label: Text, submission: Submission }
+data InterimEntryRow is Row { apartment_id: Int, day: Date, submission: Submission }
 
-data Entry {
+data Entry is Json {
   apartment_id: Int,
   label: Text,
-  units: Reading?,
-  read_by: Int??,
-  submitted_at: Moment?,
+  submission: format.Flat<SubmissionView>,
   interim: List<InterimEntry>,
 }
 
-data InterimEntry { day: Date, units: Reading, read_by: Int??, submitted_at: Moment? }
+data InterimEntry is Json { day: Date, submission: format.Flat<SubmissionView> }
 
-Entry is Json { writes_null = true }
-InterimEntry is Json { writes_null = true }
-
-// `read_by` is left out for a meter reader, since an account's id counts the tenants' accounts too.
-fn sender_shown_to(reader: Reader, read_by: Int?) -> Int?? {
-  if reader.is_manager { some(read_by) } else { none }
-}
-
-fn EntryRow.shown_to(self, reader: Reader, interim: [InterimRow]) -> Entry {
+fn EntryRow.shown_to(self, reader: Reader, interim: [InterimEntryRow]) -> Entry {
   Entry {
     apartment_id: @apartment_id,
     label: @label,
-    units: @units,
-    read_by: sender_shown_to(reader, @read_by),
-    submitted_at: @submitted_at,
+    submission: @submission.shown_to(reader),
     interim: interim.map(row => InterimEntry {
       day: row.day,
-      units: row.units,
-      read_by: sender_shown_to(reader, row.read_by),
-      submitted_at: row.submitted_at,
+      submission: row.submission.shown_to(reader),
     }),
   }
 }
@@ -86,7 +73,7 @@ fn list_readings(reader: Reader, edit tx: Tx, id: Int, year: Year, paging: Pagin
     """
   page = tx.page<EntryRow>(entries, "apartment_id", paging.page())
   ids = page.items.map(entry => entry.apartment_id)
-  var interim = tx.all<InterimRow>("""
+  var interim = tx.all<InterimEntryRow>("""
     select * from {access.interim_readings(reader)}
     where apartment_id = any({ids}) and year = {year} order by apartment_id, day
     """)
