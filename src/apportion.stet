@@ -164,6 +164,7 @@ pub fn meter_of(apartment: Apartment, period: Period, weights: MonthWeights?) ->
   claim is_weight_for(result.lived_weight, result.lived_days, weights)
 
   stays = stays_in(period, apartment.owner_id, apartment.tenancies)
+  proof occupancy.stays_add_up(stays, period, apartment.owner_id, apartment.tenancies)
   Meter {
     apartment_id: apartment.id,
     area: apartment.area,
@@ -227,23 +228,8 @@ pub fn apportion(terms: Terms, apartments: [Apartment]) -> Apportionment {
     (line.basis is :metered(_)) != apartments[at].is_unread(terms.period)
       and (line.basis is :unknown) == estimates.has_nothing_to_compare(building[at], building)
       and if line.basis is :estimated(estimate) {
-        estimates.is_estimate_for(estimate.units, estimate.compared_with, building[at], building)
+        estimates.is_fair_estimate(estimate.units, estimate.compared_with, building[at], building)
       }
-  }
-
-  claim every at, line in result.lines {
-    building = apartments.map(apartment => meter_of(apartment, terms.period, terms.month_weights))
-    if line.basis is :estimated(estimate) {
-      estimates.is_not_blown_up(estimate.units, estimate.compared_with, building[at], building)
-        and if building[at].lived_days == 0 {
-          estimates.is_like_other_empty_ones(
-            estimate.units,
-            estimate.compared_with,
-            building[at],
-            building,
-          )
-        }
-    }
   }
 
   claim every at, line in result.lines {

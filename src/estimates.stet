@@ -104,7 +104,7 @@ spec fn is_scaled_from(units: Int, meter: Meter, sources: [Meter]) -> Bool {
 // True if `units` is scaled from the three nearest apartments, and `compared_with` names just
 // those, nearest first. For an empty apartment the weights are left out, and with none to go by
 // it's zero.
-pub spec fn is_estimate_for(
+spec fn is_estimate_for(
   units: Units,
   compared_with: [Int],
   meter: Meter,
@@ -127,9 +127,10 @@ pub spec fn has_nothing_to_compare(meter: Meter, building: [Meter]) -> Bool {
 // ## What an estimate must never do
 // These don't depend on how its apartments are chosen, or on how their readings are combined.
 
-// True if the estimate comes from no apartment that was lived in for less than half as many days.
-// For each square meter, it's at most twice one of their readings, before it's rounded up.
-pub spec fn is_not_blown_up(
+// Rule 6 in NOTES.md. True if the estimate comes from no apartment that was lived in for less than
+// half as many days. For each square meter, it's at most twice one of their readings, before it's
+// rounded up.
+spec fn is_not_blown_up(
   units: Units,
   compared_with: [Int],
   meter: Meter,
@@ -142,9 +143,10 @@ pub spec fn is_not_blown_up(
     }))
 }
 
-// True if an empty apartment's estimate comes only from others that stood empty. For each square
-// meter it's between the lowest and the highest of those that were read, apart from rounding.
-pub spec fn is_like_other_empty_ones(
+// Rule 7. True if an empty apartment's estimate comes only from others that stood empty. For each
+// square meter it's between the lowest and the highest of those that were read, apart from
+// rounding.
+spec fn is_like_other_empty_ones(
   units: Units,
   compared_with: [Int],
   meter: Meter,
@@ -162,6 +164,23 @@ pub spec fn is_like_other_empty_ones(
         and empty.any(
           other => (2 * units.units - 1) * other.area.units <= 2 * other.used() * meter.area.units
         )
+    }
+}
+
+// ## Both together
+
+// True if this is the right estimate for the whole period. A short stay next door is never scaled
+// up to a long one, and an empty apartment doesn't get off more lightly because nobody read it.
+pub spec fn is_fair_estimate(
+  units: Units,
+  compared_with: [Int],
+  meter: Meter,
+  building: [Meter],
+) -> Bool {
+  is_estimate_for(units, compared_with, meter, building)
+    and is_not_blown_up(units, compared_with, meter, building)
+    and if meter.lived_days == 0 {
+      is_like_other_empty_ones(units, compared_with, meter, building)
     }
 }
 
@@ -241,14 +260,7 @@ pub fn basis_for(meter: Meter, building: [Meter]) -> Basis {
   claim (result is :unknown) == has_nothing_to_compare(meter, building)
 
   claim if building.all_distinct(other => other.apartment_id) and result is :estimated(estimate) {
-    is_estimate_for(estimate.units, estimate.compared_with, meter, building)
-  }
-
-  claim if building.all_distinct(other => other.apartment_id) and result is :estimated(estimate) {
-    is_not_blown_up(estimate.units, estimate.compared_with, meter, building)
-      and if meter.lived_days == 0 {
-        is_like_other_empty_ones(estimate.units, estimate.compared_with, meter, building)
-      }
+    is_fair_estimate(estimate.units, estimate.compared_with, meter, building)
   } by {
     if result is :estimated(estimate) {
       right_estimate_wrongs_nobody(estimate.units, estimate.compared_with, meter, building)

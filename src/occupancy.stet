@@ -150,19 +150,9 @@ pub spec fn are_stays_for(
 }
 
 // Returns a stay for each tenancy that touches the period, in order, and then the owner's if any
-// days are left. The tenancies mustn't overlap.
+// days are left. The tenancies mustn't overlap. `stays_add_up` has what follows from that.
 pub fn stays_in(period: Period, owner_id: Int, tenancies: [Tenancy]) -> List<Stay> {
   claim are_stays_for(result, period, owner_id, tenancies)
-  claim result.sum(stay => stay.days) == period.days()
-
-  // Each tenant answers for exactly the days of their own tenancies, so the owner has the rest.
-  claim every id: Int {
-    result.sum(stay => if stay.payer == :tenant(id) { stay.days } else { 0 })
-      == tenancies.sum(each => if each.tenant_id == id { days_covered(each, period) } else { 0 })
-  }
-
-  claim every stay in result { stay.payer is :tenant(_) or stay.payer == :owner(owner_id) }
-  claim result.sum(stay => stay.lived_days()) == days_let(tenancies, period)
 
   var stays = List<Stay>(), vacant_days: Int = period.days()
   for at, tenancy in tenancies {

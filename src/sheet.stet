@@ -82,21 +82,6 @@ spec fn ApartmentLine.used(self) -> Int {
   if @units is some(units) { units.units } else { 0 }
 }
 
-// True if this is the right estimate for the whole period. A short stay next door is never scaled
-// up to a long one, and an empty apartment doesn't get off more lightly because nobody read it.
-spec fn is_fair_estimate(
-  units: Units,
-  compared_with: [Int],
-  meter: Meter,
-  building: [Meter],
-) -> Bool {
-  estimates.is_estimate_for(units, compared_with, meter, building)
-    and estimates.is_not_blown_up(units, compared_with, meter, building)
-    and if meter.lived_days == 0 {
-      estimates.is_like_other_empty_ones(units, compared_with, meter, building)
-    }
-}
-
 // True if the line has the meter's reading, or else rests on its estimate if one can be made.
 spec fn ApartmentLine.shows_use_of(
   self,
@@ -111,7 +96,7 @@ spec fn ApartmentLine.shows_use_of(
     @is_estimated and @units is none and @compared_with.size == 0
   } else {
     @is_estimated and @units is some(units) and any estimate: Units {
-      is_fair_estimate(estimate, @compared_with, meter, building)
+      estimates.is_fair_estimate(estimate, @compared_with, meter, building)
         and apportion.rests_on(units, estimate, apartment, terms)
     }
   }

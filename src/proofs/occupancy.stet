@@ -5,6 +5,9 @@ pub proof fn stays_add_up(stays: [Stay], period: Period, owner_id: Int, tenancie
   require are_stays_for(stays, period, owner_id, tenancies)
   claim stays.sum(stay => stay.days) == period.days()
   claim stays.sum(stay => stay.lived_days()) == days_let(tenancies, period)
+  claim every stay in stays { stay.payer is :tenant(_) or stay.payer == :owner(owner_id) }
+
+  // Each tenant answers for exactly the days of their own tenancies, so the owner has the rest.
   claim every id: Int {
     stays.sum(stay => if stay.payer == :tenant(id) { stay.days } else { 0 })
       == tenancies.sum(each => if each.tenant_id == id { days_covered(each, period) } else { 0 })
