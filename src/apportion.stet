@@ -223,9 +223,12 @@ pub fn apportion(terms: Terms, apartments: [Apartment]) -> Apportionment {
     }
   }
 
+  // `meter_of` already claims the part about readings, but repeating it spares callers a long
+  // search.
   claim every at, line in result.lines {
     building = apartments.map(apartment => meter_of(apartment, terms.period, terms.month_weights))
     (line.basis is :metered(_)) != apartments[at].is_unread(terms.period)
+      and building[at].reading == apartments[at].final_reading(terms.period)
       and (line.basis is :unknown) == estimates.has_nothing_to_compare(building[at], building)
       and if line.basis is :estimated(estimate) {
         estimates.is_fair_estimate(estimate.units, estimate.compared_with, building[at], building)
@@ -266,6 +269,13 @@ pub fn apportion(terms: Terms, apartments: [Apartment]) -> Apportionment {
     by_use: Cents? = if reason is none { variable_shares[at] } else { none }
     line_for(apartments[at], terms, bases[at], uses[at], fixed_shares[at], by_use)
   })
+
+  // These two spare the prover a long search.
+  prove every at, line in lines {
+    line.is_settled(apartments[at], terms, is_by_use: reason is none)
+  }
+
+  prove every at, line in lines { line.basis == bases[at] and line.units == uses[at] }
 
   prove lines.map(line => line.fixed) == fixed_shares
   prove lines.map(line => line.variable) == variable_shares

@@ -1,5 +1,102 @@
-// Lemmas for the claims in sheet.stet, and a rule that compares two statements.
+// Lemmas for the claims in sheet.stet.
 part of sheet
+
+proof fn right_uses_have_same_comparables(
+  one: Sheet,
+  other: Sheet,
+  terms: Terms,
+  reweighed: Terms,
+  apartments: [Apartment],
+  a: [Meter],
+  b: [Meter],
+) {
+  require one.has_right_uses(terms, apartments, a)
+    and other.has_right_uses(reweighed, apartments, b)
+  require estimates.are_same_but_for_weights(a, b) and a.all_distinct(meter => meter.apartment_id)
+  claim one.apartments.map(line => line.compared_with)
+    == other.apartments.map(line => line.compared_with)
+
+  (lines, others) = (one.apartments, other.apartments)
+  prove every at, line in lines { line.compared_with == others[at].compared_with } by {
+    prove line.shows_use_of(apartments[at], terms, a[at], a)
+    prove others[at].shows_use_of(apartments[at], reweighed, b[at], b)
+    if a[at].reading is none {
+      estimates.weights_change_no_names(at, a, b, line.compared_with, others[at].compared_with)
+    }
+  }
+}
+
+proof fn settled_lines_are_charged_rightly(
+  drawn: Sheet,
+  terms: Terms,
+  apartments: [Apartment],
+  lines: [Line],
+) {
+  spec is_by_use = drawn.summary.area_only_reason is none
+
+  require drawn.apartments.size == apartments.size and lines.size == apartments.size
+  require have_one_payer_each(drawn.charges, apartments)
+  require every at, line in lines {
+    shown = drawn.apartments[at]
+    (shown.units, shown.fixed_cents, shown.variable_cents)
+      == (line.units, line.fixed, line.variable)
+  }
+
+  require every at, apartment in apartments {
+    plain_charges_on(apartment, drawn.charges) == lines[at].charges
+  }
+
+  require every at, line in lines { line.is_settled(apartments[at], terms, is_by_use) }
+  require every at, line in lines {
+    if apartments[at].final_reading(terms.period) is some(reading) { line.units == reading }
+  }
+
+  claim drawn.charges_right_payers(terms.period, apartments)
+  claim drawn.wrongs_nobody(terms.period, apartments)
+  claim drawn.shares_use_by_stretch(terms, apartments)
+  claim drawn.honors_meters(terms.period, apartments)
+  claim every apartment in apartments {
+    if not apartment.is_unread(terms.period) { are_all_read(charges_on(apartment, drawn.charges)) }
+  }
+
+  prove every at, apartment in apartments {
+    is_nobody_wronged(charges_on(apartment, drawn.charges), apartment, terms.period)
+  } by {
+    right_charges_wrong_nobody(
+      charges_on(apartment, drawn.charges),
+      apartment,
+      terms.period,
+      terms.month_weights,
+      lines[at],
+    )
+  }
+
+  prove every at, line in lines {
+    if is_by_use {
+      drawn.apartments[at].is_shared_by(line.charges, line.stretches, apartments[at], terms)
+    }
+  }
+
+  prove every at, line in lines {
+    if is_by_use and occupancy.never_overlap(apartments[at].tenancies, terms.period) {
+      is_meter_honored(line.charges, apartments[at], terms.period)
+    }
+  } by {
+    settled_line_honors_meter(line, apartments[at], terms)
+  }
+
+  prove every at, apartment in apartments {
+    if not apartment.is_unread(terms.period) { are_all_read(charges_on(apartment, drawn.charges)) }
+  } by {
+    read_line_has_no_estimate(
+      charges_on(apartment, drawn.charges),
+      lines[at],
+      apartment,
+      terms,
+      is_by_use,
+    )
+  }
+}
 
 proof fn right_charges_wrong_nobody(
   charges: [ChargeLine],
@@ -198,32 +295,4 @@ proof fn settled_line_honors_meter(line: Line, apartment: Apartment, terms: Term
   } by {
     read_tenant_pays_alone(line, apartment, terms, line.units else 0, payer, before, after)
   }
-}
-
-// Month weights never change which apartments mine is compared with, or their order. Nothing calls
-// this. It isn't a lemma, since one couldn't suppose that its calls of `meter_of` return.
-pub fn weights_change_no_comparables(
-  terms: Terms,
-  month_weights: MonthWeights?,
-  apartments: [Apartment],
-) -> Bool {
-  proved require not apartments.is_empty() and apartments.strictly_sorted((a, b) => a.id < b.id)
-  claim result
-
-  reweighed = Terms { ..terms, month_weights }
-  lines = draw_up(terms, apartments).apartments
-  others = draw_up(reweighed, apartments).apartments
-  a = apartments.map(each => apportion.meter_of(each, terms.period, terms.month_weights))
-  b = apartments.map(each => apportion.meter_of(each, reweighed.period, reweighed.month_weights))
-  prove estimates.are_same_but_for_weights(a, b)
-  prove a.all_distinct(meter => meter.apartment_id)
-  prove every at, line in lines { line.compared_with == others[at].compared_with } by {
-    prove line.shows_use_of(apartments[at], terms, a[at], a)
-    prove others[at].shows_use_of(apartments[at], reweighed, b[at], b)
-    if a[at].reading is none {
-      estimates.weights_change_no_names(at, a, b, line.compared_with, others[at].compared_with)
-    }
-  }
-
-  lines.map(line => line.compared_with) == others.map(line => line.compared_with)
 }
