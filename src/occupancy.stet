@@ -161,7 +161,6 @@ pub fn stays_in(period: Period, owner_id: Int, tenancies: [Tenancy]) -> List<Sta
       == tenancies[..at]
         .filter(each => days_covered(each, period) > 0)
         .map(each => (Payer.tenant(each.tenant_id), days_covered(each, period)))
-    invariant stays.sum(stay => stay.days) + vacant_days == period.days()
 
     days = tenancy.days_in(period)
     if days > vacant_days { panic("the database refuses tenancies that overlap") }

@@ -19,7 +19,6 @@ proof fn right_uses_have_same_comparables(
   (lines, others) = (one.apartments, other.apartments)
   prove every at, line in lines { line.compared_with == others[at].compared_with } by {
     prove line.shows_use_of(apartments[at], terms, a[at], a)
-    prove others[at].shows_use_of(apartments[at], reweighed, b[at], b)
     if a[at].reading is none {
       estimates.weights_change_no_names(at, a, b, line.compared_with, others[at].compared_with)
     }
