@@ -33,16 +33,12 @@ None.
     so does any later request. A reply that's already worked out may still be on its way.
 
 ## Other rules
+These are the ones that SPEC.md, README.md and its REFERENCE.md don't give.
+
 Bills and statements:
 - A building has one bill for each year, and its period is 1 to 366 days. One that spans two
   calendar years counts wholly in the second, for readings and for vacancy totals.
-- A statement may be issued before its period ends, in which case a running tenancy is taken to
-  last.
 - Replacing a bill without `month_weights` removes its weights.
-- Every apartment that the building has when a statement is issued is on it. One with no tenancy
-  counts as vacant.
-- An apartment's owner and floor area are those on record when the statement is issued, even for an
-  earlier year that's issued again. So a buyer pays for vacancies from before the sale.
 - When a bill is divided by area, all of it counts as fixed. So an owner pays the vacant days' part
   of the apartment's whole share.
 - If an unread apartment had a tenant, a vacant last stretch is estimated at zero, so the owner pays

@@ -1,17 +1,27 @@
 # Heat cost apportionment
 
-An HTTP service on Postgres that divides a building's heating bill among its apartments, to the cent. Managers keep the records and issue statements, meter readers submit readings, and tenants see their own charges. NOTES.md has the rules and the open questions.
+This is an HTTP service that divides a building's yearly heating bill among its tenants and owners, to the cent. Managers keep the records and issue statements, meter readers submit readings, and tenants see their own charges. It keeps its data in Postgres.
 
-## Running it
-It needs Postgres 14 or later, and makes its own tables in the database that DATABASE_URL names.
+## How a bill is divided
+The manager chooses a fixed part of the bill, which is divided by floor area. An apartment's tenants pay that for their days, and its owner pays for the vacant days. The rest is divided by metered use.
 
-    stet build
-    export ADMIN_TOKEN=$(openssl rand -hex 16)    # signs in as the first manager
-    DATABASE_URL=postgres://app@localhost/heat tmp/main
+Each meter is read for the year, and may also have *interim readings*, usually when someone moves. Those cut the year into *stretches*. The tenants of a stretch share its use by their days, and the owner pays only for a stretch that had no tenant. A bill can have *month weights*, so that a winter day counts for more than a summer one.
 
-It listens on HOST and PORT, which default to 127.0.0.1 and 8080. On an empty database, this issues a first statement:
+A missing reading is estimated from up to three *comparables*, which are similar apartments that were read. If estimates would cover more floor area than the manager's cap allows, the whole bill is divided by area, and the statement says why. The same happens if there's nothing to estimate from, or no use at all.
 
-    api() { curl -s -X "$1" "127.0.0.1:8080$2" -H "Authorization: Bearer $ADMIN_TOKEN" ${3:+--json "$3"}; echo; }
+[REFERENCE.md](REFERENCE.md) has the exact steps and every route, and [NOTES.md](NOTES.md) has the rules.
+
+## Issue a first statement
+You need Stet, Postgres 14 or later, curl and openssl. Run all of these commands in one terminal, in this folder. The first ones start the server in the background, and wait until it's up. `ADMIN_TOKEN` signs you in as the first manager.
+
+    export ADMIN_TOKEN=$(openssl rand -hex 16)
+    stet run > heat.log 2>&1 &
+    server=$! url=127.0.0.1:${PORT:-8080}
+    curl -s --retry 300 --retry-delay 1 --retry-connrefused "$url/healthz"; echo
+    api() { curl -s -X "$1" "$url$2" -H "Authorization: Bearer $ADMIN_TOKEN" ${3:+--json "$3"}; echo; }
+
+Unless `DATABASE_URL` is set, `stet run` starts a database of its own, and heat.log says which folder to remove to empty it again. The ids below are those of an empty database. Olga owns one apartment, and Ann has rented it since 15 March. Its bill is 1,000.00.
+
     api POST /owners '{"name": "Olga"}'
     api POST /buildings '{"name": "Elm"}'
     api POST /buildings/1/apartments '{"owner_id": 1, "label": "A", "area": 50}'
@@ -20,13 +30,15 @@ It listens on HOST and PORT, which default to 127.0.0.1 and 8080. On an empty da
     api PUT /apartments/1/readings/2026 '{"units": 1200.5}'
     api POST /buildings/1/bills '{"first_day": "2026-01-01", "last_day": "2026-12-31",
       "total_cents": 100000, "fixed_percent": 30, "estimate_cap_percent": 25}'
+    api GET /bills/1/preview
     api POST /bills/1/statements
-    api GET /statements/1           # Ann owes 940.00, and Olga 60.00 for 73 vacant days
+    api GET /statements/1
     api GET /vacancy-charges/2026
-    api POST /accounts/2/token      # Ann's token, for GET /my/charges
+    api POST /accounts/2/token
 
-### A move, from start to end
-Going on from there, Ann leaves on 30 April 2027, and Bob comes on 1 October. The meter is read on her last day, on the day before his first, and for the year. Each reading counts from the start of the billing period.
+Ann owes 940.00, and Olga owes 60.00 for 73 vacant days. The last call makes the token that Ann needs for `GET /my/charges`.
+
+The next year, Ann leaves on 30 April, and Bob comes on 1 October. The meter is read on her last day, on the day before his first, and for the year. Each reading counts from the start of the billing period.
 
     api PUT /tenancies/1 '{"tenant_id": 2, "first_day": "2026-03-15", "last_day": "2027-04-30"}'
     api PUT /apartments/1/readings/2027/2027-04-30 '{"units": 600}'
@@ -38,96 +50,57 @@ Going on from there, Ann leaves on 30 April 2027, and Bob comes on 1 October. Th
       "total_cents": 100000, "fixed_percent": 30, "estimate_cap_percent": 25,
       "month_weights": [170, 150, 130, 80, 40, 14, 13, 13, 30, 80, 120, 160]}'
     api POST /bills/2/statements
-    api GET /statements/2           # For use, Ann owes 420.00, Bob 252.00 and Olga 28.00
+    api GET /statements/2
 
-The weights matter where a reading is missing. With neither interim reading, Ann would owe 416.85 for use and Bob 283.15.
+For use, Ann owes 420.00, Bob 252.00 and Olga 28.00. This stops the server:
 
-### Before you issue a statement
-**Check the preview's `ignored_readings`.** A meter reader can't see a bill's period, so an interim reading with the wrong year or day is accepted, and the bill then ignores it. For a bill from July 2026 to June 2027, a move on 31 October 2026 has to be filed under 2027.
+    kill $server
 
-The list has each interim reading of the building that's filed under the bill's year and dated outside its period, or filed under another year and dated inside it. An entry has `apartment_id`, `year`, `day` and `units`. It gives the first 200, by apartment id, then day, then year, and `ignored_count` says how many there are in all. Both are there even if the bill goes by area. If one was a mistake, send it again with the right year and day, or as the year's reading, and delete the wrong one.
+For real use, run `stet build`, and start tmp/main with `ADMIN_TOKEN` and `DATABASE_URL` set. The token needs at least 16 bytes. The server makes its own tables, and listens on `HOST` and `PORT`, which default to 127.0.0.1 and 8080.
 
-## How a bill is divided
-1. `fixed_percent` of the bill, to the nearest cent, is divided by floor area. The rest is divided by use.
-2. If the year's reading is missing, an interim reading on the period's last day stands in for it, and the apartment counts as read in every step. Otherwise a missing reading is estimated from up to three apartments in the building that were read. A year's reading can't tell on which days the heat was used, so only some apartments are comparable:
-   - If the apartment had a tenant in the period, it's those that were lived in for at least half as many days. Exactly half is enough. The nearest in days lived in are taken, then in floor area, then the lowest id. Month weights play no part in that choice. The estimate is their combined use for each square meter and unit of lived weight, times this apartment's area and lived weight. An apartment's lived weight is what its lived days weigh together (step 5), so without `month_weights` it's their number. For each square meter, the estimate stops at twice the highest of their readings, which it could only pass if they were lived in during warmer months. If no apartment is comparable, it has no estimate.
-   - If it had no tenant on any day, it's those that had none either. The nearest in floor area are taken, then the lowest id. The estimate is their combined use for each square meter, times this apartment's area. If there's none, the estimate is zero, and the bill can still go by use.
+## Before you issue a statement
+A statement can only be withdrawn and issued again, so look at its preview first, with these limits in mind.
 
-   For example, beside neighbors of the same size who were let all year and read 1,000, the weights in the move above give 530 for a tenant from January to April, and 110 for one from May to September. Without weights, those are 328.77 and 419.18.
+- **A reading with the wrong year or day is accepted, and then ignored.** A bill's year is that of its last day, so for July 2026 to June 2027, a move on 31 October 2026 is filed under 2027. Check the preview's `ignored_readings`. If one is a mistake, send it again correctly, and delete the wrong one.
+- **A reading counts to the end of its day.** One that's dated on the day of moving in gives the new tenant all of the vacancy's heating, so date it the day before. Without that reading, tenants pay for the vacancy's heating too.
+- **An estimate can be too low, and the neighbors then pay the difference.** An apartment that was let briefly can come out below an empty one, and a winter tenant can be estimated from summer lets, even at zero. Reading the meter avoids both.
+- **An apartment has no dates.** It's on any year's bill that's issued after it was added, and counts as vacant if it had no tenancy. Its owner and area are those on record at that moment, so a buyer pays for vacancies from before the sale.
+- **Readings and statements for the future are accepted.** A tenancy that's still running is taken to last to the end of the period.
+- **A building can't move from July–June to calendar years without leaving days unbilled,** since only one of its bills can end in each year.
+- **A manager can make a colleague's token, and act in that name even after being shut out.** So `issued_by` only says whose token was used. When you shut a manager out, replace every token that they could have made.
 
-   An estimate is to the nearest hundredth, with a half rounded up, and `compared_with` names its apartments, nearest first. Both kinds count toward the cap.
-
-   If the apartment has interim readings, only its last stretch (step 5) is estimated. That's the estimate above, times the weight of its lived days in that stretch, over the weight of all its lived days, rounded in the same way. If it had no tenant, every day counts. Its `units` is that plus the use of its earlier stretches. It still counts wholly toward the cap, and is nobody's comparable.
-
-   **A limit:** an apartment that had a tenant is estimated only for its lived days, so one that was let briefly can come out below an empty one, and the others then carry its heating. Beside two that were let all year and read 1,000 and 1,200, and an empty one that read 300, all of one size, it's 300 if it stood empty and 3.01 if it was let for a day, on a bill without weights. Reading its meter avoids that.
-
-   **Another limit:** comparables are chosen by their number of days, whatever the season, so a winter tenant can be estimated from summer lets, even at zero. Beside neighbors who came for May to September and read 110, a tenant from January to April stops at 220, where the weights alone would give 530. If those read 0, the estimate is 0. The others then carry that apartment's heating. Reading its meter avoids that too.
-3. The whole bill is divided by area if the unread apartments have more than `estimate_cap_percent` of it (`estimates_over_cap`), if one that had a tenant has nothing to estimate from (`nothing_to_compare`), or if all use is zero (`no_use`). The statement has that `area_only_reason`, and an `explanation` in words.
-4. An apartment's fixed share is divided by days, with the vacant days going to its owner.
-5. Interim readings cut an apartment's period into stretches. Those outside the period are ignored, and one on its last day makes no cut. Its variable share is divided among its stretches by their use. A stretch's tenants divide its cents by the weight of their days in it, and the owner pays only for a stretch that had no tenant on any day. A day weighs its month's weight divided by that month's days, and without `month_weights` all days weigh the same.
-6. In each division, shares are rounded down, and the leftover cents go to the largest remainders. A tie goes to the lower apartment id, or within an apartment to the earlier stretch or tenancy, with the owner last.
-
-There's one charge for each tenancy, and one for an apartment's vacant days. Each lists the `stretches` that it shares in, even for nothing, in order of date. An entry has the stretch's `first_day`, `last_day`, `units`, `is_estimated` and `stretch_cents`, and this charge's own `days` and `variable_cents` in it. The list is empty if the bill went by area, and on statements from before there were stretches.
-
-## Routes
-Send `Authorization: Bearer TOKEN`. Money is in whole cents. Areas (m²), units and percentages have up to two decimals, and a first and a last day are both included. A list has `items`, and a `next` to pass as `?after=`. A write that's repeated with the same `Idempotency-Key` header is done once, apart from making a token. A failure has an `error`, and often a `code` or a `field`.
-
-| Who | Route | Body, or what it does |
-|-|-|-|
-| Manager | `POST`, `GET /accounts` | `name`, `role` (`tenant`, `reader` or `manager`) |
-| Manager | `POST`, `DELETE /accounts/:id/token` | Replaces the account's token, which is shown once, or revokes it. The admin's can only be changed by setting ADMIN_TOKEN |
-| Manager | `POST`, `GET /owners` and `/buildings` | `name`. Readers may list buildings too |
-| Manager | `POST`, `GET /buildings/:id/apartments`; `PUT`, `DELETE /apartments/:id` | `owner_id`, `label`, `area` |
-| Manager | `POST`, `GET /apartments/:id/tenancies`; `PUT`, `DELETE /tenancies/:id` | `tenant_id`, `first_day`, and `last_day` once it's known |
-| Reader, manager | `PUT`, `DELETE /apartments/:id/readings/:year` | `units`: how much was used in that year's billing period, and not a running count |
-| Reader, manager | `PUT`, `DELETE /apartments/:id/readings/:year/:day` | `units`: the use from the start of that year's billing period to the end of `day`, which is in that year or the one before. A write of either kind that would make the year's readings fall gets 409, `readings_out_of_order` |
-| Reader, manager | `GET /buildings/:id/readings/:year` | Each apartment, with its reading or null, and its `interim` readings in order of date. Each reading of either kind has `submitted_at`, and for a manager `read_by`. Both are null for an interim reading from before they were recorded. Replacing a reading updates both, and a deleted or replaced reading leaves no history |
-| Manager | `POST`, `GET /buildings/:id/bills`; `PUT`, `DELETE /bills/:id` | `first_day`, `last_day`, `total_cents`, `fixed_percent`, `estimate_cap_percent`, and optionally `month_weights`: twelve whole numbers from 1 to 1,000, January first. A bill's year is that of its last day |
-| Manager | `GET /bills/:id/preview` | What the statement would say now, with `ignored_readings` and `ignored_count` |
-| Manager | `POST`, `GET /bills/:id/statements` | Issues the statement, or lists those issued |
-| Manager | `GET /statements/:id` | Its summary, apartments and charges |
-| Manager | `POST /statements/:id/withdraw` | Cancels its charges, so that the bill can be corrected and issued again |
-| Manager | `GET /vacancy-charges/:year` | Each owner's total, across buildings |
-| Tenant | `GET /my/charges` | Their own charges, newest first, each with its `number` among theirs and the figures behind it |
-| Anyone | `GET /healthz` | Whether the server is up |
-
-## What's proved, and what isn't
-**Proved,** of the figures that `sheet.draw_up` works out for a preview or a statement, whenever it finishes.
+## What's proved, and what's only tested
+### Proved
+These hold for the figures of every preview or statement that `sheet.draw_up` finishes working out. Each ends with the name of its claim in src/sheet_rules.stet.
 
 The bill:
-- The fixed and variable parts, the apartments' shares and the charges each add up to the bill exactly, and none is negative.
-- The bill goes by area exactly when one of step 3's reasons applies, and the summary then gives the first that does, with an explanation. Otherwise the fixed part is the manager's percentage. The summary repeats the bill's own figures.
-- In each division, every share is within a cent of its exact proportion, and each leftover cent goes where step 6 says. A charge comes out of several divisions, so its total can be a few cents from exact.
+- The fixed and variable parts add up to the bill exactly, and so do the charges. None is negative (`adds_up_to`).
+- The bill goes by area exactly when one of the three reasons applies, and the summary then gives the first that does, with an explanation. Otherwise the fixed part is the manager's percentage (`goes_by_area_with_reason`).
+- The summary repeats the bill's own figures (`repeats`).
+- The apartments' shares add up, each is within a cent of its exact proportion, and leftover cents go where REFERENCE.md says (`follows_area_and_use`). A charge comes from several such divisions, so it can be a few cents from exact.
 
 Readings and estimates:
-- Each apartment has one line, with its own area.
-- If an apartment has the year's reading, or an interim reading on the period's last day, its line has that use (the year's, if it has both). None of it is estimated, and it doesn't count toward the cap.
-- An estimate is just what step 2 says, to the nearest hundredth, and names its comparables, nearest first. Month weights never change which those are, or their order.
-- No comparable was lived in for less than half as many days as the apartment itself.
-- For each square meter, an estimate is never more than twice its comparables' highest reading. Without month weights it goes by plain days, and this limit never lowers it.
-- An apartment that stood empty throughout is estimated only from others that did. If any of those was read, then for each square meter the estimate is between their lowest and highest readings.
-
-The limits in those last two rules allow for rounding, and are on the estimate for the whole period. Interim readings then replace part of that, so the `units` on a statement can be outside them.
+- Each apartment has one line, with its own area (`has_line_for_each`).
+- If a meter was read for the year or on the period's last day, none of its use is estimated (`estimates_no_read_meter`).
+- Each line has its reading, or else the estimate and comparables that REFERENCE.md describes. No comparable was lived in for less than half as many days, and for each square meter an estimate is at most twice their highest reading. An empty apartment is estimated only from other empty ones, and for each square meter within the range of their readings, if any was read. These limits allow for rounding, and apply before interim readings replace part of the estimate (`has_right_uses`).
+- Month weights never change an apartment's comparables, or their order (`weights_change_no_comparables`).
 
 Who pays:
-- An apartment's charges go to its own tenants, each for exactly the days of their tenancy, and to its own owner for all the other days. If it stood empty throughout, only its owner is charged.
-- An owner pays for use only in stretches that had no tenant on any day. So a stretch's tenants also pay for the heating on its vacant days.
-- If the bill goes by use, an apartment's stretches are just those of step 5. They add up to its use and its variable share, and none is negative. Each charge lists exactly those that it shares in, and pays for use through them alone. If the bill goes by area, it lists none.
-- If the bill goes by use, and the meter was read on the day before a tenant's first and on their last, they pay for all the use between those readings and for no other. None of it is estimated, and nobody else is charged for a stretch with any of their days. For a tenant who was there when the period began, the first reading is zero. For one who was there on its last day, the second is the year's reading, or the one that stands in for it.
+- An apartment's charges add up to its share. They go to its own tenants for exactly the days of their tenancies, and to its owner for the rest (`charges_right_payers`).
+- No day is charged twice or left out. An owner pays for use only in stretches with no tenant, and only the owner pays for an apartment that stood empty (`wrongs_nobody`).
+- If the bill goes by use, an apartment's stretches add up to its use and its variable share, and each charge pays for just those that it shares in. Otherwise there are none (`shares_use_by_stretch`).
+- If the bill goes by use, and the meter was read on the day before a tenant's first and on their last, they pay for just the use between those readings, and nobody else does (`honors_meters`).
 
-Those proofs start from the records that `draw_up` is given, and end at what it returns. They rely on the database to keep tenancies from overlapping and readings from falling. That the apartments come in order of id is checked on every call.
+The proofs start from the records that `draw_up` is given. They rely on the database to keep tenancies from overlapping and readings from falling. That the apartments come in order of id is checked on every call.
 
-**Checked by the database at every write,** whichever route makes it:
-- A statement's lines add up to its amounts, areas and units. Each line's charges add up to that line, and their days to the period.
-- A statement that's over the cap has no variable part, and says why.
-- A statement can only be withdrawn. No line or charge can be changed, deleted or added later.
-- While it's in force, its bill, with its weights, and its building's readings of both kinds for that year can't change. A reading that's saved just as the statement is issued is either on it or refused, even if another program saves it.
+### Checked by the database at every write
+- A statement's lines and charges add up, in amounts, areas, units and days. One that's over the cap has no variable part, and says why.
+- A statement can only be withdrawn. While it's in force, its bill and its building's readings for that year can't change, even if another program tries just as it's issued.
 - An apartment's readings for a year never fall, even if two arrive at once.
-- A bill has one statement in force, and neither a building's bills nor an apartment's tenancies overlap.
+- A bill has at most one statement in force, and neither a building's bills nor an apartment's tenancies overlap.
 
-**Only tested:**
-- Loading the right records, with the tenancies and interim readings in order of date, saving and showing what `draw_up` returns, the explanation's words, a preview's ignored readings, a tenant's own list and the vacancy totals. test/model.py compares all of those with a slow model, on random buildings over three years, with sales and withdrawals.
-- Who is named for a reading, and who may see and do what. src/privacy.tests also runs the server twice, with different hidden data, and compares what a tenant or a meter reader gets back from each route. It tries the two routes for interim readings only in a few forms, and doesn't compare how long a reply takes. NOTES.md says what each of them is allowed to learn.
-- Races, retries and crashes. That includes a statement showing its records as they were at one moment, a tenant's numbers staying the same, and a token ending for requests that are under way, which is tried on every route. test/busy.py issues a large statement while another building is being read.
-- The largest statement. test/largest.py issues one of 366,000 charges and as many stretches, which takes about 25 seconds, and test/stalled.py issues one on a server that stalls. Changes that wait for a statement each hold a database connection, so 13 or more of them at once hold up other callers until it's saved, unless SQL_POOL is raised from 16.
-- The largest page of a tenant's charges. test/largest_tenant_page.py reads one of 200 charges with 366 stretches each, which takes about a second.
+### Only tested
+- Loading the records, saving and showing the results, the explanation's words, ignored readings, a tenant's own list and the vacancy totals are only tested. test/model.py compares them with a slow model, on random buildings.
+- So is who may see and do what, and who is named for a reading. src/privacy.tests checks that hidden data changes no reply to a tenant or a meter reader. It tries the routes for interim readings in only a few forms, and doesn't compare how long replies take.
+- So are races, retries and crashes, including a token that ends during a request, which is tried on every route.
+- So are the largest inputs. A tenant's largest page takes about a second, and the largest statement, of 366,000 charges, takes about 25 seconds. If 13 or more changes wait for it at once, they hold up other callers too, unless `SQL_POOL` is raised from 16.

@@ -31,7 +31,7 @@ pub fn Basis.units(self) -> Units? {
 }
 
 // ## What an estimate has to be
-// These follow README.md's words, and share nothing with the code below.
+// These follow REFERENCE.md's words, and share nothing with the code below.
 
 spec fn Meter.used(self) -> Int {
   if @reading is some(reading) { reading.units } else { 0 }

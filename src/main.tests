@@ -50,7 +50,8 @@ fn set_up_tenant(name: Str) -> Customer {
   }
 }
 
-// As the manager, this would end the other callers' tokens, so accounts.tests covers those routes.
+// As the manager, this would end the other callers' tokens, so accounts.tests and
+// ended_tokens.tests cover those routes.
 test "each route keeps tenants apart, and readers to their readings" {
   set_time_limit(5m)
   access_test.run(

@@ -1,7 +1,7 @@
 #!/usr/bin/env python3
 """Compares the built server with a slow model, on random buildings over several years.
 
-The model follows README.md's words, walks through each day, and uses exact fractions. It covers
+The model follows REFERENCE.md's words, walks through each day, and uses exact fractions. It covers
 each preview and statement, each tenant's own list and the vacancy totals, as statements are issued,
 withdrawn and issued again, and as apartments are sold.
 """
